@@ -1,0 +1,134 @@
+// Reads one line of a call stack, and strips what varies between two crashes at the same place:
+// addresses, offsets, arguments, source positions and the compiler's suffixes.
+
+pub type Frame =
+  | function(Text)
+  | library(Text)  // The function has no name, but its library is known.
+  | unknown
+
+const digits = ascii_set("0123456789")
+const hex_digits = ascii_set("0123456789abcdefABCDEF")
+const module_marks = ascii_set("!`")
+const operator_symbols = ascii_set("<>=!+-*/%&|^~[]")
+
+// A compiler adds these to the copies that it makes of a function, and a linker adds "@".
+const copy_suffixes: List<Text> = [".isra.", ".constprop.", ".part.", ".llvm.", ".lto_priv.", "@"]
+
+// Reads a frame whose number has already been taken off.
+pub fn parse(line: Str) -> Frame {
+  call = without_module(without_address(line.trim())).replace("(anonymous namespace)::", "")
+  name = without_suffixes(name_words(before_arguments(call)).join(" "))
+  if name is not "" | "??" | "???" | "n/a" | "<unknown>" { return :function(name) }
+  if library_in(call) is some(library) { :library(library) } else { :unknown }
+}
+
+fn is_address(word: Str) -> Bool {
+  word.size >= 8 and word.skip(0, hex_digits) == word.size or word.starts_with("0x")
+}
+
+fn without_address(line: Str) -> Str {
+  (first, after) = line.cut(' ')
+  if not is_address(first) { return line }
+  rest = after else ""
+  rest.trim().trim_prefix("in ")
+}
+
+// Takes the function out of "app!f", "app`f" or glibc's "./app(f+0x1a) [0x400b2c]".
+fn without_module(call: Str) -> Str {
+  (first, _) = call.cut(' ')
+  if first.cut('(') is (_, some(inside)) and inside.contains("+0x") and call.ends_with("]") {
+    return inside
+  }
+
+  if first.contains("operator!") { return call }
+  if first.find_in(module_marks) is some(at) { call[at + 1..] } else { call }
+}
+
+// Returns the text before the argument list, with template arguments left out.
+fn before_arguments(call: Str) -> Text {
+  var name = List<u8>(), at = 0
+  while at < call.size {
+    var end = at + 1
+    if name.ends_with("operator") and call.bytes[at..].starts_with("()") {
+      end = at + 2
+    } else if name.ends_with("operator") and operator_symbols.has(call[at]) {
+      end = call.skip(at, operator_symbols)
+    } else if call[at] == '<' {
+      end = end_of_brackets(call, at, '<', '>')
+
+      // Brackets at the start are a part of the name, as in Rust's <Page as Drop>::drop.
+      if at > 0 { at = end }
+    } else if call[at] == '{' {
+      end = end_of_brackets(call, at, '{', '}')
+    } else if call[at] == '(' {
+      if not name.ends_with(".") { break }
+      end = end_of_brackets(call, at, '(', ')')  // This is a receiver, as in Go's db.(*Tx).Commit.
+    }
+
+    name.extend(call.bytes[at..end])
+    at = end
+  }
+
+  name.utf8_lossy()
+}
+
+fn end_of_brackets(text: [u8], start: Size, opening: u8, closing: u8) -> Size {
+  var depth = 0
+  for at in start..text.size {
+    if text[at] == opening { depth += 1 }
+    if text[at] == closing and not text[..at].ends_with("-") { depth -= 1 }
+    if depth == 0 { return at + 1 }
+  }
+
+  text.size
+}
+
+// A name may have several words, as "operator new" does. It ends where the position begins.
+fn name_words(text: Str) -> List<Text> {
+  var words = List<Text>()
+  for word in text.words() {
+    if word is "at" | "from" | "in" or is_position(word) { break }
+    words.push(word)
+  }
+
+  words
+}
+
+fn is_position(word: Str) -> Bool {
+  if word[0] is '/' | '[' | '+' or is_address(word) { return true }
+  word.cut_last(':') is (_, some(line)) and line.size > 0 and line.skip(0, digits) == line.size
+}
+
+fn without_suffixes(function: Str) -> Text {
+  var name = without_hex_numbers(function.cut_text("+0x").0)
+  for suffix in copy_suffixes {
+    if name.find_bytes(suffix) is some(at) { name.truncate(at) }
+  }
+
+  // Rust ends each symbol with a hash that changes from build to build.
+  if name.find_bytes("::h") is not none
+      and name.cut_last(':') is (before, some(hash))
+      and hash.size == 17
+      and hash.skip(1, hex_digits) == 17 {
+    return before.trim_suffix(":")
+  }
+
+  if name.cut_text(".cold.") is (before, some(_)) { before } else { name.trim_suffix(".cold") }
+}
+
+// Generated names, such as those of Java's lambdas, can have an address inside them.
+fn without_hex_numbers(name: Str) -> Text {
+  var kept = ""
+  for index, piece in name.split_text("/0x").list() {
+    kept.add(if index == 0 { piece } else { piece[piece.skip(0, hex_digits)..] })
+  }
+
+  kept
+}
+
+// Finds "libz.so" in "?? () from /usr/lib/libz.so.1" or "n/a (libz.so.1 + 0x2f)".
+fn library_in(call: Str) -> Text? {
+  (before, some(_)) = call.cut_text(".so") else return none
+  start = before.bytes.find_last_where(byte => byte is '/' | '(' | ' ') else -1
+  "{before[start + 1..]}.so"
+}

@@ -1,0 +1,71 @@
+fn name_in(line: Str) -> Text {
+  :function(name) = parse(line) else return "(no function)"
+  name
+}
+
+test "addresses, arguments and positions are stripped" {
+  line = each(
+    "parse",
+    "parse+0x1a",
+    "parse + 26",
+    "parse(char const*, int)",
+    "parse (text=0x7ffd1 \"a (b) <c\", size=3) at src/http.c:88",
+    "0x000055d0c1a2 in parse () from /usr/lib/libhttp.so.2",
+    "0x4f5a21 in parse /src/http.c:88:3",
+    "0x4f5a21 in parse http.c:88",
+    "0x00007f31 parse (libhttp.so.2 + 0x3c2a1)",
+    "0x0000000100003f50 server`parse + 16 at http.c:88:3",
+    "00007ff6a1b2c3d4 server.exe!parse+0x1a [http.c @ 88]",
+    "./server(parse+0x1a) [0x400b2c]",
+  )
+  expect name_in(line) == "parse"
+}
+
+test "a compiler's copy of a function has the function's name" {
+  suffix = each(".isra.0", ".constprop.3.isra.0", ".part.1.cold", ".cold", ".cold.2", "@@V_2.2")
+  expect name_in("parse{suffix}") == "parse"
+  expect name_in("app::parse::h0123456789abcdef") == "app::parse"
+  expect name_in("Cache.coldStart(Cache.java:3)") == "Cache.coldStart"
+  expect name_in("App$$Lambda/0x00007f3c.run(Unknown Source)") == "App$$Lambda.run"
+}
+
+test "names keep their punctuation" {
+  expect name_in("std::vector<std::pair<int, int> >::at (this=0x1)") == "std::vector::at"
+  expect name_in("std::function<void (int)>::operator() (this=0x1)") == "std::function::operator()"
+  expect name_in("Log::operator<< <int> (this=0x1)") == "Log::operator<<"
+  expect name_in("Key::operator!= (this=0x1)") == "Key::operator!="
+  expect name_in("operator new(unsigned long) ()") == "operator new"
+  expect name_in("(anonymous namespace)::flush (fd=3)") == "flush"
+  expect name_in(`run::{lambda()#1}::operator()() const`) == `run::{lambda()#1}::operator()`
+  expect name_in("<Page as Drop>::drop") == "<Page as Drop>::drop"
+  expect name_in("db.(*Tx).Commit(0xc000012, 0x1)") == "db.(*Tx).Commit"
+  expect name_in("größe (n=1)") == "größe"
+}
+
+test "a frame without a name" {
+  expect parse("0x00007f31 in ?? () from /usr/lib/libz.so.1") == :library("libz.so")
+  expect parse("0x00007f31 n/a (libz.so.1 + 0x2f)") == :library("libz.so")
+  expect parse(each("0x00007f31 in ?? ()", "0x00007f31", "0x4f  (/bin/server+0x41b)", ""))
+    == :unknown
+}
+
+table Piece | text: Str {
+  name      | "é"
+  operator  | "operator"
+  space     | " "
+  address   | "0x1f"
+  offset    | "+0x1"
+  open      | "("
+  close     | ")"
+  less      | "<"
+  greater   | ">"
+  bang      | "!"
+  colon     | ":"
+  slash     | "/"
+  library   | ".so"
+}
+
+test "any line can be read, and no name is empty" (pieces: List<Piece>, other: Text) {
+  expect name_in(pieces.map(piece => piece.text).join("")) != ""
+  expect name_in(other) != ""
+}
