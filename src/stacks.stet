@@ -1,0 +1,121 @@
+// Reads a stack file: its optional headers, and one thread's calls with the innermost first.
+//
+// A file that isn't understood is refused, since a guess could make different failures look alike,
+// and get the only dump of one of them removed.
+import time
+import ./frames { Frame }
+
+pub data Stack { build: Text = "", machine: Text = "", time: Moment? = none, calls: List<Frame> }
+
+pub type Problem = bad_time | not_a_call(line_number: Int) | several_threads
+
+pub Problem is Shown {
+  fn text(self) -> Text {
+    match self {
+      :bad_time => "its time isn't written like 2027-01-05T03:12:00Z"
+      :not_a_call(line_number) => "line {line_number} of its stack isn't a call or a header"
+      :several_threads => "its stack lists several threads"
+    }
+  }
+}
+
+const digits = ascii_set("0123456789")
+const number_endings = ascii_set(":.")
+
+pub fn parse(text: Str) -> Stack {
+  lines = text.trim_prefix("\u{feff}").lines().map(line => line.trim())
+  is_numbered = lines.any(line => numbered_call(line) is not none)
+  calls = if is_numbered { numbered_calls(crashed_thread(lines)) } else { plain_calls(lines) }
+  var stack = Stack { calls }
+  for line in lines {
+    (key, value) = header(line) else continue
+    match key.lower_ascii() {
+      "build" => stack.build = value
+      "machine" | "host" => stack.machine = value
+      "time" => stack.time = time.parse(value) else fail Problem.bad_time
+      else => {}
+    }
+  }
+
+  stack
+}
+
+// Splits a line such as "build: 4.2.1".
+fn header(line: Str) -> (Str, Str)? {
+  (key, some(value)) = line.cut(':') else return none
+  if key.is_empty() or key[0].is_digit() or key.has('(') { return none }
+  if value.is_empty() or value[0].is_space() { (key, value.trim()) } else { none }
+}
+
+// Splits a line such as "#3 0x4f5a21 in parse", or lldb's "* frame #3: 0x4f5a21 app`parse".
+fn numbered_call(line: Str) -> (u64, Str)? {
+  rest = try line.trim_prefix("* ").trim_prefix("frame ").strip_prefix("#")
+  end = rest.skip(0, digits)
+  number = try rest[..end].to_u64()
+  (number, rest[end..].trim_prefix(":"))
+}
+
+// In a core file, gdb calls the thread that crashed Thread 1, and lists it last.
+fn crashed_thread(lines: [Str]) -> [Str] {
+  if lines.find_where(line => line.starts_with("Thread 1 (")) is some(at) { return lines[at..] }
+  if lines.count(is_thread_heading) > 1 { fail Problem.several_threads }
+  lines
+}
+
+fn is_thread_heading(line: Str) -> Bool {
+  heading = line.trim_prefix("* ").trim_prefix("Stack trace of ").lower_ascii()
+  rest = heading.strip_prefix("thread ") else return false
+  rest.trim_prefix("#").skip(0, digits) > 0
+}
+
+// Lines without a number are a debugger's remarks. Only the first stack counts, since a sanitizer
+// goes on to say where the memory was allocated.
+fn numbered_calls(lines: [Str]) -> List<Frame> {
+  var calls = List<Frame>()
+  for line in lines {
+    (number, call) = numbered_call(line) else continue
+    frame = frames.parse(call)
+    if number == 0 and not calls.is_empty() {
+      // gdb prints the first frame once as it loads the core, and again in the backtrace.
+      if calls == [frame] { continue }
+      break
+    }
+
+    calls.push(frame)
+  }
+
+  calls
+}
+
+fn plain_calls(lines: [Str]) -> List<Frame> {
+  var calls = List<Frame>()
+  for index, line in lines {
+    if line.is_empty() { continue }
+    if header(line) is some((key, _)) {
+      is_ours = key.lower_ascii() is "build" | "machine" | "host" | "time"
+      if is_ours or calls.is_empty() { continue }
+      fail Problem.not_a_call(index + 1)
+    }
+
+    frame = frames.parse(without_marker(line))
+    if is_prose(frame, line) { fail Problem.not_a_call(index + 1) }
+    calls.push(frame)
+  }
+
+  calls
+}
+
+// Takes off the "at " or the "3: " that may come before a call.
+fn without_marker(line: Str) -> Str {
+  (first, some(rest)) = line.cut(' ') else return line
+  is_number = first.skip(0, digits) == first.trim_chars(number_endings).size
+  if first == "at" or is_number { rest } else { line }
+}
+
+// Several words only name a function if its arguments follow directly, as in "void run(int)".
+fn is_prose(frame: Frame, line: Str) -> Bool {
+  :function(name) = frame else return false
+  (before, some(last_word)) = name.cut_last(' ') else return false
+  if before.starts_with("<") or before.ends_with("operator") { return false }
+  not line.contains("{last_word}(") and not line.contains("{last_word}<")
+}

@@ -1,0 +1,70 @@
+import time
+
+fn names(text: Str) -> Text {
+  parse(text).calls.map(call => if call is :function(name) { name } else { "?" }).join(" ")
+}
+
+test "headers say where and when it crashed" {
+  stack = parse(
+    "\u{feff}Build: 4.2\r\nhost: web-1\r\nsignal: 11\r\n\r\nf\r\ntime: 2027-01-05T03:00:00+02:00"
+  )
+  expect stack == Stack {
+    build: "4.2",
+    machine: "web-1",
+    time: time.parse("2027-01-05T01:00:00Z"),
+    calls: [:function("f")],
+  }
+
+  expect parse("f") == Stack { calls: [:function("f")] }
+  expect parse("time: yesterday\nf") fails Problem.bad_time
+}
+
+test "plain lists" {
+  expect names("parse\nhttp::serve\nmain\n") == "parse http::serve main"
+  expect names("0x4f10 parse+0x1a\n0x4f80\n0x4fa0 main+0x2\n") == "parse ? main"
+  expect names("Backtrace:\n 0: parse\n 1. void serve<int>(int)\n 2 main")
+    == "parse void serve main"
+  expect names("java.lang.Error: no\n\tat a.B.run(B.java:3)\n\tat a.B.main(B.java:9)")
+    == "a.B.run a.B.main"
+  expect names("") == ""
+}
+
+test "gdb's remarks and repeated first frame are skipped" {
+  text = """
+    [New LWP 4121]
+    Program terminated with signal SIGSEGV, Segmentation fault.
+    #0  0x000055d0 in parse (text=0x0) at http.c:88
+    88	  return *text;
+    #0  0x000055d0 in parse (text=0x0) at http.c:88
+    #1  0x000055e0 in serve (fd=3,
+        options=0x7ffd) at http.c:120
+    #2  0x000055f0 in main () at main.c:9
+    """
+  expect names(text) == "parse serve main"
+}
+
+test "only the thread that crashed is read" {
+  gdb = "Thread 2 (LWP 8):\n#0 poll ()\n#1 idle ()\nThread 1 (LWP 7):\n#0 parse ()\n#1 main ()"
+  expect names(gdb) == "parse main"
+  expect names("#0 0x1 in parse a.c:1\n#1 0x2 in main a.c:2\nfreed here:\n#0 0x3 in free")
+    == "parse main"
+  expect names("* thread #1, stop reason\n  * frame #0: 0x1 app`parse\n frame #1: 0x2 app`main")
+    == "parse main"
+  expect parse(
+    "Stack trace of thread 8:\n#0 poll\nStack trace of thread 7:\n#0 parse"
+  ) fails Problem.several_threads
+}
+
+test "text that isn't a list of calls is refused" {
+  expect parse("build: 1\ncould not unwind the stack") fails Problem.not_a_call(2)
+  expect parse(
+    "Traceback (most recent call last):\n  File \"a.py\", line 3, in f\n    g()"
+  ) fails Problem.not_a_call(2)
+  expect parse(
+    "at a.B.run(B.java:3)\nCaused by: a.Other\nat a.C.get(C.java:1)"
+  ) fails Problem.not_a_call(2)
+}
+
+test "any text is read or refused" (text: Text) {
+  _ = parse(text) catch Problem(_) { return }
+}
