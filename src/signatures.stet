@@ -1,0 +1,75 @@
+// Reduces a stack to the few calls that identify its failure, and compares two of those.
+import ./frames { Frame }
+import ./wrappers
+
+// The innermost calls that aren't wrappers, each named once. The first is the crash site.
+pub type Signature = List<Text> where it.size > 0
+
+pub type Percent = Int where 0 <= it <= 100
+
+const max_calls = 8
+
+// A cycle of calls that repeats this often at the top of a stack is taken for runaway recursion.
+const runaway_repeats = 3
+
+// Returns none if no named function is left to tell this crash from others.
+pub fn of(calls: [Frame], extra_wrappers: [Text]) -> Signature? {
+  var names = List<Str>(), has_function = false
+  for call in below_signal_handler(calls) {
+    :function(name) | :library(name) = call else continue
+    if wrappers.is_wrapper(name, extra_wrappers) { continue }
+    if call is :function(_) { has_function = true }
+    names.push(name)
+  }
+
+  if has_function { Signature.of(fold_recursion(names)) } else { none }
+}
+
+// The calls above a signal are the crash reporter's, which are the same for every crash.
+fn below_signal_handler(calls: [Frame]) -> [Frame] {
+  signal = calls.find_where(call => {
+    call is :function(name) and name is "<signal handler called>" | "__restore_rt" | "_sigtramp"
+  })
+
+  if signal is some(at) { calls[at + 1..] } else { calls }
+}
+
+// Keeps the innermost call of each function, so that the depth of a recursion doesn't matter.
+fn fold_recursion(names: [Str]) -> List<Text> {
+  // A stack can overflow at any call of a cycle, so always start from the same one.
+  cycle = runaway_cycle(names)
+  start = cycle.find_min_by(name => name) else 0
+  var folded = List<Text>()
+  for name in names[start..] {
+    if folded.size == max_calls { break }
+    folded.push_unique(name)
+  }
+
+  folded
+}
+
+fn runaway_cycle(names: [Str]) -> [Str] {
+  for length in 1..=names.size / runaway_repeats {
+    repeated = names[..length * runaway_repeats]
+    if repeated[length..] == repeated[..repeated.size - length] { return names[..length] }
+  }
+
+  names[..0]
+}
+
+// Says how much of the two stacks is shared. A call weighs more the nearer it is to the crash.
+// Stacks that crashed in different functions share nothing.
+pub fn similarity(a: Signature, b: Signature) -> Percent {
+  if a[0] != b[0] { return 0 }
+  shared = weight(a, name => b.has(name)) + weight(b, name => a.has(name))
+  100 * shared / (weight(a, _ => true) + weight(b, _ => true))
+}
+
+fn weight(signature: Signature, counts: fn(Text) -> Bool) -> Int {
+  var total = 0
+  for depth, name in signature.first_items(max_calls) {
+    if counts(name) { total += max_calls - depth }
+  }
+
+  total
+}

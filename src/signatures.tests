@@ -1,0 +1,59 @@
+import ./frames
+
+// Takes calls with commas between them.
+fn cleaned(calls: Str, extra_wrappers: [Text] = []) -> Text? {
+  signature = try of(calls.split(',').map(call => frames.parse(call)), extra_wrappers)
+  signature.join(",")
+}
+
+fn score(a: Str, b: Str) -> Int { similarity(signature(a), signature(b)) }
+
+fn signature(names: Str) -> Signature { names.split(',').map(name => "{name}") }
+
+test "wrappers and unknown frames are stripped" {
+  expect cleaned("__GI_raise,abort,??,parse,std::__invoke_impl<int>,main,_start") == "parse,main"
+  expect cleaned("die,parse,main", ["die"]) == "parse,main"
+  expect cleaned("?? () from /lib/libc.so.6,?? () from /lib/libz.so.1,unzip") == "libz.so,unzip"
+  expect cleaned("write_report,on_segv,<signal handler called>,parse,main") == "parse,main"
+}
+
+test "a stack with no function of its own has no signature" {
+  expect cleaned(each("", "??", "raise,abort,??,_start", "?? () from /lib/libz.so.1")) is none
+}
+
+test "the depth of a recursion doesn't matter" {
+  depth = each(1, 2, 3, 500)
+  expect cleaned("{"walk,".repeat(depth)}main") == "walk,main"
+  expect cleaned("leaf,{"walk,visit,".repeat(depth)}main") == "leaf,walk,visit,main"
+}
+
+test "it doesn't matter where in its cycle a runaway recursion overflows" {
+  top = each("", "b,", "a,b,")
+  expect cleaned("{top}{"c,a,b,".repeat(each(3, 40))}main") == "a,b,c,main"
+}
+
+test "a short recursion keeps its crash site" {
+  expect cleaned("walk,visit,walk,main") == "walk,visit,main"
+  expect cleaned("visit,walk,main") == "visit,walk,main"
+}
+
+test "only the innermost calls are kept" {
+  expect cleaned("a,b,c,d,e,f,g,h,i,j") == "a,b,c,d,e,f,g,h"
+}
+
+test "calls near the crash weigh most" {
+  expect score("a,b,c,d", "x,b,c,d") == 0
+  expect score("a,b,c,d", "a,x,c,d") == 73
+  expect score("a,b,c,d", "a,b,c,x") == 80
+  expect score("a,b,c,d", "a,x,b,c,d") == 87
+  expect score("a,b,c,d", "a,x,y,z") == 30
+}
+
+type Name = a | b | c | d
+
+test "similarity is symmetric, and full for equal stacks" (first: List<Name>, second: List<Name>) {
+  a = of(first.map(name => Frame.function(name.name)), []) else return
+  b = of(second.map(name => Frame.function(name.name)), []) else return
+  expect similarity(a, b) == similarity(b, a)
+  expect similarity(a, a) == 100
+}
