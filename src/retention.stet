@@ -1,0 +1,152 @@
+// Decides which dumps stay.
+
+pub data Dump { failure: Text, time: Moment, bytes: Size, is_cited: Bool = false }
+
+pub type Fate = earliest | cited | sample | remove
+
+// `fates` has an item for each dump. `required_bytes` is the size of those that have to stay.
+pub data Decision { fates: List<Fate>, required_bytes: Int, kept_bytes: Int }
+
+// Of two dumps from the same moment, the one that's listed first is the earlier.
+spec fn is_no_later(dumps: [Dump], a: Int, b: Int) -> Bool {
+  0 <= a < dumps.size
+    and 0 <= b < dumps.size
+    and (dumps[a].time < dumps[b].time or dumps[a].time == dumps[b].time and a <= b)
+}
+
+pub spec fn is_earliest(dumps: [Dump], at: Int) -> Bool {
+  0 <= at < dumps.size and every other in 0..dumps.size {
+    if dumps[other].failure == dumps[at].failure { is_no_later(dumps, at, other) }
+  }
+}
+
+pub spec fn must_stay(dumps: [Dump], at: Int) -> Bool {
+  0 <= at < dumps.size and (dumps[at].is_cited or is_earliest(dumps, at))
+}
+
+pub spec fn bytes_that_must_stay(dumps: [Dump]) -> Int {
+  range_list(0, dumps.size).sum(at => if must_stay(dumps, at) { dumps[at].bytes } else { 0 })
+}
+
+pub spec fn bytes_kept(dumps: [Dump], fates: [Fate]) -> Int {
+  range_list(0, dumps.size).sum(at => {
+    if 0 <= at < dumps.size and at < fates.size and fates[at] != :remove {
+      dumps[at].bytes
+    } else {
+      0
+    }
+  })
+}
+
+pub fn decide(dumps: [Dump], budget: Int) -> Decision {
+  claim result.fates.size == dumps.size
+  claim every at in 0..dumps.size {
+    if must_stay(dumps, at) { result.fates[at] != :remove }
+  }
+
+  claim result.required_bytes == bytes_that_must_stay(dumps)
+  claim result.kept_bytes == bytes_kept(dumps, result.fates)
+
+  // The budget is only exceeded by dumps that have to stay, and then no others are kept.
+  claim if result.required_bytes <= budget {
+    result.kept_bytes <= budget
+  } else {
+    every at in 0..dumps.size {
+      if result.fates[at] != :remove { must_stay(dumps, at) }
+    }
+  }
+
+  // No failure is wiped out, or loses the evidence of when it began.
+  claim every lost in dumps {
+    any at in 0..dumps.size {
+      result.fates[at] != :remove
+        and dumps[at].failure == lost.failure
+        and dumps[at].time <= lost.time
+    }
+  }
+
+  // Nothing is removed that there was room for.
+  claim every at in 0..dumps.size {
+    if result.fates[at] == :remove { result.kept_bytes + dumps[at].bytes > budget }
+  }
+
+  var decision = keep_required(dumps)
+  for at in 0..dumps.size {
+    invariant is_sound(decision, dumps, budget)
+    invariant every done in 0..at {
+      if decision.fates[done] == :remove { decision.kept_bytes + dumps[done].bytes > budget }
+    }
+
+    decision.keep_if_it_fits(dumps, at, budget)
+  }
+
+  decision
+}
+
+// This holds of a decision while samples are being added to it.
+spec fn is_sound(decision: Decision, dumps: [Dump], budget: Int) -> Bool {
+  decision.fates.size == dumps.size
+    and decision.required_bytes == bytes_that_must_stay(dumps)
+    and decision.kept_bytes == bytes_kept(dumps, decision.fates)
+    and decision.required_bytes <= decision.kept_bytes <= max(budget, decision.required_bytes)
+    and every at in 0..dumps.size {
+      if must_stay(dumps, at) {
+        decision.fates[at] != :remove
+      } else {
+        decision.fates[at] == :remove or decision.required_bytes <= budget
+      }
+    }
+}
+
+fn keep_required(dumps: [Dump]) -> Decision {
+  claim result.fates.size == dumps.size
+  claim every at in 0..dumps.size { (result.fates[at] != :remove) == must_stay(dumps, at) }
+  claim result.required_bytes == bytes_that_must_stay(dumps)
+  claim result.kept_bytes == result.required_bytes == bytes_kept(dumps, result.fates)
+  claim every dump in dumps {
+    any at in 0..dumps.size { is_earliest(dumps, at) and dumps[at].failure == dump.failure }
+  }
+
+  earliest = earliest_by_failure(dumps)
+  var fates = List<Fate>(), bytes = 0
+  for at, dump in dumps {
+    invariant fates.size == at
+    invariant every done in 0..at { (fates[done] != :remove) == must_stay(dumps, done) }
+    invariant bytes
+      == range_list(0, at).sum(done => if must_stay(dumps, done) { dumps[done].bytes } else { 0 })
+
+    is_first = earliest.get(dump.failure) == at
+    prove is_first == is_earliest(dumps, at)
+    fates.push(if is_first { :earliest } else if dump.is_cited { :cited } else { :remove })
+    if is_first or dump.is_cited { bytes += dump.bytes }
+  }
+
+  Decision { fates, required_bytes: bytes, kept_bytes: bytes }
+}
+
+fn earliest_by_failure(dumps: [Dump]) -> Map<Text, Size> {
+  claim every dump in dumps { result.has(dump.failure) }
+  claim every failure, at in result { is_earliest(dumps, at) and dumps[at].failure == failure }
+
+  var earliest = Map<Text, Size>()
+  for at, dump in dumps {
+    invariant every failure, first in earliest { first < at and dumps[first].failure == failure }
+    invariant every done in 0..at {
+      earliest.get(dumps[done].failure) is some(first) and is_no_later(dumps, first, done)
+    }
+
+    if earliest.get(dump.failure) is some(first) and dumps[first].time <= dump.time { continue }
+    earliest[dump.failure] = at
+  }
+
+  earliest
+}
+
+fn Decision.keep_if_it_fits(edit self, dumps: [Dump], at: Size, budget: Int) {
+  claim if is_sound(old self, dumps, budget) { is_sound(self, dumps, budget) }
+
+  if @fates[at] == :remove and @kept_bytes + dumps[at].bytes <= budget {
+    @fates[at] = :sample
+    @kept_bytes += dumps[at].bytes
+  }
+}
