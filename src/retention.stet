@@ -1,6 +1,13 @@
 // Decides which dumps stay.
 
-pub data Dump { failure: Text, time: Moment, bytes: Size, is_cited: Bool = false }
+pub data Dump {
+  failure: Text,
+  time: Moment,
+  bytes: Size,
+  build: Text = "",
+  machine: Text = "",
+  is_cited: Bool = false,
+}
 
 pub type Fate = earliest | cited | sample | remove
 
@@ -38,7 +45,9 @@ pub spec fn bytes_kept(dumps: [Dump], fates: [Fate]) -> Int {
   })
 }
 
-pub fn decide(dumps: [Dump], budget: Int) -> Decision {
+// `propose` is told which dumps have to stay, and returns the positions of the samples that it
+// would add, best first. The claims hold whatever it proposes.
+pub fn decide(dumps: [Dump], budget: Int, propose: fn(Decision) -> List<Size>) -> Decision {
   claim result.fates.size == dumps.size
   claim every at in 0..dumps.size {
     if must_stay(dumps, at) { result.fates[at] != :remove }
@@ -71,6 +80,12 @@ pub fn decide(dumps: [Dump], budget: Int) -> Decision {
   }
 
   var decision = keep_required(dumps)
+  for at in propose(decision) {
+    invariant is_sound(decision, dumps, budget)
+
+    decision.keep_if_it_fits(dumps, at, budget)
+  }
+
   for at in 0..dumps.size {
     invariant is_sound(decision, dumps, budget)
     invariant every done in 0..at {
