@@ -1,0 +1,88 @@
+// Words a plan for the person who runs the command.
+import printf
+import time
+import unicode
+import ./crashes { Crash }
+import ./failures { Failure }
+import ./plans { Plan }
+import ./retention { Fate }
+import ./survey { Untouched }
+
+table verdict(fate: Fate) -> Str {
+  :earliest => "keep (earliest)"
+  :cited    => "keep (cited)"
+  :sample   => "keep (sample)"
+  :remove   => "remove"
+}
+
+pub fn describe(plan: Plan) -> Text {
+  var positions = Map<Text, List<Size>>(), text = ""
+  for at, found in plan.survey.found { positions.get_or_insert(found.crash.failure, []).push(at) }
+  for failure in plan.survey.failures {
+    text.add(describe_failure(plan, failure, positions.get(failure.folder) else []))
+  }
+
+  text.add(describe_files("Kept in place, since they can't be grouped:", plan.survey.ungrouped))
+  text.add(describe_files("Left alone, and not counted:", plan.survey.strays))
+  text + totals(plan)
+}
+
+fn describe_failure(plan: Plan, failure: Failure, positions: [Size]) -> Text {
+  removed = positions.count(at => plan.fates[at] == :remove)
+  rows = positions
+    .sorted_by(at => plan.fates[at] == :remove)
+    .map(at => ["", verdict(plan.fates[at])] + cells(plan.survey.found[at].crash))
+  var text = "{crashes.failures_folder}/{failure.folder}/  {count(positions.size)}"
+  text.add(": keep {(positions.size - removed).with_commas()}, remove {removed.with_commas()}\n")
+  text.add("  in {printf.replace_control_chars(failure.calls.join(" < "))}\n")
+  "{text}{unicode.format_table(rows, [:left, :left, :right])}\n"
+}
+
+fn cells(crash: Crash) -> List<Text> {
+  [
+    size(crash.bytes()),
+    to_the_second(crash.time),
+    or_dash(crash.build),
+    or_dash(crash.machine),
+    crash.id,
+    crash.path,
+  ]
+}
+
+fn describe_files(title: Str, files: [Untouched]) -> Text {
+  if files.is_empty() { return "" }
+  rows: List<List<Text>> = files.map(file => ["", size(file.bytes), "{file.path}: {file.reason}"])
+  "{title}\n{unicode.format_table(rows, [:left, :right])}\n"
+}
+
+fn totals(plan: Plan) -> Text {
+  var removed = 0, removed_bytes = 0
+  for at, found in plan.survey.found {
+    if plan.fates[at] != :remove { continue }
+    removed += 1
+    removed_bytes += found.crash.bytes()
+  }
+
+  seen = plan.survey.found.size + plan.survey.ungrouped.size
+  kept = plan.fates.count(fate => fate != :remove) + plan.survey.ungrouped.size
+  var text = "{count(seen)} seen = {kept.with_noun("kept dump", "kept dumps")}"
+  text.add(" + {removed.with_noun("removal summary", "removal summaries")}\n")
+  text.add("Keep {size(plan.kept_bytes)} of a {size(plan.budget)} budget.")
+  text.add(" Remove {removed.with_noun("dump", "dumps")}, {size(removed_bytes)}.\n")
+  if plan.is_over_budget() {
+    text.add("OVER BUDGET by {size(plan.required_bytes - plan.budget)}:")
+    text.add(" the dumps that must stay take {size(plan.required_bytes)} by themselves.\n")
+  }
+
+  text
+}
+
+fn count(crashes: Int) -> Text { crashes.with_noun("crash", "crashes") }
+
+fn size(bytes: Int) -> Text { printf.format_size(bytes, :decimal) }
+
+fn or_dash(value: Str) -> Text {
+  if value.is_empty() { "-" } else { value }
+}
+
+fn to_the_second(moment: Moment) -> Text { "{time.format(moment).cut('.').0}Z" }
