@@ -1,7 +1,10 @@
 // The command line. README.md describes the files that it works on.
 import cli
+import csv
 import io
 import settings
+import system
+import ./incidents { Citation }
 import ./plans
 import ./report
 import ./signatures { Percent }
@@ -11,11 +14,14 @@ import ./survey { Rules }
 type Command =
   | plan(dir: cli.File, Options)  // preview the folders and the dumps to remove
 
+// Forgetting the incidents would remove their dumps, so the command line has to mention them.
 data Options {
   budget: Text,              // disk space for the kept dumps, such as 500GB or 2TiB
+  incidents: cli.File?,      // a CSV file with the columns incident, status and dump
+  no_incidents: Bool,        // say that no incident cites a dump
   similarity: Percent = 80,  // how alike two stacks of one failure must be
   wrappers: List<Text>,      // another wrapper call to ignore, which may end with *
-}
+} where (incidents is none) == no_incidents, "give either --incidents FILE or --no-incidents"
 
 Command is cli.Cli
 
@@ -32,12 +38,17 @@ fn parse_budget(text: Str) -> Size? {
   Size.of(try settings.SizeBase.decimal.parse_size(text))
 }
 
+fn read_citations(options: Options) -> List<Citation> {
+  file = options.incidents else return []
+  incidents.open_citations(io.read_text(file.path()))
+}
+
 fn preview(dir: Path, options: Options) -> u8 {
   budget = parse_budget(options.budget)
     else fail cli.invalid("thinner", "--budget has to be a size with a unit, such as 500GB")
   rules = Rules { min_similarity: options.similarity, extra_wrappers: options.wrappers }
   folder = io.Folder.open_to_read(dir)
-  plan = plans.make(survey.take_stock(folder, rules), budget)
+  plan = plans.make(survey.take_stock(folder, rules), read_citations(options), budget)
   io.write_stdout("{report.describe(plan)}This is a preview. Nothing was changed.\n")
   if plan.is_over_budget() { over_budget } else { 0 }
 }
@@ -48,11 +59,17 @@ fn run() -> u8 {
   }
 }
 
+fn complain(message: Str) -> u8 {
+  io.report(failed, "thinner: {system.unquoted_line(message)}")
+}
+
 fn main() -> u8 {
   run() catch failure {
     match failure {
       cli.Error(e) => cli.report(e)
-      io.Error(e) => io.report(failed, "thinner: {e}")
+      csv.ParseError(e) => complain("the incidents file: {e}")
+      csv.RecordError(e) => complain("the incidents file: {e}")
+      io.Error(e) => complain("{e}")
     }
   }
 }

@@ -4,6 +4,10 @@ import server/scenarios { CommandResult, read_file, run_command, write_file }
 
 fn with_tool(scene: fn()) { scenarios.run(main, autostart: false, scene) }
 
+fn thin(arguments: Str) -> CommandResult { run_command("{arguments} --no-incidents") }
+
+fn cite(rows: Str) { write_file("incidents.csv", "incident,status,dump\n{rows}") }
+
 // Writes a crash whose dump and stack take 1,000 bytes together.
 fn add_crash(path: Str, calls: Str, day: Int, build: Str = "1.0", machine: Str = "web-1") {
   headers = "build: {build}\nmachine: {machine}\ntime: 2027-01-{day.zero_pad(2)}T03:00:00Z\n"
@@ -37,7 +41,7 @@ test "a plan lists each failure's folder, and what becomes of each dump" with sc
     write_file("d/blank", "dump")
     write_file("d/blank.stack", "")
     write_file("d/notes", "hello")
-    result = run_command("plan d --budget 3.5kB")
+    result = thin("plan d --budget 3.5kB")
     expect result.exit_code == 0 and result.stderr == ""
     expect without_ids(result.stdout) == """
       failures/001-parse/  4 crashes: keep 2, remove 2
@@ -68,9 +72,9 @@ test "a plan lists each failure's folder, and what becomes of each dump" with sc
 test "the plan says when the dumps that must stay exceed the budget" with scenarios {
   with_tool(() => {
     add_outage()
-    exact = run_command("plan d --budget 2000B")
+    exact = thin("plan d --budget 2000B")
     expect exact.exit_code == 0 and not exact.stdout.contains("OVER BUDGET")
-    over = run_command("plan d --budget 1999B")
+    over = thin("plan d --budget 1999B")
     expect over.exit_code == 3
     expect over.stdout.contains("OVER BUDGET by 1 B: the dumps that must stay take 2.0 kB")
     expect over.stdout.contains("5 crashes seen = 2 kept dumps + 3 removal summaries")
@@ -81,25 +85,53 @@ test "the options change how stacks are grouped" with scenarios {
   with_tool(() => {
     add_crash("a", "die parse serve main", 1)
     add_crash("b", "parse serve loop main", 2)
-    expect run_command("plan d --budget 1G").stdout.contains("002-parse")
-    expect not run_command("plan d --budget 1G --wrapper 'di*'").stdout.contains("002-parse")
-    expect run_command("plan d --budget 1G --wrapper die --similarity 100").stdout
-      .contains("002-parse")
+    expect thin("plan d --budget 1G").stdout.contains("002-parse")
+    expect not thin("plan d --budget 1G --wrapper 'di*'").stdout.contains("002-parse")
+    expect thin("plan d --budget 1G --wrapper die --similarity 100").stdout.contains("002-parse")
   })
 }
 
 test "a stack can't send control characters to the terminal" with scenarios {
   with_tool(() => {
     add_crash("a\u{1b}c", "parse\u{1b}c", 1, build: "\u{1b}c")
-    expect not run_command("plan d --budget 1G").stdout.contains("\u{1b}")
+    expect not thin("plan d --budget 1G").stdout.contains("\u{1b}")
   })
 }
 
 test "a bad budget or folder is refused" with scenarios {
   with_tool(() => {
-    refused = run_command("plan d --budget={each("500", "", "-1GB", "lots", "999999PB")}")
+    refused = thin("plan d --budget={each("500", "", "-1GB", "lots", "999999PB")}")
     expect refused.exit_code == 2 and refused.stderr.contains("a size with a unit")
-    expect run_command("plan d --budget 1G")
+    expect thin("plan d --budget 1G")
       == CommandResult { exit_code: 1, stderr: "thinner: \"d\": no such file or folder\n" }
+  })
+}
+
+test "dumps that open incidents cite stay, even over the budget" with scenarios {
+  with_tool(() => {
+    add_outage()
+    cite("INC-1,open,/var/crash/core.4\nINC-2,closed,core.2\nINC-3,open,core.4 core.9\n")
+    result = run_command("plan d --budget 2kB --incidents incidents.csv")
+    text = without_ids(result.stdout)
+    expect result.exit_code == 3 and text.contains("OVER BUDGET by 1.0 kB")
+    expect text.contains(
+      "keep (cited)     1.0 kB  2027-01-04T03:00:00Z  1.0  web-1  ID  core.4  INC-1, INC-3\n"
+    )
+    expect text.contains("4 crashes: keep 2, remove 2")
+    expect text.contains("Warning: INC-3 cites core.9, but no crash has that name.\n")
+  })
+}
+
+test "the incidents can't be forgotten or unreadable" with scenarios {
+  with_tool(() => {
+    add_outage()
+    refused = run_command("plan d --budget 1G {each("", "--incidents x --no-incidents")}")
+    expect refused.exit_code == 2 and refused.stderr.contains("give either --incidents FILE or")
+    expect run_command("plan d --budget 1G --incidents incidents.csv").exit_code == 1
+    cite("INC-1,open\n")
+    damaged = run_command("plan d --budget 1G --incidents incidents.csv")
+    expect damaged.exit_code == 1
+      and damaged.stderr
+        == "thinner: the incidents file: a row has a different number of cells than the header, on line 2\n"
   })
 }

@@ -1,5 +1,6 @@
 // Turns a survey into a plan, which gives every crash a fate.
 import ./crashes { Crash }
+import ./incidents { Alias, Citation, Directory }
 import ./retention { Dump, Fate }
 import ./sampling
 import ./survey { Found, Survey }
@@ -8,13 +9,18 @@ import ./survey { Found, Survey }
 pub data Plan {
   survey: Survey,
   fates: List<Fate>,
+  cited: Cited,
   budget: Size,
   required_bytes: Int,
   kept_bytes: Int,
 }
 
-pub fn make(take survey: Survey, budget: Size) -> Plan {
-  dumps = survey.found.map(found => as_dump(found.crash))
+// `incidents_by_id` has the open incidents that cite each crash.
+pub data Cited { incidents_by_id: Map<Text, List<Text>> = Map(), warnings: List<Text> = [] }
+
+pub fn make(take survey: Survey, citations: [Citation], budget: Size) -> Plan {
+  cited = find_cited(survey, citations)
+  dumps = survey.found.map(found => as_dump(found.crash, cited))
   ungrouped_bytes = survey.ungrouped.sum(dump => dump.bytes)
   room = budget - ungrouped_bytes
   counts = crash_counts(survey)
@@ -22,6 +28,7 @@ pub fn make(take survey: Survey, budget: Size) -> Plan {
   Plan {
     survey,
     fates: decision.fates,
+    cited,
     budget,
     required_bytes: decision.required_bytes + ungrouped_bytes,
     kept_bytes: decision.kept_bytes + ungrouped_bytes,
@@ -30,13 +37,14 @@ pub fn make(take survey: Survey, budget: Size) -> Plan {
 
 pub fn Plan.is_over_budget(self) -> Bool { @required_bytes > @budget }
 
-fn as_dump(crash: Crash) -> Dump {
+fn as_dump(crash: Crash, cited: Cited) -> Dump {
   Dump {
     failure: crash.failure,
     time: crash.time,
     bytes: crash.bytes(),
     build: crash.build,
     machine: crash.machine,
+    is_cited: cited.incidents_by_id.has(crash.id),
   }
 }
 
@@ -44,4 +52,34 @@ fn crash_counts(survey: Survey) -> Map<Text, Int> {
   var counts = Map<Text, Int>()
   for found in survey.found { counts.increment(found.crash.failure) }
   counts
+}
+
+fn find_cited(survey: Survey, citations: [Citation]) -> Cited {
+  directory = Directory(aliases(survey))
+  var cited = Cited {}
+  for citation in citations {
+    for name in directory.names_in(citation.dump) {
+      ids = directory.lookup(name)
+      if ids.is_empty() {
+        cited.warnings.push("{citation.incident} cites {name}, but no crash has that name.")
+      }
+
+      for id in ids {
+        cited.incidents_by_id.get_or_insert(id, []).push_unique(citation.incident)
+      }
+    }
+  }
+
+  cited
+}
+
+fn aliases(survey: Survey) -> List<Alias> {
+  var all = List<Alias>()
+  for found in survey.found {
+    for path in [found.crash.id, found.crash.path] { all.push(Alias { id: found.crash.id, path }) }
+  }
+
+  // An ungrouped dump has no id. It stays anyway, but citing it shouldn't draw a warning.
+  for dump in survey.ungrouped { all.push(Alias { id: "", path: dump.path }) }
+  all
 }

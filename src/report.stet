@@ -24,18 +24,27 @@ pub fn describe(plan: Plan) -> Text {
 
   text.add(describe_files("Kept in place, since they can't be grouped:", plan.survey.ungrouped))
   text.add(describe_files("Left alone, and not counted:", plan.survey.strays))
+  for warning in plan.cited.warnings {
+    text.add("Warning: {printf.replace_control_chars(warning)}\n")
+  }
+
   text + totals(plan)
 }
 
 fn describe_failure(plan: Plan, failure: Failure, positions: [Size]) -> Text {
   removed = positions.count(at => plan.fates[at] == :remove)
-  rows = positions
-    .sorted_by(at => plan.fates[at] == :remove)
-    .map(at => ["", verdict(plan.fates[at])] + cells(plan.survey.found[at].crash))
+  rows = positions.sorted_by(at => plan.fates[at] == :remove).map(at => row(plan, at))
   var text = "{crashes.failures_folder}/{failure.folder}/  {count(positions.size)}"
   text.add(": keep {(positions.size - removed).with_commas()}, remove {removed.with_commas()}\n")
   text.add("  in {printf.replace_control_chars(failure.calls.join(" < "))}\n")
   "{text}{unicode.format_table(rows, [:left, :left, :right])}\n"
+}
+
+fn row(plan: Plan, at: Size) -> List<Text> {
+  crash = plan.survey.found[at].crash
+  var texts = ["", verdict(plan.fates[at])] + cells(crash)
+  if plan.cited.incidents_by_id.get(crash.id) is some(names) { texts.push(names.join(", ")) }
+  texts
 }
 
 fn cells(crash: Crash) -> List<Text> {

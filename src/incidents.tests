@@ -1,0 +1,56 @@
+import csv
+
+fn cited_dumps(rows: Str) -> List<Text> {
+  open_citations("incident,status,dump\n{rows}").map(citation => citation.dump)
+}
+
+test "any status but closed or resolved is open" {
+  expect cited_dumps("1,open,a\n2,Closed,b\n3, resolved ,c\n4,mitigated, d \n5,,e\n6,open,\n")
+    == ["a", "d", "e"]
+}
+
+test "an incident whose rows disagree is open" {
+  expect cited_dumps("1,closed,a\n1,reopened,\n") == ["a"]
+}
+
+test "a file without the columns is refused, and other columns are ignored" {
+  expect open_citations(
+    each("", "incident,status,file\n1,open,a\n", "1,open,a\n")
+  ) fails csv.RecordError { .. }
+  expect open_citations("dump,title,status,incident\r\na,\"Down, again\",open,1\r\n")
+    == [Citation { incident: "1", status: "open", dump: "a" }]
+}
+
+// Each crash's id is its path.
+fn directory(paths: [Str]) -> Directory { Directory(paths.map(path => Alias { id: path, path })) }
+
+test "a citation means the dumps whose paths end most like it" {
+  dumps = directory(["a/core", "b/core", "core.1", "core.12"])
+  expect dumps.lookup(each("a/core", "/var/crash/a/core", "./a/core", "a/core.stack")) == ["a/core"]
+  expect dumps.lookup(each("core", "/elsewhere/core")) == ["a/core", "b/core"]
+  expect dumps.lookup("core.1") == ["core.1"]
+  expect dumps.lookup(each("ore", "a", "")) == []
+}
+
+test "a path that could start at the top folder or below it means both" {
+  expect directory(["core", "crash/core"]).lookup("/var/crash/core") == ["core", "crash/core"]
+}
+
+test "a cell may cite several dumps" {
+  dumps = directory(["a", "b", "my core"])
+  expect dumps.names_in("a; b,c") == ["a", "b", "c"]
+  expect dumps.names_in("my core") == ["my core"]
+  expect dumps.names_in("/crash/my core").has("/crash/my core")
+  expect dumps.names_in("/crash/a /crash/b").first_items(2) == ["/crash/a", "/crash/b"]
+}
+
+type Part = a | b
+
+test "a dump's own path always cites it" (paths: List<List<Part>>, prefix: List<Part>) {
+  texts = paths.filter(path => not path.is_empty()).map(path => path.map(p => p.name).join("/"))
+  dumps = directory(texts.map(text => text[..]))
+  above = prefix.map(part => "/{part.name}").join("")
+  for path in texts {
+    expect dumps.lookup(path).has(path) and dumps.lookup("{above}/{path}").has(path)
+  }
+}
