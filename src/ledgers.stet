@@ -1,0 +1,78 @@
+// The ledger lists every failure, and every crash that has been filed or removed. It has a line of
+// JSON for each, so a removed crash's line is its summary.
+import io
+import json { Json }
+import ./crashes { Crash }
+import ./failures { Failure }
+
+pub const path = "failures/ledger.jsonl"
+
+// A crash is `missing` if it was kept, and then something else took its dump away.
+pub type Status = kept | removed | missing
+
+pub data Record { status: Status, crash: Crash }
+pub data Ledger { failures: List<Failure> = [], records: List<Record> = [] }
+
+type Line = failure(Failure) | kept(Crash) | removed(Crash) | missing(Crash)
+
+Line is Json {
+  tag = :member("type")
+  is_saved = true
+}
+
+pub data Damaged { line_number: Int, reason: Text }
+
+pub fn load(folder: io.Folder) -> Ledger {
+  contents = folder.read(path) catch io.Error { reason: :missing, .. } { return Ledger {} }
+  decode(contents)
+}
+
+// When this returns, the whole ledger is on the disk. If it's cut off, the old one still is.
+pub fn save(folder: io.Folder, ledger: Ledger) {
+  folder.make_folders(crashes.failures_folder)
+  folder.save(path, encode(ledger))
+}
+
+fn encode(ledger: Ledger) -> Text {
+  var text = ""
+  for failure in ledger.failures { text.add("{json.encode(Line.failure(failure))}\n") }
+  for record in ledger.records {
+    line: Line = match record.status {
+      :kept => :kept(record.crash)
+      :removed => :removed(record.crash)
+      :missing => :missing(record.crash)
+    }
+
+    text.add("{json.encode(line)}\n")
+  }
+
+  text
+}
+
+fn decode(contents: [u8]) -> Ledger {
+  var ledger = Ledger {}, folders = Set<Text>(), ids = Set<Text>(), line_number = 0
+  for text in contents.split('\n') {
+    line_number += 1
+    if text.is_empty() { continue }
+    line = json.decode_saved<Line>(text) catch e { fail Damaged { line_number, reason: "{e}" } }
+    record = match line {
+      :failure(failure) => {
+        if not folders.add(failure.folder) { fail Damaged { line_number, reason: "it's a repeat" } }
+        ledger.failures.push(failure)
+        continue
+      }
+      :kept(crash) => Record { status: :kept, crash }
+      :removed(crash) => Record { status: :removed, crash }
+      :missing(crash) => Record { status: :missing, crash }
+    }
+
+    if not ids.add(record.crash.id) { fail Damaged { line_number, reason: "it's a repeat" } }
+    if not folders.has(record.crash.failure) {
+      fail Damaged { line_number, reason: "its failure isn't listed" }
+    }
+
+    ledger.records.push(record)
+  }
+
+  ledger
+}
