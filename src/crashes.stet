@@ -2,6 +2,7 @@
 import codec
 import sha256
 import system { FileTime }
+import time
 import ./signatures { Signature }
 
 // A dump's calls are listed in a file that has this added to the dump's name.
@@ -22,14 +23,26 @@ pub data Crash {
   modified: FileTime,
 }
 
+// A dump as a folder's listing shows it.
+pub data Sighting { path: Text, dump_bytes: Size, modified: FileTime }
+
 // A name isn't enough to identify a crash, since names such as core.1234 are used again. The dump
 // itself is too large to hash, so its size and time stand for it.
-pub fn id_of(path: Str, dump_bytes: Size, modified: FileTime, stack: [u8]) -> Text {
-  digest = sha256.sha256(concat(["{path}\0{dump_bytes}\0{modified}\0", stack]))
+pub fn Sighting.id(self, stack: [u8]) -> Text {
+  digest = sha256.sha256(concat(["{@path}\0{@dump_bytes}\0{@modified}\0", stack]))
   codec.hex(digest[..8])
 }
 
 pub fn Crash.bytes(self) -> Size { @dump_bytes + @stack_bytes }
+
+// Crashes are listed by time, and then by path.
+pub fn Crash.order(self) -> (Moment, Str, Str) { (@time, @path, @id) }
+
+// Each kept dump has a folder to itself, so that it keeps its name even if another has the same.
+pub fn Crash.own_folder(self) -> Text { "{failures_folder}/{@failure}/{time.date(@time)}-{@id}" }
+
+// Returns the dump's path once it has been filed.
+pub fn Crash.home(self) -> Text { "{@own_folder()}/{file_name(@path)}" }
 
 pub fn file_name(path: Str) -> Str {
   (before, after) = path.cut_last('/')

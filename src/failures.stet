@@ -2,6 +2,7 @@
 //
 // A crash is compared with the stack that each failure began with, and not with every member, so
 // that a chain of small differences can't join two unrelated bugs.
+import ./crashes { Crash }
 import ./signatures { Percent, Signature }
 
 pub data Failure { folder: Text, calls: Signature }
@@ -14,7 +15,13 @@ pub type Failures {
 
 const max_site_bytes = 60
 
-pub fn Failures.new() -> Failures { Failures {} }
+// Starts from what earlier runs decided, so that no crash ever changes its failure.
+pub fn Failures.new(known: [Failure] = [], members: [Crash] = []) -> Failures {
+  var failures = Failures {}
+  for failure in known { failures.add(failure) }
+  for crash in members { failures.folders_by_calls[crash.calls] = crash.failure }
+  failures
+}
 
 // Returns the folder of the most similar failure, or of a new one if none is similar enough.
 pub fn Failures.place(edit self, calls: Signature, min_similarity: Percent) -> Text {
@@ -34,9 +41,13 @@ fn Failures.closest(self, calls: Signature, min_similarity: Percent) -> Text? {
 
 fn Failures.start_failure(edit self, calls: Signature) -> Text {
   folder = folder_name(@all.size + 1, calls[0])
-  @positions_by_site.get_or_insert(calls[0], []).push(@all.size)
-  @all.push(Failure { folder, calls })
+  @add(Failure { folder, calls })
   folder
+}
+
+fn Failures.add(edit self, take failure: Failure) {
+  @positions_by_site.get_or_insert(failure.calls[0], []).push(@all.size)
+  @all.push(failure)
 }
 
 // The number makes the name unique. The rest is safe to use in a path and in a shell.

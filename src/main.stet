@@ -5,6 +5,7 @@ import io
 import settings
 import system
 import ./incidents { Citation }
+import ./ledgers
 import ./plans
 import ./report
 import ./signatures { Percent }
@@ -69,6 +70,8 @@ fn main() -> u8 {
       cli.Error(e) => cli.report(e)
       csv.ParseError(e) => complain("the incidents file: {e}")
       csv.RecordError(e) => complain("the incidents file: {e}")
+      ledgers.Damaged(e) =>
+        complain("line {e.line_number} of {ledgers.path} is damaged: {e.reason}")
       io.Error(e) => complain("{e}")
     }
   }

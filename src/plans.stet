@@ -51,17 +51,21 @@ fn as_dump(crash: Crash, cited: Cited) -> Dump {
 fn crash_counts(survey: Survey) -> Map<Text, Int> {
   var counts = Map<Text, Int>()
   for found in survey.found { counts.increment(found.crash.failure) }
+  for record in survey.gone { counts.increment(record.crash.failure) }
   counts
 }
 
 fn find_cited(survey: Survey, citations: [Citation]) -> Cited {
   directory = Directory(aliases(survey))
+  gone = Set.of(survey.gone.map(record => record.crash.id))
   var cited = Cited {}
   for citation in citations {
     for name in directory.names_in(citation.dump) {
       ids = directory.lookup(name)
       if ids.is_empty() {
         cited.warnings.push("{citation.incident} cites {name}, but no crash has that name.")
+      } else if ids.all(id => gone.has(id)) {
+        cited.warnings.push("{citation.incident} cites {name}, but only its summary is left.")
       }
 
       for id in ids {
@@ -75,8 +79,10 @@ fn find_cited(survey: Survey, citations: [Citation]) -> Cited {
 
 fn aliases(survey: Survey) -> List<Alias> {
   var all = List<Alias>()
-  for found in survey.found {
-    for path in [found.crash.id, found.crash.path] { all.push(Alias { id: found.crash.id, path }) }
+  for crash in survey.found.map(found => found.crash) + survey.gone.map(record => record.crash) {
+    for path in [crash.id, crash.path, crash.own_folder(), crash.home()] {
+      all.push(Alias { id: crash.id, path })
+    }
   }
 
   // An ungrouped dump has no id. It stays anyway, but citing it shouldn't draw a warning.

@@ -18,8 +18,11 @@ table verdict(fate: Fate) -> Str {
 pub fn describe(plan: Plan) -> Text {
   var positions = Map<Text, List<Size>>(), text = ""
   for at, found in plan.survey.found { positions.get_or_insert(found.crash.failure, []).push(at) }
+  var gone_counts = Map<Text, Int>()
+  for record in plan.survey.gone { gone_counts.increment(record.crash.failure) }
   for failure in plan.survey.failures {
-    text.add(describe_failure(plan, failure, positions.get(failure.folder) else []))
+    gone = gone_counts.get(failure.folder) else 0
+    text.add(describe_failure(plan, failure, positions.get(failure.folder) else [], gone))
   }
 
   text.add(describe_files("Kept in place, since they can't be grouped:", plan.survey.ungrouped))
@@ -28,15 +31,22 @@ pub fn describe(plan: Plan) -> Text {
     text.add("Warning: {printf.replace_control_chars(warning)}\n")
   }
 
+  for record in plan.survey.gone {
+    if record.status != :kept { continue }
+    home = printf.replace_control_chars(record.crash.home())
+    text.add("Warning: the kept dump {home} is missing. It now counts as a summary.\n")
+  }
+
   text + totals(plan)
 }
 
-fn describe_failure(plan: Plan, failure: Failure, positions: [Size]) -> Text {
+fn describe_failure(plan: Plan, failure: Failure, positions: [Size], gone: Int) -> Text {
   removed = positions.count(at => plan.fates[at] == :remove)
   rows = positions.sorted_by(at => plan.fates[at] == :remove).map(at => row(plan, at))
-  var text = "{crashes.failures_folder}/{failure.folder}/  {count(positions.size)}"
-  text.add(": keep {(positions.size - removed).with_commas()}, remove {removed.with_commas()}\n")
-  text.add("  in {printf.replace_control_chars(failure.calls.join(" < "))}\n")
+  var text = "{crashes.failures_folder}/{failure.folder}/  {count(positions.size + gone)}"
+  text.add(": keep {(positions.size - removed).with_commas()}, remove {removed.with_commas()}")
+  if gone > 0 { text.add(", {gone.with_commas()} already gone") }
+  text.add("\n  in {printf.replace_control_chars(failure.calls.join(" < "))}\n")
   "{text}{unicode.format_table(rows, [:left, :left, :right])}\n"
 }
 
@@ -72,10 +82,11 @@ fn totals(plan: Plan) -> Text {
     removed_bytes += found.crash.bytes()
   }
 
-  seen = plan.survey.found.size + plan.survey.ungrouped.size
+  seen = plan.survey.found.size + plan.survey.gone.size + plan.survey.ungrouped.size
   kept = plan.fates.count(fate => fate != :remove) + plan.survey.ungrouped.size
+  summaries = removed + plan.survey.gone.size
   var text = "{count(seen)} seen = {kept.with_noun("kept dump", "kept dumps")}"
-  text.add(" + {removed.with_noun("removal summary", "removal summaries")}\n")
+  text.add(" + {summaries.with_noun("removal summary", "removal summaries")}\n")
   text.add("Keep {size(plan.kept_bytes)} of a {size(plan.budget)} budget.")
   text.add(" Remove {removed.with_noun("dump", "dumps")}, {size(removed_bytes)}.\n")
   if plan.is_over_budget() {

@@ -1,6 +1,7 @@
 import file_details
 import io
 import system { FakeDisk, FileTime }
+import ./ledgers { Ledger, Record, Status }
 
 with Fs, Disk, FileInfo, FileControl = FakeDisk.new()
 
@@ -64,4 +65,59 @@ test "what this user may not read is passed over" {
   file_details.chmod("d/core.stack", 0)
   expect reasons(look().strays) == ["lost+found: the folder can't be read"]
   expect reasons(look().ungrouped) == ["core: its stack file can't be read"]
+}
+
+// Records the folder's only crash in the ledger, and leaves its files where they are.
+fn record(status: Status) -> Crash {
+  survey = look()
+  crash = survey.found[0].crash
+  ledger = Ledger { failures: survey.failures, records: [Record { status, crash }] }
+  ledgers.save(io.Folder.open_to_edit("d"), ledger)
+  crash
+}
+
+fn move(from: Str, to: Str) {
+  folder = io.Folder.open_to_edit("d")
+  folder.make_folders(to.cut_last('/').0)
+  folder.rename(from, to)
+}
+
+test "a recorded crash counts once, however far its filing or removal got" {
+  add("core", "parse")
+  crash = record(each(Status.all))
+  steps = each(0..=2)
+  if steps >= 1 { move("core.stack", "{crash.home()}.stack") }
+  if steps >= 2 { move("core", crash.home()) }
+  expect look().found.map(found => found.crash) == [crash]
+  expect look().gone.is_empty() and look().strays.is_empty()
+}
+
+test "a filed dump is still known after its failure's folder is renamed" {
+  add("core", "parse")
+  crash = record(:kept)
+  move("core", crash.home().replace("001-parse", "fixed"))
+  expect look().found.map(found => found.crash) == [crash] and look().gone.is_empty()
+}
+
+test "a new crash with an old name is another crash of the same failure" {
+  add("core", "parse\nmain")
+  old_crash = record(:removed)
+  add("core", "parse+0x10\nmain")
+  file_details.set_times("d/core", old_crash.modified, old_crash.modified)
+  expect look().gone == [Record { status: :removed, crash: old_crash }]
+  expect look().found.map(found => found.crash.failure) == ["001-parse"]
+}
+
+test "a second delivery of a filed crash isn't counted" {
+  add("core", "parse")
+  crash = record(:kept)
+  add(crash.home(), "parse")
+  expect look().found.map(found => found.at) == [crash.home()]
+  expect reasons(look().strays) == ["core: it's a copy of crash {crash.id}"]
+}
+
+test "a failure's folder that can't be read stops the survey" {
+  add("failures/001-parse/core", "parse")
+  file_details.chmod("d/failures/001-parse", 0)
+  expect look() fails io.Error { reason: :denied, .. }
 }
