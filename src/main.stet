@@ -6,14 +6,16 @@ import settings
 import system
 import ./incidents { Citation }
 import ./ledgers
-import ./plans
+import ./plans { Plan }
 import ./report
 import ./signatures { Percent }
 import ./survey { Rules }
+import ./thinning
 
 // Groups crash dumps by call stack, and keeps a varied sample of each failure.
 type Command =
-  | plan(dir: cli.File, Options)  // preview the folders and the dumps to remove
+  | plan(dir: cli.File, Options)   // preview the folders and the dumps to remove
+  | apply(dir: cli.File, Options)  // file the kept dumps, and remove the rest
 
 // Forgetting the incidents would remove their dumps, so the command line has to mention them.
 data Options {
@@ -39,24 +41,59 @@ fn parse_budget(text: Str) -> Size? {
   Size.of(try settings.SizeBase.decimal.parse_size(text))
 }
 
+fn read_budget(options: Options) -> Size {
+  parse_budget(options.budget)
+    else fail cli.invalid("thinner", "--budget has to be a size with a unit, such as 500GB")
+}
+
 fn read_citations(options: Options) -> List<Citation> {
   file = options.incidents else return []
   incidents.open_citations(io.read_text(file.path()))
 }
 
-fn preview(dir: Path, options: Options) -> u8 {
-  budget = parse_budget(options.budget)
-    else fail cli.invalid("thinner", "--budget has to be a size with a unit, such as 500GB")
+fn make_plan(folder: io.Folder, budget: Size, options: Options) -> Plan {
   rules = Rules { min_similarity: options.similarity, extra_wrappers: options.wrappers }
+  plans.make(survey.take_stock(folder, rules), read_citations(options), budget)
+}
+
+fn preview(dir: Path, options: Options) -> u8 {
+  budget = read_budget(options)
   folder = io.Folder.open_to_read(dir)
-  plan = plans.make(survey.take_stock(folder, rules), read_citations(options), budget)
+  plan = locked(folder, shared: true, () => make_plan(folder, budget, options))
   io.write_stdout("{report.describe(plan)}This is a preview. Nothing was changed.\n")
   if plan.is_over_budget() { over_budget } else { 0 }
+}
+
+// The report is printed last, so that a closed pipe can't stop the work.
+fn apply(dir: Path, options: Options) -> u8 {
+  budget = read_budget(options)
+  folder = io.Folder.open_to_edit(dir)
+  (plan, errors) = locked(folder, shared: false, () => {
+    made = make_plan(folder, budget, options)
+    (made, thinning.carry_out(folder, made))
+  })
+
+  for e in errors { _ = complain("{e}") }
+  ending = if errors.is_empty() {
+    "Done."
+  } else {
+    "Not finished: {errors.size.with_noun("dump", "dumps")} couldn't be filed or removed. Run it again."
+  }
+
+  io.write_stdout("{report.describe(plan)}{ending}\n")
+  if not errors.is_empty() { failed } else if plan.is_over_budget() { over_budget } else { 0 }
+}
+
+// The lock isn't held while printing, so that an open pager doesn't keep other runs waiting.
+fn locked<T: Owned, E>(folder: io.Folder, shared: Bool, work: fn() -> T fails E) -> T {
+  _lock = folder.lock(shared: shared)
+  work()
 }
 
 fn run() -> u8 {
   match cli.read<Command>("thinner") {
     :plan(dir, options) => preview(dir.path(), options)
+    :apply(dir, options) => apply(dir.path(), options)
   }
 }
 

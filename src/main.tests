@@ -1,6 +1,10 @@
 // These tests run the real main on a simulated machine. The dumps are in the folder d.
 import codec
-import server/scenarios { CommandResult, read_file, run_command, write_file }
+import json
+import server/scenarios {
+  CommandResult, main_host, read_file, remove_file, run_command, write_file,
+}
+import ./crashes
 
 fn with_tool(scene: fn()) { scenarios.run(main, autostart: false, scene) }
 
@@ -33,6 +37,30 @@ fn without_ids(text: Str) -> Text {
   }
 
   plain
+}
+
+// Returns the paths of the files below d.
+fn paths() -> List<Text> {
+  var all = List<Text>()
+  main_host().edit_disk(disk => all = disk.files.keys())
+  all.filter_map(path => path.cut_text("d/").1).map(path => "{path}").sorted()
+}
+
+fn dump_names() -> Text {
+  names = paths().map(path => "{crashes.file_name(path)}").sorted()
+  names.filter(name => name.starts_with("core") and not name.ends_with(".stack")).join(" ")
+}
+
+fn path_of(name: Str) -> Text {
+  paths().first_where(path => path.ends_with("/{name}")) else panic("no such dump")
+}
+
+// Returns the first-seen paths of the ledger's crashes that have this status.
+fn recorded(status: Str) -> Text {
+  ledger = read_file("d/failures/ledger.jsonl") else ""
+  lines =
+    ledger.lines().map(line => json.parse(line)).filter(line => line.at("type").text() == status)
+  lines.map(line => "{line.at("path").text()}").sorted().join(" ")
 }
 
 test "a plan lists each failure's folder, and what becomes of each dump" with scenarios {
@@ -133,5 +161,97 @@ test "the incidents can't be forgotten or unreadable" with scenarios {
     expect damaged.exit_code == 1
       and damaged.stderr
         == "thinner: the incidents file: a row has a different number of cells than the header, on line 2\n"
+  })
+}
+
+test "apply does what the plan said" with scenarios {
+  with_tool(() => {
+    add_outage()
+    write_file("d/notes", "hello")
+    before = paths()
+    contents = read_file("d/core.3")
+    preview = thin("plan d --budget 3kB").stdout
+    expect paths() == before
+    expect thin("apply d --budget 3kB") == CommandResult {
+      stdout: preview.replace("This is a preview. Nothing was changed.", "Done."),
+    }
+
+    expect paths().map(path => without_ids(path.replace("-", " ").replace("/", " "))) == [
+      "failures 001 parse 2027 01 01 ID core.1",
+      "failures 001 parse 2027 01 01 ID core.1.stack",
+      "failures 001 parse 2027 01 03 ID core.3",
+      "failures 001 parse 2027 01 03 ID core.3.stack",
+      "failures 002 flush 2027 01 05 ID core.5",
+      "failures 002 flush 2027 01 05 ID core.5.stack",
+      "failures ledger.jsonl",
+      "notes",
+    ]
+    expect read_file("d/{path_of("core.3")}") == contents
+    expect recorded("kept") == "core.1 core.3 db/core.5" and recorded("removed") == "core.2 core.4"
+  })
+}
+
+test "later runs keep the folders and the count" with scenarios {
+  with_tool(() => {
+    add_outage()
+    expect thin("apply d --budget 3kB").exit_code == 0
+    filed = paths()
+    expect thin("apply d --budget 3kB").stdout
+      .contains("4 crashes: keep 2, remove 0, 2 already gone")
+    expect paths() == filed
+
+    add_crash("core.2", "connect main", 1)
+    add_crash("core.6", "parse serve loop main", 6)
+    result = thin("apply d --budget 3kB")
+    expect result.stdout.contains("7 crashes seen = 3 kept dumps + 4 removal summaries")
+    expect dump_names() == "core.1 core.2 core.5"
+    expect path_of("core.2").starts_with("failures/003-connect/")
+    expect recorded("removed") == "core.2 core.3 core.4 core.6"
+  })
+}
+
+test "a cited dump stays until its incident closes" with scenarios {
+  with_tool(() => {
+    add_outage()
+    command = "apply d --budget 0B --incidents incidents.csv"
+    cite("INC-1,open,core.4\n")
+    expect run_command(command).exit_code == 3 and dump_names() == "core.1 core.4 core.5"
+
+    home = path_of("core.4")
+    id = home.cut_last('/').0.last_bytes(16)
+    cite("INC-1,open,{each("core.4", id, home[..], home.cut_last('/').0)}\nINC-2,open,core.2\n")
+    expect run_command(command).stdout.contains("INC-2 cites core.2, but only its summary is left")
+    expect dump_names() == "core.1 core.4 core.5"
+
+    cite("INC-1,closed,core.4\n")
+    expect run_command(command).exit_code == 3 and dump_names() == "core.1 core.5"
+  })
+}
+
+test "a kept dump that's taken away is still counted, and can come back" with scenarios {
+  with_tool(() => {
+    add_outage()
+    expect thin("apply d --budget 3kB").exit_code == 0
+    home = "d/{path_of("core.1")}"
+    remove_file(home)
+    result = thin("apply d --budget 0B")
+    expect result.stdout.contains("core.1 is missing")
+    expect result.stdout.contains("5 crashes seen = 2 kept dumps + 3 removal summaries")
+    expect recorded("missing") == "core.1" and dump_names() == "core.3 core.5"
+
+    write_file(home, "restored")
+    expect thin("apply d --budget 3kB").exit_code == 0
+    expect recorded("kept") == "core.1 core.3 db/core.5" and recorded("missing") == ""
+  })
+}
+
+test "a damaged ledger stops everything" with scenarios {
+  with_tool(() => {
+    add_outage()
+    write_file("d/failures/ledger.jsonl", "oops\n")
+    before = paths()
+    result = thin("apply d --budget 0B")
+    expect result.exit_code == 1 and result.stderr.contains("line 1 of failures/ledger.jsonl")
+    expect paths() == before and read_file("d/failures/ledger.jsonl") == "oops\n"
   })
 }

@@ -1,6 +1,7 @@
 // Turns a survey into a plan, which gives every crash a fate.
 import ./crashes { Crash }
 import ./incidents { Alias, Citation, Directory }
+import ./ledgers { Ledger, Record }
 import ./retention { Dump, Fate }
 import ./sampling
 import ./survey { Found, Survey }
@@ -36,6 +37,25 @@ pub fn make(take survey: Survey, citations: [Citation], budget: Size) -> Plan {
 }
 
 pub fn Plan.is_over_budget(self) -> Bool { @required_bytes > @budget }
+
+// Returns the ledger that describes the folder once this plan has been carried out.
+pub fn Plan.ledger(self) -> Ledger {
+  var records = List<Record>()
+  for at, found in @survey.found {
+    records.push(Record {
+      status: if @fates[at] == :remove { :removed } else { :kept },
+      crash: found.crash,
+    })
+  }
+
+  for record in @survey.gone {
+    records.push(
+      if record.status == :kept { Record { ..record, status: :missing } } else { record }
+    )
+  }
+
+  Ledger { failures: @survey.failures, records }
+}
 
 fn as_dump(crash: Crash, cited: Cited) -> Dump {
   Dump {

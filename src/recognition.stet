@@ -33,7 +33,7 @@ pub fn Known.new(records: [Record], exists: fn(Str) -> Bool) -> Known {
         modified: crash.modified,
       }
 
-      known.by_sighting[first_seen] = at
+      _ = known.by_sighting.get_or_insert(first_seen, at)
       known.by_ending[ending(crash.home())] = at
     }
   }

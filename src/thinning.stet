@@ -1,0 +1,54 @@
+// Carries out a plan. This is the only module that moves or removes a dump.
+//
+// The ledger is saved first. After that each step can be cut off, since the next survey recognizes
+// a recorded dump wherever it was left, with or without its stack. That's why a stack always goes
+// before its dump: a stack that was left by itself couldn't be recognized.
+import io
+import ./crashes
+import ./ledgers
+import ./plans { Plan }
+import ./survey { Found }
+
+// One file that's stuck doesn't hold up the rest. Returns the errors of those that were.
+pub fn carry_out(folder: io.Folder, plan: Plan) -> List<io.Error> {
+  ledgers.save(folder, plan.ledger())
+  var errors = List<io.Error>()
+
+  // Removals come first, since a full disk has no room for new folders.
+  for at, found in plan.survey.found {
+    if plan.fates[at] == :remove {
+      remove_dump(folder, found) catch e { errors.push(e) }
+    }
+  }
+
+  for at, found in plan.survey.found {
+    if plan.fates[at] != :remove {
+      file_dump(folder, found) catch e { errors.push(e) }
+    }
+  }
+
+  errors
+}
+
+fn remove_dump(folder: io.Folder, found: Found) {
+  check_unchanged(folder, found)
+  folder.remove(crashes.stack_of(found.at))
+  folder.remove(crashes.stack_of(found.crash.home()))
+  folder.remove(found.at)
+  _ = folder.remove_folder_if_empty(found.crash.own_folder())
+}
+
+fn file_dump(folder: io.Folder, found: Found) {
+  home = found.crash.home()
+  if found.at == home { return }
+  check_unchanged(folder, found)
+  folder.make_folders(found.crash.own_folder())
+  stack = crashes.stack_of(found.at)
+  if folder.exists(stack) { folder.rename(stack, crashes.stack_of(home)) }
+  folder.rename_new(found.at, home)
+}
+
+// A collector doesn't take the lock, and may have written a new crash under the same name.
+fn check_unchanged(folder: io.Folder, found: Found) {
+  if folder.stat(found.at) != found.stat { fail folder.error(found.at, :changed) }
+}
