@@ -1,8 +1,11 @@
 // These tests run the real main on a simulated machine. The dumps are in the folder d.
 import codec
+import file_details
 import json
+import sim
 import server/scenarios {
-  CommandResult, main_host, read_file, remove_file, run_command, write_file,
+  CommandResult, check_concurrent, main_host, power_loss, read_file, remove_file, run_command,
+  write_file,
 }
 import ./crashes
 
@@ -41,8 +44,7 @@ fn without_ids(text: Str) -> Text {
 
 // Returns the paths of the files below d.
 fn paths() -> List<Text> {
-  var all = List<Text>()
-  main_host().edit_disk(disk => all = disk.files.keys())
+  all = main_host().edit_disk(disk => disk.files.keys())
   all.filter_map(path => path.cut_text("d/").1).map(path => "{path}").sorted()
 }
 
@@ -253,5 +255,91 @@ test "a damaged ledger stops everything" with scenarios {
     result = thin("apply d --budget 0B")
     expect result.exit_code == 1 and result.stderr.contains("line 1 of failures/ledger.jsonl")
     expect paths() == before and read_file("d/failures/ledger.jsonl") == "oops\n"
+  })
+}
+
+table Concurrent | arguments: Str {
+  plan           | "plan d --budget 3kB --no-incidents"
+  apply          | "apply d --budget 3kB --no-incidents"
+  apply_tightly  | "apply d --budget 2kB --no-incidents"
+}
+
+test "two commands at once act as if one ran after the other" (
+  first: Concurrent,
+  second: Concurrent,
+) with scenarios {
+  with_tool(() => {
+    add_outage()
+    check_concurrent(first.arguments, second.arguments)
+  })
+}
+
+test "whatever fails, no crash is lost or counted twice, and a second run finishes" with scenarios {
+  set_time_limit(120s)
+  with_tool(() => {
+    // The run under test removes a filed dump and new ones, and files a cited one and a new one.
+    add_crash("core.1", "parse serve main", 1)
+    add_crash("core.2", "parse serve main", 2)
+    expect thin("apply d --budget 2kB").exit_code == 0
+    add_crash("core.3", "parse serve main", 3)
+    add_crash("core.4", "parse serve main", 4)
+    add_crash("db/core.5", "flush main", 5)
+    cite("INC-1,open,core.3\n")
+    options = "d --budget 3kB --incidents incidents.csv"
+
+    exit_code = simulate(() => run_command("apply {options}").exit_code)
+    if exit_code == 0 {
+      power_loss()
+      expect dump_names() == "core.1 core.3 core.5"
+    }
+
+    for name in ["core.1", "core.3", "core.5"] { expect dump_names().contains(name) }
+    for name in ["core.2", "core.4"] {
+      expect dump_names().contains(name) or recorded("removed").contains(name)
+    }
+
+    totals = "5 crashes seen = 3 kept dumps + 2 removal summaries"
+    expect run_command("plan {options}").stdout.contains(totals)
+    finished = run_command("apply {options}")
+    expect finished.exit_code == 0 and finished.stdout.contains(totals)
+    expect recorded("kept") == "core.1 core.3 db/core.5" and recorded("removed") == "core.2 core.4"
+    expect paths().map(path => "{crashes.file_name(path)}").join(" ")
+      == "core.1 core.1.stack core.3 core.3.stack core.5 core.5.stack ledger.jsonl"
+    expect paths().all(path => path.starts_with("failures/"))
+  })
+}
+
+test "a crash that takes a doomed dump's name during a run isn't removed" with scenarios {
+  with_tool(() => {
+    add_outage()
+    operation = each(1..=150)
+    (_, arrival) = sim.pause_at_file_operation(
+      operation,
+      1m,
+      () => thin("apply d --budget 2kB"),
+      _ => {
+        // Nothing can guard the instant between the last look at a dump and its removal, so the new
+        // crash only comes while the dump before it is still there.
+        is_in_time = read_file("d/core.2") is not none
+        if is_in_time { add_crash("core.4", "connect main", 9) }
+        is_in_time
+      },
+    )
+    if operation == 150 { expect arrival == false }  // So no earlier operation was left out.
+    if arrival != true { return }
+    expect thin("apply d --budget 3kB").exit_code == 0
+    expect path_of("core.4").starts_with("failures/003-connect/")
+  })
+}
+
+test "a dump that can't be removed doesn't hold up the others" with scenarios {
+  with_tool(() => {
+    add_outage()
+    add_crash("locked/core.0", "parse serve main", 2)
+    main_host().run_function(() => file_details.chmod("d/locked", 0o555) catch e { panic("{e}") })
+    result = thin("apply d --budget 2kB")
+    expect result.exit_code == 1 and result.stderr.contains("locked/core.0")
+    expect result.stdout.contains("Not finished: 1 dump couldn't be filed or removed.")
+    expect dump_names() == "core.0 core.1 core.5"
   })
 }

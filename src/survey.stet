@@ -16,12 +16,17 @@ pub data Found { crash: Crash, at: Text, stat: io.Stat }
 
 pub data Untouched { path: Text, bytes: Int, reason: Text }
 
+// A move that's cut off by a power loss can leave one file with both its old name and its new one.
+pub data Leftover { old_name: Text, new_name: Text }
+
 pub data Survey {
   failures: List<Failure> = [],
   found: List<Found> = [],          // These are in order of time.
   gone: List<Record> = [],          // Only a summary is left of these.
   ungrouped: List<Untouched> = [],  // These crashes can't be compared with others, so they stay.
   strays: List<Untouched> = [],     // These aren't crashes.
+  leftovers: List<Leftover> = [],
+  folders: List<Text> = [],  // An earlier run may have changed the names in these.
 }
 
 data Ungroupable { reason: Text }
@@ -31,7 +36,10 @@ type Files = Map<Text, io.Stat>
 pub fn take_stock(folder: io.Folder, rules: Rules) -> Survey {
   ledger = ledgers.load(folder)
   var survey = Survey {}
-  files = survey.list_files(folder)
+  var files = survey.list_files(folder, ledger)
+  survey.leftovers = find_leftovers(ledger, files)
+  for leftover in survey.leftovers { _ = files.swap_remove(leftover.old_name) }
+
   var known = Known(ledger.records, path => files.has(path)), arrivals = List<Found>()
   for path, stat in files {
     if path.ends_with(crashes.stack_suffix) { continue }
@@ -61,6 +69,20 @@ pub fn take_stock(folder: io.Folder, rules: Rules) -> Survey {
   survey
 }
 
+fn find_leftovers(ledger: Ledger, files: Files) -> List<Leftover> {
+  var leftovers = List<Leftover>()
+  for record in ledger.records {
+    for suffix in [crashes.stack_suffix, ""] {
+      old_name = "{record.crash.path}{suffix}"
+      stat = files.get(old_name) else continue
+      new_name = "{record.crash.home()}{suffix}"
+      if files.get(new_name) == stat { leftovers.push(Leftover { old_name, new_name }) }
+    }
+  }
+
+  leftovers
+}
+
 fn Survey.group(edit self, ledger: Ledger, take arrivals: List<Found>, rules: Rules) {
   var failures = Failures(ledger.failures, ledger.records.map(record => record.crash))
   for arrival in arrivals.sorted_by(found => found.crash.order()) {
@@ -84,26 +106,29 @@ fn Survey.add_lone_stacks(edit self, files: Files) {
 
 // Returns the regular files. A folder that's closed to this user, as lost+found is, is passed over,
 // unless kept dumps may be in it, since those would then seem to be missing.
-fn Survey.list_files(edit self, folder: io.Folder) -> Files {
+fn Survey.list_files(edit self, folder: io.Folder, ledger: Ledger) -> Files {
   var files = Map<Text, io.Stat>()
   entries = folder.walk("", _ => true, on_failure: (path, e) => {
-    if e.reason is not :denied or path == "" or path.cut('/').0 == crashes.failures_folder {
-      fail e
-    }
+    if e.reason is not :denied or path == "" or is_in_failures(path) { fail e }
 
     @strays.push(Untouched { path, bytes: 0, reason: "the folder can't be read" })
   })
 
+  origins = Set.of(ledger.records.map(record => "{record.crash.path.cut_last('/').0}"))
   for entry in entries {
     match entry.stat.kind {
       :file => if entry.name != ledgers.path { files[entry.name] = entry.stat }
-      :folder => {}
+      :folder => if is_in_failures(entry.name) or origins.has(entry.name) {
+        @folders.push(entry.name)
+      }
       else => @add_stray(entry.name, entry.stat, "it isn't a regular file")
     }
   }
 
   files
 }
+
+fn is_in_failures(path: Str) -> Bool { path.cut('/').0 == crashes.failures_folder }
 
 fn Survey.add_stray(edit self, path: Str, stat: io.Stat, reason: Str) {
   @strays.push(Untouched { path, bytes: stat.size, reason })

@@ -7,12 +7,18 @@ import io
 import ./crashes
 import ./ledgers
 import ./plans { Plan }
-import ./survey { Found }
+import ./survey { Found, Leftover }
 
 // One file that's stuck doesn't hold up the rest. Returns the errors of those that were.
 pub fn carry_out(folder: io.Folder, plan: Plan) -> List<io.Error> {
+  // A run that was killed may have made changes that a power loss could still undo.
+  folder.sync_all(plan.survey.folders + [""])
+
   ledgers.save(folder, plan.ledger())
   var errors = List<io.Error>()
+  for leftover in plan.survey.leftovers {
+    finish_move(folder, leftover) catch e { errors.push(e) }
+  }
 
   // Removals come first, since a full disk has no room for new folders.
   for at, found in plan.survey.found {
@@ -46,6 +52,11 @@ fn file_dump(folder: io.Folder, found: Found) {
   stack = crashes.stack_of(found.at)
   if folder.exists(stack) { folder.rename(stack, crashes.stack_of(home)) }
   folder.rename_new(found.at, home)
+}
+
+fn finish_move(folder: io.Folder, leftover: Leftover) {
+  stat = folder.stat(leftover.old_name) else return
+  if folder.stat(leftover.new_name) == stat { folder.remove(leftover.old_name) }
 }
 
 // A collector doesn't take the lock, and may have written a new crash under the same name.
