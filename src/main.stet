@@ -32,6 +32,13 @@ Options is cli.Cli {
   budget as "--budget SIZE", similarity as "--similarity PERCENT", wrappers as "--wrapper NAME"
 }
 
+claim never uses files except [
+  files.read,
+  io.Folder.lock,
+  io.Folder.open_to_edit,
+  thinning.carry_out,
+]
+
 const failed: u8 = 1
 const over_budget: u8 = 3
 
@@ -57,6 +64,8 @@ fn make_plan(folder: io.Folder, budget: Size, options: Options) -> Plan {
 }
 
 fn preview(dir: Path, options: Options) -> u8 {
+  claim never uses files except [files.read, io.Folder.lock]
+
   budget = read_budget(options)
   folder = io.Folder.open_to_read(dir)
   plan = locked(folder, shared: true, () => make_plan(folder, budget, options))

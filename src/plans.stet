@@ -20,6 +20,27 @@ pub data Plan {
 pub data Cited { incidents_by_id: Map<Text, List<Text>> = Map(), warnings: List<Text> = [] }
 
 pub fn make(take survey: Survey, citations: [Citation], budget: Size) -> Plan {
+  claim identical(result.survey, old survey) and result.fates.size == result.survey.found.size
+
+  // Every failure keeps a dump that's as early as any of its others.
+  claim every lost in result.survey.found {
+    any at in 0..result.fates.size {
+      result.fates[at] != :remove
+        and result.survey.found[at].crash.failure == lost.crash.failure
+        and result.survey.found[at].crash.time <= lost.crash.time
+    }
+  }
+
+  claim every at, found in result.survey.found {
+    if result.cited.incidents_by_id.has(found.crash.id) { result.fates[at] != :remove }
+  }
+
+  // The plan says that it's over the budget exactly when what it keeps is.
+  claim result.kept_bytes
+    == bytes_kept(result.survey.found, result.fates)
+      + result.survey.ungrouped.sum(dump => dump.bytes)
+  claim result.is_over_budget() == (result.kept_bytes > budget)
+
   cited = find_cited(survey, citations)
   dumps = survey.found.map(found => as_dump(found.crash, cited))
   ungrouped_bytes = survey.ungrouped.sum(dump => dump.bytes)
@@ -36,10 +57,33 @@ pub fn make(take survey: Survey, citations: [Citation], budget: Size) -> Plan {
   }
 }
 
+spec fn bytes_kept(found: [Found], fates: [Fate]) -> Int {
+  range_list(0, found.size).sum(at => {
+    if 0 <= at < found.size and at < fates.size and fates[at] != :remove {
+      found[at].crash.dump_bytes + found[at].crash.stack_bytes
+    } else {
+      0
+    }
+  })
+}
+
 pub fn Plan.is_over_budget(self) -> Bool { @required_bytes > @budget }
 
 // Returns the ledger that describes the folder once this plan has been carried out.
 pub fn Plan.ledger(self) -> Ledger {
+  // Each crash has exactly one record, which is a summary unless its dump is kept.
+  claim result.records.size == @survey.found.size + @survey.gone.size
+  claim every at, found in @survey.found {
+    result.records[at].crash == found.crash
+      and at < @fates.size
+      and result.records[at].status == if @fates[at] == :remove { :removed } else { :kept }
+  }
+
+  claim every at, summary in @survey.gone {
+    result.records[@survey.found.size + at].crash == summary.crash
+      and result.records[@survey.found.size + at].status != :kept
+  }
+
   var records = List<Record>()
   for at, found in @survey.found {
     records.push(Record {

@@ -11,6 +11,21 @@ import ./survey { Found, Leftover }
 
 // One file that's stuck doesn't hold up the rest. Returns the errors of those that were.
 pub fn carry_out(folder: io.Folder, plan: Plan) -> List<io.Error> {
+  // A dump is only removed if the plan says so, and once its summary has been saved.
+  claim before remove_dump(_, doomed) {
+    any at in 0..plan.fates.size {
+      at < plan.survey.found.size and plan.survey.found[at] == doomed and plan.fates[at] == :remove
+    }
+  }
+
+  claim before remove_dump(_, doomed) {
+    any ledgers.save(_, saved) returned _ {
+      any record in saved.records { record.crash == doomed.crash and record.status == :removed }
+    }
+  }
+
+  claim never uses io.Folder.remove except [remove_dump, finish_move]
+
   // A run that was killed may have made changes that a power loss could still undo.
   folder.sync_all(plan.survey.folders + [""])
 
