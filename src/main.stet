@@ -18,11 +18,12 @@ type Command =
   | apply(dir: cli.File, Options)  // file the kept dumps, and remove the rest
 
 // Forgetting the incidents would remove their dumps, so the command line has to mention them.
+// The default similarity is just above that of two stacks that differ in the crash site's caller.
 data Options {
   budget: Text,              // disk space for the kept dumps, such as 500GB or 2TiB
   incidents: cli.File?,      // a CSV file with the columns incident, status and dump
   no_incidents: Bool,        // say that no incident cites a dump
-  similarity: Percent = 80,  // how alike two stacks of one failure must be
+  similarity: Percent = 81,  // how alike two stacks of one failure must be
   wrappers: List<Text>,      // another wrapper call to ignore, which may end with *
 } where (incidents is none) == no_incidents, "give either --incidents FILE or --no-incidents"
 

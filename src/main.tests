@@ -121,6 +121,14 @@ test "the options change how stacks are grouped" with scenarios {
   })
 }
 
+test "two callers of one crashing helper are two failures" with scenarios {
+  with_tool(() => {
+    add_crash("a", "lock parse c d e f g h i", 1)
+    add_crash("b", "lock flush c d e f g h i", 2)
+    expect thin("plan d --budget 1G").stdout.contains("002-lock")
+  })
+}
+
 test "a stack can't send control characters to the terminal" with scenarios {
   with_tool(() => {
     add_crash("a\u{1b}c", "parse\u{1b}c", 1, build: "\u{1b}c")

@@ -12,6 +12,7 @@ fn signature(names: Str) -> Signature { names.split(',').map(name => "{name}") }
 
 test "wrappers and unknown frames are stripped" {
   expect cleaned("__GI_raise,abort,??,parse,std::__invoke_impl<int>,main,_start") == "parse,main"
+  expect cleaned("std::vector<int>::_M_range_check,std::vector<int>::at,parse") == "parse"
   expect cleaned("die,parse,main", ["die"]) == "parse,main"
   expect cleaned("?? () from /lib/libc.so.6,?? () from /lib/libz.so.1,unzip") == "libz.so,unzip"
   expect cleaned("write_report,on_segv,<signal handler called>,parse,main") == "parse,main"

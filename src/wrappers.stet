@@ -5,30 +5,27 @@ const common_patterns: List<Text> = [
   // Raising a signal or an exception
   "raise", "gsignal", "abort", "pthread_kill", "__pthread_kill*", "__GI_*", "__assert*",
   "__libc_message*", "__fortify_fail", "__stack_chk_fail", "__chk_fail", "__kernel_vsyscall",
-  "std::terminate", "std::__throw_*", "std::rethrow_exception", "__cxa_throw", "__cxa_rethrow",
-  "__cxxabiv1::*", "__gnu_cxx::__verbose_terminate_handler", "_Unwind_*", "RaiseException",
+  "__cxa_throw", "__cxa_rethrow", "__cxxabiv1::*", "_Unwind_*", "RaiseException",
   "_CxxThrowException", "KiUserExceptionDispatcher",
 
   // Panics, fatal log lines and sanitizers
-  "core::panicking::*", "std::panicking::*", "std::panic::*", "rust_panic*", "rust_begin_unwind",
-  "__rust_*", "std::process::abort", "std::sys::*", "std::sys_common::*",
+  "core::panicking::*", "rust_panic*", "rust_begin_unwind", "__rust_*",
   "core::option::unwrap_failed", "core::option::expect_failed", "core::result::unwrap_failed",
   "runtime.gopanic", "runtime.panic*", "runtime.sigpanic", "runtime.throw", "runtime.fatal*",
   "runtime.raise", "google::LogMessage*", "absl::log_internal::*", "__asan*", "__ubsan*",
   "__sanitizer*", "__interceptor_*",
 
-  // Memory and string routines, which crash on their caller's mistake. Some vary with the CPU.
-  "malloc", "calloc", "realloc", "free", "malloc_printerr", "_int_malloc", "_int_free*",
-  "operator new", "operator new[]", "operator delete", "operator delete[]", "memcpy", "memmove",
-  "memset", "memcmp", "strlen", "strcmp", "strcpy", "__memcpy_*", "__memmove_*", "__memset_*",
-  "__memcmp_*", "__strlen_*", "__strcmp_*", "__strcpy_*",
+  // Standard libraries, which crash on their caller's mistake. Some routines vary with the CPU.
+  "std::*", "__gnu_cxx::*", "java.*", "jdk.*", "sun.reflect.*", "malloc", "calloc", "realloc",
+  "free", "malloc_printerr", "_int_malloc", "_int_free*", "operator new", "operator new[]",
+  "operator delete", "operator delete[]", "memcpy", "memmove", "memset", "memcmp", "strlen",
+  "strcmp", "strcpy", "__memcpy_*", "__memmove_*", "__memset_*", "__memcmp_*", "__strlen_*",
+  "__strcmp_*", "__strcpy_*",
 
   // Starting a program or a thread, and passing a call on
   "_start", "__libc_start*", "start_thread", "clone", "clone3", "__clone*",
-  "execute_native_thread_routine", "BaseThreadInitThunk", "RtlUserThreadStart", "std::rt::*",
-  "runtime.main", "runtime.goexit", "std::__invoke*", "std::_Function_handler::*",
-  "std::function::operator()", "core::ops::function::*", "java.lang.reflect.Method.invoke",
-  "jdk.internal.reflect.*", "sun.reflect.*",
+  "execute_native_thread_routine", "BaseThreadInitThunk", "RtlUserThreadStart", "runtime.main",
+  "runtime.goexit", "core::ops::function::*",
 
   // Unnamed functions of the system's libraries
   "libc.so", "libpthread.so", "libstdc++.so", "libgcc_s.so",
