@@ -55,11 +55,18 @@ fn numbered_call(line: Str) -> (u64, Str)? {
   (number, rest[end..].trim_prefix(":"))
 }
 
-// In a core file, gdb calls the thread that crashed Thread 1, and lists it last.
+// gdb says which thread crashed. If those remarks were cut, it's Thread 1, as in any core file.
 fn crashed_thread(lines: [Str]) -> [Str] {
-  if lines.find_where(line => line.starts_with("Thread 1 (")) is some(at) { return lines[at..] }
+  number = lines.filter_map(crashed_thread_number).last() else 1
+  heading = "Thread {number} ("
+  if lines.find_where(line => line.starts_with(heading)) is some(at) { return lines[at..] }
   if lines.count(is_thread_heading) > 1 { fail Problem.several_threads }
   lines
+}
+
+fn crashed_thread_number(line: Str) -> u64? {
+  prefix = if line.contains(" received signal ") { "Thread " } else { "[Current thread is " }
+  (try line.strip_prefix(prefix)).cut(' ').0.to_u64()
 }
 
 fn is_thread_heading(line: Str) -> Bool {
