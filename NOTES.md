@@ -13,3 +13,17 @@
 4. Every crash seen is either a kept dump or one removal summary, even if a run is cut off.
 5. A noisy failure can't crowd out a rare one.
 6. A preview changes nothing.
+
+## Other rules
+- `apply` makes its own plan, so it differs from an earlier preview if dumps or incidents have changed since. Runs on one folder wait for each other.
+- A crash never changes its failure once it's in the ledger. `--wrapper` and `--similarity` only affect new crashes, and a stack that's been seen before joins the same failure again.
+- Of two dumps from the same moment, the one whose first path sorts first is the earlier. Days are in UTC.
+- Between failures with as many kept dumps, the rarer picks first. Between equally varied dumps, a less-kept build wins, then machine, then day, and then the earlier dump. A sample may be removed by a later run.
+- Only the crashed thread's calls count, and only those below a signal handler. A stack file with several threads is only understood if it's gdb's.
+- Crashes that can't be grouped count as seen and kept, and toward the budget. They aren't in the ledger, so mending a stack file gets its crash grouped.
+- A citation keeps the dumps of that file name whose paths end most like it, and all of them if they tie. A cell may list several dumps. An incident is open if any of its rows says so.
+- A crash is identified by its dump's first path, size and modification time, and its stack file. If a removed one is delivered again unchanged, it counts as a dump again and not as a summary. A second copy of a kept one is left alone and not counted.
+- If something else takes a kept dump away, the plan warns, and the crash counts as a summary marked `missing`. Its failure then keeps the earliest dump that's left.
+- `apply` saves the ledger before it removes anything, so on a completely full disk it fails until there's room for that, about 300 bytes a crash.
+- A damaged ledger stops both commands. A dump that can't be moved or removed is reported, and the rest go ahead.
+- Symbolic links inside the folder are never followed, moved or removed.
