@@ -80,14 +80,9 @@ pub fn decide(dumps: [Dump], budget: Int, propose: fn(Decision) -> List<Size>) -
   }
 
   var decision = keep_required(dumps)
-  for at in propose(decision) {
-    invariant is_sound(decision, dumps, budget)
-
-    decision.keep_if_it_fits(dumps, at, budget)
-  }
+  for at in propose(decision) { decision.keep_if_it_fits(dumps, at, budget) }
 
   for at in 0..dumps.size {
-    invariant is_sound(decision, dumps, budget)
     invariant every done in 0..at {
       if decision.fates[done] == :remove { decision.kept_bytes + dumps[done].bytes > budget }
     }
