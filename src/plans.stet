@@ -41,6 +41,22 @@ pub fn make(take survey: Survey, citations: [Citation], budget: Size) -> Plan {
       + result.survey.ungrouped.sum(dump => dump.bytes)
   claim result.is_over_budget() == (result.kept_bytes > budget)
 
+  // Over the budget, only cited and earliest dumps stay.
+  claim every at, found in result.survey.found {
+    if result.is_over_budget() and result.fates[at] != :remove {
+      result.cited.incidents_by_id.has(found.crash.id) or every other in result.survey.found {
+        other.crash.failure != found.crash.failure or found.crash.time <= other.crash.time
+      }
+    }
+  }
+
+  // Nothing is removed that there was room for.
+  claim every at, found in result.survey.found {
+    if result.fates[at] == :remove {
+      result.kept_bytes + found.crash.dump_bytes + found.crash.stack_bytes > budget
+    }
+  }
+
   cited = find_cited(survey, citations)
   dumps = survey.found.map(found => as_dump(found.crash, cited))
   ungrouped_bytes = survey.ungrouped.sum(dump => dump.bytes)

@@ -11,6 +11,8 @@ import ./survey { Found, Leftover }
 
 // One file that's stuck doesn't hold up the rest. Returns the errors of those that were.
 pub fn carry_out(folder: io.Folder, plan: Plan) -> List<io.Error> {
+  claim before ledgers.save(_, saved) { saved == plan.ledger() }
+
   // A dump is only removed if the plan says so, and once its summary has been saved.
   claim before remove_dump(_, doomed) {
     any at in 0..plan.fates.size {
