@@ -2,7 +2,6 @@
 //
 // The failure with the fewest kept dumps always picks next, so a noisy one gets no more turns than
 // a rare one. In its turn, a failure picks the dump that's least like those that it has.
-import arrays
 import time
 import ./retention { Decision, Dump }
 
@@ -84,6 +83,8 @@ fn Pool.pick(edit self, room: Int) -> Candidate? {
 // Lower is better. What counts most is how many of its build, machine and day are already among
 // the kept dumps, and then how often each of those is.
 fn Pool.sameness(self, candidate: Candidate) -> (Int, Int, Int, Int) {
-  [build, machine, day] = arrays.map(candidate.traits, number => @uses[number])
+  build = @uses[candidate.traits[0]]
+  machine = @uses[candidate.traits[1]]
+  day = @uses[candidate.traits[2]]
   (build.sign() + machine.sign() + day.sign(), build, machine, day)
 }
