@@ -129,6 +129,66 @@ test "two callers of one crashing helper are two failures" with scenarios {
   })
 }
 
+// Numbers the calls, and gives each an address.
+fn backtrace(calls: Str) -> Text {
+  var text = ""
+  for depth, call in calls.lines() {
+    text.add("#{depth}  0x{(0x555555555100 + 0x53 * depth).hex(16)} in {call}\n")
+  }
+
+  text
+}
+
+const gdb_callers = """
+  dispatch () at app.cc:10
+  run_task () at app.cc:11
+  worker_loop () at app.cc:12
+  main () at app.cc:13
+  """
+
+// Plans two crashes, with room for either dump but not for both.
+fn plan_pair(first: Str, second: Str) -> CommandResult {
+  var budget = 0
+  for index, calls in [first, second] {
+    stack = "time: 2027-01-05T0{index + 1}:00:00Z\n{calls}"
+    write_file("d/core.{index + 1}", "dump\n")
+    write_file("d/core.{index + 1}.stack", stack)
+    budget = max(budget, "dump\n".size + stack.size)
+  }
+
+  thin("plan d --budget {budget}B")
+}
+
+fn failures_in(result: CommandResult) -> Text {
+  headings = result.stdout.lines().filter_map(line => line.strip_prefix("failures/"))
+  headings.map(heading => heading.cut('/').0).join(" ")
+}
+
+const gdb_snprintf = """
+  __strlen_evex () at strlen-evex.S:79
+  __vfprintf_internal (s=0x7fffffffe280, format=0x555555556008 "x %s y") at vfprintf-process-arg.c:397
+  __vsnprintf_internal (maxlen=<optimized out>) at vsnprintf.c:114
+  __GI___snprintf (s=<optimized out>) at snprintf.c:31
+  """
+
+test "two bugs that crash inside the system's library both keep their dumps" with scenarios {
+  without_sources =
+    ["??", "vfprintf", "vsnprintf", "snprintf"].map(name => "{name} () from /lib64/libc.so.6")
+  heap_check = [
+    "__GI_raise", "__GI_abort", "__libc_message", "malloc_printerr", "unlink_chunk",
+    "malloc_consolidate", "_int_malloc", "__GI___libc_malloc",
+  ].map(name => "{name} ()")
+  top = each("{gdb_snprintf}", without_sources.join("\n"), heap_check.join("\n"))
+  with_tool(() => {
+    result = plan_pair(
+      backtrace("{top}\nparse_header () at app.cc:9\n{gdb_callers}"),
+      backtrace("{top}\nflush_cache () at app.cc:9\n{gdb_callers}"),
+    )
+    expect failures_in(result) == "001-parse_header 002-flush_cache"
+    expect result.exit_code == 3 and result.stdout.contains("Remove 0 dumps")
+  })
+}
+
 test "a stack can't send control characters to the terminal" with scenarios {
   with_tool(() => {
     add_crash("a\u{1b}c", "parse\u{1b}c", 1, build: "\u{1b}c")
