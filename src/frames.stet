@@ -2,12 +2,13 @@
 // addresses, offsets, arguments, source positions and the compiler's suffixes.
 
 pub type Frame =
-  | function(Text)
+  | function(name: Text, library: Text?)
   | library(Text)  // The function has no name, but its library is known.
   | unknown
 
 const digits = ascii_set("0123456789")
 const hex_digits = ascii_set("0123456789abcdefABCDEF")
+const library_bounds = ascii_set(" \t()[]!`")
 const module_marks = ascii_set("!`")
 const operator_symbols = ascii_set("<>=!+-*/%&|^~[]")
 
@@ -18,8 +19,9 @@ const copy_suffixes: List<Text> = [".isra.", ".constprop.", ".part.", ".llvm.", 
 pub fn parse(line: Str) -> Frame {
   call = without_module(without_address(line.trim())).replace("(anonymous namespace)::", "")
   name = without_suffixes(name_words(before_arguments(call)).join(" "))
-  if name is not "" | "??" | "???" | "n/a" | "<unknown>" { return :function(name) }
-  if library_in(call) is some(library) { :library(library) } else { :unknown }
+  library = library_in(line)
+  if name is not "" | "??" | "???" | "n/a" | "<unknown>" { return :function(name, library) }
+  if library is some(known) { :library(known) } else { :unknown }
 }
 
 fn is_address(word: Str) -> Bool {
@@ -126,9 +128,19 @@ fn without_hex_numbers(name: Str) -> Text {
   kept
 }
 
-// Finds "libz.so" in "?? () from /usr/lib/libz.so.1" or "n/a (libz.so.1 + 0x2f)".
-fn library_in(call: Str) -> Text? {
-  (before, some(_)) = call.cut_text(".so") else return none
-  start = before.bytes.find_last_where(byte => byte is '/' | '(' | ' ') else -1
-  "{before[start + 1..]}.so"
+// Finds "libz.so" in "?? () from /usr/lib/libz.so.1", "n/a (libz.so.1 + 0x2f)" or
+// "libz.so!inflate".
+fn library_in(line: Str) -> Text? {
+  if not line.contains(".so") { return none }
+
+  // An argument or a folder may be named like a library too.
+  unquoted = line.cut('"').0 + (line.cut_last('"').1 else "")
+  for word in unquoted.split_in(library_bounds) {
+    file = word.cut_last('/').1 else word
+    (name, some(ending)) = file.cut_last_text(".so") else continue
+    version = ending.cut('+').0.trim_prefix(".")
+    if not word.has('=') and (version.is_empty() or version[0].is_digit()) { return "{name}.so" }
+  }
+
+  none
 }

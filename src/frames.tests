@@ -1,5 +1,5 @@
 fn name_in(line: Str) -> Text {
-  :function(name) = parse(line) else return "(no function)"
+  :function(name, _) = parse(line) else return "(no function)"
   name
 }
 
@@ -47,6 +47,19 @@ test "a frame without a name" {
   expect parse("0x00007f31 n/a (libz.so.1 + 0x2f)") == :library("libz.so")
   expect parse(each("0x00007f31 in ?? ()", "0x00007f31", "0x4f  (/bin/server+0x41b)", ""))
     == :unknown
+}
+
+test "only the file that a call is in counts as its library" {
+  expect parse("/lib/libz.so.1(+0x2f) [0x7f31]") == :library("libz.so")
+  expect parse("libz.so`load(path=\"libc.so.6\") at a.c:3") == :function("load", "libz.so")
+  expect parse("0x4f  (/opt/my.software/server+0x41b)") == :unknown
+  line = each(
+    `load (error=0x1 "no symbol from /lib/libc.so.6 (x)") at a.c:3`,
+    "load (path=/lib/libc.so.6)",
+    "load () at libc.socket.c:3",
+    "load () at /src/libc.so.6/a.c:3",
+  )
+  expect parse(line) == :function("load", none)
 }
 
 table Piece | text: Str {

@@ -16,9 +16,9 @@ const runaway_repeats = 3
 pub fn of(calls: [Frame], extra_wrappers: [Text]) -> Signature? {
   var names = List<Str>(), has_function = false
   for call in below_signal_handler(calls) {
-    :function(name) | :library(name) = call else continue
-    if wrappers.is_wrapper(name, extra_wrappers) { continue }
-    if call is :function(_) { has_function = true }
+    :function(name, _) | :library(name) = call else continue
+    if wrappers.is_wrapper(call, extra_wrappers) { continue }
+    if call is :function(_, _) { has_function = true }
     names.push(name)
   }
 
@@ -28,7 +28,7 @@ pub fn of(calls: [Frame], extra_wrappers: [Text]) -> Signature? {
 // The calls above a signal are the crash reporter's, which are the same for every crash.
 fn below_signal_handler(calls: [Frame]) -> [Frame] {
   signal = calls.find_where(call => {
-    call is :function(name) and name is "<signal handler called>" | "__restore_rt" | "_sigtramp"
+    call is :function(name, _) and name is "<signal handler called>" | "__restore_rt" | "_sigtramp"
   })
 
   if signal is some(at) { calls[at + 1..] } else { calls }

@@ -53,8 +53,8 @@ test "calls near the crash weigh most" {
 type Name = a | b | c | d
 
 test "similarity is symmetric, and full for equal stacks" (first: List<Name>, second: List<Name>) {
-  a = of(first.map(name => Frame.function(name.name)), []) else return
-  b = of(second.map(name => Frame.function(name.name)), []) else return
+  a = of(first.map(name => Frame.function(name.name, none)), []) else return
+  b = of(second.map(name => Frame.function(name.name, none)), []) else return
   expect similarity(a, b) == similarity(b, a)
   expect similarity(a, a) == 100
 }

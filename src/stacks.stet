@@ -121,7 +121,7 @@ fn without_marker(line: Str) -> Str {
 
 // Several words only name a function if its arguments follow directly, as in "void run(int)".
 fn is_prose(frame: Frame, line: Str) -> Bool {
-  :function(name) = frame else return false
+  :function(name, _) = frame else return false
   (before, some(last_word)) = name.cut_last(' ') else return false
   if before.starts_with("<") or before.ends_with("operator") { return false }
   not line.contains("{last_word}(") and not line.contains("{last_word}<")
