@@ -164,6 +164,11 @@ fn failures_in(result: CommandResult) -> Text {
   headings.map(heading => heading.cut('/').0).join(" ")
 }
 
+fn removals_in(result: CommandResult) -> Text {
+  rows = result.stdout.lines().filter(line => line.starts_with("  remove "))
+  rows.filter_map(row => row.cut_last(' ').1).join(" ")
+}
+
 const gdb_snprintf = """
   __strlen_evex () at strlen-evex.S:79
   __vfprintf_internal (s=0x7fffffffe280, format=0x555555556008 "x %s y") at vfprintf-process-arg.c:397
@@ -186,6 +191,57 @@ test "two bugs that crash inside the system's library both keep their dumps" wit
     )
     expect failures_in(result) == "001-parse_header 002-flush_cache"
     expect result.exit_code == 3 and result.stdout.contains("Remove 0 dumps")
+  })
+}
+
+const sanitizer_callers = """
+  dispatch() src/app.cc:10
+  run_task() src/app.cc:11
+  worker_loop() src/app.cc:12
+  main src/app.cc:13
+  """
+
+test "a return type doesn't hide a wrapper" with scenarios {
+  fill = """
+    __gnu_cxx::__enable_if<std::__is_scalar<int>::__value, void>::__type std::__fill_a1<int*, int>(int*, int*, int const&) bits/stl_algobase.h:922
+    void std::__fill_a<int*, int>(int*, int*, int const&) bits/stl_algobase.h:968
+    void std::fill<int*, int>(int*, int*, int const&) bits/stl_algobase.h:998
+    """
+  with_tool(() => {
+    result = plan_pair(
+      backtrace("{fill}\nparse_header() src/app.cc:9\n{sanitizer_callers}"),
+      backtrace("{fill}\nflush_cache() src/app.cc:9\n{sanitizer_callers}"),
+    )
+    expect failures_in(result) == "001-parse_header 002-flush_cache" and result.exit_code == 3
+  })
+}
+
+test "a return type doesn't make a call a wrapper" with scenarios {
+  with_tool(() => {
+    result = plan_pair(
+      backtrace("std::string render<Page>(Page const&) src/page.h:4\n{sanitizer_callers}"),
+      backtrace("std::string encode<Page>(Page const&) src/page.h:4\n{sanitizer_callers}"),
+    )
+    expect failures_in(result) == "001-render 002-encode" and result.exit_code == 3
+    expect result.stdout.contains("  in render < dispatch < run_task < worker_loop < main\n")
+    expect failures_in(thin("plan d --budget 1G --wrapper render")) == "001-dispatch 002-encode"
+  })
+}
+
+test "one bug is one failure, whichever tool printed it" with scenarios {
+  decode = """
+    __sanitizer::internal_strlen(char const*) sanitizer_libc.cpp:167
+    printf_common interceptors_format.inc:551
+    __interceptor_snprintf interceptors.inc:1736
+    unsigned long const* decode<int>(char const*) src/codec.h:4
+    """
+  with_tool(() => {
+    result = plan_pair(
+      backtrace("{gdb_snprintf}\ndecode<int> (text=0x10) at codec.h:4\n{gdb_callers}"),
+      backtrace("{decode}\n{sanitizer_callers}"),
+    )
+    expect failures_in(result) == "001-decode" and result.exit_code == 0
+    expect removals_in(result) == "core.2"
   })
 }
 
