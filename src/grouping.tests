@@ -96,3 +96,79 @@ test "a crash's failure is its own function's, however many wrappers lie above i
   ]
   expect failures_of(stacks, min_similarity) == "001-parse 002-_flush 001-parse 002-_flush"
 }
+
+// Most of these are as gdb or AddressSanitizer printed them.
+table Base   | text: Str {
+  void       | "void"
+  words      | "unsigned long long"
+  reserved   | "__int128"
+  qualified  | "const struct Page"
+  standard   | "std::string"
+  nested     | "std::map<int, std::pair<char const*, int> >::iterator"
+  callback   | "std::function<void (int)>"
+  anonymous  | "(anonymous namespace)::Page"
+  tagged     | "Page[abi:cxx11]"
+  member     | "int Page::*"
+  vector     | "float __vector(4)"
+  negated    | "std::enable_if<!is_page<int>, void>::type"
+  greater    | "std::enable_if<((3)>(1)), int>::type"
+  less       | "std::enable_if<(3)<(5), int>::type"
+  at_least   | "std::enable_if<(sizeof (int))>=(4), int>::type"
+  spaced     | "std::enable_if<3 < 5, int>::type"
+  small      | "std::enable_if<Rank<int>::value<(5), int>::type"
+  shifted    | "std::array<int, (1)<<(3)>"
+  deduced    | "decltype(auto)"
+  expression | `decltype (({parm#1}.get)()<{parm#2})`
+  lambda     | `Page::draw(int) const::{lambda(int, char)#1}`
+}
+
+table Modifier | text: Str {
+  constant     | " const"
+  pointer      | "*"
+  spaced       | " *"
+  reference    | "&"
+}
+
+// A pointer to a function or to an array is written around the call.
+table Layout | before: Str     | after: Str {
+  plain      | " "             | ""
+  pointer    | " *"            | ""
+  function   | " (*"           | ")(int)"
+  array      | " (&"           | ") [3]"
+  method     | " (Page::*"     | ")() const"
+  nested     | " (* const& (*" | ")(int))(char)"
+}
+
+table Function | printed: Str                                 | named: Str {
+  plain        | "parse(char const*, int)"                    | "parse"
+  template     | "render<Page>(Page const&)"                  | "render"
+  method       | "Page<int, char>::at<int>(int) const"        | "Page::at"
+  keyword      | "from<int>(int)"                             | "from"
+  tagged       | "title[abi:cxx11]<int>()"                    | "title[abi:cxx11]"
+  anonymous    | "(anonymous namespace)::flush<int>(int)"     | "flush"
+  lambda       | `run<int>(int)::{lambda()#1}::operator()()`  | "run"
+  call         | "Key::operator()<int>(int)"                  | "Key::operator()"
+  shift        | "operator<< <int>(Log&, int)"                | "operator<<"
+  unequal      | "Key::operator!=(int)"                       | "Key::operator!="
+  allocate     | "Key::operator new<int>(unsigned long, int)" | "Key::operator new"
+  convert      | "Key::operator unsigned long() const"        | "Key::operator unsigned long"
+  java         | "app.Page.draw(Page.java:3)"                 | "app.Page.draw"
+  rust         | "<Page as Drop>::drop"                       | "<Page as Drop>::drop"
+  instance     | "-[Store flush:]"                            | "-[Store flush:]"
+  category     | "+[Store(Disk) open:mode:]"                  | "+[Store(Disk) open:mode:]"
+}
+
+test "a return type never changes a crash's failure" (
+  tool: Tool,
+  base: Base,
+  modifiers: List<Modifier>,
+  layout: Layout,
+  function: Function,
+) {
+  before = base.text + modifiers.map(modifier => modifier.text).join("") + layout.before
+  bare = [Call { name: "std::fill<int*, int>(int*, int)" }, Call { name: function.printed }]
+  typed = bare.map(call => Call { name: "{before}{call.name}{layout.after}" })
+  grouped = group([print(tool, bare), print(tool, typed)], 100)
+  expect grouped.failures.map(failure => failure.calls.join(" < ")) == [function.named]
+  expect grouped.found.size == 2
+}
