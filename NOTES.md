@@ -5,6 +5,7 @@
 - **What does a dump look like?** The spec gives no format. Here any file is a dump if its calls are listed beside it, in a file with `.stack` added to its name.
 - **What if the dumps that must stay exceed the budget?** The plan says so, and `apply` still removes every other dump, since that comes closest to the budget. It could refuse instead.
 - **What does the budget count?** Kept dumps and their stack files. The summaries and unrelated files aren't counted.
+- **Is `Page render` a call?** In a plain list it can't be told from a remark such as `double free`. So there a call with a return type needs `(` or `<` directly after its name, as the tools print it. Otherwise its crash is kept in place.
 
 ## Rules that must always hold
 1. Every failure keeps its earliest dump.
@@ -19,6 +20,7 @@
 - A crash never changes its failure once it's in the ledger. `--wrapper` and `--similarity` only affect new crashes, and a stack that's been seen before joins the same failure again.
 - Of two dumps from the same moment, the one whose first path sorts first is the earlier. Days are in UTC.
 - Between failures with as many kept dumps, the rarer picks first. Between equally varied dumps, a less-kept build wins, then machine, then day, and then the earlier dump. A sample may be removed by a later run.
+- A call's name has no return type, in the plan, in a folder's name or for `--wrapper`. Names such as `operator new`, `Key::operator bool`, `<Page as Drop>::drop` and `-[Store flush:]` stay whole.
 - Only the crashed thread's calls count, and only those below a signal handler. A stack file with several threads is only understood if it's gdb's.
 - Crashes that can't be grouped count as seen and kept, and toward the budget. They aren't in the ledger, so mending a stack file gets its crash grouped.
 - A citation keeps the dumps of that file name whose paths end most like it, and all of them if they tie. A cell may list several dumps. An incident is open if any of its rows says so.

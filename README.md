@@ -38,7 +38,7 @@ It exits with 0 on success, 1 if something couldn't be read or changed, 2 for a 
 **The incidents** are a CSV file with the columns `incident`, `status` and `dump`. Any status but `closed` or `resolved` is open. Cite a dump by its file name, its path or the id that the plan shows. The plan warns of a citation that matches nothing.
 
 ## How it chooses
-Addresses, arguments and [wrapper calls](src/wrappers.stet) are stripped, and recursion is folded. A crash then joins the failure that crashed in the same function and whose innermost eight calls are most like its own, if they're alike enough.
+Addresses, return types, arguments and [wrapper calls](src/wrappers.stet) are stripped, and recursion is folded. A crash then joins the failure that crashed in the same function and whose innermost eight calls are most like its own, if they're alike enough.
 
 The wrappers include each call whose line says that it's in `libc.so`, of any version, and each name that begins with `__` or `_IO_`, even if it's your program's own. No rule can know your own helpers, so two bugs that both end in `die < check_failed` can share a failure until you give those to `--wrapper`.
 

@@ -1,5 +1,7 @@
 // Reads one line of a call stack, and strips what varies between two crashes at the same place:
-// addresses, offsets, arguments, source positions and the compiler's suffixes.
+// addresses, offsets, return types, arguments, source positions and the compiler's suffixes.
+import ./brackets
+import ./return_types
 
 pub type Frame =
   | function(name: Text, library: Text?)
@@ -9,6 +11,7 @@ pub type Frame =
 const digits = ascii_set("0123456789")
 const hex_digits = ascii_set("0123456789abcdefABCDEF")
 const library_bounds = ascii_set(" \t()[]!`")
+const argument_starts = ascii_set("<(")
 const module_marks = ascii_set("!`")
 const operator_symbols = ascii_set("<>=!+-*/%&|^~[]")
 
@@ -17,11 +20,19 @@ const copy_suffixes: List<Text> = [".isra.", ".constprop.", ".part.", ".llvm.", 
 
 // Reads a frame whose number has already been taken off.
 pub fn parse(line: Str) -> Frame {
-  call = without_module(without_address(line.trim())).replace("(anonymous namespace)::", "")
-  name = without_suffixes(name_words(before_arguments(call)).join(" "))
+  name = without_suffixes(name_words(return_types.strip(call_in(line))).join(" "))
   library = library_in(line)
   if name is not "" | "??" | "???" | "n/a" | "<unknown>" { return :function(name, library) }
   if library is some(known) { :library(known) } else { :unknown }
+}
+
+pub fn has_return_type(line: Str) -> Bool {
+  call = call_in(line)
+  return_types.strip(call) != call
+}
+
+fn call_in(line: Str) -> Text {
+  without_module(without_address(line.trim())).replace("(anonymous namespace)::", "")
 }
 
 fn is_address(word: Str) -> Bool {
@@ -37,13 +48,17 @@ fn without_address(line: Str) -> Str {
 
 // Takes the function out of "app!f", "app`f" or glibc's "./app(f+0x1a) [0x400b2c]".
 fn without_module(call: Str) -> Str {
-  (first, _) = call.cut(' ')
-  if first.cut('(') is (_, some(inside)) and inside.contains("+0x") and call.ends_with("]") {
+  if call.cut('(') is (file, some(inside))
+      and not file.has(' ')
+      and inside.cut_last_text("[0x") is (function, some(_))
+      and function.contains("+0x")
+      and function.trim_end().ends_with(")") {
     return inside
   }
 
-  if first.contains("operator!") { return call }
-  if first.find_in(module_marks) is some(at) { call[at + 1..] } else { call }
+  first = call.cut(' ').0.cut_in(argument_starts).0
+  at = first.find_in(module_marks) else return call
+  if first[..=at].ends_with("operator!") { call } else { call[at + 1..] }
 }
 
 // Returns the text before the argument list, with template arguments left out.
@@ -56,15 +71,17 @@ fn before_arguments(call: Str) -> Text {
     } else if name.ends_with("operator") and operator_symbols.has(call[at]) {
       end = call.skip(at, operator_symbols)
     } else if call[at] == '<' {
-      end = end_of_brackets(call, at, '<', '>')
+      end = brackets.end(call, at)
 
       // Brackets at the start are a part of the name, as in Rust's <Page as Drop>::drop.
       if at > 0 { at = end }
-    } else if call[at] == '{' {
-      end = end_of_brackets(call, at, '{', '}')
+    } else if call[at] == '{' or call[at] == '[' and at == 1 {
+      end = brackets.end(call, at)
+    } else if call[at] == ')' {
+      break
     } else if call[at] == '(' {
       if not name.ends_with(".") { break }
-      end = end_of_brackets(call, at, '(', ')')  // This is a receiver, as in Go's db.(*Tx).Commit.
+      end = brackets.end(call, at)  // This is a receiver, as in Go's db.(*Tx).Commit.
     }
 
     name.extend(call.bytes[at..end])
@@ -74,22 +91,16 @@ fn before_arguments(call: Str) -> Text {
   name.utf8_lossy()
 }
 
-fn end_of_brackets(text: [u8], start: Size, opening: u8, closing: u8) -> Size {
-  var depth = 0
-  for at in start..text.size {
-    if text[at] == opening { depth += 1 }
-    if text[at] == closing and not text[..at].ends_with("-") { depth -= 1 }
-    if depth == 0 { return at + 1 }
-  }
-
-  text.size
-}
-
 // A name may have several words, as "operator new" does. It ends where the position begins.
-fn name_words(text: Str) -> List<Text> {
+fn name_words(call: Str) -> List<Text> {
   var words = List<Text>()
-  for word in text.words() {
-    if word is "at" | "from" | "in" or is_position(word) { break }
+  for word in before_arguments(call).words() {
+    if word is "at" | "from" | "in" {
+      // A function may have one of these names too, as in "from<int>(int)".
+      if not words.is_empty() or call.cut(' ').0 == word { break }
+    }
+
+    if is_position(word) and not return_types.is_bracketed_name(word) { break }
     words.push(word)
   }
 

@@ -42,6 +42,38 @@ test "names keep their punctuation" {
   expect name_in("größe (n=1)") == "größe"
 }
 
+test "a name of several words stays whole" {
+  name = each(
+    "operator new",
+    "operator delete[]",
+    "Key::operator bool",
+    "Key::operator char const*",
+    "<Page as Drop>::drop",
+    "-[Store flush:]",
+    "<signal handler called>",
+    "non-virtual thunk to Page::draw",
+  )
+  expect name_in("{name}{each("", "()", " (this=0x1) at a.cc:3", " src/a.cc:3", " + 26")}") == name
+}
+
+test "a return type is told from the name, and the name from what follows it" {
+  before = each("", "void ", "char*", "const Page & ", "std::vector<int> ")
+  after = each(
+    "",
+    "(3)",
+    "+0x1a",
+    " (operator=43)",
+    " (void(*)(int))",
+    " (&page)",
+    " vector:88",
+    " my-app/a.c:3",
+  )
+  expect name_in("{before}parse{after}") == "parse"
+
+  // A file that has no ":" and line stays in the name, and mustn't take its place.
+  expect name_in("{before}parse app.c{each("", "(88)", " (app+0x1a)")}") == "parse app.c"
+}
+
 test "a frame without a name" {
   expect parse("0x00007f31 in ?? () from /usr/lib/libz.so.1") == :library("libz.so")
   expect parse("0x00007f31 n/a (libz.so.1 + 0x2f)") == :library("libz.so")
@@ -76,6 +108,10 @@ table Piece | text: Str {
   colon     | ":"
   slash     | "/"
   library   | ".so"
+  scope     | "::"
+  star      | "*"
+  square    | "["
+  decltype  | "decltype"
 }
 
 test "any line can be read, and no name is empty" (pieces: List<Piece>, other: Text) {

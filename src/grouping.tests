@@ -105,6 +105,7 @@ table Base   | text: Str {
   qualified  | "const struct Page"
   standard   | "std::string"
   nested     | "std::map<int, std::pair<char const*, int> >::iterator"
+  value      | "std::optional<toml::value<int> >"
   callback   | "std::function<void (int)>"
   anonymous  | "(anonymous namespace)::Page"
   tagged     | "Page[abi:cxx11]"

@@ -4,6 +4,7 @@
 // and get the only dump of one of them removed.
 import time
 import ./frames { Frame }
+import ./return_types
 
 pub data Stack { build: Text = "", machine: Text = "", time: Moment? = none, calls: List<Frame> }
 
@@ -104,8 +105,9 @@ fn plain_calls(lines: [Str]) -> List<Frame> {
       fail Problem.not_a_call(index + 1)
     }
 
-    frame = frames.parse(without_marker(line))
-    if is_prose(frame, line) { fail Problem.not_a_call(index + 1) }
+    call = without_marker(line)
+    frame = frames.parse(call)
+    if is_prose(frame, call) { fail Problem.not_a_call(index + 1) }
     calls.push(frame)
   }
 
@@ -122,7 +124,14 @@ fn without_marker(line: Str) -> Str {
 // Several words only name a function if its arguments follow directly, as in "void run(int)".
 fn is_prose(frame: Frame, line: Str) -> Bool {
   :function(name, _) = frame else return false
-  (before, some(last_word)) = name.cut_last(' ') else return false
-  if before.starts_with("<") or before.ends_with("operator") { return false }
-  not line.contains("{last_word}(") and not line.contains("{last_word}<")
+  if name.starts_with("<") or return_types.is_bracketed_name(name) { return false }
+  (before, after) = name.cut_last(' ')
+  if after is none and not frames.has_return_type(line) { return false }
+  if after is not none and before.ends_with("operator") { return false }
+
+  // Only the name's last part is sure to be on the line, since template arguments were stripped.
+  last_word = after else before
+  ending = last_word.cut_last_text("::").1 else last_word
+  if ending.starts_with("operator<") { return false }  // It has a space, as in "operator< <int>".
+  not line.contains("{ending}(") and not line.contains("{ending}<")
 }

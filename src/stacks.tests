@@ -22,10 +22,11 @@ test "headers say where and when it crashed" {
 test "plain lists" {
   expect names("parse\nhttp::serve\nmain\n") == "parse http::serve main"
   expect names("0x4f10 parse+0x1a\n0x4f80\n0x4fa0 main+0x2\n") == "parse ? main"
-  expect names("Backtrace:\n 0: parse\n 1. void serve<int>(int)\n 2 main")
-    == "parse void serve main"
+  expect names("Backtrace:\n 0: parse\n 1. void serve<int>(int)\n 2 main") == "parse serve main"
   expect names("java.lang.Error: no\n\tat a.B.run(B.java:3)\n\tat a.B.main(B.java:9)")
     == "a.B.run a.B.main"
+  expect names("int Page<int>::at<int>(int)\nLog& operator<< <int>(Log&, int)\n-[Store flush:]")
+    == "Page::at operator<< -[Store flush:]"
   expect names("") == ""
 }
 
@@ -58,6 +59,9 @@ test "only the thread that crashed is read" {
 }
 
 test "text that isn't a list of calls is refused" {
+  expect parse(
+    each("double free", "Segmentation fault (core dumped)", "ask the operator")
+  ) fails Problem.not_a_call(1)
   expect parse("build: 1\ncould not unwind the stack") fails Problem.not_a_call(2)
   expect parse(
     "Traceback (most recent call last):\n  File \"a.py\", line 3, in f\n    g()"
