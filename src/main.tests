@@ -245,6 +245,45 @@ test "one bug is one failure, whichever tool printed it" with scenarios {
   })
 }
 
+test "a program without symbols keeps every dump" with scenarios {
+  callers = """
+    #1  0x0000000000401300 in ?? ()
+    #2  0x00007ffff7f81a44 in uv_run () from /lib64/libuv.so.1
+    #3  0x0000000000402000 in ?? ()
+    """
+  with_tool(() => {
+    result = plan_pair(
+      "#0  0x0000000000401234 in ?? ()\n{callers}\n",
+      "#0  0x0000000000409999 in ?? ()\n{callers}\n",
+    )
+    expect result.exit_code == 3
+    expect result.stdout == """
+      Kept in place, since they can't be grouped:
+        187 B  core.1: its crash site has no name
+        187 B  core.2: its crash site has no name
+
+      2 crashes seen = 2 kept dumps + 0 removal summaries
+      Keep 374 B of a 187 B budget. Remove 0 dumps, 0 B.
+      OVER BUDGET by 187 B: the dumps that must stay take 374 B by themselves.
+      This is a preview. Nothing was changed.
+
+      """
+  })
+}
+
+test "a null call and nameless callers are passed over" with scenarios {
+  null_call = "#0  0x0000000000000000 in ?? ()"
+  callers = "#2  0x0000000000401300 in ?? ()\n#3  0x0000000000402000 in main () at app.cc:12\n"
+  with_tool(() => {
+    result = plan_pair(
+      "{null_call}\n#1  0x0000000000401234 in parse_header () at app.cc:9\n{callers}",
+      "{null_call}\n#1  0x0000000000401250 in parse_header () at app.cc:9\n{callers}",
+    )
+    expect failures_in(result) == "001-parse_header" and result.exit_code == 0
+    expect removals_in(result) == "core.2"
+  })
+}
+
 test "a stack can't send control characters to the terminal" with scenarios {
   with_tool(() => {
     add_crash("a\u{1b}c", "parse\u{1b}c", 1, build: "\u{1b}c")
