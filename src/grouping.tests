@@ -173,3 +173,53 @@ test "a return type never changes a crash's failure" (
   expect grouped.failures.map(failure => failure.calls.join(" < ")) == [function.named]
   expect grouped.found.size == 2
 }
+
+// A frame without a name or a library, as each tool prints it.
+table Nameless     | line: Str {
+  gdb              | "ADDRESS in ?? ()"
+  lldb             | "ADDRESS app`___lldb_unnamed_symbol42 + 26"
+  bare             | "ADDRESS"
+  sanitizer        | "ADDRESS  (/opt/my.software/app+0x1a)"
+  unmapped         | "ADDRESS  (<unknown module>)"
+  thread_sanitizer | "ADDRESS <null> <null> (app+0x1a)"
+  systemd          | "ADDRESS n/a (app + 0x1a)"
+  glibc            | "./app(+0x1a) [ADDRESS]"
+  glibc_fixed      | "./app() [ADDRESS]"
+  glibc_short      | "app[ADDRESS]"
+}
+
+type Step = wrapper(Listed) | null_call(Nameless) | nameless(Nameless) | library | function(Word)
+
+fn Step.line(self) -> Text {
+  match self {
+    :wrapper(listed) => listed.name
+    :null_call(form) => form.line.replace("ADDRESS", "0x00000000")
+    :nameless(form) => form.line.replace("ADDRESS", "0x00401000")
+    :library => "?? () from /lib/libz.so.1"
+    :function(word) => "{word.text} () from /lib/libuv.so.1"
+  }
+}
+
+test "a crash is only grouped if its site has a name or a library" (
+  steps: List<Step>,
+  is_numbered: Bool,
+) {
+  var stack = ""
+  for depth, step in steps {
+    stack.add(if is_numbered { "#{depth} {step.line()}\n" } else { "{step.line()}\n" })
+  }
+
+  site = steps.first_where(step => step is not :wrapper(_) | :null_call(_))
+  expected = match site {
+    some(:function(word)) => word.text
+    _ if not steps.any(step => step is :function(_)) =>
+      "its stack names no function apart from wrappers"
+    some(:library) => "libz.so"
+    else => "its crash site has no name"
+  }
+
+  grouped = group([stack], 0)
+  outcomes =
+    grouped.found.map(found => found.crash.calls[0]) + grouped.ungrouped.map(dump => dump.reason)
+  expect outcomes == [expected]
+}
