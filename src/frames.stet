@@ -6,12 +6,14 @@ import ./return_types
 pub type Frame =
   | function(name: Text, library: Text?)
   | library(Text)  // The function has no name, but its library is known.
+  | null_call      // This has no name and is at address zero, so its caller is at fault.
   | unknown
 
 const digits = ascii_set("0123456789")
 const hex_digits = ascii_set("0123456789abcdefABCDEF")
 const library_bounds = ascii_set(" \t()[]!`")
 const argument_starts = ascii_set("<(")
+const call_marks = ascii_set(" (:!`")
 const module_marks = ascii_set("!`")
 const operator_symbols = ascii_set("<>=!+-*/%&|^~[]")
 
@@ -22,8 +24,26 @@ const copy_suffixes: List<Text> = [".isra.", ".constprop.", ".part.", ".llvm.", 
 pub fn parse(line: Str) -> Frame {
   name = without_suffixes(name_words(return_types.strip(call_in(line))).join(" "))
   library = library_in(line)
-  if name is not "" | "??" | "???" | "n/a" | "<unknown>" { return :function(name, library) }
-  if library is some(known) { :library(known) } else { :unknown }
+  if not is_placeholder(name) { return :function(name, library) }
+  if library is some(known) { return :library(known) }
+  if is_at_zero(line) { :null_call } else { :unknown }
+}
+
+fn is_placeholder(name: Str) -> Bool {
+  name is "" | "??" | "???" | "n/a" | "<unknown>" | "<null>"
+    or name.starts_with("___lldb_unnamed_symbol")
+}
+
+// The address comes first, except in glibc's "./app() [0x400b2c]".
+fn is_at_zero(line: Str) -> Bool {
+  first = line.trim().cut(' ').0
+  address = if is_address(first) { first } else { line.cut_last_text("[0x").1 else return false }
+  address.trim_prefix("0x").trim_suffix("]").parse_digits(16) == 0
+}
+
+// Tests for a source file and line, such as "app.go:88".
+pub fn has_source_line(line: Str) -> Bool {
+  line.words().any(word => is_source_line(word.trim_suffix(")")))
 }
 
 pub fn has_return_type(line: Str) -> Bool {
@@ -48,6 +68,7 @@ fn without_address(line: Str) -> Str {
 
 // Takes the function out of "app!f", "app`f" or glibc's "./app(f+0x1a) [0x400b2c]".
 fn without_module(call: Str) -> Str {
+  if is_only_a_module(call) { return "" }
   if call.cut('(') is (file, some(inside))
       and not file.has(' ')
       and inside.cut_last_text("[0x") is (function, some(_))
@@ -59,6 +80,13 @@ fn without_module(call: Str) -> Str {
   first = call.cut(' ').0.cut_in(argument_starts).0
   at = first.find_in(module_marks) else return call
   if first[..=at].ends_with("operator!") { call } else { call[at + 1..] }
+}
+
+// If glibc has no name, it prints "./app() [0x400b2c]" or "./app[0x400b2c]".
+fn is_only_a_module(call: Str) -> Bool {
+  (before, some(_)) = call.cut_text("[0x") else return false
+  file = before.trim_end().strip_suffix("()") else before
+  file.find_in(call_marks) is none and not file.contains("+0x")
 }
 
 // Returns the text before the argument list, with template arguments left out.
@@ -108,7 +136,10 @@ fn name_words(call: Str) -> List<Text> {
 }
 
 fn is_position(word: Str) -> Bool {
-  if word[0] is '/' | '[' | '+' or is_address(word) { return true }
+  word[0] is '/' | '[' | '+' or is_address(word) or is_source_line(word)
+}
+
+fn is_source_line(word: Str) -> Bool {
   word.cut_last(':') is (_, some(line)) and line.size > 0 and line.skip(0, digits) == line.size
 }
 

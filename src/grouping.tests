@@ -188,15 +188,16 @@ table Nameless     | line: Str {
   glibc_short      | "app[ADDRESS]"
 }
 
-type Step = wrapper(Listed) | null_call(Nameless) | nameless(Nameless) | library | function(Word)
+type Step = wrapper(Listed) | null_call(Nameless) | nameless(Nameless) | library | function
 
-fn Step.line(self) -> Text {
+// Each function has its own name, since runaway recursion would move the crash site.
+fn Step.line(self, depth: Int) -> Text {
   match self {
     :wrapper(listed) => listed.name
     :null_call(form) => form.line.replace("ADDRESS", "0x00000000")
     :nameless(form) => form.line.replace("ADDRESS", "0x00401000")
     :library => "?? () from /lib/libz.so.1"
-    :function(word) => "{word.text} () from /lib/libuv.so.1"
+    :function => "uv_{depth} () from /lib/libuv.so.1"
   }
 }
 
@@ -206,15 +207,15 @@ test "a crash is only grouped if its site has a name or a library" (
 ) {
   var stack = ""
   for depth, step in steps {
-    stack.add(if is_numbered { "#{depth} {step.line()}\n" } else { "{step.line()}\n" })
+    stack.add(if is_numbered { "#{depth} {step.line(depth)}\n" } else { "{step.line(depth)}\n" })
   }
 
-  site = steps.first_where(step => step is not :wrapper(_) | :null_call(_))
+  site = steps.find_where(step => step is not :wrapper(_) | :null_call(_))
   expected = match site {
-    some(:function(word)) => word.text
-    _ if not steps.any(step => step is :function(_)) =>
+    some(depth) if steps[depth] is :function => "uv_{depth}"
+    _ if not steps.any(step => step is :function) =>
       "its stack names no function apart from wrappers"
-    some(:library) => "libz.so"
+    some(depth) if steps[depth] is :library => "libz.so"
     else => "its crash site has no name"
   }
 

@@ -12,17 +12,28 @@ const max_calls = 8
 // A cycle of calls that repeats this often at the top of a stack is taken for runaway recursion.
 const runaway_repeats = 3
 
-// Returns none if no named function is left to tell this crash from others.
-pub fn of(calls: [Frame], extra_wrappers: [Text]) -> Signature? {
-  var names = List<Str>(), has_function = false
+// These are the reasons why a stack can't tell its bug from others.
+pub table Problem | reason: Str {
+  no_function     | "its stack names no function apart from wrappers"
+  nameless_site   | "its crash site has no name"
+}
+
+pub fn of(calls: [Frame], extra_wrappers: [Text]) -> Signature {
+  var names = List<Str>(), has_function = false, is_site_nameless = false
   for call in below_signal_handler(calls) {
-    :function(name, _) | :library(name) = call else continue
     if wrappers.is_wrapper(call, extra_wrappers) { continue }
+    match call {
+      :function(name, _) | :library(name) => names.push(name)
+      :unknown => if names.is_empty() { is_site_nameless = true }
+      :null_call => {}
+    }
+
     if call is :function(_, _) { has_function = true }
-    names.push(name)
   }
 
-  if has_function { Signature.of(fold_recursion(names)) } else { none }
+  if not has_function { fail Problem.no_function }
+  if is_site_nameless { fail Problem.nameless_site }
+  fold_recursion(names)
 }
 
 // The calls above a signal are the crash reporter's, which are the same for every crash.

@@ -1,8 +1,8 @@
 import ./frames
 
 // Takes calls with commas between them.
-fn cleaned(calls: Str, extra_wrappers: [Text] = []) -> Text? {
-  signature = try of(calls.split(',').map(call => frames.parse(call)), extra_wrappers)
+fn cleaned(calls: Str, extra_wrappers: [Text] = []) -> Text {
+  signature = of(calls.split(',').map(call => frames.parse(call)), extra_wrappers)
   signature.join(",")
 }
 
@@ -11,7 +11,7 @@ fn score(a: Str, b: Str) -> Int { similarity(signature(a), signature(b)) }
 fn signature(names: Str) -> Signature { names.split(',').map(name => "{name}") }
 
 test "wrappers and unknown frames are stripped" {
-  expect cleaned("__GI_raise,abort,??,parse,std::__invoke_impl<int>,main,_start") == "parse,main"
+  expect cleaned("__GI_raise,abort,parse,??,std::__invoke_impl<int>,main,_start") == "parse,main"
   expect cleaned("std::vector<int>::_M_range_check,std::vector<int>::at,parse") == "parse"
   expect cleaned("die,parse,main", ["die"]) == "parse,main"
   expect cleaned("?? () from /lib/libc.so.6,?? () from /lib/libz.so.1,unzip") == "libz.so,unzip"
@@ -19,7 +19,16 @@ test "wrappers and unknown frames are stripped" {
 }
 
 test "a stack with no function of its own has no signature" {
-  expect cleaned(each("", "??", "raise,abort,??,_start", "?? () from /lib/libz.so.1")) is none
+  expect cleaned(
+    each("", "??", "raise,abort,??,_start", "?? () from /lib/libz.so.1")
+  ) fails Problem.no_function
+}
+
+test "a nameless crash site isn't passed over" {
+  expect cleaned("__GI_raise,abort,??,parse,main") fails Problem.nameless_site
+  expect cleaned("die,??,main", ["die"]) fails Problem.nameless_site
+  expect cleaned("on_segv,<signal handler called>,0x0,??,main") fails Problem.nameless_site
+  expect cleaned("??,<signal handler called>,0x0,parse,main") == "parse,main"
 }
 
 test "the depth of a recursion doesn't matter" {
@@ -53,8 +62,8 @@ test "calls near the crash weigh most" {
 type Name = a | b | c | d
 
 test "similarity is symmetric, and full for equal stacks" (first: List<Name>, second: List<Name>) {
-  a = of(first.map(name => Frame.function(name.name, none)), []) else return
-  b = of(second.map(name => Frame.function(name.name, none)), []) else return
+  a = of(first.map(name => Frame.function(name.name, none)), []) catch :no_function { return }
+  b = of(second.map(name => Frame.function(name.name, none)), []) catch :no_function { return }
   expect similarity(a, b) == similarity(b, a)
   expect similarity(a, a) == 100
 }

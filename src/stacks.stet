@@ -107,11 +107,18 @@ fn plain_calls(lines: [Str]) -> List<Frame> {
 
     call = without_marker(line)
     frame = frames.parse(call)
+    if frame is :unknown and index > 0 and is_position_of(lines[index - 1], call) { continue }
     if is_prose(frame, call) { fail Problem.not_a_call(index + 1) }
     calls.push(frame)
   }
 
   calls
+}
+
+// Go and Rust give a call's position on the next line, which isn't a nameless frame.
+fn is_position_of(call: Str, line: Str) -> Bool {
+  starts_with_file = line.starts_with("/") or frames.has_source_line(line.cut(' ').0)
+  starts_with_file and frames.has_source_line(line) and not frames.has_source_line(call)
 }
 
 // Takes off the "at " or the "3: " that may come before a call.

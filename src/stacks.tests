@@ -30,6 +30,18 @@ test "plain lists" {
   expect names("") == ""
 }
 
+test "a call's position on its own line isn't a frame" {
+  expect names("runtime.throw(0x1)\n\t/go/panic.go:88 +0x5d\nmain.parse()\n\t/my app/a.go:3 +0x1")
+    == "runtime.throw main.parse"
+  expect names(
+    "0: rust_begin_unwind\n   at /rustc/panicking.rs:645:5\n1: app::parse\n   at ./a.rs:3:5"
+  ) == "rust_begin_unwind app::parse"
+
+  // These are calls without names.
+  expect names("at /a.js:1:2\nat __awaiter (/a.js:3:4)\nat /a.js:5:6") == "? __awaiter ?"
+  expect names("abort\n?? () at a.c:3\nraise\n/opt/app(+0x1a) [0x400b2c]") == "abort ? raise ?"
+}
+
 test "gdb's remarks and repeated first frame are skipped" {
   text = """
     [New LWP 4121]

@@ -142,8 +142,10 @@ fn read_stack(folder: io.Folder, dump: Str) -> List<u8>? {
 fn read_crash(dump: Sighting, contents: List<u8>?, rules: Rules) -> Crash {
   text = contents else fail Ungroupable { reason: "its stack file can't be read" }
   stack = stacks.parse(text.utf8_lossy()) catch problem { fail Ungroupable { reason: "{problem}" } }
-  calls = signatures.of(stack.calls, rules.extra_wrappers)
-    else fail Ungroupable { reason: "its stack names no function apart from wrappers" }
+  calls = signatures.of(stack.calls, rules.extra_wrappers) catch problem {
+    fail Ungroupable { reason: problem.reason }
+  }
+
   crashed = stack.time else dump.modified.moment()
   if not (time.min_millis <= crashed.ms() <= time.max_millis) {
     fail Ungroupable { reason: "its time is outside the years 0 to 9999" }

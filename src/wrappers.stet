@@ -35,7 +35,7 @@ pub fn is_wrapper(call: Frame, extra_patterns: [Text]) -> Bool {
   match call {
     :function(_, some(library)) | :library(library) if is_libc(library) => true
     :function(name, _) | :library(name) => is_listed(name, extra_patterns)
-    :unknown => false
+    :null_call | :unknown => false
   }
 }
 
