@@ -14,10 +14,15 @@
 4. Every crash seen is either a kept dump or one removal summary, even if a run is cut off.
 5. A noisy failure can't crowd out a rare one.
 6. A preview changes nothing.
+7. Runaway recursion aside, new crashes in two different functions never share a failure, however many wrappers lie above them.
+8. Printing a call with or without its return type never changes its crash's failure.
+9. A dump whose crash site has neither a name nor a library is never removed, unless an old ledger already groups it.
 
 ## Other rules
 - `apply` makes its own plan, so it differs from an earlier preview if dumps or incidents have changed since. Runs on one folder wait for each other.
-- A crash never changes its failure once it's in the ledger. `--wrapper` and `--similarity` only affect new crashes, and a stack that's been seen before joins the same failure again.
+- A crash never changes its failure once it's in the ledger, even if an older version grouped it. `--wrapper` and `--similarity` only affect new crashes, and one whose stripped calls are the same as an earlier crash's joins that one's failure.
+- Similarity compares a crash's innermost eight calls, once wrappers and repeats are gone, with those of the crash that began the failure. The crash site weighs 8, its caller 7, and so on down to 1. The percentage is the weight of the calls that are in both stacks, at any depth, out of the weight of all their calls, rounded down. Both sums cover both stacks. Different crash sites never match, even at 0.
+- So if two stacks of eight calls differ only in the crash site's caller, they're 80% alike, which the default of 81 keeps apart. If they differ only in the third call it's 83%, and in the eighth 97%. Short stacks score lower: with four calls, a different caller gives 73%.
 - Of two dumps from the same moment, the one whose first path sorts first is the earlier. Days are in UTC.
 - Between failures with as many kept dumps, the rarer picks first. Between equally varied dumps, a less-kept build wins, then machine, then day, and then the earlier dump. A sample may be removed by a later run.
 - A call's name has no return type, in the plan, in a folder's name or for `--wrapper`. Names such as `operator new`, `Key::operator bool`, `<Page as Drop>::drop` and `-[Store flush:]` stay whole.

@@ -410,6 +410,32 @@ test "a kept dump that's taken away is still counted, and can come back" with sc
   })
 }
 
+test "an old ledger's crashes keep their failures, and new ones follow today's rules"
+    with scenarios {
+  with_tool(() => {
+    // These were grouped when nameless sites were skipped, and "__*" wasn't a wrapper.
+    stacks = ["?? uv_run", "__vfprintf parse"]
+    old_failures = [("001-uv_run", `["uv_run"]`), ("002-__vfprintf", `["__vfprintf","parse"]`)]
+    var ledger = ""
+    for id, (folder, calls) in old_failures {
+      ledger.add("""
+        \{"type":"failure","folder":"{folder}","calls":{calls}}
+        \{"type":"kept","id":"{id}","path":"old","time":"2027-01-01T03:00:00.000Z","build":"","machine":"","failure":"{folder}","calls":{calls},"dump_bytes":7,"stack_bytes":2,"modified":"5"}
+
+        """)
+      add_crash("failures/{folder}/2027-01-01-{id}/old", stacks[id], 1)
+      add_crash("core.{id}", stacks[id], 2)
+    }
+
+    old_paths = paths().filter(path => path.starts_with("failures/"))
+    write_file("d/failures/ledger.jsonl", ledger)
+    result = thin("apply d --budget 0B")
+    expect failures_in(result) == "001-uv_run 002-__vfprintf 003-parse" and result.exit_code == 3
+    expect result.stdout.contains("core.0: its crash site has no name") and paths().has("core.0")
+    expect old_paths.all(path => paths().has(path)) and recorded("kept") == "core.1 old old"
+  })
+}
+
 test "a damaged ledger stops everything" with scenarios {
   with_tool(() => {
     add_outage()

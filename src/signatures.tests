@@ -57,6 +57,8 @@ test "calls near the crash weigh most" {
   expect score("a,b,c,d", "a,b,c,x") == 80
   expect score("a,b,c,d", "a,x,b,c,d") == 87
   expect score("a,b,c,d", "a,x,y,z") == 30
+  eight = "a,b,c,d,e,f,g,h"
+  expect ["b", "c", "h"].map(call => score(eight, eight.replace(call, "x"))) == [80, 83, 97]
 }
 
 type Name = a | b | c | d
