@@ -53,6 +53,8 @@ These are proved for any set of crashes, once they've been found and grouped:
 - `apply` only sets about removing a dump if the plan says so and its summary has been saved.
 - `plan` changes no file.
 
-These are only tested: reading stacks, grouping, the sample's fairness and variety, the printed report, the ledger's format, which files are moved and deleted for a dump, and recognizing a crash again in a later run. Simulations cover kills, power losses, disk errors and two runs at once. test/outage.py audits the built program on 3,000 dumps.
+It's also proved that a stack is refused for grouping if its crash site was read as having neither a name nor a library. That its dump then stays in place is only tested.
+
+These are only tested too: reading stacks, the rest of grouping, the sample's fairness and variety, the printed report, the ledger's format, which files are moved and deleted for a dump, and recognizing a crash again in a later run. Generated stacks, in several tools' formats, cover wrappers, return types and nameless frames. Simulations cover kills, power losses, disk errors and two runs at once. test/outage.py audits the built program on 3,000 dumps.
 
 Just before a dump is moved or removed, it's checked not to have changed since it was planned.

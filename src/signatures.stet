@@ -19,8 +19,28 @@ pub table Problem | reason: Str {
 }
 
 pub fn of(calls: [Frame], extra_wrappers: [Text]) -> Signature {
+  // A nameless frame is only passed over if the crash site is further in.
+  claim if succeeds {
+    every at, call in below_signal_handler(calls) {
+      if call is :unknown {
+        any inner in 0..at {
+          can_be_site(below_signal_handler(calls)[inner], extra_wrappers)
+        }
+      }
+    }
+  }
+
   var names = List<Str>(), has_function = false, is_site_nameless = false
-  for call in below_signal_handler(calls) {
+  crashed = below_signal_handler(calls)
+  for depth, call in crashed {
+    invariant names.is_empty()
+      or any inner in 0..depth { can_be_site(crashed[inner], extra_wrappers) }
+    invariant is_site_nameless or every at in 0..depth {
+      if crashed[at] is :unknown {
+        any inner in 0..at { can_be_site(crashed[inner], extra_wrappers) }
+      }
+    }
+
     if wrappers.is_wrapper(call, extra_wrappers) { continue }
     match call {
       :function(name, _) | :library(name) => names.push(name)
@@ -34,6 +54,10 @@ pub fn of(calls: [Frame], extra_wrappers: [Text]) -> Signature {
   if not has_function { fail Problem.no_function }
   if is_site_nameless { fail Problem.nameless_site }
   fold_recursion(names)
+}
+
+spec fn can_be_site(call: Frame, extra_wrappers: [Text]) -> Bool {
+  call is :function(_, _) | :library(_) and not wrappers.is_wrapper(call, extra_wrappers)
 }
 
 // The calls above a signal are the crash reporter's, which are the same for every crash.
