@@ -104,7 +104,7 @@ fn before_arguments(call: Str) -> Text {
       // Brackets at the start are a part of the name, as in Rust's <Page as Drop>::drop.
       if at > 0 { at = end }
     } else if call[at] == '{' or call[at] == '[' and at == 1 {
-      end = brackets.end(call, at)
+      end = brackets.end(call, at)  // These may hold parentheses, as -[Store(Disk) flush:] does.
     } else if call[at] == ')' {
       break
     } else if call[at] == '(' {

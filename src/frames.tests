@@ -69,6 +69,8 @@ test "a return type is told from the name, and the name from what follows it" {
     " my-app/a.c:3",
   )
   expect name_in("{before}parse{after}") == "parse"
+  expect name_in("{before}parse.isra.0 {each("()", "(size=3)")} at a.c:3") == "parse"
+  expect name_in("{before}title[abi:cxx11]<int> a.cc:3") == "title[abi:cxx11]"
 
   // A file that has no ":" and line stays in the name, and mustn't take its place.
   expect name_in("{before}parse app.c{each("", "(88)", " (app+0x1a)")}") == "parse app.c"

@@ -2,6 +2,7 @@
 import ./brackets
 
 const identifier = ascii_set_where(c => c is 'a'..='z' | 'A'..='Z' | '0'..='9' | '_' | '$')
+const opening_brackets = ascii_set(`<[{(`)
 const gap_marks = ascii_set(" *&(")
 
 // Returns the call from its function's name on. That's the word that has the arguments, or else the
@@ -85,6 +86,9 @@ fn starts_with_pointer(text: Str) -> Bool {
 
 // Tests for the start of a position, such as "app.c", "src/app.c:88" or "vector:88".
 fn is_file(word: Str, after: Str) -> Bool {
-  plain = word.cut('<').0
-  plain.has('.') or plain.replace("::", "").has(':') or after.get(0) is some('/' | '\\' | '-')
+  has_gdb_arguments = after.starts_with(" ()") or after.starts_with(" (") and after.has('=')
+  if has_gdb_arguments { return false }
+  plain = word.cut_in(opening_brackets).0
+  has_line = plain.cut_last(':').1?.get(0) is some('0'..='9')
+  has_line or plain.has('.') or after.get(0) is some('/' | '\\' | '-')
 }
