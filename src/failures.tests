@@ -1,3 +1,6 @@
+import random
+import system { FileTime }
+
 fn calls(names: Str) -> Signature { names.split(' ').map(name => "{name}") }
 
 fn folders(stacks: [Str], min_similarity: Percent = 80) -> Text {
@@ -28,4 +31,73 @@ test "a folder's name is short and plain" {
   expect folder_name(7, "http::Parser::operator()") == "007-http-Parser-operator"
   expect folder_name(1234, "../é") == "1234"
   expect folder_name(1, "x".repeat(500)).size == 64
+}
+
+fn member(calls: Signature, failure: Str) -> Crash {
+  Crash {
+    id: "",
+    path: "core",
+    time: Moment.epoch(),
+    build: "",
+    machine: "",
+    failure,
+    calls,
+    dump_bytes: 0,
+    stack_bytes: 0,
+    modified: FileTime.from_seconds(0),
+  }
+}
+
+// This follows NOTES.md's words, and shares no code with the real grouping.
+type Model { founders: List<Signature> = [], placed: List<(Signature, Size)> = [] }
+
+fn model_similarity(a: Signature, b: Signature) -> Int {
+  var in_both = 0, in_all = 0
+  for (stack, other) in [(a, b), (b, a)] {
+    for depth, call in stack {
+      in_all += 8 - depth
+      if other.has(call) { in_both += 8 - depth }
+    }
+  }
+
+  100 * in_both / in_all
+}
+
+// Returns the failure's position.
+fn Model.place(edit self, stack: Signature, min_similarity: Int) -> Size {
+  if @placed.first_where(earlier => earlier.0 == stack) is some(earlier) { return earlier.1 }
+  var chosen = @founders.size, to_beat = min_similarity - 1
+  for at, founder in @founders {
+    if founder[0] == stack[0] and model_similarity(stack, founder) > to_beat {
+      chosen = at
+      to_beat = model_similarity(stack, founder)
+    }
+  }
+
+  if chosen == @founders.size { @founders.push(stack) }
+  @placed.push((stack, chosen))
+  chosen
+}
+
+// With so few names, a stack often has several failures to choose from, and some of those tie.
+fn random_stack(edit rng: random.Rng) -> Signature {
+  var callers: List<Text> = ["c", "d", "e", "f", "g", "h", "i", "j", "k", "l"]
+  rng.shuffle(edit callers)
+  calls(if rng.below(4) == 0 { "a" } else { "b" }) + callers[..rng.below(8)]
+}
+
+test "crashes are grouped as by a plain model, over runs with different similarities" (seed: u64) {
+  var rng = random.new(seed), model = Model {}, known = List<Failure>(), members = List<Crash>()
+  for _ in 0..4 {
+    var failures = Failures(known, members)
+    min_similarity: Percent = rng.below(101)
+    for _ in 0..15 {
+      stack = random_stack(edit rng)
+      folder = failures.place(stack, min_similarity)
+      expect folder == "{(model.place(stack, min_similarity) + 1).zero_pad(3)}-{stack[0]}"
+      members.push(member(stack, folder))
+    }
+
+    known = failures.all
+  }
 }
