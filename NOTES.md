@@ -22,7 +22,8 @@
 
 ## Other rules
 - `apply` makes its own plan, so it differs from an earlier preview if dumps or incidents have changed since. Runs on one folder wait for each other.
-- A crash never changes its failure once it's in the ledger, even if an older version grouped it. `--wrapper` and `--similarity` only affect new crashes, and one whose stripped calls are the same as an earlier crash's joins that one's failure.
+- A crash never changes its failure once it's in the ledger, even if an older version grouped it. `--wrapper` and `--similarity` only affect new crashes, and one whose stripped calls are the same as an earlier crash's joins that one's failure, unless the ledger has that one under another crash site.
+- A new failure's number is one more than the count of failures, or higher if its folder's name would otherwise be taken.
 - Similarity compares a crash's innermost eight calls, once wrappers and repeats are gone, with those of the crash that began the failure. The crash site weighs 8, its caller 7, and so on down to 1. The percentage is the weight of the calls that are in both stacks, at any depth, out of the weight of all their calls, rounded down. Both sums cover both stacks. Different crash sites never match, even at 0.
 - So if two stacks of eight calls differ only in the crash site's caller, they're 80% alike, which the default of 81 keeps apart. If they differ only in the third call it's 83%, and in the eighth 97%. Short stacks score lower: with four calls, a different caller gives 73%.
 - Of two dumps from the same moment, the one whose first path sorts first is the earlier. Days are in UTC.

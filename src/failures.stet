@@ -10,7 +10,8 @@ pub data Failure { folder: Text, calls: Signature }
 pub type Failures {
   pub readonly all: List<Failure> = [],
   positions_by_site: Map<Text, List<Size>> = Map(),
-  folders_by_calls: Map<List<Text>, Text> = Map(),
+  positions_by_folder: Map<Text, Size> = Map(),
+  positions_by_calls: Map<List<Text>, Size> = Map(),
 }
 
 const max_site_bytes = 60
@@ -18,36 +19,46 @@ const max_site_bytes = 60
 // Starts from what earlier runs decided, so that no crash ever changes its failure.
 pub fn Failures.new(known: [Failure] = [], members: [Crash] = []) -> Failures {
   var failures = Failures {}
-  for failure in known { failures.add(failure) }
-  for crash in members { failures.folders_by_calls[crash.calls] = crash.failure }
+  for failure in known { _ = failures.add(failure) }
+  for crash in members {
+    // Someone may have edited the ledger, and new crashes mustn't follow one to another site.
+    at = failures.positions_by_folder.get(crash.failure) else continue
+    if failures.all[at].calls[0] == crash.calls[0] { failures.positions_by_calls[crash.calls] = at }
+  }
+
   failures
 }
 
 // Returns the folder of the most similar failure, or of a new one if none is similar enough.
 pub fn Failures.place(edit self, calls: Signature, min_similarity: Percent) -> Text {
   // Equal stacks stay together, even if a closer failure has turned up in between.
-  if @folders_by_calls.get(calls) is some(known) { return known }
+  if @positions_by_calls.get(calls) is some(known) { return @all[known].folder }
 
-  folder = @closest(calls, min_similarity) else @start_failure(calls)
-  @folders_by_calls[calls] = folder
-  folder
+  at = @closest(calls, min_similarity) else @add(Failure { folder: @free_folder(calls[0]), calls })
+  @positions_by_calls[calls] = at
+  @all[at].folder
 }
 
-fn Failures.closest(self, calls: Signature, min_similarity: Percent) -> Text? {
+fn Failures.closest(self, calls: Signature, min_similarity: Percent) -> Size? {
   positions = try @positions_by_site.get(calls[0])
-  best = @all[try positions.min_by(at => -signatures.similarity(calls, @all[at].calls))]
-  if signatures.similarity(calls, best.calls) >= min_similarity { best.folder } else { none }
+  best = try positions.min_by(at => -signatures.similarity(calls, @all[at].calls))
+  if signatures.similarity(calls, @all[best].calls) >= min_similarity { best } else { none }
 }
 
-fn Failures.start_failure(edit self, calls: Signature) -> Text {
-  folder = folder_name(@all.size + 1, calls[0])
-  @add(Failure { folder, calls })
-  folder
+// The next number may be in use, if someone has cut a failure from the ledger.
+fn Failures.free_folder(self, site: Str) -> Text {
+  var number = @all.size + 1
+  while @positions_by_folder.has(folder_name(number, site)) { number += 1 }
+  folder_name(number, site)
 }
 
-fn Failures.add(edit self, take failure: Failure) {
-  @positions_by_site.get_or_insert(failure.calls[0], []).push(@all.size)
+// Returns the failure's position.
+fn Failures.add(edit self, take failure: Failure) -> Size {
+  at = @all.size
+  @positions_by_site.get_or_insert(failure.calls[0], []).push(at)
+  @positions_by_folder[failure.folder] = at
   @all.push(failure)
+  at
 }
 
 // The number makes the name unique. The rest is safe to use in a path and in a shell.

@@ -48,6 +48,17 @@ fn member(calls: Signature, failure: Str) -> Crash {
   }
 }
 
+test "a new failure gets a folder of its own after one was cut from the ledger" {
+  var failures = Failures([Failure { folder: "002-Key-operator", calls: ["Key::operator+"] }])
+  expect failures.place(["Key::operator-"], 80) == "003-Key-operator"
+  expect failures.place(["Key::operator*"], 80) == "004-Key-operator"
+}
+
+test "a new crash doesn't follow one that the ledger has under another crash site" {
+  var failures = Failures([Failure { folder: "001-a", calls: ["a"] }], [member(["b"], "001-a")])
+  expect failures.place(["b"], 80) == "002-b"
+}
+
 // This follows NOTES.md's words, and shares no code with the real grouping.
 type Model { founders: List<Signature> = [], placed: List<(Signature, Size)> = [] }
 
