@@ -22,7 +22,19 @@ Line is Json {
 
 pub data Damaged { line_number: Int, reason: Text }
 
+pub spec fn have_own_ids(records: [Record]) -> Bool {
+  every later in 0..records.size {
+    every earlier in 0..later { records[earlier].crash.id != records[later].crash.id }
+  }
+}
+
+pub spec fn Ledger.has_no_repeats(self) -> Bool {
+  failures.have_own_folders(@failures) and have_own_ids(@records)
+}
+
 pub fn load(folder: io.Folder) -> Ledger {
+  claim if succeeds { result.has_no_repeats() }
+
   contents = folder.read(path) catch io.Error { reason: :missing, .. } { return Ledger {} }
   decode(contents)
 }
@@ -50,8 +62,14 @@ fn encode(ledger: Ledger) -> Text {
 }
 
 fn decode(contents: [u8]) -> Ledger {
+  claim if succeeds { result.has_no_repeats() }
+
   var ledger = Ledger {}, folders = Set<Text>(), ids = Set<Text>(), line_number = 0
   for text in contents.split('\n') {
+    invariant ledger.has_no_repeats()
+    invariant every failure in ledger.failures { folders.has(failure.folder) }
+    invariant every record in ledger.records { ids.has(record.crash.id) }
+
     line_number += 1
     if text.is_empty() { continue }
     line = json.decode_saved<Line>(text) catch e { fail Damaged { line_number, reason: "{e}" } }

@@ -95,6 +95,9 @@ fn runaway_cycle(names: [Str]) -> [Str] {
 // Says how much of the two stacks is shared. A call weighs more the nearer it is to the crash.
 // Stacks that crashed in different functions share nothing.
 pub fn similarity(a: Signature, b: Signature) -> Percent {
+  claim never panics
+  claim if a[0] != b[0] { result == 0 }
+
   if a[0] != b[0] { return 0 }
   shared = weight(a, name => b.has(name)) + weight(b, name => a.has(name))
   100 * shared / (weight(a, _ => true) + weight(b, _ => true))

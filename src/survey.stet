@@ -84,6 +84,8 @@ fn find_leftovers(ledger: Ledger, files: Files) -> List<Leftover> {
 }
 
 fn Survey.group(edit self, ledger: Ledger, take arrivals: List<Found>, rules: Rules) {
+  proved require ledger.has_no_repeats()
+
   var failures = Failures(ledger.failures, ledger.records.map(record => record.crash))
   for arrival in arrivals.sorted_by(found => found.crash.order()) {
     failure = failures.place(arrival.crash.calls, rules.min_similarity)
