@@ -30,9 +30,29 @@ pub fn of(calls: [Frame], extra_wrappers: [Text]) -> Signature {
     }
   }
 
+  // A stack is accepted exactly when it has a function of its own, and its crash site is known.
+  claim succeeds
+    == (has_own_function(below_signal_handler(calls), extra_wrappers)
+      and crash_site(below_signal_handler(calls), extra_wrappers) is not some(:unknown))
+
+  // Runaway recursion aside, the signature begins with the crash site.
+  claim if succeeds and not is_runaway(own_names(below_signal_handler(calls), extra_wrappers)) {
+    crash_site(below_signal_handler(calls), extra_wrappers)
+        is some(:function(name, _) | :library(name))
+      and result[0] == name
+  }
+
   var names = List<Str>(), has_function = false, is_site_nameless = false
   crashed = below_signal_handler(calls)
   for depth, call in crashed {
+    invariant names == own_names(crashed[..depth], extra_wrappers)
+    invariant has_function == has_own_function(crashed[..depth], extra_wrappers)
+    invariant match crash_site(crashed[..depth], extra_wrappers) {
+      some(:function(name, _) | :library(name)) => not is_site_nameless and names.first() == name
+      some(_) => is_site_nameless
+      none => not is_site_nameless and names.is_empty()
+    }
+
     invariant names.is_empty()
       or any inner in 0..depth { can_be_site(crashed[inner], extra_wrappers) }
     invariant is_site_nameless or every at in 0..depth {
@@ -60,6 +80,28 @@ spec fn can_be_site(call: Frame, extra_wrappers: [Text]) -> Bool {
   call is :function(_, _) | :library(_) and not wrappers.is_wrapper(call, extra_wrappers)
 }
 
+// The innermost call that's neither a wrapper nor a call through a null pointer.
+spec fn crash_site(calls: [Frame], extra_wrappers: [Text]) -> Frame? {
+  calls.first_where(call => call is :unknown or can_be_site(call, extra_wrappers))
+}
+
+spec fn has_own_function(calls: [Frame], extra_wrappers: [Text]) -> Bool {
+  any call in calls {
+    call is :function(_, _) and can_be_site(call, extra_wrappers)
+  }
+}
+
+spec fn own_names(calls: [Frame], extra_wrappers: [Text]) -> [Str] {
+  calls.filter_map(call => match call {
+    :function(name, _) | :library(name) if can_be_site(call, extra_wrappers) => name[..]
+    else => none
+  })
+}
+
+spec fn is_runaway(names: [Str]) -> Bool {
+  any length in 1..=names.size / 3 { names[..2 * length] == names[length..3 * length] }
+}
+
 // The calls above a signal are the crash reporter's, which are the same for every crash.
 fn below_signal_handler(calls: [Frame]) -> [Frame] {
   signal = calls.find_where(call => {
@@ -71,6 +113,8 @@ fn below_signal_handler(calls: [Frame]) -> [Frame] {
 
 // Keeps the innermost call of each function, so that the depth of a recursion doesn't matter.
 fn fold_recursion(names: [Str]) -> List<Text> {
+  claim if not is_runaway(names) { result.first() == names.first() }
+
   // A stack can overflow at any call of a cycle, so always start from the same one.
   cycle = runaway_cycle(names)
   start = cycle.find_min_by(name => name) else 0
@@ -84,6 +128,8 @@ fn fold_recursion(names: [Str]) -> List<Text> {
 }
 
 fn runaway_cycle(names: [Str]) -> [Str] {
+  claim result.is_empty() or is_runaway(names)
+
   for length in 1..=names.size / runaway_repeats {
     repeated = names[..length * runaway_repeats]
     if repeated[length..] == repeated[..repeated.size - length] { return names[..length] }
