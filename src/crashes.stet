@@ -44,6 +44,8 @@ pub fn Crash.own_folder(self) -> Text { "{failures_folder}/{@failure}/{time.date
 // Returns the dump's path once it has been filed.
 pub fn Crash.home(self) -> Text { "{@own_folder()}/{file_name(@path)}" }
 
+pub spec fn Crash.has_home(self, path: Str) -> Bool { @home() returns _ and @home() == path }
+
 pub fn file_name(path: Str) -> Str {
   (before, after) = path.cut_last('/')
   after else before

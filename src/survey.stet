@@ -40,7 +40,7 @@ pub fn take_stock(folder: io.Folder, rules: Rules) -> Survey {
   survey.leftovers = find_leftovers(ledger, files)
   for leftover in survey.leftovers { _ = files.swap_remove(leftover.old_name) }
 
-  var known = Known(ledger.records, path => files.has(path)), arrivals = List<Found>()
+  var known = Known(ledger.records, path => is_dump(files, path)), arrivals = List<Found>()
   for path, stat in files {
     if path.ends_with(crashes.stack_suffix) { continue }
     dump_bytes = Size.of(stat.size) else fail folder.error(path, :too_large)
@@ -67,6 +67,11 @@ pub fn take_stock(folder: io.Folder, rules: Rules) -> Survey {
   survey.group(ledger, arrivals, rules)
   survey.add_lone_stacks(files)
   survey
+}
+
+// Any file but a stack may be a dump.
+fn is_dump(files: Files, path: Str) -> Bool {
+  files.has(path) and not path.ends_with(crashes.stack_suffix)
 }
 
 fn find_leftovers(ledger: Ledger, files: Files) -> List<Leftover> {

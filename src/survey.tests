@@ -121,3 +121,25 @@ test "a failure's folder that can't be read stops the survey" {
   file_details.chmod("d/failures/001-parse", 0)
   expect look() fails io.Error { reason: :denied, .. }
 }
+
+test "of two stray copies of a recorded crash, only one is counted" {
+  add("core", "parse")
+  crash = record(each(Status.all))
+  moved = crash.home().replace("001-parse", "fixed")
+  add(moved, "parse")
+  expect look().found.map(found => found.at) == ["core"] and look().gone.is_empty()
+  expect reasons(look().strays) == ["{moved}: it's a copy of crash {crash.id}"]
+}
+
+test "a record that names a stack file as its dump is still counted" {
+  add("core", "parse")
+  survey = look()
+  edited = Record {
+    status: :kept,
+    crash: Crash { ..survey.found[0].crash, id: "9f", path: "a.stack" },
+  }
+
+  ledgers.save(io.Folder.open_to_edit("d"), Ledger { failures: survey.failures, records: [edited] })
+  Fs.files["d/{edited.crash.home()}"] = []
+  expect look().gone == [edited]
+}
