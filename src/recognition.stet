@@ -33,6 +33,11 @@ spec fn Known.has_true_entries(self) -> Bool {
     }
 }
 
+// The record's dump has been met, or is at home and will be.
+pub spec fn Known.has_dump(self, at: Int) -> Bool {
+  @is_matched.get(at) == true or any _, filed in @at_home { filed == at }
+}
+
 spec fn home_ends_in(crash: Crash, names: Str) -> Bool {
   crash.home() returns _ and ending(crash.home()) returns _ and ending(crash.home()) == names
 }
@@ -102,9 +107,7 @@ pub fn Known.recognize(edit self, dump: Sighting, stack: List<u8>?) -> Recogniti
         and @is_matched == (old @is_matched).with_item_at(at, true)
     }
     :duplicate(id) => @is_matched == old @is_matched and any at, record in @records {
-      is_dump_of(record.crash, dump, stack)
-        and record.crash.id == id
-        and (@is_matched[at] or @at_home.get(record.crash.home()) == at)
+      is_dump_of(record.crash, dump, stack) and record.crash.id == id and @has_dump(at)
     }
     :stranger => @is_matched == old @is_matched and every record in @records {
       if stack is some(text) { record.crash.id != dump.id(text) }

@@ -34,39 +34,164 @@ data Ungroupable { reason: Text }
 type Files = Map<Text, io.Stat>
 
 pub fn take_stock(folder: io.Folder, rules: Rules) -> Survey {
+  // Each earlier record is counted exactly once, and no summary is made up.
+  claim if succeeds {
+    any ledgers.load(_) returned ledger { counts_each_record(ledger, result.found, result.gone) }
+  }
+
+  // Each listed dump that has a stack file is counted, or named as a copy of one that is.
+  claim if succeeds {
+    any Survey.list_files(_, _, _) returned files { result.counts_each_dump(files, result.found) }
+  }
+
+  claim if succeeds { result.counts_no_file_twice() }
+
   ledger = ledgers.load(folder)
   var survey = Survey {}
   var files = survey.list_files(folder, ledger)
   survey.leftovers = find_leftovers(ledger, files)
-  for leftover in survey.leftovers { _ = files.swap_remove(leftover.old_name) }
+  drop_old_names(edit files, survey.leftovers)
+  arrivals = survey.sort_files(folder, ledger, files, rules)
+  survey.group(ledger, arrivals, rules)
+  survey.add_lone_stacks(files)
+  survey
+}
+
+spec fn counts_each_record(ledger: Ledger, found: [Found], gone: [Record]) -> Bool {
+  (every summary in gone { ledger.records.has(summary) }) and every record in ledger.records {
+    count_with_id(found, record.crash.id) + gone.count(other => other.crash.id == record.crash.id)
+      == 1
+  }
+}
+
+spec fn count_with_id(found: [Found], id: Str) -> Int { found.count(dump => dump.crash.id == id) }
+
+spec fn count_at(found: [Found], path: Str) -> Int { found.count(dump => dump.at == path) }
+
+spec fn Survey.times_counted(self, found: [Found], path: Str) -> Int {
+  count_at(found, path) + @ungrouped.count(dump => dump.path == path)
+}
+
+spec fn Survey.is_leftover(self, path: Str) -> Bool {
+  any leftover in @leftovers { leftover.old_name == path }
+}
+
+spec fn Survey.counts_each_dump(self, files: Files, found: [Found]) -> Bool {
+  every path: Text {
+    if not is_dump(files, path) or @is_leftover(path) {
+      @times_counted(found, path) == 0
+    } else if has_stack(files, path) and not @is_leftover(crashes.stack_of(path)) {
+      @times_counted(found, path) == 1 or @is_copy(found, path)
+    }
+  }
+}
+
+spec fn has_stack(files: Files, path: Str) -> Bool {
+  crashes.stack_of(path) returns _ and files.has(crashes.stack_of(path))
+}
+
+spec fn Survey.is_copy(self, found: [Found], path: Str) -> Bool {
+  any id: Text {
+    names_as_copy(@strays, path, id) and count_with_id(found, id) > 0
+  }
+}
+
+spec fn names_as_copy(strays: [Untouched], path: Str, id: Str) -> Bool {
+  any stray in strays {
+    stray.path == path and stray.reason == "it's a copy of crash {id}"
+  }
+}
+
+// A stack file or a leftover name isn't counted at all.
+pub spec fn Survey.counts_no_file_twice(self) -> Bool {
+  every path: Text {
+    @times_counted(@found, path)
+      <= Int(not path.ends_with(crashes.stack_suffix) and not @is_leftover(path))
+  }
+}
+
+fn drop_old_names(edit files: Files, leftovers: [Leftover]) {
+  claim every path: Text {
+    files.has(path)
+      == ((old files).has(path) and every leftover in leftovers { leftover.old_name != path })
+  }
+
+  for leftover in leftovers { _ = files.swap_remove(leftover.old_name) }
+}
+
+// Decides what each file is. Returns the new crashes, which have no failure yet.
+fn Survey.sort_files(
+  edit self,
+  folder: io.Folder,
+  ledger: Ledger,
+  files: Files,
+  rules: Rules,
+) -> List<Found> {
+  proved require ledger.has_no_repeats() and @found.is_empty() and @ungrouped.is_empty()
+  claim if succeeds { counts_each_record(ledger, @found + result, @gone) }
+  claim if succeeds {
+    every path: Text {
+      @times_counted(@found + result, path) <= Int(is_dump(files, path))
+    }
+  }
+
+  claim if succeeds {
+    every path: Text {
+      if is_dump(files, path) and has_stack(files, path) {
+        @times_counted(@found + result, path) == 1 or @is_copy(@found + result, path)
+      }
+    }
+  }
 
   var known = Known(ledger.records, path => is_dump(files, path)), arrivals = List<Found>()
   for path, stat in files {
+    invariant known.is_indexed() and known.records == ledger.records
+    invariant every home, at in known.at_home {
+      is_dump(files, home) and (_rest.has(home) or known.is_matched[at])
+    }
+
+    invariant every at, record in ledger.records {
+      count_with_id(@found, record.crash.id) == Int(known.is_matched[at])
+    }
+
+    invariant every record in ledger.records { count_with_id(arrivals, record.crash.id) == 0 }
+    invariant every done: Text {
+      @times_counted(@found, done) + count_at(arrivals, done)
+        <= Int(is_dump(files, done) and not _rest.has(done))
+    }
+
+    invariant every done: Text {
+      if is_dump(files, done) and has_stack(files, done) and not _rest.has(done) {
+        @times_counted(@found, done) + count_at(arrivals, done) >= 1
+          or any at, record in ledger.records {
+            names_as_copy(@strays, done, record.crash.id) and known.has_dump(at)
+          }
+      }
+    }
+
     if path.ends_with(crashes.stack_suffix) { continue }
     dump_bytes = Size.of(stat.size) else fail folder.error(path, :too_large)
     sighting = Sighting { path, dump_bytes, modified: stat.modified }
     stack_stat = files.get(crashes.stack_of(path))
     stack = if stack_stat is none or known.is_filed(path) { none } else { read_stack(folder, path) }
     match known.recognize(sighting, stack) {
-      :crash(crash) => survey.found.push(Found { crash, at: path, stat })
-      :duplicate(of) => survey.add_stray(path, stat, "it's a copy of crash {of}")
+      :crash(crash) => @found.push(Found { crash, at: path, stat })
+      :duplicate(of) => @add_stray(path, stat, "it's a copy of crash {of}")
       :stranger => if stack_stat is some(beside) {
         crash = read_crash(sighting, stack, rules) catch Ungroupable { reason } {
-          survey.ungrouped.push(Untouched { path, bytes: stat.size + beside.size, reason })
+          @ungrouped.push(Untouched { path, bytes: stat.size + beside.size, reason })
           continue
         }
 
         arrivals.push(Found { crash, at: path, stat })
       } else {
-        survey.add_stray(path, stat, "it has no stack file")
+        @add_stray(path, stat, "it has no stack file")
       }
     }
   }
 
-  survey.gone = known.unmatched()
-  survey.group(ledger, arrivals, rules)
-  survey.add_lone_stacks(files)
-  survey
+  @gone = known.unmatched()
+  arrivals
 }
 
 // Any file but a stack may be a dump.
@@ -90,9 +215,25 @@ fn find_leftovers(ledger: Ledger, files: Files) -> List<Leftover> {
 
 fn Survey.group(edit self, ledger: Ledger, take arrivals: List<Found>, rules: Rules) {
   proved require ledger.has_no_repeats()
+  claim every id: Text {
+    count_with_id(@found, id) == count_with_id(old @found + old arrivals, id)
+  }
+
+  claim every path: Text {
+    count_at(@found, path) == count_at(old @found + old arrivals, path)
+  }
 
   var failures = Failures(ledger.failures, ledger.records.map(record => record.crash))
-  for arrival in arrivals.sorted_by(found => found.crash.order()) {
+  in_order = arrivals.sorted_by(found => found.crash.order())
+  for at, arrival in in_order {
+    invariant every id: Text {
+      count_with_id(@found, id) == count_with_id(old @found, id) + count_with_id(in_order[..at], id)
+    }
+
+    invariant every path: Text {
+      count_at(@found, path) == count_at(old @found, path) + count_at(in_order[..at], path)
+    }
+
     failure = failures.place(arrival.crash.calls, rules.min_similarity)
     @found.push(Found { ..arrival, crash: Crash { ..arrival.crash, failure } })
   }
@@ -102,6 +243,8 @@ fn Survey.group(edit self, ledger: Ledger, take arrivals: List<Found>, rules: Ru
 }
 
 fn Survey.add_lone_stacks(edit self, files: Files) {
+  claim every stray in old @strays { @strays.has(stray) }
+
   // A stack is filed just before its dump, so a run that was cut off can leave them apart.
   homes = Set.of(@found.map(found => found.crash.home()))
   for path, stat in files {
