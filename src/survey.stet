@@ -6,7 +6,7 @@ import ./crashes { Crash, Sighting }
 import ./failures { Failure, Failures }
 import ./ledgers { Ledger, Record }
 import ./recognition { Known }
-import ./signatures { Percent }
+import ./signatures { Percent, Signature }
 import ./stacks
 
 pub data Rules { min_similarity: Percent, extra_wrappers: List<Text> }
@@ -45,6 +45,22 @@ pub fn take_stock(folder: io.Folder, rules: Rules) -> Survey {
   }
 
   claim if succeeds { result.counts_no_file_twice() }
+
+  // A dump is only grouped as the ledger has it, or else by the crash site in its own stack file.
+  claim if succeeds { failures.have_own_folders(result.failures) }
+  claim if succeeds {
+    any ledgers.load(_) returned ledger {
+      every found in result.found {
+        is_as_recorded(found, ledger)
+          or was_read_as(found.at, found.crash.calls, rules)
+            and failures.is_for_site(result.failures, found.crash.failure, found.crash.calls)
+      }
+    }
+  }
+
+  claim if succeeds {
+    every dump in result.ungrouped { was_refused(dump.path, rules) }
+  }
 
   ledger = ledgers.load(folder)
   var survey = Survey {}
@@ -110,6 +126,38 @@ pub spec fn Survey.counts_no_file_twice(self) -> Bool {
   }
 }
 
+spec fn is_as_recorded(found: Found, ledger: Ledger) -> Bool {
+  seen = Sighting {
+    path: found.at,
+    dump_bytes: found.crash.dump_bytes,
+    modified: found.stat.modified,
+  }
+
+  any record in ledger.records {
+    found.crash == Crash { ..record.crash, dump_bytes: seen.dump_bytes }
+      and any stack: List<u8>? { recognition.is_dump_of(record.crash, seen, stack) }
+  }
+}
+
+spec fn was_read_as(dump: Str, calls: Signature, rules: Rules) -> Bool {
+  any read_stack(_, path) returned some(text) {
+    path == dump and signature_in(text, rules) == calls
+  }
+}
+
+spec fn was_refused(dump: Str, rules: Rules) -> Bool {
+  any read_crash(seen, contents, used) failed _ {
+    seen.path == dump
+      and used == rules
+      and any read_stack(_, path) returned stack { path == dump and stack == contents }
+  }
+}
+
+// Returns none if the stack is refused. Only claims use this.
+fn signature_in(text: [u8], rules: Rules) -> Signature? {
+  signatures.of(stacks.parse(text.utf8_lossy()).calls, rules.extra_wrappers) catch _ { return none }
+}
+
 fn drop_old_names(edit files: Files, leftovers: [Leftover]) {
   claim every path: Text {
     files.has(path)
@@ -143,9 +191,24 @@ fn Survey.sort_files(
     }
   }
 
+  claim if succeeds {
+    every found in @found { is_as_recorded(found, ledger) }
+  }
+
+  claim if succeeds {
+    every found in result { was_read_as(found.at, found.crash.calls, rules) }
+  }
+
+  claim if succeeds {
+    every dump in @ungrouped { was_refused(dump.path, rules) }
+  }
+
   var known = Known(ledger.records, path => is_dump(files, path)), arrivals = List<Found>()
   for path, stat in files {
     invariant known.is_indexed() and known.records == ledger.records
+    invariant every found in @found { is_as_recorded(found, ledger) }
+    invariant every found in arrivals { was_read_as(found.at, found.crash.calls, rules) }
+    invariant every dump in @ungrouped { was_refused(dump.path, rules) }
     invariant every home, at in known.at_home {
       is_dump(files, home) and (_rest.has(home) or known.is_matched[at])
     }
@@ -223,9 +286,18 @@ fn Survey.group(edit self, ledger: Ledger, take arrivals: List<Found>, rules: Ru
     count_at(@found, path) == count_at(old @found + old arrivals, path)
   }
 
-  var failures = Failures(ledger.failures, ledger.records.map(record => record.crash))
+  claim failures.have_own_folders(@failures)
+  claim every found in @found {
+    (old @found).has(found) or is_placed(found, old arrivals, @failures)
+  }
+
+  var groups = Failures(ledger.failures, ledger.records.map(record => record.crash))
   in_order = arrivals.sorted_by(found => found.crash.order())
   for at, arrival in in_order {
+    invariant every found in @found {
+      (old @found).has(found) or is_placed(found, in_order, groups.all)
+    }
+
     invariant every id: Text {
       count_with_id(@found, id) == count_with_id(old @found, id) + count_with_id(in_order[..at], id)
     }
@@ -234,12 +306,18 @@ fn Survey.group(edit self, ledger: Ledger, take arrivals: List<Found>, rules: Ru
       count_at(@found, path) == count_at(old @found, path) + count_at(in_order[..at], path)
     }
 
-    failure = failures.place(arrival.crash.calls, rules.min_similarity)
+    failure = groups.place(arrival.crash.calls, rules.min_similarity)
     @found.push(Found { ..arrival, crash: Crash { ..arrival.crash, failure } })
   }
 
   @found.sort_by(found => found.crash.order())
-  @failures = failures.all
+  @failures = groups.all
+}
+
+spec fn is_placed(found: Found, arrivals: [Found], known: [Failure]) -> Bool {
+  failures.is_for_site(known, found.crash.failure, found.crash.calls) and any arrival in arrivals {
+    arrival.at == found.at and arrival.crash.calls == found.crash.calls
+  }
 }
 
 fn Survey.add_lone_stacks(edit self, files: Files) {
@@ -285,11 +363,28 @@ fn Survey.add_stray(edit self, path: Str, stat: io.Stat, reason: Str) {
 }
 
 fn read_stack(folder: io.Folder, dump: Str) -> List<u8>? {
+  claim if succeeds and result is some(text) {
+    any io.Folder.read(_, path, _) returned contents {
+      path == crashes.stack_of(dump) and contents == text
+    }
+  }
+
   folder.read(crashes.stack_of(dump)) catch io.Error { reason: :denied, .. } { return none }
 }
 
 // The crash has no failure yet.
 fn read_crash(dump: Sighting, contents: List<u8>?, rules: Rules) -> Crash {
+  claim if succeeds {
+    contents is some(text)
+      and signature_in(text, rules) == result.calls
+      and result.id == dump.id(text)
+  }
+
+  // Only its time can get a crash refused if its stack has a signature.
+  claim if contents is some(text) and signature_in(text, rules) is not none {
+    succeeds or fails Ungroupable { reason: "its time is outside the years 0 to 9999" }
+  }
+
   text = contents else fail Ungroupable { reason: "its stack file can't be read" }
   stack = stacks.parse(text.utf8_lossy()) catch problem { fail Ungroupable { reason: "{problem}" } }
   calls = signatures.of(stack.calls, rules.extra_wrappers) catch problem {

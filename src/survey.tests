@@ -44,6 +44,16 @@ test "a crash that can't be compared is set aside" {
   ]
 }
 
+test "a crash is only set aside for its time if no ledger could hold that" {
+  add("first", "time: 0000-01-01T00:00:00Z\nparse")
+  add("last", "time: 9999-12-31T23:59:59.999Z\nparse")
+  add("later", "parse")
+  year_10000 = FileTime.from_seconds(253_402_300_800)
+  file_details.set_times("d/later", year_10000, year_10000)
+  expect look().found.map(found => found.at) == ["first", "last"]
+  expect reasons(look().ungrouped) == ["later: its time is outside the years 0 to 9999"]
+}
+
 test "other files aren't crashes" {
   Fs.files["d/alone.stack"] = copy "parse".bytes
   Fs.files["d/link.stack"] = copy "parse".bytes
