@@ -436,6 +436,50 @@ test "an old ledger's crashes keep their failures, and new ones follow today's r
   })
 }
 
+test "a dump that can't be grouped stays in place until its stack is mended" with scenarios {
+  with_tool(() => {
+    add_outage()
+    stack = each(
+      "",
+      "??\nparse\nserve\nmain",
+      "time: soon\nparse\nserve\nmain",
+      "double free",
+      "thread 1\n#0 parse\nthread 2\n#0 poll",
+    )
+    write_file("d/core.6", "dump")
+    write_file("d/core.6.stack", stack)
+    for _ in 0..2 {
+      expect thin("apply d --budget 0B").stdout
+        .contains("6 crashes seen = 3 kept dumps + 3 removal")
+      expect read_file("d/core.6") == "dump" and read_file("d/core.6.stack") == stack
+    }
+
+    write_file("d/core.6.stack", "parse\nserve\nmain")
+    expect thin("apply d --budget 0B").stdout.contains("6 crashes seen = 2 kept dumps + 4 removal")
+    expect dump_names() == "core.1 core.5"
+  })
+}
+
+fn hard_link(from: Str, at: Str) {
+  main_host().run_function(() => {
+    file_details.make_hard_link_in(io.Folder.open_to_edit("d"), from, at) catch e { panic("{e}") }
+  })
+}
+
+test "a filed dump's old name is only removed if it's the same file" with scenarios {
+  with_tool(() => {
+    add_outage()
+    expect thin("apply d --budget 3kB").exit_code == 0
+    filed = paths()
+    home = path_of("core.1")
+    for suffix in ["", ".stack"] { hard_link("{home}{suffix}", "core.1{suffix}") }
+    write_file("d/core.3", read_file("d/{path_of("core.3")}") else panic("it was kept"))
+
+    expect thin("apply d --budget 3kB").stdout.contains("5 crashes seen = 3 kept dumps + 2 removal")
+    expect paths() == ["core.3"] + filed
+  })
+}
+
 test "a damaged ledger stops everything" with scenarios {
   with_tool(() => {
     add_outage()

@@ -126,6 +126,21 @@ pub spec fn Survey.counts_no_file_twice(self) -> Bool {
   }
 }
 
+pub proof fn paths_are_apart(survey: Survey) {
+  require survey.counts_no_file_twice()
+  claim every found in survey.found {
+    not survey.is_leftover(found.at) and every dump in survey.ungrouped { dump.path != found.at }
+  }
+
+  claim every dump in survey.ungrouped { not survey.is_leftover(dump.path) }
+
+  prove every found in survey.found {
+    survey.times_counted(survey.found, found.at) == count_at(survey.found, found.at) == 1
+  }
+
+  prove every dump in survey.ungrouped { survey.times_counted(survey.found, dump.path) == 1 }
+}
+
 spec fn is_as_recorded(found: Found, ledger: Ledger) -> Bool {
   seen = Sighting {
     path: found.at,

@@ -11,6 +11,7 @@ import ./survey { Found, Leftover }
 
 // One file that's stuck doesn't hold up the rest. Returns the errors of those that were.
 pub fn carry_out(folder: io.Folder, plan: Plan) -> List<io.Error> {
+  proved require plan.survey.counts_no_file_twice()
   claim before ledgers.save(_, saved) { saved == plan.ledger() }
 
   // A dump is only removed if the plan says so, and once its summary has been saved.
@@ -27,6 +28,29 @@ pub fn carry_out(folder: io.Folder, plan: Plan) -> List<io.Error> {
   }
 
   claim never uses io.Folder.remove except [remove_dump, finish_move]
+
+  // No dump that the plan keeps is deleted or overwritten, and no ungrouped one is even moved.
+  claim before io.Folder.remove(_, path, _) {
+    not is_kept(plan, path) and not is_ungrouped(plan, path) and not io.Folder.rename_new called
+  }
+
+  claim before io.Folder.rename_new(_, from, _, _, _) { not is_ungrouped(plan, from) }
+  claim before io.Folder.rename(_, from, to, _, _) {
+    from.ends_with(".stack") and to.ends_with(".stack")
+  }
+
+  claim never uses files except [
+    files.read,
+    io.Folder.make_folders,
+    io.Folder.remove,
+    io.Folder.remove_folder_if_empty,
+    io.Folder.rename,
+    io.Folder.rename_new,
+    io.Folder.sync_all,
+    ledgers.save,
+  ]
+
+  proof survey.paths_are_apart(plan.survey)
 
   // A run that was killed may have made changes that a power loss could still undo.
   folder.sync_all(plan.survey.folders + [""])
@@ -51,6 +75,14 @@ pub fn carry_out(folder: io.Folder, plan: Plan) -> List<io.Error> {
   }
 
   errors
+}
+
+spec fn is_kept(plan: Plan, path: Str) -> Bool {
+  any at, found in plan.survey.found { found.at == path and plan.fates.get(at) != :remove }
+}
+
+spec fn is_ungrouped(plan: Plan, path: Str) -> Bool {
+  any dump in plan.survey.ungrouped { dump.path == path }
 }
 
 fn remove_dump(folder: io.Folder, found: Found) {
