@@ -87,6 +87,9 @@ pub fn Plan.is_over_budget(self) -> Bool { @required_bytes > @budget }
 
 // Returns the ledger that describes the folder once this plan has been carried out.
 pub fn Plan.ledger(self) -> Ledger {
+  proved require @fates.size == @survey.found.size
+  claim never panics
+
   // Each crash has exactly one record, which is a summary unless its dump is kept.
   claim result.records.size == @survey.found.size + @survey.gone.size
   claim every at, found in @survey.found {
@@ -99,6 +102,9 @@ pub fn Plan.ledger(self) -> Ledger {
     result.records[@survey.found.size + at].crash == summary.crash
       and result.records[@survey.found.size + at].status != :kept
   }
+
+  claim result.records.count(record => record.status == :kept)
+    == @fates.count(fate => fate != :remove)
 
   var records = List<Record>()
   for at, found in @survey.found {
@@ -115,6 +121,24 @@ pub fn Plan.ledger(self) -> Ledger {
   }
 
   Ledger { failures: @survey.failures, records }
+}
+
+pub data Tally { seen: Int, kept: Int, summaries: Int }
+
+pub fn Plan.tally(self) -> Tally {
+  proved require @fates.size == @survey.found.size
+
+  // These are the ledger's numbers, apart from the ungrouped dumps, which aren't in it.
+  claim result.kept
+    == @ledger().records.count(record => record.status == :kept) + @survey.ungrouped.size
+  claim result.summaries == @ledger().records.count(record => record.status != :kept)
+  claim result.seen == result.kept + result.summaries
+
+  Tally {
+    seen: @survey.found.size + @survey.gone.size + @survey.ungrouped.size,
+    kept: @fates.count(fate => fate != :remove) + @survey.ungrouped.size,
+    summaries: @fates.count(fate => fate == :remove) + @survey.gone.size,
+  }
 }
 
 fn as_dump(crash: Crash, cited: Cited) -> Dump {

@@ -4,7 +4,7 @@ import time
 import unicode
 import ./crashes { Crash }
 import ./failures { Failure }
-import ./plans { Plan }
+import ./plans { Plan, Tally }
 import ./retention { Fate }
 import ./survey { Untouched }
 
@@ -16,6 +16,9 @@ table verdict(fate: Fate) -> Str {
 }
 
 pub fn describe(plan: Plan) -> Text {
+  proved require plan.fates.size == plan.survey.found.size
+  claim result.contains(equation(plan.tally()))
+
   var positions = Map<Text, List<Size>>(), text = ""
   for at, found in plan.survey.found { positions.get_or_insert(found.crash.failure, []).push(at) }
   var gone_counts = Map<Text, Int>()
@@ -37,7 +40,7 @@ pub fn describe(plan: Plan) -> Text {
     text.add("Warning: the kept dump {home} is missing. It now counts as a summary.\n")
   }
 
-  text + totals(plan)
+  text + equation(plan.tally()) + describe_budget(plan)
 }
 
 fn describe_failure(plan: Plan, failure: Failure, positions: [Size], gone: Int) -> Text {
@@ -74,7 +77,13 @@ fn describe_files(title: Str, files: [Untouched]) -> Text {
   "{title}\n{unicode.format_table(rows, [:left, :right])}\n"
 }
 
-fn totals(plan: Plan) -> Text {
+fn equation(tally: Tally) -> Text {
+  kept = tally.kept.with_noun("kept dump", "kept dumps")
+  summaries = tally.summaries.with_noun("removal summary", "removal summaries")
+  "{count(tally.seen)} seen = {kept} + {summaries}\n"
+}
+
+fn describe_budget(plan: Plan) -> Text {
   var removed = 0, removed_bytes = 0
   for at, found in plan.survey.found {
     if plan.fates[at] != :remove { continue }
@@ -82,12 +91,7 @@ fn totals(plan: Plan) -> Text {
     removed_bytes += found.crash.bytes()
   }
 
-  seen = plan.survey.found.size + plan.survey.gone.size + plan.survey.ungrouped.size
-  kept = plan.fates.count(fate => fate != :remove) + plan.survey.ungrouped.size
-  summaries = removed + plan.survey.gone.size
-  var text = "{count(seen)} seen = {kept.with_noun("kept dump", "kept dumps")}"
-  text.add(" + {summaries.with_noun("removal summary", "removal summaries")}\n")
-  text.add("Keep {size(plan.kept_bytes)} of a {size(plan.budget)} budget.")
+  var text = "Keep {size(plan.kept_bytes)} of a {size(plan.budget)} budget."
   text.add(" Remove {removed.with_noun("dump", "dumps")}, {size(removed_bytes)}.\n")
   if plan.is_over_budget() {
     text.add("OVER BUDGET by {size(plan.required_bytes - plan.budget)}:")

@@ -11,7 +11,7 @@ import ./survey { Found, Leftover }
 
 // One file that's stuck doesn't hold up the rest. Returns the errors of those that were.
 pub fn carry_out(folder: io.Folder, plan: Plan) -> List<io.Error> {
-  proved require plan.survey.counts_no_file_twice()
+  proved require plan.survey.counts_no_file_twice() and plan.fates.size == plan.survey.found.size
   claim before ledgers.save(_, saved) { saved == plan.ledger() }
 
   // A dump is only removed if the plan says so, and once its summary has been saved.
