@@ -11,6 +11,7 @@ Citation is csv.Csv
 // One of the paths by which a crash is known.
 pub data Alias { id: Text, path: Text }
 
+const list_separators = ascii_set("\t\r\n,;")
 const separators = ascii_set(" \t\r\n,;")
 
 // Returns the citations of open incidents. An incident is open unless all its rows say it's closed.
@@ -33,7 +34,7 @@ pub fn Directory.new(aliases: [Alias]) -> Directory {
   Directory { by_name }
 }
 
-// Returns the names in a citation, which may be a list of dumps or one path with spaces in it.
+// Returns the names in a citation, which may be a list of dumps. A path may have spaces in it.
 pub fn Directory.names_in(self, cited: Str) -> List<Text> {
   namesakes = @by_name.get(crashes.file_name(cited)) else []
   if namesakes.any(alias => "/{alias.path}".ends_with("/{cited}")) { return [cited] }
@@ -42,7 +43,10 @@ pub fn Directory.names_in(self, cited: Str) -> List<Text> {
     if not name.is_empty() { names.push_unique(name) }
   }
 
-  if not @lookup(cited).is_empty() { names.push_unique(cited) }
+  for name in cited.split_in(list_separators).map(entry => entry.trim()) + [cited] {
+    if not @lookup(name).is_empty() { names.push_unique(name) }
+  }
+
   names
 }
 

@@ -44,6 +44,13 @@ test "a cell may cite several dumps" {
   expect dumps.names_in("/crash/a /crash/b").first_items(2) == ["/crash/a", "/crash/b"]
 }
 
+test "a list may have paths with spaces in them" {
+  dumps = directory(["a", "my core", "web 1/other core"])
+  separator = each(";", "; ", " , ", "\r\n")
+  names = dumps.names_in(["my core", "/crash/web 1/other core", "a"].join(separator))
+  expect names.flat_map(name => dumps.lookup(name)).sorted() == ["a", "my core", "web 1/other core"]
+}
+
 type Part = a | b
 
 test "a dump's own path always cites it" (paths: List<List<Part>>, prefix: List<Part>) {
