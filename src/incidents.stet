@@ -25,7 +25,34 @@ fn is_closed(status: Str) -> Bool { status.lower_ascii() is "closed" | "resolved
 
 pub type Directory { by_name: Map<Text, List<Alias>> }
 
+pub spec fn Directory.has(self, alias: Alias) -> Bool {
+  @by_name.get(crashes.file_name(alias.path)) is some(namesakes) and namesakes.has(alias)
+}
+
+// Says that `ending` is the whole path, or its last few names.
+pub spec fn is_ending(ending: Str, path: Str) -> Bool {
+  path == ending or path.bytes.ends_with(['/'] + ending.bytes)
+}
+
+// A name means a path if either is an ending of the other. It may be the stack file's name.
+pub spec fn means(name: Str, path: Str) -> Bool {
+  is_ending(dump_named(name), path) or is_ending(path, dump_named(name))
+}
+
+pub spec fn lists(cell: Str, path: Str) -> Bool {
+  (any word in cell.split_in(separators) { word != "" and means(word, path) })
+    or any entry in cell.split_in(list_separators) { means(entry.trim(), path) }
+}
+
+// A cell isn't read as a list if it's one known path.
+pub spec fn Directory.cites(self, cell: Str, path: Str) -> Bool {
+  means(cell, path)
+    or lists(cell, path) and not any alias: Alias { @has(alias) and is_ending(cell, alias.path) }
+}
+
 pub fn Directory.new(aliases: [Alias]) -> Directory {
+  claim every alias: Alias { result.has(alias) == aliases.has(alias) }
+
   var by_name = Map<Text, List<Alias>>()
   for alias in aliases {
     by_name.get_or_insert(crashes.file_name(alias.path), []).push(alias)
@@ -36,14 +63,29 @@ pub fn Directory.new(aliases: [Alias]) -> Directory {
 
 // Returns the names in a citation, which may be a list of dumps. A path may have spaces in it.
 pub fn Directory.names_in(self, cited: Str) -> List<Text> {
-  namesakes = @by_name.get(crashes.file_name(cited)) else []
-  if namesakes.any(alias => "/{alias.path}".ends_with("/{cited}")) { return [cited] }
-  var names = List<Text>()
-  for name in cited.split_in(separators) {
-    if not name.is_empty() { names.push_unique(name) }
+  claim every alias: Alias {
+    if @has(alias) and @cites(cited, alias.path) {
+      any name in result { means(name, alias.path) }
+    }
   }
 
-  for name in cited.split_in(list_separators).map(entry => entry.trim()) + [cited] {
+  namesakes = @by_name.get(crashes.file_name(cited)) else []
+  if namesakes.any(alias => ends_in(alias.path, cited)) { return [cited] }
+  var names = List<Text>()
+  words = cited.split_in(separators)
+  for at, word in words {
+    invariant every done in words[..at] { done == "" or names.has(done) }
+
+    if not word.is_empty() { names.push_unique(word) }
+  }
+
+  entries = cited.split_in(list_separators).map(entry => entry.trim()) + [cited]
+  for at, name in entries {
+    invariant every word in words { word == "" or names.has(word) }
+    invariant every done in entries[..at] {
+      names.has(done) or every alias: Alias { not (@has(alias) and means(done, alias.path)) }
+    }
+
     if not @lookup(name).is_empty() { names.push_unique(name) }
   }
 
@@ -53,14 +95,43 @@ pub fn Directory.names_in(self, cited: Str) -> List<Text> {
 // Returns the ids of the crashes that a name may mean. People cite a dump by its path on any
 // machine, so among the dumps of that file name, these are the ones whose paths end most like it.
 pub fn Directory.lookup(self, name: Str) -> List<Text> {
-  cited = name.trim_suffix(crashes.stack_suffix).trim_suffix("/")
+  claim every alias: Alias {
+    if @has(alias) and means(name, alias.path) { result.has(alias.id) }
+  }
+
+  cited = dump_named(name)
+  prove every path: Text {
+    if means(name, path) { crashes.file_name(path) == crashes.file_name(cited) }
+  } by {
+    endings_share_a_name(cited, path)
+    endings_share_a_name(path, cited)
+  }
+
   aliases = @by_name.get(crashes.file_name(cited)) else return []
   longest = aliases.map(alias => shared_ending(cited, alias.path)).max()
   aliases
     .filter(alias => {
-      shared_ending(cited, alias.path) == longest or cited.ends_with("/{alias.path}")
+      shared_ending(cited, alias.path) == longest
+        or ends_in(cited, alias.path)
+        or ends_in(alias.path, cited)
     })
     .map(alias => alias.id)
+}
+
+fn dump_named(name: Str) -> Str {
+  claim if not name.ends_with(".stack") and not name.ends_with("/") { result == name }
+
+  name.trim_suffix(crashes.stack_suffix).trim_suffix("/")
+}
+
+fn ends_in(path: Str, ending: Str) -> Bool {
+  claim result == is_ending(ending, path)
+
+  path.strip_suffix(ending) is some(above) and (above.is_empty() or above.ends_with("/"))
+}
+
+proof fn endings_share_a_name(ending: Str, path: Str) {
+  claim if is_ending(ending, path) { crashes.file_name(ending) == crashes.file_name(path) }
 }
 
 // Counts the names that two paths have in common at their ends.
