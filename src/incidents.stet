@@ -14,9 +14,22 @@ pub data Alias { id: Text, path: Text }
 const list_separators = ascii_set("\t\r\n,;")
 const separators = ascii_set(" \t\r\n,;")
 
-// Returns the citations of open incidents. An incident is open unless all its rows say it's closed.
-pub fn open_citations(text: Str) -> List<Citation> {
-  rows = csv.decode<Citation>(text, ',', csv.RecordOptions { trim_cells: true })
+pub fn parse(text: Str) -> List<Citation> {
+  csv.decode<Citation>(text, ',', csv.RecordOptions { trim_cells: true })
+}
+
+// An incident is open unless all its rows say it's closed.
+pub spec fn is_open(rows: [Citation], incident: Str) -> Bool {
+  any row in rows {
+    row.incident == incident and row.status.lower_ascii() is not "closed" | "resolved"
+  }
+}
+
+pub fn open_citations(rows: [Citation]) -> List<Citation> {
+  claim every row: Citation {
+    result.has(row) == (rows.has(row) and row.dump != "" and is_open(rows, row.incident))
+  }
+
   open = Set.of(rows.filter(row => not is_closed(row.status)).map(row => row.incident))
   rows.filter(row => open.has(row.incident) and not row.dump.is_empty())
 }
@@ -45,9 +58,10 @@ pub spec fn lists(cell: Str, path: Str) -> Bool {
 }
 
 // A cell isn't read as a list if it's one known path.
-pub spec fn Directory.cites(self, cell: Str, path: Str) -> Bool {
+pub spec fn cites(cell: Str, path: Str, is_known: fn(Alias) -> Bool) -> Bool {
   means(cell, path)
-    or lists(cell, path) and not any alias: Alias { @has(alias) and is_ending(cell, alias.path) }
+    or lists(cell, path)
+      and not any alias: Alias { is_known(alias) and is_ending(cell, alias.path) }
 }
 
 pub fn Directory.new(aliases: [Alias]) -> Directory {
@@ -64,7 +78,7 @@ pub fn Directory.new(aliases: [Alias]) -> Directory {
 // Returns the names in a citation, which may be a list of dumps. A path may have spaces in it.
 pub fn Directory.names_in(self, cited: Str) -> List<Text> {
   claim every alias: Alias {
-    if @has(alias) and @cites(cited, alias.path) {
+    if @has(alias) and cites(cited, alias.path, other => @has(other)) {
       any name in result { means(name, alias.path) }
     }
   }

@@ -1,7 +1,7 @@
 import csv
 
 fn cited_dumps(rows: Str) -> List<Text> {
-  open_citations("incident,status,dump\n{rows}").map(citation => citation.dump)
+  open_citations(parse("incident,status,dump\n{rows}")).map(citation => citation.dump)
 }
 
 test "any status but closed or resolved is open" {
@@ -14,10 +14,11 @@ test "an incident whose rows disagree is open" {
 }
 
 test "a file without the columns is refused, and other columns are ignored" {
-  expect open_citations(
-    each("", "incident,status,file\n1,open,a\n", "1,open,a\n")
-  ) fails csv.RecordError { .. }
-  expect open_citations("dump,title,status,incident\r\na,\"Down, again\",open,1\r\n")
+  expect parse(each("", "incident,status,file\n1,open,a\n", "1,open,a\n")) fails csv.RecordError {
+    ..,
+  }
+
+  expect parse("dump,title,status,incident\r\na,\"Down, again\",open,1\r\n")
     == [Citation { incident: "1", status: "open", dump: "a" }]
 }
 

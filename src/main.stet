@@ -56,7 +56,7 @@ fn read_budget(options: Options) -> Size {
 
 fn read_citations(options: Options) -> List<Citation> {
   file = options.incidents else return []
-  incidents.open_citations(io.read_text(file.path()))
+  incidents.parse(io.read_text(file.path()))
 }
 
 fn make_plan(folder: io.Folder, budget: Size, options: Options) -> Plan {

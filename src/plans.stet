@@ -19,7 +19,8 @@ pub data Plan {
 // `incidents_by_id` has the open incidents that cite each crash.
 pub data Cited { incidents_by_id: Map<Text, List<Text>> = Map(), warnings: List<Text> = [] }
 
-pub fn make(take survey: Survey, citations: [Citation], budget: Size) -> Plan {
+// `rows` has all the rows of the incidents file.
+pub fn make(take survey: Survey, rows: [Citation], budget: Size) -> Plan {
   claim identical(result.survey, old survey) and result.fates.size == result.survey.found.size
 
   // Every failure keeps a dump that's as early as any of its others.
@@ -29,6 +30,11 @@ pub fn make(take survey: Survey, citations: [Citation], budget: Size) -> Plan {
         and result.survey.found[at].crash.failure == lost.crash.failure
         and result.survey.found[at].crash.time <= lost.crash.time
     }
+  }
+
+  // A dump stays if an open incident's row cites it.
+  claim every at, found in result.survey.found {
+    if is_cited(result.survey, rows, found.crash) { result.fates[at] != :remove }
   }
 
   claim every at, found in result.survey.found {
@@ -57,7 +63,7 @@ pub fn make(take survey: Survey, citations: [Citation], budget: Size) -> Plan {
     }
   }
 
-  cited = find_cited(survey, citations)
+  cited = find_cited(survey, rows)
   dumps = survey.found.map(found => as_dump(found.crash, cited))
   ungrouped_bytes = survey.ungrouped.sum(dump => dump.bytes)
   room = budget - ungrouped_bytes
@@ -159,35 +165,118 @@ fn crash_counts(survey: Survey) -> Map<Text, Int> {
   counts
 }
 
-fn find_cited(survey: Survey, citations: [Citation]) -> Cited {
+spec fn is_cited(survey: Survey, rows: [Citation], crash: Crash) -> Bool {
+  any row in rows {
+    incidents.is_open(rows, row.incident) and row.dump != "" and any path: Text {
+      goes_by(crash, path) and incidents.cites(row.dump, path, alias => is_known(survey, alias))
+    }
+  }
+}
+
+spec fn goes_by(crash: Crash, path: Str) -> Bool {
+  path == crash.id or path == crash.path or path == crash.own_folder() or path == crash.home()
+}
+
+spec fn is_known(survey: Survey, alias: Alias) -> Bool {
+  (any found in survey.found {
+    found.crash.id == alias.id and goes_by(found.crash, alias.path)
+  })
+    or (any record in survey.gone {
+      record.crash.id == alias.id and goes_by(record.crash, alias.path)
+    })
+    or any dump in survey.ungrouped { alias == Alias { id: "", path: dump.path } }
+}
+
+fn find_cited(survey: Survey, rows: [Citation]) -> Cited {
+  claim every found in survey.found {
+    if is_cited(survey, rows, found.crash) { result.incidents_by_id.has(found.crash.id) }
+  }
+
+  citations = incidents.open_citations(rows)
   directory = Directory(aliases(survey))
+  prove every alias: Alias { directory.has(alias) == is_known(survey, alias) }
+  prove every found in survey.found {
+    every path: Text {
+      if goes_by(found.crash, path) { directory.has(Alias { id: found.crash.id, path }) }
+    }
+  }
+
+  prove every row in rows {
+    every path: Text {
+      incidents.cites(row.dump, path, alias => is_known(survey, alias))
+        == incidents.cites(row.dump, path, other => directory.has(other))
+    }
+  }
+
   gone = Set.of(survey.gone.map(record => record.crash.id))
   var cited = Cited {}
-  for citation in citations {
-    for name in directory.names_in(citation.dump) {
-      ids = directory.lookup(name)
-      if ids.is_empty() {
-        cited.warnings.push("{citation.incident} cites {name}, but no crash has that name.")
-      } else if ids.all(id => gone.has(id)) {
-        cited.warnings.push("{citation.incident} cites {name}, but only its summary is left.")
-      }
-
-      for id in ids {
-        cited.incidents_by_id.get_or_insert(id, []).push_unique(citation.incident)
+  for at, citation in citations {
+    invariant every done in citations[..at] {
+      every alias: Alias {
+        if directory.has(alias)
+            and incidents.cites(done.dump, alias.path, other => directory.has(other)) {
+          cited.incidents_by_id.has(alias.id)
+        }
       }
     }
+
+    cited.add(citation, directory, gone)
   }
 
   cited
 }
 
+fn Cited.add(edit self, citation: Citation, directory: Directory, gone: Set<Text>) {
+  claim every id, _ in old @incidents_by_id { @incidents_by_id.has(id) }
+  claim every alias: Alias {
+    if directory.has(alias)
+        and incidents.cites(citation.dump, alias.path, other => directory.has(other)) {
+      @incidents_by_id.has(alias.id)
+    }
+  }
+
+  names = directory.names_in(citation.dump)
+  for at, name in names {
+    invariant every done in names[..at] {
+      every alias: Alias {
+        if directory.has(alias) and incidents.means(done, alias.path) {
+          @incidents_by_id.has(alias.id)
+        }
+      }
+    }
+
+    ids = directory.lookup(name)
+    if ids.is_empty() {
+      @warnings.push("{citation.incident} cites {name}, but no crash has that name.")
+    } else if ids.all(id => gone.has(id)) {
+      @warnings.push("{citation.incident} cites {name}, but only its summary is left.")
+    }
+
+    for id in ids {
+      @incidents_by_id.get_or_insert(id, []).push_unique(citation.incident)
+    }
+  }
+}
+
 fn aliases(survey: Survey) -> List<Alias> {
+  claim every alias: Alias { result.has(alias) == is_known(survey, alias) }
+
   var all = List<Alias>()
-  for crash in survey.found.map(found => found.crash) + survey.gone.map(record => record.crash) {
+  grouped = survey.found.map(found => found.crash) + survey.gone.map(record => record.crash)
+  for at, crash in grouped {
+    invariant every alias: Alias {
+      all.has(alias) == any done in 0..at {
+        grouped[done].id == alias.id and goes_by(grouped[done], alias.path)
+      }
+    }
+
     for path in [crash.id, crash.path, crash.own_folder(), crash.home()] {
       all.push(Alias { id: crash.id, path })
     }
   }
+
+  prove every at, found in survey.found { grouped[at] == found.crash }
+  prove every at, record in survey.gone { grouped[survey.found.size + at] == record.crash }
 
   // An ungrouped dump has no id. It stays anyway, but citing it shouldn't draw a warning.
   for dump in survey.ungrouped { all.push(Alias { id: "", path: dump.path }) }
