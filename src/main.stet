@@ -40,6 +40,31 @@ claim never uses files except [
   thinning.carry_out,
 ]
 
+// Only `apply` carries out a plan, and it's made from the budget and incidents that were given.
+claim before thinning.carry_out(_, plan) {
+  any cli.read<Command>(_, _, _, _, _) returned command {
+    command is :apply(_, options) and was_planned(plan, options)
+  }
+}
+
+spec fn was_planned(plan: Plan, options: Options) -> Bool {
+  (any survey.take_stock(_, _) returned stock { identical(stock, plan.survey) })
+    and any plans.make(_, rows, budget) returned made {
+      identical(made, plan) and budget == parse_budget(options.budget) and were_read(rows, options)
+    }
+}
+
+spec fn were_read(rows: [Citation], options: Options) -> Bool {
+  if options.incidents is some(file) {
+    any io.read_text(path, _) returned text {
+      path == file.path()
+        and any incidents.parse(parsed) returned all { parsed == text and all == rows }
+    }
+  } else {
+    rows.is_empty()
+  }
+}
+
 const failed: u8 = 1
 const over_budget: u8 = 3
 
