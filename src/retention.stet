@@ -45,6 +45,41 @@ pub spec fn bytes_kept(dumps: [Dump], fates: [Fate]) -> Int {
   })
 }
 
+pub spec fn required_fates(dumps: [Dump]) -> [Fate] {
+  range_list(0, dumps.size).map(at => {
+    if is_earliest(dumps, at) {
+      Fate.earliest
+    } else if must_stay(dumps, at) {
+      :cited
+    } else {
+      :remove
+    }
+  })
+}
+
+// Says that this dump isn't kept yet, and that there's room for it.
+pub spec fn fits(dumps: [Dump], fates: [Fate], budget: Int, at: Int) -> Bool {
+  0 <= at < dumps.size
+    and fates.get(at) == :remove
+    and bytes_kept(dumps, fates) + dumps[at].bytes <= budget
+}
+
+// Returns the fates once these samples have been added to the dumps that have to stay.
+pub spec fn with_samples(dumps: [Dump], samples: [Size]) -> [Fate] {
+  claim result.size == dumps.size
+
+  last = samples.last() else return required_fates(dumps)
+  before = with_samples(dumps, samples[..samples.size - 1])
+  if last < dumps.size { before.with_item_at(last, :sample) } else { before }
+}
+
+// Each sample fits in its turn, and after the last one nothing does.
+pub spec fn fills(dumps: [Dump], budget: Int, samples: [Size]) -> Bool {
+  (every turn, at in samples {
+    fits(dumps, with_samples(dumps, samples[..turn]), budget, at)
+  }) and every at in 0..dumps.size { not fits(dumps, with_samples(dumps, samples), budget, at) }
+}
+
 // `propose` is told which dumps have to stay, and returns the positions of the samples that it
 // would add, best first. The claims hold whatever it proposes.
 pub fn decide(dumps: [Dump], budget: Int, propose: fn(Decision) -> List<Size>) -> Decision {
@@ -79,10 +114,25 @@ pub fn decide(dumps: [Dump], budget: Int, propose: fn(Decision) -> List<Size>) -
     if result.fates[at] == :remove { result.kept_bytes + dumps[at].bytes > budget }
   }
 
+  // A proposal that fills the budget is followed exactly.
+  claim if fills(dumps, budget, propose(keep_required(dumps))) {
+    result.fates == with_samples(dumps, propose(keep_required(dumps)))
+  }
+
   var decision = keep_required(dumps)
-  for at in propose(decision) { decision.keep_if_it_fits(dumps, at, budget) }
+  samples = propose(decision)
+  for turn, at in samples {
+    invariant is_sound(decision, dumps, budget)
+    invariant if fills(dumps, budget, samples) {
+      decision.fates == with_samples(dumps, samples[..turn])
+    }
+
+    decision.keep_if_it_fits(dumps, at, budget)
+  }
 
   for at in 0..dumps.size {
+    invariant is_sound(decision, dumps, budget)
+    invariant if fills(dumps, budget, samples) { decision.fates == with_samples(dumps, samples) }
     invariant every done in 0..at {
       if decision.fates[done] == :remove { decision.kept_bytes + dumps[done].bytes > budget }
     }
@@ -110,6 +160,7 @@ spec fn is_sound(decision: Decision, dumps: [Dump], budget: Int) -> Bool {
 
 fn keep_required(dumps: [Dump]) -> Decision {
   claim result.fates.size == dumps.size
+  claim result.fates == required_fates(dumps)
   claim every at in 0..dumps.size { (result.fates[at] != :remove) == must_stay(dumps, at) }
   claim result.required_bytes == bytes_that_must_stay(dumps)
   claim result.kept_bytes == result.required_bytes == bytes_kept(dumps, result.fates)
@@ -121,6 +172,7 @@ fn keep_required(dumps: [Dump]) -> Decision {
   var fates = List<Fate>(), bytes = 0
   for at, dump in dumps {
     invariant fates.size == at
+    invariant fates == required_fates(dumps)[..at]
     invariant every done in 0..at { (fates[done] != :remove) == must_stay(dumps, done) }
     invariant bytes
       == range_list(0, at).sum(done => if must_stay(dumps, done) { dumps[done].bytes } else { 0 })
@@ -154,6 +206,14 @@ fn earliest_by_failure(dumps: [Dump]) -> Map<Text, Size> {
 
 fn Decision.keep_if_it_fits(edit self, dumps: [Dump], at: Size, budget: Int) {
   claim if is_sound(old self, dumps, budget) { is_sound(self, dumps, budget) }
+  claim if is_sound(old self, dumps, budget) {
+    @fates
+      == if fits(dumps, old @fates, budget, at) {
+        (old @fates).with_item_at(at, :sample)
+      } else {
+        old @fates
+      }
+  }
 
   if @fates[at] == :remove and @kept_bytes + dumps[at].bytes <= budget {
     @fates[at] = :sample
