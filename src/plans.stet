@@ -68,7 +68,7 @@ pub fn make(take survey: Survey, rows: [Citation], budget: Size) -> Plan {
   ungrouped_bytes = survey.ungrouped.sum(dump => dump.bytes)
   room = budget - ungrouped_bytes
   counts = crash_counts(survey)
-  decision = retention.decide(dumps, room, kept => sampling.picks(dumps, kept, room, counts))
+  decision = retention.decide(dumps, room, sampling.picks(dumps, room, counts))
   Plan {
     survey,
     fates: decision.fates,

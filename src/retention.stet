@@ -80,9 +80,8 @@ pub spec fn fills(dumps: [Dump], budget: Int, samples: [Size]) -> Bool {
   }) and every at in 0..dumps.size { not fits(dumps, with_samples(dumps, samples), budget, at) }
 }
 
-// `propose` is told which dumps have to stay, and returns the positions of the samples that it
-// would add, best first. The claims hold whatever it proposes.
-pub fn decide(dumps: [Dump], budget: Int, propose: fn(Decision) -> List<Size>) -> Decision {
+// `samples` proposes the positions of the dumps to add, best first.
+pub fn decide(dumps: [Dump], budget: Int, samples: [Size]) -> Decision {
   claim result.fates.size == dumps.size
   claim every at in 0..dumps.size {
     if must_stay(dumps, at) { result.fates[at] != :remove }
@@ -115,12 +114,9 @@ pub fn decide(dumps: [Dump], budget: Int, propose: fn(Decision) -> List<Size>) -
   }
 
   // A proposal that fills the budget is followed exactly.
-  claim if fills(dumps, budget, propose(keep_required(dumps))) {
-    result.fates == with_samples(dumps, propose(keep_required(dumps)))
-  }
+  claim if fills(dumps, budget, samples) { result.fates == with_samples(dumps, samples) }
 
   var decision = keep_required(dumps)
-  samples = propose(decision)
   for turn, at in samples {
     invariant is_sound(decision, dumps, budget)
     invariant if fills(dumps, budget, samples) {
@@ -158,7 +154,7 @@ spec fn is_sound(decision: Decision, dumps: [Dump], budget: Int) -> Bool {
     }
 }
 
-fn keep_required(dumps: [Dump]) -> Decision {
+pub fn keep_required(dumps: [Dump]) -> Decision {
   claim result.fates.size == dumps.size
   claim result.fates == required_fates(dumps)
   claim every at in 0..dumps.size { (result.fates[at] != :remove) == must_stay(dumps, at) }

@@ -6,7 +6,7 @@ fn cited(take dump: Dump) -> Dump { Dump { ..dump, is_cited: true } }
 
 test "earliest and cited dumps stay, whatever the budget" {
   dumps = [dump("a", 5), dump("a", 2), cited(dump("a", 9)), dump("b", 7), dump("b", 7)]
-  expect decide(dumps, each(-1, 0, 29, 30, 39), _ => [0, 4]) == Decision {
+  expect decide(dumps, each(-1, 0, 29, 30, 39), [0, 4]) == Decision {
     fates: [:remove, :earliest, :cited, :earliest, :remove],
     required_bytes: 30,
     kept_bytes: 30,
@@ -15,15 +15,15 @@ test "earliest and cited dumps stay, whatever the budget" {
 
 test "the budget can be used to the last byte" {
   dumps = [dump("a", 1), dump("a", 2, 11), dump("a", 3)]
-  expect decide(dumps, 20, _ => []).fates == [:earliest, :remove, :sample]
-  expect decide(dumps, 31, _ => []).fates == [:earliest, :sample, :sample]
+  expect decide(dumps, 20, []).fates == [:earliest, :remove, :sample]
+  expect decide(dumps, 31, []).fates == [:earliest, :sample, :sample]
 }
 
 test "proposed samples come first" {
   dumps = [dump("a", 1), dump("a", 2), dump("a", 3)]
-  expect decide(dumps, 20, _ => [2, 2, 0, 1]).fates == [:earliest, :remove, :sample]
+  expect decide(dumps, 20, [2, 2, 0, 1]).fates == [:earliest, :remove, :sample]
 }
 
 test "no dumps" {
-  expect decide([], 0, _ => []) == Decision { fates: [], required_bytes: 0, kept_bytes: 0 }
+  expect decide([], 0, []) == Decision { fates: [], required_bytes: 0, kept_bytes: 0 }
 }

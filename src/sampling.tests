@@ -8,7 +8,7 @@ fn dump(failure: Str, build: Str = "", machine: Str = "", day: Int = 0, bytes: S
 fn fates(dumps: [Dump], budget: Int) -> List<Fate> {
   var counts = Map<Text, Int>()
   for dump in dumps { counts.increment(dump.failure) }
-  retention.decide(dumps, budget, required => picks(dumps, required, budget, counts)).fates
+  retention.decide(dumps, budget, picks(dumps, budget, counts)).fates
 }
 
 fn kept(dumps: [Dump], budget: Int) -> List<Int> {
