@@ -51,6 +51,107 @@ pub spec fn are_fair_turns(
   }
 }
 
+// The samples are those that some run of fair turns would keep.
+pub spec fn is_fair(
+  dumps: [Dump],
+  fates: [Fate],
+  budget: Int,
+  crash_counts: Map<Text, Int>,
+) -> Bool {
+  any samples: List<Size> {
+    are_fair_turns(dumps, budget, crash_counts, samples) and fates == with_samples(dumps, samples)
+  }
+}
+
+// Suppose that a removed dump could take the place of a sample. Then the sample's failure has at
+// most one more dump that's large enough for that than the removed dump's failure keeps in all. If
+// it's the noisier of the two, it has no more.
+pub spec fn crowds_nothing_out(
+  dumps: [Dump],
+  fates: [Fate],
+  budget: Int,
+  crash_counts: Map<Text, Int>,
+) -> Bool {
+  every lost_at, lost in dumps {
+    every sample_at, sample in dumps {
+      shortfall = retention.bytes_kept(dumps, fates) + lost.bytes - budget
+      if fates.get(lost_at) == :remove
+          and fates.get(sample_at) == :sample
+          and sample.bytes >= shortfall {
+        large_count(dumps, fates, sample.failure, shortfall)
+          <= kept_count(dumps, fates, lost.failure)
+            + Int(not is_rarer(crash_counts, lost.failure, sample.failure))
+      }
+    }
+  }
+}
+
+spec fn large_count(dumps: [Dump], fates: [Fate], failure: Str, min_bytes: Int) -> Int {
+  claim result <= kept_count(dumps, fates, failure)
+
+  range_list(0, dumps.size)
+    .count(at => is_kept_by(dumps, fates, failure, at) and dumps[at].bytes >= min_bytes)
+}
+
+pub proof fn fair_turns_crowd_nothing_out(
+  dumps: [Dump],
+  budget: Int,
+  crash_counts: Map<Text, Int>,
+  samples: [Size],
+) {
+  require are_fair_turns(dumps, budget, crash_counts, samples)
+  claim crowds_nothing_out(dumps, with_samples(dumps, samples), budget, crash_counts)
+
+  if samples.last() is some(chosen) {
+    earlier = samples[..samples.size - 1]
+    fair_turns_crowd_nothing_out(dumps, budget, crash_counts, earlier)
+    fair_turn_crowds_nothing_out(dumps, with_samples(dumps, earlier), budget, crash_counts, chosen)
+  }
+}
+
+proof fn fair_turn_crowds_nothing_out(
+  dumps: [Dump],
+  fates: [Fate],
+  budget: Int,
+  crash_counts: Map<Text, Int>,
+  chosen: Int,
+) {
+  require fates.size == dumps.size, is_fair_turn(dumps, fates, budget, crash_counts, chosen)
+  require crowds_nothing_out(dumps, fates, budget, crash_counts)
+  claim crowds_nothing_out(dumps, fates.with_item_at(chosen, :sample), budget, crash_counts)
+
+  one_more_sample(dumps, fates, chosen)
+  after = fates.with_item_at(chosen, :sample)
+  prove every lost in dumps {
+    every sample in dumps {
+      shortfall = retention.bytes_kept(dumps, fates) + lost.bytes - budget
+      large_count(dumps, after, sample.failure, shortfall + dumps[chosen].bytes)
+        <= large_count(dumps, fates, sample.failure, shortfall)
+          + Int(sample.failure == dumps[chosen].failure and shortfall <= 0)
+    }
+  } by {
+    one_more_large(
+      dumps,
+      fates,
+      sample.failure,
+      retention.bytes_kept(dumps, fates) + lost.bytes - budget,
+      chosen,
+    )
+  }
+}
+
+proof fn one_more_large(dumps: [Dump], fates: [Fate], failure: Str, min_bytes: Int, chosen: Int) {
+  require fates.size == dumps.size, 0 <= chosen < dumps.size
+  claim large_count(
+    dumps,
+    fates.with_item_at(chosen, :sample),
+    failure,
+    min_bytes + dumps[chosen].bytes,
+  )
+    <= large_count(dumps, fates, failure, min_bytes)
+      + Int(failure == dumps[chosen].failure and min_bytes <= 0)
+}
+
 pub proof fn one_more_sample(dumps: [Dump], fates: [Fate], chosen: Int) {
   require fates.size == dumps.size, 0 <= chosen < dumps.size, fates[chosen] == :remove
   claim retention.bytes_kept(dumps, fates.with_item_at(chosen, :sample))

@@ -1,5 +1,6 @@
 // Turns a survey into a plan, which gives every crash a fate.
 import ./crashes { Crash }
+import ./fairness
 import ./incidents { Alias, Citation, Directory }
 import ./ledgers { Ledger, Record }
 import ./retention { Dump, Fate }
@@ -63,12 +64,20 @@ pub fn make(take survey: Survey, rows: [Citation], budget: Size) -> Plan {
     }
   }
 
+  // The failures take fair turns, so a noisy one can't crowd out a rare one.
+  spec planned = as_dumps(result.survey, result.cited)
+  spec available = budget - result.survey.ungrouped.sum(dump => dump.bytes)
+  claim fairness.is_fair(planned, result.fates, available, crash_counts(result.survey))
+  claim fairness.crowds_nothing_out(planned, result.fates, available, crash_counts(result.survey))
+
   cited = find_cited(survey, rows)
-  dumps = survey.found.map(found => as_dump(found.crash, cited))
+  dumps = as_dumps(survey, cited)
   ungrouped_bytes = survey.ungrouped.sum(dump => dump.bytes)
   room = budget - ungrouped_bytes
   counts = crash_counts(survey)
-  decision = retention.decide(dumps, room, sampling.picks(dumps, room, counts))
+  samples = sampling.picks(dumps, room, counts)
+  proof fairness.fair_turns_crowd_nothing_out(dumps, room, counts, samples)
+  decision = retention.decide(dumps, room, samples)
   Plan {
     survey,
     fates: decision.fates,
@@ -147,6 +156,16 @@ pub fn Plan.tally(self) -> Tally {
   }
 }
 
+fn as_dumps(survey: Survey, cited: Cited) -> List<Dump> {
+  claim result.size == survey.found.size
+  claim every at, found in survey.found {
+    result[at].failure == found.crash.failure
+      and result[at].bytes == found.crash.dump_bytes + found.crash.stack_bytes
+  }
+
+  survey.found.map(found => as_dump(found.crash, cited))
+}
+
 fn as_dump(crash: Crash, cited: Cited) -> Dump {
   Dump {
     failure: crash.failure,
@@ -159,6 +178,12 @@ fn as_dump(crash: Crash, cited: Cited) -> Dump {
 }
 
 fn crash_counts(survey: Survey) -> Map<Text, Int> {
+  claim every failure: Text {
+    (result.get(failure) else 0)
+      == survey.found.count(found => found.crash.failure == failure)
+        + survey.gone.count(record => record.crash.failure == failure)
+  }
+
   var counts = Map<Text, Int>()
   for found in survey.found { counts.increment(found.crash.failure) }
   for record in survey.gone { counts.increment(record.crash.failure) }
