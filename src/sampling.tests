@@ -1,3 +1,4 @@
+import random
 import time
 import ./retention { Dump, Fate }
 
@@ -114,4 +115,58 @@ test "no exact repeat is kept while something new is lost" (drawn: List<Drawn>, 
       sample => sample.failure != dump.failure or staying.count(s => s == sample) == 1
     )
   }
+}
+
+// This follows the words of README.md and NOTES.md, and counts everything again for each pick.
+fn model_picks(dumps: [Dump], budget: Int, crash_counts: Map<Text, Int>) -> List<Size> {
+  positions: List<Size> = List.filled_by(dumps.size, at => at)
+  var staying = positions.filter(at => {
+    related = positions.filter(other => dumps[other].failure == dumps[at].failure)
+    dumps[at].is_cited or related.min_by(other => dumps[other].time) == at
+  })
+
+  required_count = staying.size
+  loop {
+    room = budget - staying.sum(at => dumps[at].bytes)
+    waiting = positions.filter(at => not staying.has(at) and dumps[at].bytes <= room)
+    kept_so_far = staying.map(at => dumps[at])
+    best = waiting.min_by(at => model_rank(dumps[at], kept_so_far, crash_counts)) else break
+    staying.push(best)
+  }
+
+  staying[required_count..]
+}
+
+fn model_rank(
+  dump: Dump,
+  staying: [Dump],
+  crash_counts: Map<Text, Int>,
+) -> (Int, Int, Text, List<Int>) {
+  related = staying.filter(other => other.failure == dump.failure)
+  repeats: List<Int> = [
+    related.count(other => other.build == dump.build),
+    related.count(other => other.machine == dump.machine),
+    related.count(other => other.time.seconds() / 86_400 == dump.time.seconds() / 86_400),
+  ]
+  new_traits = repeats.count(times => times == 0)
+  (related.size, crash_counts[dump.failure], dump.failure, [-new_traits] + repeats)
+}
+
+fn random_dump(edit rng: random.Rng) -> Dump {
+  Dump {
+    failure: "{rng.below(3)}",
+    time: Moment.epoch() + 6h * rng.below(16),
+    bytes: rng.below(10),
+    build: "{rng.below(4)}",
+    machine: "{rng.below(4)}",
+    is_cited: rng.below(10) == 0,
+  }
+}
+
+test "samples are picked as by a plain model" (seed: u64) {
+  var rng = random.new(seed)
+  dumps = List.filled_by(40, _ => random_dump(edit rng)).sorted_by(dump => dump.time)
+  crash_counts = Map.of(["0", "1", "2"], failure => ("{failure}", 40 + Int(rng.below(3))))
+  budget = rng.below(200)
+  expect picks(dumps, budget, crash_counts) == model_picks(dumps, budget, crash_counts)
 }
