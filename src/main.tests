@@ -2,6 +2,7 @@
 import codec
 import file_details
 import json
+import random
 import sim
 import server/scenarios {
   CommandResult, check_concurrent, main_host, power_loss, read_file, remove_file, run_command,
@@ -58,12 +59,14 @@ fn path_of(name: Str) -> Text {
 }
 
 // Returns the first-seen paths of the ledger's crashes that have this status.
-fn recorded(status: Str) -> Text {
+fn recorded_paths(status: Str) -> List<Text> {
   ledger = read_file("d/failures/ledger.jsonl") else ""
   lines =
     ledger.lines().map(line => json.parse(line)).filter(line => line.at("type").text() == status)
-  lines.map(line => "{line.at("path").text()}").sorted().join(" ")
+  lines.map(line => "{line.at("path").text()}").sorted()
 }
+
+fn recorded(status: Str) -> Text { recorded_paths(status).join(" ") }
 
 test "a plan lists each failure's folder, and what becomes of each dump" with scenarios {
   with_tool(() => {
@@ -488,6 +491,85 @@ test "a damaged ledger stops everything" with scenarios {
     result = thin("apply d --budget 0B")
     expect result.exit_code == 1 and result.stderr.contains("line 1 of failures/ledger.jsonl")
     expect paths() == before and read_file("d/failures/ledger.jsonl") == "oops\n"
+  })
+}
+
+// A crash whose site is "??" can't be grouped.
+data Delivered { path: Text, site: Text, day: Int }
+
+fn Delivered.name(self) -> Str { crashes.file_name(@path) }
+
+fn deliver(number: Int, edit rng: random.Rng) -> Delivered {
+  crash = Delivered {
+    path: "{["", "db/", "web 1/"][rng.below(3)]}core{[".", " no"][rng.below(2)]}{number}",
+    site: ["parse", "parse", "parse", "flush", "flush", "connect", "??"][rng.below(7)],
+    day: 1 + rng.below(5),
+  }
+
+  add_crash(crash.path, "abort {crash.site} serve main", crash.day)
+  crash
+}
+
+fn on_disk(delivered: [Delivered]) -> List<Delivered> {
+  names = paths().map(path => "{crashes.file_name(path)}")
+  delivered.filter(crash => names.has(crash.name()))
+}
+
+// Applies a budget with room for this many dumps, and checks the rules against the files.
+fn apply_and_audit(delivered: [Delivered], cited: [Delivered], room: Int) {
+  before = on_disk(delivered)
+  required = before.filter(crash => {
+    crash.site == "??" or cited.has(crash) or before.all(other => {
+      other.site != crash.site or (crash.day, crash.path) <= (other.day, other.path)
+    })
+  })
+
+  result = run_command("apply d --budget {room}kB --incidents incidents.csv")
+  kept = on_disk(delivered)
+  expect result.exit_code == if required.size > room { 3 } else { 0 }
+  expect required.all(crash => kept.has(crash))
+  expect kept.size == room.clamp(required.size, before.size)
+  for crash in kept {
+    expect if crash.site == "??" {
+      paths().has(crash.path)
+    } else {
+      path_of(crash.name()).contains("-{crash.site}/")
+    }
+  }
+
+  for sample in kept.filter(crash => not required.has(crash)) {
+    share = kept.count(crash => crash.site == sample.site)
+    expect before.all(
+      lost => kept.has(lost) or share <= kept.count(crash => crash.site == lost.site) + 1
+    )
+  }
+
+  gone = delivered.filter(crash => not kept.has(crash)).map(crash => crash.path)
+  expect (recorded_paths("removed") + recorded_paths("missing")).sorted() == gone.sorted()
+  totals = result.stdout.lines().filter(line => line.contains(" seen = ")).join(" ")
+  expect totals.words().filter_map(word => word.to_int()) == [delivered.size, kept.size, gone.size]
+}
+
+test "the rules hold as crashes arrive, incidents change and dumps go missing" (seed: u64)
+    with scenarios {
+  set_time_limit(120s)
+  with_tool(() => {
+    var rng = random.new(seed), delivered = List<Delivered>()
+    for _ in 0..3 {
+      filed = on_disk(delivered).filter(crash => crash.site != "??")
+      if rng.below(2) == 0 and rng.choice(filed) is some(crash) {
+        remove_file("d/{path_of(crash.name())}")
+      }
+
+      for _ in 0..6 { delivered.push(deliver(delivered.size, edit rng)) }
+
+      cited = delivered.filter(_ => rng.below(6) == 0)
+      names =
+        cited.map(crash => if rng.below(2) == 0 { "{crash.name()}" } else { "/crash/{crash.path}" })
+      everything = delivered.map(crash => crash.path)
+      cite("INC-1,open,{names.join("; ")}\nINC-2,closed,{everything.join("; ")}\n")
+      apply_and_audit(delivered, cited, rng.below(delivered.size))
+    }
   })
 }
 
