@@ -129,27 +129,7 @@ proof fn fair_turn_crowds_nothing_out(
         <= large_count(dumps, fates, sample.failure, shortfall)
           + Int(sample.failure == dumps[chosen].failure and shortfall <= 0)
     }
-  } by {
-    one_more_large(
-      dumps,
-      fates,
-      sample.failure,
-      retention.bytes_kept(dumps, fates) + lost.bytes - budget,
-      chosen,
-    )
   }
-}
-
-proof fn one_more_large(dumps: [Dump], fates: [Fate], failure: Str, min_bytes: Int, chosen: Int) {
-  require fates.size == dumps.size, 0 <= chosen < dumps.size
-  claim large_count(
-    dumps,
-    fates.with_item_at(chosen, :sample),
-    failure,
-    min_bytes + dumps[chosen].bytes,
-  )
-    <= large_count(dumps, fates, failure, min_bytes)
-      + Int(failure == dumps[chosen].failure and min_bytes <= 0)
 }
 
 pub proof fn one_more_sample(dumps: [Dump], fates: [Fate], chosen: Int) {

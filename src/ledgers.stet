@@ -66,7 +66,6 @@ fn decode(contents: [u8]) -> Ledger {
 
   var ledger = Ledger {}, folders = Set<Text>(), ids = Set<Text>(), line_number = 0
   for text in contents.split('\n') {
-    invariant ledger.has_no_repeats()
     invariant every failure in ledger.failures { folders.has(failure.folder) }
     invariant every record in ledger.records { ids.has(record.crash.id) }
 

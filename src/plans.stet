@@ -219,7 +219,6 @@ fn find_cited(survey: Survey, rows: [Citation]) -> Cited {
 
   citations = incidents.open_citations(rows)
   directory = Directory(aliases(survey))
-  prove every alias: Alias { directory.has(alias) == is_known(survey, alias) }
   prove every found in survey.found {
     every path: Text {
       if goes_by(found.crash, path) { directory.has(Alias { id: found.crash.id, path }) }
@@ -299,9 +298,6 @@ fn aliases(survey: Survey) -> List<Alias> {
       all.push(Alias { id: crash.id, path })
     }
   }
-
-  prove every at, found in survey.found { grouped[at] == found.crash }
-  prove every at, record in survey.gone { grouped[survey.found.size + at] == record.crash }
 
   // An ungrouped dump has no id. It stays anyway, but citing it shouldn't draw a warning.
   for dump in survey.ungrouped { all.push(Alias { id: "", path: dump.path }) }

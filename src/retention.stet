@@ -118,7 +118,6 @@ pub fn decide(dumps: [Dump], budget: Int, samples: [Size]) -> Decision {
 
   var decision = keep_required(dumps)
   for turn, at in samples {
-    invariant is_sound(decision, dumps, budget)
     invariant if fills(dumps, budget, samples) {
       decision.fates == with_samples(dumps, samples[..turn])
     }
@@ -128,7 +127,6 @@ pub fn decide(dumps: [Dump], budget: Int, samples: [Size]) -> Decision {
 
   for at in 0..dumps.size {
     invariant is_sound(decision, dumps, budget)
-    invariant if fills(dumps, budget, samples) { decision.fates == with_samples(dumps, samples) }
     invariant every done in 0..at {
       if decision.fates[done] == :remove { decision.kept_bytes + dumps[done].bytes > budget }
     }

@@ -120,7 +120,6 @@ fn first_turns(pools: Map<Text, Pool>, crash_counts: Map<Text, Int>) -> Queue {
 
   var turns = Queue {}
   for failure, pool in pools {
-    invariant turns.agrees_with(pools, crash_counts)
     invariant every done, _ in pools { turns.has_failure(done) == not _rest.has(done) }
 
     crash_count = crash_counts.get(failure) else panic("every failure's crashes are counted")

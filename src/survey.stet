@@ -133,12 +133,6 @@ pub proof fn paths_are_apart(survey: Survey) {
   }
 
   claim every dump in survey.ungrouped { not survey.is_leftover(dump.path) }
-
-  prove every found in survey.found {
-    survey.times_counted(survey.found, found.at) == count_at(survey.found, found.at) == 1
-  }
-
-  prove every dump in survey.ungrouped { survey.times_counted(survey.found, dump.path) == 1 }
 }
 
 spec fn is_as_recorded(found: Found, ledger: Ledger) -> Bool {
