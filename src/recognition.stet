@@ -115,6 +115,9 @@ pub fn Known.recognize(edit self, dump: Sighting, stack: List<u8>?) -> Recogniti
   }
 
   claim if @at_home.get(dump.path) is some(at) { @is_matched[at] }
+  claim every at in 0..@records.size {
+    if (old self).has_dump(at) { @has_dump(at) }
+  }
 
   at = @position_of(dump, stack) else return :stranger
   crash = @records[at].crash

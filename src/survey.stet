@@ -41,7 +41,9 @@ pub fn take_stock(folder: io.Folder, rules: Rules) -> Survey {
 
   // Each listed dump that has a stack file is counted, or named as a copy of one that is.
   claim if succeeds {
-    any Survey.list_files(_, _, _) returned files { result.counts_each_dump(files, result.found) }
+    any Survey.list_files(_, _, _) returned files {
+      result.counts_each_dump(files, result.found) and are_second_names(result.leftovers, files)
+    }
   }
 
   claim if succeeds { result.counts_no_file_twice() }
@@ -99,6 +101,14 @@ spec fn Survey.counts_each_dump(self, files: Files, found: [Found]) -> Bool {
     } else if has_stack(files, path) and not @is_leftover(crashes.stack_of(path)) {
       @times_counted(found, path) == 1 or @is_copy(found, path)
     }
+  }
+}
+
+// A Stat includes the file's identity.
+spec fn are_second_names(leftovers: [Leftover], files: Files) -> Bool {
+  every leftover in leftovers {
+    leftover.old_name != leftover.new_name
+      and files.get(leftover.old_name) == files.get(leftover.new_name)
   }
 }
 
@@ -272,13 +282,17 @@ fn is_dump(files: Files, path: Str) -> Bool {
 }
 
 fn find_leftovers(ledger: Ledger, files: Files) -> List<Leftover> {
+  claim are_second_names(result, files)
+
   var leftovers = List<Leftover>()
   for record in ledger.records {
     for suffix in [crashes.stack_suffix, ""] {
       old_name = "{record.crash.path}{suffix}"
       stat = files.get(old_name) else continue
       new_name = "{record.crash.home()}{suffix}"
-      if files.get(new_name) == stat { leftovers.push(Leftover { old_name, new_name }) }
+      if new_name != old_name and files.get(new_name) == stat {
+        leftovers.push(Leftover { old_name, new_name })
+      }
     }
   }
 
@@ -368,6 +382,9 @@ fn Survey.list_files(edit self, folder: io.Folder, ledger: Ledger) -> Files {
 fn is_in_failures(path: Str) -> Bool { path.cut('/').0 == crashes.failures_folder }
 
 fn Survey.add_stray(edit self, path: Str, stat: io.Stat, reason: Str) {
+  claim every stray in old @strays { @strays.has(stray) }
+  claim any stray in @strays { stray.path == path and stray.reason == reason }
+
   @strays.push(Untouched { path, bytes: stat.size, reason })
 }
 

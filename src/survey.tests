@@ -153,3 +153,13 @@ test "a record that names a stack file as its dump is still counted" {
   Fs.files["d/{edited.crash.home()}"] = []
   expect look().gone == [edited]
 }
+
+test "a dump isn't a leftover of itself if its record's path was edited to be its home" {
+  add("core", "parse")
+  survey = look()
+  home = survey.found[0].crash.home()
+  edited = Record { status: :kept, crash: Crash { ..survey.found[0].crash, path: home } }
+  ledgers.save(io.Folder.open_to_edit("d"), Ledger { failures: survey.failures, records: [edited] })
+  move("core", home)
+  expect look().leftovers.is_empty() and look().found.map(found => found.at) == [home]
+}
