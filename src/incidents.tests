@@ -40,6 +40,7 @@ test "a path that could start at the top folder or below it means both" {
 test "a cell may cite several dumps" {
   dumps = directory(["a", "b", "my core"])
   expect dumps.names_in("a; b,c") == ["a", "b", "c"]
+  expect dumps.names_in("u v\tw\rx\ny,z;a") == ["u", "v", "w", "x", "y", "z", "a"]
   expect dumps.names_in("my core") == ["my core"]
   expect dumps.names_in("/crash/my core").has("/crash/my core")
   expect dumps.names_in("/crash/a /crash/b").first_items(2) == ["/crash/a", "/crash/b"]
@@ -47,7 +48,7 @@ test "a cell may cite several dumps" {
 
 test "a list may have paths with spaces in them" {
   dumps = directory(["a", "my core", "web 1/other core"])
-  separator = each(";", "; ", " , ", "\r\n")
+  separator = each(";", "; ", " , ", "\r\n", "\r", "\n", "\t")
   names = dumps.names_in(["my core", "/crash/web 1/other core", "a"].join(separator))
   expect names.flat_map(name => dumps.lookup(name)).sorted() == ["a", "my core", "web 1/other core"]
 }
