@@ -5,6 +5,7 @@
 - **What does a dump look like?** The spec gives no format. Here any file is a dump if its calls are listed beside it, in a file with `.stack` added to its name.
 - **What if the dumps that must stay exceed the budget?** The plan says so, and `apply` still removes every other dump, since that comes closest to the budget. It could refuse instead.
 - **What does the budget count?** Kept dumps and their stack files. The summaries and unrelated files aren't counted.
+- **Should `apply` stop at a citation that matches nothing?** It warns and goes on, so a dump whose citation is mistyped can be removed. `plan` shows the warning in time, but `apply` only prints it afterward.
 - **What of a libc call whose line doesn't name libc?** With libc's debug symbols, gdb prints `fputc (…) at ./libio/fputc.c:35`. That isn't a wrapper until it's given to `--wrapper`, so two of its callers are only kept apart by their similarity.
 - **Is `app+0x1a` a function or a program?** Some tools print a nameless frame as just its program's name. That can't be told from a function's, so it's read as one.
 - **Is `Page render` a call?** In a plain list it can't be told from a remark such as `double free`. So there a call with a return type needs `(` or `<` directly after its name, as the tools print it. Otherwise its crash is kept in place.

@@ -45,16 +45,31 @@ The wrappers include each call whose line says that it's in `libc.so`, of any ve
 Each failure's earliest dump stays, and so does each cited one. Then the failures take turns to fill the budget, the one with the fewest kept dumps first. Each picks the dump that adds the most new builds, machines and days.
 
 ## What's proved, and what's tested
-These are proved for any set of crashes, once they've been found and grouped:
-- A plan keeps the earliest dump that each failure has on the disk.
-- A plan keeps each dump that was found to be cited. Matching citations to dumps is only tested.
-- A plan is marked as over the budget exactly when what it keeps is. It then keeps no samples. It never removes a dump that there was room for.
+The numbers are those of the rules in [NOTES.md](NOTES.md). The proofs cover any input on which the code doesn't panic or run out of memory. They start from the folder's listing, the decoded ledger, the incidents' rows and each stack's frames. Reading those is only tested.
+
+**Earliest dumps (1).** It's proved that a plan keeps a dump of each failure that's as early as any other that the failure has on the disk.
+
+**Cited dumps (2).** It's proved that a plan keeps each dump that an open incident's row cites, alone or in a list, and that `apply` plans with the rows of the file that it was given. That covers a crash's id, its first path, its filed path and its own folder, each with names left off the front or folders added there. A cell that's itself the end of a known path isn't read as a list. Which characters separate a list is only tested, and so are looser matches, the warnings, and that uncited dumps aren't taken for cited.
+
+**The budget (3).** It's proved that a plan is marked as over the budget exactly when what it keeps is, that it then keeps no samples, and that it never removes a dump that there was room for. Reading the sizes, the message and the exit code are only tested.
+
+**The count (4).** These are proved:
+- Each record in the old ledger is counted exactly once, as a dump or a summary.
+- No path is counted twice, and each listed dump with a stack file is counted. The exceptions are one that's reported as a copy of a counted crash, and a second name for the same dump or stack, which a cut-off move can leave.
 - The ledger that `apply` saves has one record for each grouped crash, which is a summary exactly when its dump isn't kept.
+- The report's "crashes seen" line is made from that ledger's numbers plus the ungrouped dumps, and they add up.
 - `apply` only sets about removing a dump if the plan says so and its summary has been saved.
-- `plan` changes no file.
 
-It's also proved that a stack is refused for grouping if its crash site was read as having neither a name nor a library. That its dump then stays in place is only tested.
+The line's wording, the ledger's format, and recognizing a dump again after it was moved or a run was cut off are only tested.
 
-These are only tested too: reading stacks, the rest of grouping, the sample's fairness and variety, the printed report, the ledger's format, which files are moved and deleted for a dump, and recognizing a crash again in a later run. Generated stacks, in several tools' formats, cover wrappers, return types and nameless frames. Simulations cover kills, power losses, disk errors and two runs at once. test/outage.py audits the built program on 3,000 dumps.
+**Fair turns (5).** It's proved that each sample goes to a failure with the fewest kept dumps, among those that have one that fits, and then to one with the fewest crashes. It's also proved that if a removed dump could take a sample's place, the sample's failure has at most one more dump that's large enough for that than the other failure keeps in all, and no more if it's the noisier. Which dump a failure picks for variety is only tested, against a plain model.
 
-Just before a dump is moved or removed, it's checked not to have changed since it was planned.
+**Grouping (7, 8).** It's proved that a recorded crash keeps its failure, that no two failures share a folder, and that a new crash only joins a failure with its own crash site. That leaves out runaway recursion, where the innermost calls repeat three times. It's also proved that a stack that hasn't been seen before joins the most similar failure, and begins a new one exactly when none at its site is similar enough. The similarity's formula and ties are only tested, against a plain model. Which calls are wrappers or belong to a signal handler, and taking off return types, are only tested, on generated stacks in several tools' formats.
+
+**Ungrouped dumps (9).** It's proved that a stack's frames are refused exactly when they name no function but wrappers, or the crash site has neither a name nor a library. A dump that the ledger doesn't have is only grouped if its stack was accepted, and `apply` never moves or deletes an ungrouped one.
+
+**Files (6).** It's proved that `plan` changes no file, and that `apply` never deletes a dump that its plan keeps, or moves a file over it. Where kept dumps are moved to, what becomes of stack files, and that the other dumps do get deleted are only tested.
+
+Generated histories check the rules over several runs. Simulations cover kills, power losses, disk errors and two runs at once. test/outage.py audits the built program on 3,000 dumps.
+
+Two things are checked on every run: that the ledger repeats no crash or failure, and that a dump hasn't changed since it was planned, just before it's moved or removed.
