@@ -64,7 +64,7 @@ The line's wording, the ledger's format, and recognizing a dump again after it w
 
 **Fair turns (5).** It's proved that each sample goes to a failure with the fewest kept dumps, among those that have one that fits, and then to one with the fewest crashes. It's also proved that if a removed dump could take a sample's place, the sample's failure has at most one more dump that's large enough for that than the other failure keeps in all, and no more if it's the noisier. Which dump a failure picks for variety is only tested, against a plain model.
 
-**Grouping (7, 8).** It's proved that a recorded crash keeps its failure, that no two failures share a folder, and that a new crash only joins a failure with its own crash site. That leaves out runaway recursion, where the innermost calls repeat three times. It's also proved that a stack that hasn't been seen before joins the most similar failure, and begins a new one exactly when none at its site is similar enough. The similarity's formula and ties are only tested, against a plain model. Which calls are wrappers or belong to a signal handler, and taking off return types, are only tested, on generated stacks in several tools' formats.
+**Grouping (7, 8).** It's proved that a recorded crash keeps its failure, that no two failures share a folder, and that a new crash only joins a failure with its own crash site. That leaves out runaway recursion, where the innermost calls repeat three times. It's also proved that a stack that hasn't been seen before joins the most similar failure, and begins a new one exactly when none at its site is similar enough. The similarity's formula and ties are only tested, against a plain model, and that `--similarity` and `--wrapper` take effect is tested by example. Which calls are wrappers or belong to a signal handler, and taking off return types, are only tested, on generated stacks in several tools' formats.
 
 **Ungrouped dumps (9).** It's proved that a stack's frames are refused exactly when they name no function but wrappers, or the crash site has neither a name nor a library. A dump that the ledger doesn't have is only grouped if its stack was accepted, and `apply` never moves or deletes an ungrouped one.
 

@@ -53,6 +53,12 @@ pub fn Failures.new(known: [Failure] = [], members: [Crash] = []) -> Failures {
     if is_for_site(known, crash.failure, crash.calls) { result.folder_of(crash.calls) is not none }
   }
 
+  claim every calls: List<Text> {
+    result.folder_of(calls) is none or any crash in members {
+      crash.calls == calls and result.folder_of(calls) == crash.failure
+    }
+  }
+
   var failures = Failures {}
   for at, failure in known {
     invariant failures.all == known[..at]
@@ -78,7 +84,9 @@ pub fn Failures.place(edit self, calls: Signature, min_similarity: Percent) -> T
   // Equal stacks stay together, even if a closer failure has turned up in between.
   claim @folder_of(calls) == result
   claim every other: List<Text> {
-    if (old self).folder_of(other) is some(folder) { @folder_of(other) == folder }
+    if other != calls or (old self).folder_of(other) is not none {
+      @folder_of(other) == (old self).folder_of(other)
+    }
   }
 
   // A failure is begun exactly when the stack is new, and none at its site is similar enough.

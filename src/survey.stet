@@ -56,7 +56,8 @@ pub fn take_stock(folder: io.Folder, rules: Rules) -> Survey {
     any ledgers.load(_) returned ledger {
       every found in result.found {
         is_as_recorded(found, ledger)
-          or was_read_as(found.at, found.crash.calls, rules)
+          or is_new(found, ledger)
+            and was_read_as(found.at, found.crash.calls, rules)
             and failures.is_for_site(result.failures, found.crash.failure, found.crash.calls)
       }
     }
@@ -115,7 +116,9 @@ fn Survey.sort_files(
   }
 
   claim if succeeds {
-    every found in result { was_read_as(found.at, found.crash.calls, rules) }
+    every found in result {
+      is_new(found, ledger) and was_read_as(found.at, found.crash.calls, rules)
+    }
   }
 
   claim if succeeds {

@@ -84,6 +84,10 @@ spec fn is_as_recorded(found: Found, ledger: Ledger) -> Bool {
   }
 }
 
+spec fn is_new(found: Found, ledger: Ledger) -> Bool {
+  every record in ledger.records { record.crash.id != found.crash.id }
+}
+
 spec fn was_read_as(dump: Str, calls: Signature, rules: Rules) -> Bool {
   any read_stack(_, path) returned some(text) {
     path == dump and signature_in(text, rules) == calls
@@ -105,6 +109,6 @@ fn signature_in(text: [u8], rules: Rules) -> Signature? {
 
 spec fn is_placed(found: Found, arrivals: [Found], known: [Failure]) -> Bool {
   failures.is_for_site(known, found.crash.failure, found.crash.calls) and any arrival in arrivals {
-    arrival.at == found.at and arrival.crash.calls == found.crash.calls
+    found == Found { ..arrival, crash: Crash { ..arrival.crash, failure: found.crash.failure } }
   }
 }
