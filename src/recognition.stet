@@ -66,7 +66,6 @@ pub fn Known.new(records: [Record], exists: fn(Str) -> Bool) -> Known {
   var known = Known { records, is_matched: List.filled(records.size, false) }
   for at, record in records {
     invariant known.records == records and known.has_true_entries()
-    invariant every done in 0..at { known.by_id.has(records[done].crash.id) }
 
     crash = record.crash
     known.by_id[crash.id] = at

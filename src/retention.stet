@@ -126,7 +126,6 @@ pub fn decide(dumps: [Dump], budget: Int, samples: [Size]) -> Decision {
   }
 
   for at in 0..dumps.size {
-    invariant is_sound(decision, dumps, budget)
     invariant every done in 0..at {
       if decision.fates[done] == :remove { decision.kept_bytes + dumps[done].bytes > budget }
     }

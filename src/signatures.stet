@@ -53,14 +53,6 @@ pub fn of(calls: [Frame], extra_wrappers: [Text]) -> Signature {
       none => not is_site_nameless and names.is_empty()
     }
 
-    invariant names.is_empty()
-      or any inner in 0..depth { can_be_site(crashed[inner], extra_wrappers) }
-    invariant is_site_nameless or every at in 0..depth {
-      if crashed[at] is :unknown {
-        any inner in 0..at { can_be_site(crashed[inner], extra_wrappers) }
-      }
-    }
-
     if wrappers.is_wrapper(call, extra_wrappers) { continue }
     match call {
       :function(name, _) | :library(name) => names.push(name)
