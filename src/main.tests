@@ -287,6 +287,16 @@ test "a null call and nameless callers are passed over" with scenarios {
   })
 }
 
+test "gdb's prompt doesn't hide the crash site" with scenarios {
+  with_tool(() => {
+    result = plan_pair(
+      "(gdb) {backtrace("parse_header () at app.cc:9\n{gdb_callers}")}",
+      "(gdb) (gdb) {backtrace("flush_cache () at app.cc:9\n{gdb_callers}")}",
+    )
+    expect failures_in(result) == "001-parse_header 002-flush_cache" and result.exit_code == 3
+  })
+}
+
 test "a stack can't send control characters to the terminal" with scenarios {
   with_tool(() => {
     add_crash("a\u{1b}c", "parse\u{1b}c", 1, build: "\u{1b}c")
