@@ -42,6 +42,9 @@ fn failures_of(stacks: [Text], min_similarity: Percent) -> Text {
   group(stacks, min_similarity).found.map(found => found.crash.failure).join(" ")
 }
 
+// Returns none if the crash isn't grouped.
+fn site_of(stack: Text) -> Text? { group([stack], 0).found.first()?.crash.calls[0] }
+
 table Word | text: Str {
   vfprintf | "vfprintf"
   qsort    | "qsort_r"
@@ -223,4 +226,29 @@ test "a crash is only grouped if its site has a name or a library" (
   outcomes =
     grouped.found.map(found => found.crash.calls[0]) + grouped.ungrouped.map(dump => dump.reason)
   expect outcomes == [expected]
+}
+
+// What may come before a frame's number. A program's output can end without a line break.
+table Lead | text: Str      | is_readable: Bool {
+  nothing  | ""             | true
+  prompt   | "(gdb) "       | true
+  prompts  | "(gdb) (gdb) " | true
+  output   | "loading..."   | false
+}
+
+test "no caller stands in for a crash site whose line wasn't read" (
+  wrappers: List<Lead>,
+  site: Lead,
+  callers: List<Lead>,
+) {
+  calls = wrappers.map(lead => (lead, "abort"))
+    + [(site, "parse")]
+    + callers.map(lead => (lead, "serve"))
+    + [(Lead.nothing, "main")]
+  var lines = List<Text>()
+  for depth, (lead, name) in calls { lines.push("{lead.text}#{depth} {name} ()") }
+
+  is_known = site.is_readable and wrappers.all(lead => lead.is_readable)
+  expect site_of(lines.join("\n")) == if is_known { "parse" } else { none }
+  expect site_of(lines.reversed().join("\n")) is none
 }
