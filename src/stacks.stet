@@ -24,7 +24,7 @@ const digits = ascii_set("0123456789")
 const number_endings = ascii_set(":.")
 
 pub fn parse(text: Str) -> Stack {
-  lines = text.trim_prefix("\u{feff}").lines().map(line => line.trim())
+  lines = text.trim_prefix("\u{feff}").lines().map(line => without_prompts(line.trim()))
   is_numbered = lines.any(line => numbered_call(line) is not none)
   calls = if is_numbered { numbered_calls(crashed_thread(lines)) } else { plain_calls(lines) }
   var stack = Stack { calls }
@@ -39,6 +39,13 @@ pub fn parse(text: Str) -> Stack {
   }
 
   stack
+}
+
+// If gdb's commands come from a pipe, its answer follows its prompt on the same line.
+fn without_prompts(line: Str) -> Str {
+  var rest = line
+  while rest.strip_prefix("(gdb) ") is some(after) { rest = after }
+  rest
 }
 
 // Splits a line such as "build: 4.2.1".
@@ -79,7 +86,7 @@ fn is_thread_heading(line: Str) -> Bool {
 // Lines without a number are a debugger's remarks. Only the first stack counts, since a sanitizer
 // goes on to say where the memory was allocated.
 fn numbered_calls(lines: [Str]) -> List<Frame> {
-  var calls = List<Frame>()
+  var calls = List<Frame>(), previous: u64? = none
   for line in lines {
     (number, call) = numbered_call(line) else continue
     frame = frames.parse(call)
@@ -89,7 +96,10 @@ fn numbered_calls(lines: [Str]) -> List<Frame> {
       break
     }
 
+    // A call whose line is missing may be the crash site. Inlined calls can share a number.
+    if number > 0 and previous != number - 1 and previous != number { calls.push(:unknown) }
     calls.push(frame)
+    previous = number
   }
 
   calls
