@@ -297,6 +297,17 @@ test "gdb's prompt doesn't hide the crash site" with scenarios {
   })
 }
 
+test "a backtrace that was captured from a terminal is read like any other" with scenarios {
+  abort = "\u{1b}[33m__GI_raise\u{1b}[m ()\n\u{1b}[33m__GI_abort\u{1b}[m ()"
+  with_tool(() => {
+    result = plan_pair(
+      backtrace("{abort}\n\u{1b}[33mparse_header\u{1b}[m ()\n{gdb_callers}"),
+      backtrace("{abort}\n\u{1b}[33mflush_cache\u{1b}[m ()\n{gdb_callers}"),
+    )
+    expect failures_in(result) == "001-parse_header 002-flush_cache" and result.exit_code == 3
+  })
+}
+
 test "a stack can't send control characters to the terminal" with scenarios {
   with_tool(() => {
     add_crash("a\u{1b}c", "parse\u{1b}c", 1, build: "\u{1b}c")
