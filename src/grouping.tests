@@ -252,3 +252,19 @@ test "no caller stands in for a crash site whose line wasn't read" (
   expect site_of(lines.join("\n")) == if is_known { "parse" } else { none }
   expect site_of(lines.reversed().join("\n")) is none
 }
+
+test "colors never change a crash's failure" (tool: Tool, colors: List<(u16, List<u8>)>) {
+  plain = "build: 4.2\n" + print(tool, [Call { name: "abort" }] + called_from_main("parse"))
+  var colored = ""
+  for at in 0..plain.size {
+    for (place, codes) in colors {
+      if place % plain.size != at { continue }
+      colored.add("\u{1b}[{codes.map(code => "{code}").join(";")}m")
+    }
+
+    colored.add(plain[at..=at])
+  }
+
+  crashes = group([plain, colored], 100).found.map(found => found.crash)
+  expect crashes.map(crash => "{crash.failure} {crash.build}") == ["001-parse 4.2", "001-parse 4.2"]
+}
