@@ -22,9 +22,11 @@ pub Problem is Shown {
 
 const digits = ascii_set("0123456789")
 const number_endings = ascii_set(":.")
+const color_arguments = ascii_set("0123456789;:?")
 
 pub fn parse(text: Str) -> Stack {
-  lines = text.trim_prefix("\u{feff}").lines().map(line => without_prompts(line.trim()))
+  plain = without_colors(text.trim_prefix("\u{feff}"))
+  lines = plain.lines().map(line => without_prompts(line.trim()))
   is_numbered = lines.any(line => numbered_call(line) is not none)
   calls = if is_numbered { numbered_calls(crashed_thread(lines)) } else { plain_calls(lines) }
   var stack = Stack { calls }
@@ -39,6 +41,18 @@ pub fn parse(text: Str) -> Stack {
   }
 
   stack
+}
+
+// On a terminal, the tools add codes such as ESC[1;33m and ESC[?2004h.
+fn without_colors(text: Str) -> Text {
+  var plain = ""
+  for index, piece in text.split_text("\u{1b}[").list() {
+    end = piece.skip(0, color_arguments)
+    has_code = index > 0 and piece.get(end) is some('a'..='z' | 'A'..='Z')
+    plain.add(if has_code { piece[end + 1..] } else { piece })
+  }
+
+  plain
 }
 
 // If gdb's commands come from a pipe, its answer follows its prompt on the same line.
