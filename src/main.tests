@@ -308,6 +308,23 @@ test "a backtrace that was captured from a terminal is read like any other" with
   })
 }
 
+test "a warning that the program survived isn't taken for its crash" with scenarios {
+  remarks = """
+    app.cc:6:26: runtime error: signed integer overflow
+        #0 0x563c66fc824b in hash app.cc:6
+        #1 0x563c66fc86b4 in main app.cc:11
+
+    ==3748==ERROR: AddressSanitizer: SEGV on unknown address 0x000000000000
+    """
+  with_tool(() => {
+    result = plan_pair(
+      "{remarks}\n{backtrace("parse_header() src/app.cc:9\n{sanitizer_callers}")}",
+      "{remarks}\n{backtrace("flush_cache() src/app.cc:9\n{sanitizer_callers}")}",
+    )
+    expect failures_in(result) == "001-parse_header 002-flush_cache" and result.exit_code == 3
+  })
+}
+
 test "a stack can't send control characters to the terminal" with scenarios {
   with_tool(() => {
     add_crash("a\u{1b}c", "parse\u{1b}c", 1, build: "\u{1b}c")
