@@ -268,3 +268,35 @@ test "colors never change a crash's failure" (tool: Tool, colors: List<(u16, Lis
   crashes = group([plain, colored], 100).found.map(found => found.crash)
   expect crashes.map(crash => "{crash.failure} {crash.build}") == ["001-parse 4.2", "001-parse 4.2"]
 }
+
+// Each of these lines begins a report.
+table Fault | line: Str {
+  undefined | "my app.cc:6:26: runtime error: signed integer overflow"
+  address   | "==37==ERROR: AddressSanitizer: heap-use-after-free on address 0x60"
+  memory    | "==37==WARNING: MemorySanitizer: use-of-uninitialized-value"
+  race      | "WARNING: ThreadSanitizer: data race (pid=37)"
+  signal    | "Program received signal SIGSEGV, Segmentation fault."
+  thread    | `Thread 2 "app" received signal SIGABRT, Aborted.`
+  core      | "Program terminated with signal SIGSEGV, Segmentation fault."
+}
+
+// The program's own text quotes the fault, and a second stack follows the first.
+fn Fault.report(self, site: Str) -> Text {
+  """
+    {@line}
+    #0 {site} (message="{@line}")
+    #1 main ()
+        message = "{@line}"
+    previously allocated here:
+    #0 make_page ()
+
+    """
+}
+
+test "a crash is grouped by the last fault that's reported" (survived: List<Fault>, fatal: Fault) {
+  reports = survived.map(fault => fault.report("hash")).join("") + fatal.report("parse")
+  expect site_of(reports) == "parse"
+
+  // gdb says this once more if the program is left to die.
+  expect site_of(reports + Fault.core.line) == "parse"
+}
