@@ -30,6 +30,7 @@
 - Of two dumps from the same moment, the one whose first path sorts first is the earlier. Days are in UTC.
 - Between failures with as many kept dumps, the rarer picks first. Between equally varied dumps, a less-kept build wins, then machine, then day, and then the earlier dump. A sample may be removed by a later run.
 - A call's name has no return type, in the plan, in a folder's name or for `--wrapper`. Names such as `operator new`, `Key::operator bool`, `<Page as Drop>::drop` and `-[Store flush:]` stay whole.
+- If a stack file has several of gdb's or a sanitizer's reports, the crash is the last one with a backtrace. A terminal's color codes are ignored.
 - Only the crashed thread's calls count, and only those below a signal handler. A stack file with several threads is only understood if it's gdb's.
 - A backtrace is numbered from `#0`. A number that it skips counts as a nameless frame, so its crash is kept in place if that could be the crash site.
 - A nameless frame at address zero is a call through a null pointer, so its caller is the crash site. Further out than the crash site, frames with neither a name nor a library are passed over. A tool's stand-in, such as `<null>` or `___lldb_unnamed_symbol42`, isn't a name.

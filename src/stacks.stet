@@ -28,7 +28,12 @@ pub fn parse(text: Str) -> Stack {
   plain = without_colors(text.trim_prefix("\u{feff}"))
   lines = plain.lines().map(line => without_prompts(line.trim()))
   is_numbered = lines.any(line => numbered_call(line) is not none)
-  calls = if is_numbered { numbered_calls(crashed_thread(lines)) } else { plain_calls(lines) }
+  calls = if is_numbered {
+    numbered_calls(crashed_thread(last_report(lines)))
+  } else {
+    plain_calls(lines)
+  }
+
   var stack = Stack { calls }
   for line in lines {
     (key, value) = header(line) else continue
@@ -75,6 +80,25 @@ fn numbered_call(line: Str) -> (u64, Str)? {
   end = rest.skip(0, digits)
   number = try rest[..end].to_u64()
   (number, rest[end..].trim_prefix(":"))
+}
+
+// A program can go on after a warning or a signal, so its crash is the last fault with a stack.
+fn last_report(lines: [Str]) -> [Str] {
+  top = lines.find_last_where(line => numbered_call(line) is some((0, _))) else return lines
+  start = lines[..top].find_last_where(announces_fault) else return lines
+  lines[start..]
+}
+
+fn announces_fault(line: Str) -> Bool {
+  if line.starts_with("Program ") or line.starts_with("Thread ") {
+    return line.contains(" received signal ") or line.contains(" terminated with signal ")
+  }
+
+  // An argument or a variable may quote such a line.
+  remark = line.cut('"').0
+  remark.contains(": runtime error: ")
+    or remark.contains("Sanitizer: ")
+      and (remark.contains("ERROR: ") or remark.contains("WARNING: "))
 }
 
 // gdb says which thread crashed. If those remarks were cut, it's Thread 1, as in any core file.
