@@ -325,6 +325,25 @@ test "a warning that the program survived isn't taken for its crash" with scenar
   })
 }
 
+test "a word before a frame's address isn't taken for its function" with scenarios {
+  stack = each(
+    "0   app   0x0000000100003f50 SITE + 26\n1   app   0x0000000100003f80 main + 3\n",
+    "#00 pc 0001a2b4  /data/libapp.so (SITE+12)\n#01 pc 0001a2c4  /data/libapp.so (main+8)\n",
+  )
+  with_tool(() => {
+    result = plan_pair(stack.replace("SITE", "parse"), stack.replace("SITE", "flush"))
+    expect failures_in(result) == "" and result.stdout.contains("2 crashes seen = 2 kept dumps")
+  })
+}
+
+test "a header without its space isn't taken for a function" with scenarios {
+  stack = "build:4.2\nmachine:web-1\nSITE\nserve\nloop\nmain\n"
+  with_tool(() => {
+    result = plan_pair(stack.replace("SITE", "parse"), stack.replace("SITE", "flush"))
+    expect failures_in(result) == "001-parse 002-flush" and result.stdout.contains("4.2  web-1")
+  })
+}
+
 test "a stack can't send control characters to the terminal" with scenarios {
   with_tool(() => {
     add_crash("a\u{1b}c", "parse\u{1b}c", 1, build: "\u{1b}c")
