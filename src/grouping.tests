@@ -29,6 +29,15 @@ fn print(tool: Tool, calls: [Call]) -> Text {
   text
 }
 
+fn listed(lines: [Text], is_numbered: Bool) -> Text {
+  var text = ""
+  for depth, line in lines {
+    text.add(if is_numbered { "#{depth} {line}\n" } else { "{line}\n" })
+  }
+
+  text
+}
+
 fn group(stacks: [Text], min_similarity: Percent) -> Survey {
   for index, stack in stacks {
     Fs.files["d/core.{index}"] = copy "dump".bytes
@@ -299,4 +308,30 @@ test "a crash is grouped by the last fault that's reported" (survived: List<Faul
 
   // gdb says this once more if the program is left to die.
   expect site_of(reports + Fault.core.line) == "parse"
+}
+
+// None of these lines begins with a function's name.
+table Misleading | line: Str {
+  macos          | "app   0x0000000100003f50 parse + 26 (app.c:3)"
+  android        | "pc 0001a2b4  /data/app (parse+12)"
+  unmapped       | "pc 0001a2b4  <unknown>"
+  valgrind       | "by 0x109F50: parse (app.c:3)"
+  setting        | "build=4.2"
+  time           | "2027-01-05T03:12:00Z"
+  version        | "4.2-rc1"
+  rule           | "--------"
+  ellipsis       | "..."
+}
+
+test "only a function's name gets into a signature" (
+  other: Misleading,
+  wrappers: List<Listed>,
+  is_numbered: Bool,
+) {
+  above = wrappers.map(wrapper => "{wrapper.name}")
+  hiding = listed(above + ["{other.line}", "main"], is_numbered)
+  between = listed(above + ["flush 0x401000 a.c:3", "{other.line}", "main 0x401000"], is_numbered)
+  grouped = group([hiding, between], 0)
+  expect grouped.failures.map(failure => failure.calls.join(" < ")) == ["flush < main"]
+  expect grouped.ungrouped.map(dump => dump.reason) == ["its crash site has no name"]
 }

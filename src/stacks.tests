@@ -19,6 +19,13 @@ test "headers say where and when it crashed" {
   expect parse("time: yesterday\nf") fails Problem.bad_time
 }
 
+test "the blanks around a header's colon don't matter" {
+  headers = "build: 4.2\nHost: web-1\ntime: 2027-01-05T03:00:00Z\n"
+  calls = each("time::now\nmain", "#0 time::now\n#1 main")
+  text = headers.replace(": ", each(":", " : ", " :", ":\t")) + calls
+  expect parse(text) == parse(headers + calls) and names(text) == "time::now main"
+}
+
 test "plain lists" {
   expect names("parse\nhttp::serve\nmain\n") == "parse http::serve main"
   expect names("0x4f10 parse+0x1a\n0x4f80\n0x4fa0 main+0x2\n") == "parse ? main"
