@@ -14,6 +14,7 @@ const hex_digits = ascii_set("0123456789abcdefABCDEF")
 const library_bounds = ascii_set(" \t()[]!`")
 const argument_starts = ascii_set("<(")
 const call_marks = ascii_set(" (:!`")
+const name_endings = ascii_set("(+")
 const module_marks = ascii_set("!`")
 const operator_symbols = ascii_set("<>=!+-*/%&|^~[]")
 
@@ -24,14 +25,36 @@ const copy_suffixes: List<Text> = [".isra.", ".constprop.", ".part.", ".llvm.", 
 pub fn parse(line: Str) -> Frame {
   name = without_suffixes(name_words(return_types.strip(call_in(line))).join(" "))
   library = library_in(line)
-  if not is_placeholder(name) { return :function(name, library) }
+  if is_a_name(name) and not starts_with_label(line) { return :function(name, library) }
   if library is some(known) { return :library(known) }
   if is_at_zero(line) { :null_call } else { :unknown }
 }
 
+// This rules out "??", a date, "build=4.2" and the like.
+fn is_a_name(text: Str) -> Bool {
+  text.bytes.any(byte => byte.is_letter() or byte >= 0x80)
+    and not text[0].is_digit()
+    and not is_setting(text)
+    and not is_placeholder(text)
+}
+
+fn is_setting(text: Str) -> Bool {
+  (key, some(value)) = text.cut('=') else return false
+  not value.is_empty() and not key.contains("operator") and not key.has('<') and not key.has(' ')
+}
+
 fn is_placeholder(name: Str) -> Bool {
-  name is "" | "??" | "???" | "n/a" | "<unknown>" | "<null>"
-    or name.starts_with("___lldb_unnamed_symbol")
+  name is "n/a" | "<unknown>" | "<null>" or name.starts_with("___lldb_unnamed_symbol")
+}
+
+// The first word isn't the function in macOS's "app 0x100003f50 parse + 26", or in Android's
+// "pc 0001a2b4 /data/app (parse+12)". It is in "parse 0x4f5a21 at app.c:3".
+fn starts_with_label(line: Str) -> Bool {
+  [first, second, third, ..] = line.words().list() else return false
+  is_address(second)
+    and first.find_in(name_endings) is none
+    and third is not "at" | "from" | "in"
+    and not has_source_line(third)
 }
 
 // The address comes first, except in glibc's "./app() [0x400b2c]".

@@ -315,7 +315,6 @@ table Misleading | line: Str {
   macos          | "app   0x0000000100003f50 parse + 26 (app.c:3)"
   android        | "pc 0001a2b4  /data/app (parse+12)"
   unmapped       | "pc 0001a2b4  <unknown>"
-  valgrind       | "by 0x109F50: parse (app.c:3)"
   setting        | "build=4.2"
   time           | "2027-01-05T03:12:00Z"
   version        | "4.2-rc1"
@@ -334,4 +333,8 @@ test "only a function's name gets into a signature" (
   grouped = group([hiding, between], 0)
   expect grouped.failures.map(failure => failure.calls.join(" < ")) == ["flush < main"]
   expect grouped.ungrouped.map(dump => dump.reason) == ["its crash site has no name"]
+}
+
+test "Valgrind's lines look like headers, so its crashes aren't grouped" {
+  expect site_of("at 0x109F50: parse (app.c:3)\nby 0x109F80: main (app.c:9)") is none
 }

@@ -71,8 +71,11 @@ fn without_prompts(line: Str) -> Str {
 fn header(line: Str) -> (Str, Str)? {
   (key, some(value)) = line.cut(':') else return none
   if key.is_empty() or key[0].is_digit() or key.has('(') { return none }
-  if value.is_empty() or value[0].is_space() { (key, value.trim()) } else { none }
+  is_header = value.is_empty() or value[0].is_space() or is_ours(key.trim()) and value[0] != ':'
+  if is_header { (key.trim(), value.trim()) } else { none }
 }
+
+fn is_ours(key: Str) -> Bool { key.lower_ascii() is "build" | "machine" | "host" | "time" }
 
 // Splits a line such as "#3 0x4f5a21 in parse", or lldb's "* frame #3: 0x4f5a21 app`parse".
 fn numbered_call(line: Str) -> (u64, Str)? {
@@ -148,8 +151,7 @@ fn plain_calls(lines: [Str]) -> List<Frame> {
   for index, line in lines {
     if line.is_empty() { continue }
     if header(line) is some((key, _)) {
-      is_ours = key.lower_ascii() is "build" | "machine" | "host" | "time"
-      if is_ours or calls.is_empty() { continue }
+      if is_ours(key) or calls.is_empty() { continue }
       fail Problem.not_a_call(index + 1)
     }
 
