@@ -344,6 +344,18 @@ test "a header without its space isn't taken for a function" with scenarios {
   })
 }
 
+test "two lambdas of one function are two crash sites" with scenarios {
+  with_tool(() => {
+    result = plan_pair(
+      backtrace(`routes()::{lambda(int)#1}::operator()(int) const ()` + "\n{gdb_callers}"),
+      backtrace(`routes()::{lambda(int)#2}::operator()(int) const ()` + "\n{gdb_callers}"),
+    )
+    expect failures_in(result)
+      == "001-routes-lambda-int-1-operator 002-routes-lambda-int-2-operator"
+    expect result.exit_code == 3
+  })
+}
+
 test "a stack can't send control characters to the terminal" with scenarios {
   with_tool(() => {
     add_crash("a\u{1b}c", "parse\u{1b}c", 1, build: "\u{1b}c")
