@@ -159,7 +159,7 @@ table Function | printed: Str                                 | named: Str {
   keyword      | "from<int>(int)"                             | "from"
   tagged       | "title[abi:cxx11]<int>()"                    | "title[abi:cxx11]"
   anonymous    | "(anonymous namespace)::flush<int>(int)"     | "flush"
-  lambda       | `run<int>(int)::{lambda()#1}::operator()()`  | "run"
+  lambda       | `run<int>(int)::{lambda()#1}::operator()()`  | `run::{lambda()#1}::operator()`
   call         | "Key::operator()<int>(int)"                  | "Key::operator()"
   shift        | "operator<< <int>(Log&, int)"                | "operator<<"
   unequal      | "Key::operator!=(int)"                       | "Key::operator!="
@@ -337,4 +337,20 @@ test "only a function's name gets into a signature" (
 
 test "Valgrind's lines look like headers, so its crashes aren't grouped" {
   expect site_of("at 0x109F50: parse (app.c:3)\nby 0x109F80: main (app.c:9)") is none
+}
+
+table Scope | printed: Str                               | named: Str {
+  namespace | "web::"                                    | "web::"
+  function  | "routes()::"                               | "routes::"
+  template  | "run<int>(int, void (*)(int))::"           | "run::"
+  method    | "Page::draw(char const*) const::"          | "Page::draw::"
+  lambda    | `{lambda(int)#2}::operator()(int) const::` | `{lambda(int)#2}::operator()::`
+  clang     | "$_0::operator()() const::"                | "$_0::operator()::"
+}
+
+test "a function keeps its own name, whatever it's declared in" (tool: Tool, scopes: List<Scope>) {
+  printed = scopes.map(scope => scope.printed).join("")
+  named = scopes.map(scope => scope.named).join("")
+  expect site_of(print(tool, called_from_main("app::{printed}Pen::stroke(int)")))
+    == "app::{named}Pen::stroke"
 }
