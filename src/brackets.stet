@@ -11,6 +11,13 @@ pub fn end(text: [u8], start: Size) -> Size {
   }
 }
 
+// A name goes on past the arguments of the function that it's declared in, as "draw() const::Pen"
+// does. If the parenthesis at `start` opens those, this returns the position of the "::".
+pub fn end_of_scope(text: Str, start: Size) -> Size? {
+  rest = text[end(text, start)..].trim_prefix(" const")
+  if rest.starts_with("::") { text.size - rest.size } else { none }
+}
+
 fn end_of_pair(text: [u8], start: Size, closing: u8) -> Size {
   var depth = 0
   for at in start..text.size {

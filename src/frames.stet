@@ -131,7 +131,11 @@ fn before_arguments(call: Str) -> Text {
     } else if call[at] == ')' {
       break
     } else if call[at] == '(' {
-      if not name.ends_with(".") { break }
+      if not name.ends_with(".") {
+        at = brackets.end_of_scope(call, at) else break
+        continue
+      }
+
       end = brackets.end(call, at)  // This is a receiver, as in Go's db.(*Tx).Commit.
     }
 

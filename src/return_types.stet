@@ -65,9 +65,7 @@ fn end_of_inner_parentheses(text: Str, at: Size) -> Size? {
   }
 
   opening = if ends_in_operator(word) { at + 1 + (try after.bytes[1..].find('(')) } else { at }
-  if text[opening] != '(' { return none }
-  rest = text[brackets.end(text, opening)..].trim_prefix(" const")
-  if rest.starts_with("::") { text.size - rest.size } else { none }
+  if text[opening] == '(' { brackets.end_of_scope(text, opening) } else { none }
 }
 
 // Whatever follows this keyword belongs to the name, as in "Key::operator unsigned long".
