@@ -356,6 +356,32 @@ test "two lambdas of one function are two crash sites" with scenarios {
   })
 }
 
+test "two bugs that crash inside a language's library both keep their dumps" with scenarios {
+  rust = """
+    panic_abort::__rust_start_panic ()
+    core::panicking::panic_bounds_check ()
+    core::slice::index::\{impl#2}::index<i32> (self=1, slice=...)
+    alloc::vec::\{impl#14}::index<i32, usize, alloc::alloc::Global> (self=0x7fffffffe208, index=1)
+    """
+  go = """
+    internal/sync.fatal(\{0x4b0674?, 0x49cee0?})
+    internal/sync.(*Mutex).unlockSlow(0x25ff69108008, 0xffffffff)
+    sync.(*Mutex).Unlock(...)
+    """
+  mangled = """
+    ./app(_ZNKSt6vectorIiSaIiEE14_M_range_checkEm+0x51)[0x562c0fa25d43]
+    ./app(_ZNSt6vectorIiSaIiEE2atEm+0x23)[0x562c0fa25b4f]
+    """
+  top = each(rust, go, mangled)
+  with_tool(() => {
+    result = plan_pair(
+      backtrace("{top}\nparse_header ()\n{gdb_callers}"),
+      backtrace("{top}\nflush_cache ()\n{gdb_callers}"),
+    )
+    expect failures_in(result) == "001-parse_header 002-flush_cache" and result.exit_code == 3
+  })
+}
+
 test "a stack can't send control characters to the terminal" with scenarios {
   with_tool(() => {
     add_crash("a\u{1b}c", "parse\u{1b}c", 1, build: "\u{1b}c")
