@@ -354,3 +354,37 @@ test "a function keeps its own name, whatever it's declared in" (tool: Tool, sco
   expect site_of(print(tool, called_from_main("app::{printed}Pen::stroke(int)")))
     == "app::{named}Pen::stroke"
 }
+
+// Most of the standard ones are from real crashes. The others are a program's own, but look like
+// them.
+table Origin   | is_standard: Bool | printed: Str {
+  rust_abort   | true              | "panic_abort::__rust_start_panic"
+  rust_str     | true              | "core::str::slice_error_fail"
+  rust_cell    | true              | "core::cell::RefCell<T>::borrow_mut"
+  rust_method  | true              | "<core::option::Option<&i32>>::unwrap"
+  rust_number  | true              | "<usize as core::slice::index::SliceIndex<[T]>>::index"
+  rust_slice   | true              | "<[app::Page] as core::ops::index::Index<usize>>::index"
+  rust_vec     | true              | "<alloc::vec::Vec<T,A> as core::ops::index::Index<I>>::index"
+  rust_generic | true              | "<&T as core::fmt::Display>::fmt"
+  go_runtime   | true              | "runtime.mapassign_fast64"
+  go_internal  | true              | "internal/sync.fatal"
+  go_sync      | true              | "sync.(*Mutex).Unlock"
+  cpp_method   | true              | "_ZNSt6vectorIiSaIiEE2atEm"
+  cpp_const    | true              | "_ZNKSt6vectorIiSaIiEE14_M_range_checkEm"
+  cpp_function | true              | "_ZSt9terminatev"
+  cpp_reserved | true              | "_ZN9__gnu_cxx27__verbose_terminate_handlerEv"
+  cpp_new      | true              | "_Znwm"
+  own_type     | false             | "<app::Page as core::ops::drop::Drop>::drop"
+  own_borrow   | false             | "<&mut app::Page as core::fmt::Write>::write_str"
+  own_short    | false             | "<Page as core::ops::drop::Drop>::drop"
+  own_trait    | false             | "<alloc::vec::Vec<T> as app::Codec>::encode"
+  own_core     | false             | "core::Engine::start"
+  own_go       | false             | "example.com/app/internal/sync.Run"
+  own_mangled  | false             | "_ZN5Store3addESt6vectorIiSaIiEE"
+}
+
+test "a standard library's calls are stripped, and a program's own aren't" (tool: Tool) {
+  origin = each(Origin.all)
+  stack = print(tool, [Call { name: origin.printed }] + called_from_main("parse"))
+  expect site_of(stack) == if origin.is_standard { "parse" } else { "{origin.printed}" }
+}
