@@ -382,6 +382,13 @@ test "two bugs that crash inside a language's library both keep their dumps" wit
   })
 }
 
+test "two bugs a few levels down in one recursion both keep their dumps" with scenarios {
+  with_tool(() => {
+    result = plan_pair("{"visit\nwalk\n".repeat(3)}main", "{"walk\nvisit\n".repeat(3)}walk\nmain")
+    expect failures_in(result) == "001-visit 002-walk" and result.exit_code == 3
+  })
+}
+
 test "a stack can't send control characters to the terminal" with scenarios {
   with_tool(() => {
     add_crash("a\u{1b}c", "parse\u{1b}c", 1, build: "\u{1b}c")
