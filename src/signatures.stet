@@ -90,8 +90,12 @@ spec fn own_names(calls: [Frame], extra_wrappers: [Text]) -> [Str] {
   })
 }
 
+// A cycle repeats at least three times, through 100 calls or to the end of the stack.
 spec fn is_runaway(names: [Str]) -> Bool {
-  any length in 1..=names.size / 3 { names[..2 * length] == names[length..3 * length] }
+  any length in 1..=names.size / 3 {
+    depth = max(3 * length, min(100, names.size))
+    names[..depth - length] == names[length..depth]
+  }
 }
 
 // The calls above a signal are the crash reporter's, which are the same for every crash.

@@ -69,3 +69,9 @@ test "similarity is symmetric, and full for equal stacks" (first: List<Name>, se
   expect similarity(a, b) == similarity(b, a)
   expect similarity(a, a) == 100
 }
+
+test "the depth of an ordinary recursion never changes a signature" (cycle: List<Name>, depth: u8) {
+  calls = cycle.map(name => "{name.name},").join("")
+  turns = max(1, Int(depth) % 100 / max(1, cycle.size))
+  expect cleaned("{calls.repeat(turns)}main") == cleaned("{calls}main")
+}
