@@ -9,8 +9,10 @@ pub type Percent = Int where 0 <= it <= 100
 
 const max_calls = 8
 
-// A cycle of calls that repeats this often at the top of a stack is taken for runaway recursion.
+// A cycle at the top of a stack is taken for runaway recursion if it repeats this often, and goes
+// on for this many calls. A stack that ends inside the cycle was cut off, so it may be shorter.
 const runaway_repeats = 3
+const runaway_calls = 100
 
 // These are the reasons why a stack can't tell its bug from others.
 pub table Problem | reason: Str {
@@ -127,7 +129,7 @@ fn runaway_cycle(names: [Str]) -> [Str] {
   claim result.is_empty() or is_runaway(names)
 
   for length in 1..=names.size / runaway_repeats {
-    repeated = names[..length * runaway_repeats]
+    repeated = names[..max(length * runaway_repeats, min(runaway_calls, names.size))]
     if repeated[length..] == repeated[..repeated.size - length] { return names[..length] }
   }
 

@@ -39,7 +39,8 @@ test "the depth of a recursion doesn't matter" {
 
 test "it doesn't matter where in its cycle a runaway recursion overflows" {
   top = each("", "b,", "a,b,")
-  expect cleaned("{top}{"c,a,b,".repeat(each(3, 40))}main") == "a,b,c,main"
+  expect cleaned("{top}{"c,a,b,".repeat(each(34, 40))}main") == "a,b,c,main"
+  expect cleaned("{top}{"c,a,b,".repeat(each(3, 40))}c") == "a,b,c"
 }
 
 test "a short recursion keeps its crash site" {
