@@ -7,6 +7,7 @@ test "addresses, arguments and positions are stripped" {
   line = each(
     "parse",
     "parse+0x1a",
+    "parse+26",
     "parse + 26",
     "parse(char const*, int)",
     "parse (text=0x7ffd1 \"a (b) <c\", size=3) at src/http.c:88",
