@@ -22,6 +22,12 @@ test "addresses, arguments and positions are stripped" {
   expect name_in(line) == "parse"
 }
 
+test "no offset is a part of a name" (offset: u32) {
+  name = each("parse", "sha256", "Sum::operator+=", "Sum::operator++")
+  printed = each("+{offset}", " + {offset}", "+0x{offset.hex(1)}", " + 0x{offset.hex(1)}")
+  expect name_in("{name}{printed}") == name
+}
+
 test "a compiler's copy of a function has the function's name" {
   suffix = each(".isra.0", ".constprop.3.isra.0", ".part.1.cold", ".cold", ".cold.2", "@@V_2.2")
   expect name_in("parse{suffix}") == "parse"
