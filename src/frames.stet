@@ -171,7 +171,7 @@ fn is_source_line(word: Str) -> Bool {
 }
 
 fn without_suffixes(function: Str) -> Text {
-  var name = without_hex_numbers(function.cut_text("+0x").0)
+  var name = without_hex_numbers(without_offset(function))
   for suffix in copy_suffixes {
     if name.find_bytes(suffix) is some(at) { name.truncate(at) }
   }
@@ -185,6 +185,11 @@ fn without_suffixes(function: Str) -> Text {
   }
 
   if name.cut_text(".cold.") is (before, some(_)) { before } else { name.trim_suffix(".cold") }
+}
+
+fn without_offset(function: Str) -> Str {
+  if function.cut_last('+') is (name, some(offset)) and offset.to_u64() is not none { return name }
+  function.cut_text("+0x").0
 }
 
 // Generated names, such as those of Java's lambdas, can have an address inside them.
