@@ -480,6 +480,16 @@ test "later runs keep the folders and the count" with scenarios {
   })
 }
 
+test "a stack file that grows after it's filed counts toward the budget" with scenarios {
+  with_tool(() => {
+    add_outage()
+    expect thin("apply d --budget 3kB").exit_code == 0
+    write_file("d/{path_of("core.1.stack")}", "parse\n".repeat(500))
+    result = thin("plan d --budget 3kB")
+    expect result.exit_code == 3 and result.stdout.contains("OVER BUDGET")
+  })
+}
+
 test "a cited dump stays until its incident closes" with scenarios {
   with_tool(() => {
     add_outage()
