@@ -109,6 +109,16 @@ test "a filed dump is still known after its failure's folder is renamed" {
   expect look().found.map(found => found.crash) == [crash] and look().gone.is_empty()
 }
 
+test "a filed crash is as large as its files are now" (dump: List<u8>, stack: List<u8>) {
+  add("core", "parse")
+  crash = record(each(Status.all))
+  path = crash.home().replace("001-parse", each("001-parse", "fixed"))
+  for suffix in ["", ".stack"] { move("core{suffix}", "{path}{suffix}") }
+  Fs.files["d/{path}"] = dump
+  Fs.files["d/{path}.stack"] = stack
+  expect look().found.map(found => found.crash.bytes()) == [dump.size + stack.size]
+}
+
 test "a new crash with an old name is another crash of the same failure" {
   add("core", "parse\nmain")
   old_crash = record(:removed)
