@@ -160,7 +160,12 @@ fn Survey.sort_files(
     stack_stat = files.get(crashes.stack_of(path))
     stack = if stack_stat is none or known.is_filed(path) { none } else { read_stack(folder, path) }
     match known.recognize(sighting, stack) {
-      :crash(crash) => @found.push(Found { crash, at: path, stat })
+      :crash(crash) => {
+        // A stack that isn't beside its dump may have been filed ahead of it.
+        stack_bytes = Size.of(stack_stat?.size else crash.stack_bytes)
+          else fail folder.error(crashes.stack_of(path), :too_large)
+        @found.push(Found { crash: Crash { ..crash, stack_bytes }, at: path, stat })
+      }
       :duplicate(of) => @add_stray(path, stat, "it's a copy of crash {of}")
       :stranger => if stack_stat is some(beside) {
         crash = read_crash(sighting, stack, rules) catch Ungroupable { reason } {

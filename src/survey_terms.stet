@@ -79,8 +79,11 @@ spec fn is_as_recorded(found: Found, ledger: Ledger) -> Bool {
   }
 
   any record in ledger.records {
-    found.crash == Crash { ..record.crash, dump_bytes: seen.dump_bytes }
-      and any stack: List<u8>? { recognition.is_dump_of(record.crash, seen, stack) }
+    found.crash == Crash {
+      ..record.crash,
+      dump_bytes: seen.dump_bytes,
+      stack_bytes: found.crash.stack_bytes,
+    } and any stack: List<u8>? { recognition.is_dump_of(record.crash, seen, stack) }
   }
 }
 
