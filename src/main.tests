@@ -420,6 +420,16 @@ test "dumps that open incidents cite stay, even over the budget" with scenarios 
   })
 }
 
+test "a dump whose name ends with a blank can be cited by it" with scenarios {
+  with_tool(() => {
+    add_outage()
+    add_crash("core.Web Pool ", "parse serve main", 6)
+    cite("INC-1,open,\"core.Web Pool \"\n")
+    expect run_command("apply d --budget 3kB --incidents incidents.csv").exit_code == 0
+    expect dump_names() == "core.1 core.5 core.Web Pool "
+  })
+}
+
 test "the incidents can't be forgotten or unreadable" with scenarios {
   with_tool(() => {
     add_outage()
