@@ -63,3 +63,11 @@ test "a dump's own path always cites it" (paths: List<List<Part>>, prefix: List<
     expect dumps.lookup(path).has(path) and dumps.lookup("{above}/{path}").has(path)
   }
 }
+
+test "a cell that has just a dump's path cites it, whatever the path is" (middle: Text) {
+  path = "{each("", " ", "\t", "a/ ")}x{middle.replace("/", "")}{each("", " ", "\t")}"
+  dumps = directory([path, path.trim(), "x"])
+  cell = each(path, "{crashes.file_name(path)}", "/crash/{path}").replace(`"`, `""`)
+  names = cited_dumps("1,open,\"{cell}\"\n").flat_map(cited => dumps.names_in(cited))
+  expect names.any(name => dumps.lookup(name).has(path))
+}
