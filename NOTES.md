@@ -38,7 +38,7 @@
 - A nameless frame at address zero is a call through a null pointer, so its caller is the crash site. Further out than the crash site, frames with neither a name nor a library are passed over. A tool's stand-in, such as `<null>` or `___lldb_unnamed_symbol42`, isn't a name. Nor is text that has no letter, begins with a digit or looks like `build=4.2`, or a word before the address, as in the stacks of macOS and Android, which are kept in place.
 - Crashes that can't be grouped count as seen and kept, and toward the budget. They aren't in the ledger, so mending a stack file gets its crash grouped.
 - A citation keeps the dumps of that file name whose paths end most like it, and all of them if they tie. An incident is open if any of its rows says so.
-- A cell may list several dumps, with spaces, commas, semicolons, tabs or line breaks between them, unless the whole cell is one crash's path or the end of it. A listed path that has a space needs one of the other separators around it. One that has any of those others needs a cell to itself, and a name that begins or ends with a blank has to be cited by its id.
+- A cell may list several dumps, with spaces, commas, semicolons, tabs or line breaks between them, unless the whole cell is one crash's path or the end of it. A listed path that has a space needs one of the other separators around it. One that has any of those others needs a cell to itself. Blanks at either end of a name are ignored.
 - A crash is identified by its dump's first path, size and modification time, and its stack file. If a removed one is delivered again unchanged, it counts as a dump again and not as a summary. A second copy of a kept one is left alone and not counted.
 - If something else takes a kept dump away, the plan warns, and the crash counts as a summary marked `missing`. Its failure then keeps the earliest dump that's left.
 - `apply` saves the ledger before it removes anything, so on a completely full disk it fails until there's room for that, about 300 bytes a crash.

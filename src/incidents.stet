@@ -39,7 +39,7 @@ fn is_closed(status: Str) -> Bool { status.lower_ascii() is "closed" | "resolved
 pub type Directory { by_name: Map<Text, List<Alias>> }
 
 pub spec fn Directory.has(self, alias: Alias) -> Bool {
-  @by_name.get(crashes.file_name(alias.path)) is some(namesakes) and namesakes.has(alias)
+  @by_name.get(bare_name(alias.path)) is some(namesakes) and namesakes.has(alias)
 }
 
 // Says that `ending` is the whole path, or its last few names.
@@ -68,9 +68,7 @@ pub fn Directory.new(aliases: [Alias]) -> Directory {
   claim every alias: Alias { result.has(alias) == aliases.has(alias) }
 
   var by_name = Map<Text, List<Alias>>()
-  for alias in aliases {
-    by_name.get_or_insert(crashes.file_name(alias.path), []).push(alias)
-  }
+  for alias in aliases { by_name.get_or_insert(bare_name(alias.path), []).push(alias) }
 
   Directory { by_name }
 }
@@ -83,7 +81,7 @@ pub fn Directory.names_in(self, cited: Str) -> List<Text> {
     }
   }
 
-  namesakes = @by_name.get(crashes.file_name(cited)) else []
+  namesakes = @by_name.get(bare_name(cited)) else []
   if namesakes.any(alias => ends_in(alias.path, cited)) { return [cited] }
   var names = List<Text>()
   words = cited.split_in(separators)
@@ -121,11 +119,13 @@ pub fn Directory.lookup(self, name: Str) -> List<Text> {
     endings_share_a_name(path, cited)
   }
 
-  aliases = @by_name.get(crashes.file_name(cited)) else return []
+  aliases = @by_name.get(bare_name(cited)) else return []
   longest = aliases.map(alias => shared_ending(cited, alias.path)).max()
   aliases
     .filter(alias => {
-      shared_ending(cited, alias.path) == longest
+      shared = shared_ending(cited, alias.path)
+      shared == longest
+        or shared > min(cited.count("/"), alias.path.count("/"))
         or ends_in(cited, alias.path)
         or ends_in(alias.path, cited)
     })
@@ -136,6 +136,13 @@ fn dump_named(name: Str) -> Str {
   claim if not name.ends_with(".stack") and not name.ends_with("/") { result == name }
 
   name.trim_suffix(crashes.stack_suffix).trim_suffix("/")
+}
+
+// A citation loses its outer blanks and its ".stack", so file names are compared without either.
+fn bare_name(path: Str) -> Str {
+  var name = crashes.file_name(path).trim()
+  while name.strip_suffix(crashes.stack_suffix) is some(shorter) { name = shorter.trim() }
+  name
 }
 
 fn ends_in(path: Str, ending: Str) -> Bool {
@@ -154,7 +161,7 @@ fn shared_ending(a: Str, b: Str) -> Int {
   right = b.split('/').list()
   var count = 0
   while count < min(left.size, right.size)
-      and left[left.size - 1 - count] == right[right.size - 1 - count] {
+      and bare_name(left[left.size - 1 - count]) == bare_name(right[right.size - 1 - count]) {
     count += 1
   }
 
