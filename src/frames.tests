@@ -103,6 +103,10 @@ test "only the file that a call is in counts as its library" {
   expect parse(line) == :function("load", none)
 }
 
+test "a tab may come before a type's parenthesis" {
+  expect name_in("{each("decltype", "__vector")}\t(4) parse(int)") == "parse"
+}
+
 table Piece | text: Str {
   name      | "é"
   operator  | "operator"
