@@ -25,6 +25,8 @@ const number_endings = ascii_set(":.")
 const color_arguments = ascii_set("0123456789;:?")
 
 pub fn parse(text: Str) -> Stack {
+  claim never panics
+
   plain = without_colors(text.trim_prefix("\u{feff}"))
   lines = plain.lines().map(line => without_prompts(line.trim()))
   is_numbered = lines.any(line => numbered_call(line) is not none)
