@@ -1,13 +1,15 @@
 // Matches the brackets in a function's name or type.
 
 // Returns the position after the bracket that closes the one at `start`, or else the text's end.
-pub fn end(text: [u8], start: Size) -> Size {
+pub fn end(text: Str, start: Size) -> Size {
+  require text.get(start) is some('(' | '[' | '{' | '<')
+  claim start < result <= text.size and text.is_boundary(result)
+
   match text[start] {
     '(' => end_of_pair(text, start, ')')
     '[' => end_of_pair(text, start, ']')
     '{' => end_of_pair(text, start, '}')
-    '<' => end_of_template(text, start)
-    else => panic("there's no bracket to close")
+    else => end_of_template(text, start)
   }
 }
 
@@ -18,7 +20,7 @@ pub fn end_of_scope(text: Str, start: Size) -> Size? {
   if rest.starts_with("::") { text.size - rest.size } else { none }
 }
 
-fn end_of_pair(text: [u8], start: Size, closing: u8) -> Size {
+fn end_of_pair(text: Str, start: Size, closing: u8) -> Size {
   var depth = 0
   for at in start..text.size {
     if text[at] == text[start] { depth += 1 }
@@ -30,7 +32,7 @@ fn end_of_pair(text: [u8], start: Size, closing: u8) -> Size {
 }
 
 // A template's argument may be an expression, as in enable_if<((3)>(1))&&(3)<(5), int>.
-fn end_of_template(text: [u8], start: Size) -> Size {
+fn end_of_template(text: Str, start: Size) -> Size {
   var depth = 1, parentheses = 0
   for at in start + 1..text.size {
     match text[at] {

@@ -3,6 +3,7 @@ import ./brackets
 
 const identifier = ascii_set_where(c => c is 'a'..='z' | 'A'..='Z' | '0'..='9' | '_' | '$')
 const opening_brackets = ascii_set(`<[{(`)
+const blanks = ascii_set(" \t")
 const gap_marks = ascii_set(" *&(")
 
 // Returns the call from its function's name on. That's the word that has the arguments, or else the
@@ -60,9 +61,8 @@ fn first_word(text: Str) -> Str {
 // A word goes on past the parentheses of "decltype (x)", and of a local type's "draw() const::Pen".
 fn end_of_inner_parentheses(text: Str, at: Size) -> Size? {
   (word, after) = (text[..at], text[at..])
-  if word is "decltype" | "__vector" and after.trim_start().starts_with("(") {
-    return brackets.end(text, text.skip(at, " "))
-  }
+  next = text.skip(at, blanks)
+  if word is "decltype" | "__vector" and text.get(next) == '(' { return brackets.end(text, next) }
 
   opening = if ends_in_operator(word) { at + 1 + (try after.bytes[1..].find('(')) } else { at }
   if text[opening] == '(' { brackets.end_of_scope(text, opening) } else { none }
