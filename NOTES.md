@@ -5,10 +5,17 @@
 - **What does a dump look like?** The spec gives no format. Here any file is a dump if its calls are listed beside it, in a file with `.stack` added to its name.
 - **What if the dumps that must stay exceed the budget?** The plan says so, and `apply` still removes every other dump, since that comes closest to the budget. It could refuse instead.
 - **What does the budget count?** Kept dumps and their stack files. The summaries and unrelated files aren't counted.
-- **Should `apply` stop at a citation that matches nothing?** It warns and goes on, so a dump whose citation is mistyped can be removed. `plan` shows the warning in time, but `apply` only prints it afterward.
-- **What of a libc call whose line doesn't name libc?** With libc's debug symbols, gdb prints `fputc (…) at ./libio/fputc.c:35`. That isn't a wrapper until it's given to `--wrapper`, so two of its callers are only kept apart by their similarity.
+- **Should `apply` stop at a citation that matches nothing?** It warns and goes on, so a dump can be removed if its citation is mistyped, names a whole folder such as `web-1/`, or is an id from a `plan` made before its files were changed. `plan` shows the warning in time, but `apply` only prints it afterward. If it stopped, citing a dump that's stored elsewhere would block all thinning.
+- **What of a libc call whose line doesn't name libc?** With libc's debug symbols, gdb prints `fputc (…) at ./libio/fputc.c:35`. That isn't a wrapper until it's given to `--wrapper`, so two of its callers are only kept apart by their similarity. Two bad calls of `regexec` aren't, and one can lose its only dump. A call could count as libc's by its source file, at the risk of stripping a program's own.
 - **Is `app+0x1a` a function or a program?** Some tools print a nameless frame as just its program's name. That can't be told from a function's, so it's read as one.
 - **Is `Page render` a call?** In a plain list it can't be told from a remark such as `double free`. So there a call with a return type needs `(` or `<` directly after its name, as the tools print it. Otherwise its crash is kept in place.
+- **Is `Aborted` a call?** In a plain list, a remark of one word can't be told from a function, so it's read as one. Two of them above the calls can join different bugs, until they're given to `--wrapper`.
+- **How deep is a runaway recursion?** Here its cycle repeats at least three times, through 100 calls or to the end of the stack. Two bugs in a cycle that deep can share a failure. With no such rule, one overflow would be a failure for each call in its cycle.
+- **Which thread crashed, if gdb doesn't say?** It's taken to be Thread 1, as in a core file. If gdb attached to a live process, that may be an idle thread, and then all its bugs are one failure. Such crashes could be kept in place instead.
+- **What of a bug in a signal handler?** Calls above a signal are taken for a crash reporter's, so it's grouped by the code that the signal interrupted. Keeping those calls would need every reporter to be given to `--wrapper`.
+- **What of a null call that a sanitizer reports?** AddressSanitizer can leave out the function that made it, so two such bugs with one caller share a failure. They could be kept in place instead.
+- **Does an empty dump count as the earliest?** It does, so a failure may keep only a core that a full disk left empty. It could keep its earliest whole one too.
+- **Should `apply` work on a completely full disk?** It saves the ledger before it removes anything, so it fails until there's room for that, about 300 bytes a crash. Removing a dump first would risk its summary.
 
 ## Rules that must always hold
 1. Every failure keeps its earliest dump.
@@ -41,6 +48,5 @@
 - A cell may list several dumps, with spaces, commas, semicolons, tabs or line breaks between them, unless the whole cell is one crash's path or the end of it. A listed path that has a space needs one of the other separators around it. One that has any of those others needs a cell to itself. Blanks at either end of a name are ignored.
 - A crash is identified by its dump's first path, size and modification time, and its stack file. If a removed one is delivered again unchanged, it counts as a dump again and not as a summary. A second copy of a kept one is left alone and not counted.
 - If something else takes a kept dump away, the plan warns, and the crash counts as a summary marked `missing`. Its failure then keeps the earliest dump that's left.
-- `apply` saves the ledger before it removes anything, so on a completely full disk it fails until there's room for that, about 300 bytes a crash.
 - A damaged ledger stops both commands. A dump that can't be moved or removed is reported, and the rest go ahead.
 - Symbolic links inside the folder are never followed, moved or removed.
