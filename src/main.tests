@@ -55,7 +55,7 @@ fn dump_names() -> Text {
 }
 
 fn path_of(name: Str) -> Text {
-  paths().first_where(path => path.ends_with("/{name}")) else panic("no such dump")
+  paths().first_where(path => crashes.file_name(path) == name) else panic("no such dump")
 }
 
 // Returns the first-seen paths of the ledger's crashes that have this status.
@@ -487,6 +487,18 @@ test "later runs keep the folders and the count" with scenarios {
     expect dump_names() == "core.1 core.2 core.5"
     expect path_of("core.2").starts_with("failures/003-connect/")
     expect recorded("removed") == "core.2 core.3 core.4 core.6"
+  })
+}
+
+test "removing a filed dump spares a new crash that has its old name" with scenarios {
+  with_tool(() => {
+    add_outage()
+    expect thin("apply d --budget 3kB").exit_code == 0
+    add_crash("core.3", each("connect main", "?? main"), 6)
+    files = [read_file("d/core.3"), read_file("d/core.3.stack")]
+    expect thin("apply d --budget 3kB").exit_code == 0
+    expect recorded("removed") == "core.2 core.3 core.4"
+    expect [read_file("d/{path_of("core.3")}"), read_file("d/{path_of("core.3.stack")}")] == files
   })
 }
 
