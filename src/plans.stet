@@ -160,6 +160,8 @@ fn as_dumps(survey: Survey, cited: Cited) -> List<Dump> {
   claim result.size == survey.found.size
   claim every at, found in survey.found {
     result[at].failure == found.crash.failure
+      and result[at].build == found.crash.build
+      and result[at].machine == found.crash.machine
       and result[at].bytes == found.crash.dump_bytes + found.crash.stack_bytes
   }
 
