@@ -262,6 +262,10 @@ test "no caller stands in for a crash site whose line wasn't read" (
   expect site_of(lines.reversed().join("\n")) is none
 }
 
+test "nothing that's typed at gdb's prompt is a call" (word: Word) {
+  expect site_of("(gdb) {each("bt", word.text)}\n") is none
+}
+
 test "colors never change a crash's failure" (tool: Tool, colors: List<(u16, List<u8>)>) {
   plain = "build: 4.2\n" + print(tool, [Call { name: "abort" }] + called_from_main("parse"))
   var colored = ""
