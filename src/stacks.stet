@@ -28,10 +28,11 @@ pub fn parse(text: Str) -> Stack {
   claim never panics
 
   plain = without_colors(text.trim_prefix("\u{feff}"))
-  lines = plain.lines().map(line => without_prompts(line.trim()))
-  is_numbered = lines.any(line => numbered_call(line) is not none)
+  lines = plain.lines().map(line => line.trim())
+  answers = lines.map(line => without_prompts(line))
+  is_numbered = answers.any(line => numbered_call(line) is not none)
   calls = if is_numbered {
-    numbered_calls(crashed_thread(last_report(lines)))
+    numbered_calls(crashed_thread(last_report(answers)))
   } else {
     plain_calls(lines)
   }
