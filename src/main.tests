@@ -430,6 +430,30 @@ test "a dump whose name ends with a blank can be cited by it" with scenarios {
   })
 }
 
+test "a listed dump's name isn't taken apart at its spaces" with scenarios {
+  with_tool(() => {
+    for name in ["core.2", "my core", "core.7"] { write_file("d/{name}", "dump\n") }
+    for name in ["core.2", "my core"] { write_file("d/{name}.stack", backtrace("?? ()\nmain ()")) }
+    cite("INC-1,open,my core; core.2\nINC-2,open,core.7\nINC-3,closed,Core.9\n")
+    expect run_command("apply d --budget 500B --incidents incidents.csv") == CommandResult {
+      stdout: """
+        Kept in place, since they can't be grouped:
+          71 B  core.2: its crash site has no name
+          71 B  my core: its crash site has no name
+
+        Left alone, and not counted:
+          5 B  core.7: it has no stack file
+
+        Warning: INC-2 cites core.7, but no crash has that name.
+        2 crashes seen = 2 kept dumps + 0 removal summaries
+        Keep 142 B of a 500 B budget. Remove 0 dumps, 0 B.
+        Done.
+
+        """,
+    }
+  })
+}
+
 test "the incidents can't be forgotten or unreadable" with scenarios {
   with_tool(() => {
     add_outage()
