@@ -104,6 +104,25 @@ pub fn Directory.names_in(self, cited: Str) -> List<Text> {
   names
 }
 
+// Returns a cell's words, apart from those that are only pieces of a path, such as "my core".
+pub fn loose_words(cell: Str, is_path: fn(Str) -> Bool) -> List<Str> {
+  if not is_word(cell) and is_path(cell) { return [] }
+  cell.split_in(list_separators)
+    .filter(entry => is_word(entry.trim()) or not is_path(entry.trim()))
+    .flat_map(entry => entry.split_in(separators))
+    .filter(word => not word.is_empty())
+}
+
+pub fn is_word(name: Str) -> Bool { name.find_in(separators) is none }
+
+// Tests for a known path, or the end of one. Folders in front don't count, since in
+// "Core.1 /crash/core.2" they'd hide a mistyped name.
+pub fn Directory.has_path(self, name: Str) -> Bool {
+  cited = dump_named(name)
+  namesakes = @by_name.get(bare_name(cited)) else return false
+  namesakes.any(alias => shared_ending(cited, alias.path) > cited.count("/"))
+}
+
 // Returns the ids of the crashes that a name may mean. People cite a dump by its path on any
 // machine, so among the dumps of that file name, these are the ones whose paths end most like it.
 pub fn Directory.lookup(self, name: Str) -> List<Text> {

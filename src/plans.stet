@@ -262,6 +262,7 @@ fn Cited.add(edit self, citation: Citation, directory: Directory, gone: Set<Text
   }
 
   names = directory.names_in(citation.dump)
+  loose = incidents.loose_words(citation.dump, entry => directory.has_path(entry))
   for at, name in names {
     invariant every done in names[..at] {
       every alias: Alias {
@@ -272,14 +273,16 @@ fn Cited.add(edit self, citation: Citation, directory: Directory, gone: Set<Text
     }
 
     ids = directory.lookup(name)
+    for id in ids {
+      @incidents_by_id.get_or_insert(id, []).push_unique(citation.incident)
+    }
+
+    // A piece of a path keeps any dump of that name, but it needn't match one.
+    if incidents.is_word(name) and not loose.has(name) { continue }
     if ids.is_empty() {
       @warnings.push("{citation.incident} cites {name}, but no crash has that name.")
     } else if ids.all(id => gone.has(id)) {
       @warnings.push("{citation.incident} cites {name}, but only its summary is left.")
-    }
-
-    for id in ids {
-      @incidents_by_id.get_or_insert(id, []).push_unique(citation.incident)
     }
   }
 }

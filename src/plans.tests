@@ -63,3 +63,10 @@ test "each entry of a list is kept and warned of as it would be alone" (
   warned = plan.cited.warnings.map(line => "{line.trim_prefix("INC-1 cites ").cut(',').0}")
   expect Set.of(warned) == names(entries, entry => entry.warned)
 }
+
+test "a word of a listed path still keeps a dump of that name" {
+  add("my", "parse")
+  plan = plan_citing("my core; core.2")
+  cited = plan.survey.found.filter(found => plan.cited.incidents_by_id.has(found.crash.id))
+  expect cited.map(found => found.at).sorted() == ["core.2", "my", "my core"]
+}
