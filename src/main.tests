@@ -454,6 +454,49 @@ test "a listed dump's name isn't taken apart at its spaces" with scenarios {
   })
 }
 
+fn all_files() -> List<(Text, Text?)> { paths().map(path => (path, read_file("d/{path}"))) }
+
+test "a mistyped citation stops apply before it changes anything" with scenarios {
+  with_tool(() => {
+    add_outage()
+    add_crash("web-1/core.6", "parse serve main", 6)
+    before = all_files()
+    name = each("Core.2", "(core.6)", "core.5.", "web-1/")
+    cite("INC-7,open,{name}\nINC-8,open,see core.4\nINC-8,open,see\nINC-9,closed,Core.9\n")
+    budget = each("1B", "3kB")
+    expect run_command("apply d --budget {budget} --incidents incidents.csv") == CommandResult {
+      exit_code: 4,
+      stderr: """
+        thinner: INC-7 cites {name}, but no crash has that name.
+        thinner: INC-8 cites see, but no crash has that name.
+        thinner: Nothing was changed. Mend the incidents file, or give --allow-unmatched to go ahead.
+
+        """,
+    }
+
+    expect all_files() == before
+  })
+}
+
+test "a plan with an unmatched name exits with 4, unless that's allowed" with scenarios {
+  with_tool(() => {
+    add_outage()
+    cite("INC-7,open,Core.2\n")
+    (budget, exit_code) = each(("1B", 3), ("2kB", 0))
+    options = "d --budget {budget} --incidents incidents.csv"
+    preview = run_command("plan {options}")
+    expect preview.exit_code == 4 and preview.stderr == ""
+    expect preview.stdout.contains("Warning: INC-7 cites Core.2, but no crash has that name.\n")
+    expect run_command("plan {options} --allow-unmatched") == CommandResult { ..preview, exit_code }
+    expect run_command("apply {options} --allow-unmatched") == CommandResult {
+      exit_code,
+      stdout: preview.stdout.replace("This is a preview. Nothing was changed.", "Done."),
+    }
+
+    expect dump_names() == "core.1 core.5"
+  })
+}
+
 test "the incidents can't be forgotten or unreadable" with scenarios {
   with_tool(() => {
     add_outage()
