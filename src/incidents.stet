@@ -64,6 +64,26 @@ pub spec fn cites(cell: Str, path: Str, is_known: fn(Alias) -> Bool) -> Bool {
       and not any alias: Alias { is_known(alias) and is_ending(cell, alias.path) }
 }
 
+// Each word of the cell has a known path's file name, unless it's a piece of a known path.
+pub spec fn is_all_matched(cell: Str, is_known: fn(Alias) -> Bool) -> Bool {
+  is_known_path(cell, is_known) or every entry in cell.split_in(list_separators) {
+    is_known_path(entry.trim(), is_known)
+      or every word in entry.split_in(separators) { word == "" or is_known_name(word, is_known) }
+  }
+}
+
+spec fn is_known_name(name: Str, is_known: fn(Alias) -> Bool) -> Bool {
+  any alias: Alias {
+    is_known(alias) and bare_name(alias.path) == bare_name(dump_named(name))
+  }
+}
+
+spec fn is_known_path(name: Str, is_known: fn(Alias) -> Bool) -> Bool {
+  any alias: Alias {
+    is_known(alias) and shared_ending(dump_named(name), alias.path) > dump_named(name).count("/")
+  }
+}
+
 pub fn Directory.new(aliases: [Alias]) -> Directory {
   claim every alias: Alias { result.has(alias) == aliases.has(alias) }
 

@@ -23,6 +23,7 @@ data Options {
   budget: Text,              // disk space for the kept dumps, such as 500GB or 2TiB
   incidents: cli.File?,      // a CSV file with the columns incident, status and dump
   no_incidents: Bool,        // say that no incident cites a dump
+  allow_unmatched: Bool,     // go ahead even if an open incident cites a name that matches nothing
   similarity: Percent = 81,  // how alike two stacks of one failure must be
   wrappers: List<Text>,      // another wrapper call to ignore, which may end with *
 } where (incidents is none) == no_incidents, "give either --incidents FILE or --no-incidents"
@@ -44,6 +45,19 @@ claim never uses files except [
 claim before thinning.carry_out(_, plan) {
   any cli.read<Command>(_, _, _, _, _) returned command {
     command is :apply(_, options) and was_planned(plan, options)
+  }
+}
+
+// No file is changed while a cited name is unmatched, unless that's allowed.
+claim before thinning.carry_out(_, plan) {
+  any cli.read<Command>(_, _, _, _, _) returned command {
+    command is :apply(_, options) and (options.allow_unmatched or was_all_matched(plan, options))
+  }
+}
+
+spec fn was_all_matched(plan: Plan, options: Options) -> Bool {
+  any plans.make(_, rows, _) returned _ {
+    were_read(rows, options) and plans.are_all_matched(plan.survey, rows)
   }
 }
 

@@ -214,6 +214,22 @@ spec fn is_known(survey: Survey, alias: Alias) -> Bool {
     or any dump in survey.ungrouped { alias == Alias { id: "", path: dump.path } }
 }
 
+// Each name that an open incident cites matches a crash, or a file that's left alone.
+pub spec fn are_all_matched(survey: Survey, rows: [Citation]) -> Bool {
+  every row in rows {
+    if incidents.is_open(rows, row.incident) and row.dump != "" {
+      incidents.is_all_matched(
+        row.dump,
+        alias => is_known(survey, alias) or is_stray(survey, alias),
+      )
+    }
+  }
+}
+
+spec fn is_stray(survey: Survey, alias: Alias) -> Bool {
+  any stray in survey.strays { alias == Alias { id: "", path: stray.path } }
+}
+
 fn find_cited(survey: Survey, rows: [Citation]) -> Cited {
   claim every found in survey.found {
     if is_cited(survey, rows, found.crash) { result.incidents_by_id.has(found.crash.id) }
