@@ -5,7 +5,6 @@
 - **What does a dump look like?** The spec gives no format. Here any file is a dump if its calls are listed beside it, in a file with `.stack` added to its name.
 - **What if the dumps that must stay exceed the budget?** The plan says so, and `apply` still removes every other dump, since that comes closest to the budget. It could refuse instead.
 - **What does the budget count?** Kept dumps and their stack files. The summaries and unrelated files aren't counted.
-- **Should `apply` stop at a citation that matches nothing?** It warns and goes on, so a dump can be removed if its citation is mistyped, names a whole folder such as `web-1/`, or is an id from a `plan` made before its files were changed. `plan` shows the warning in time, but `apply` only prints it afterward. If it stopped, citing a dump that's stored elsewhere would block all thinning.
 - **What of a libc call whose line doesn't name libc?** With libc's debug symbols, gdb prints `fputc (…) at ./libio/fputc.c:35`. That isn't a wrapper until it's given to `--wrapper`, so two of its callers are only kept apart by their similarity. Two bad calls of `regexec` aren't, and one can lose its only dump. A call could count as libc's by its source file, at the risk of stripping a program's own.
 - **Is `app+0x1a` a function or a program?** Some tools print a nameless frame as just its program's name. That can't be told from a function's, so it's read as one.
 - **Is `Page render` a call?** In a plain list it can't be told from a remark such as `double free`. So there a call with a return type needs `(` or `<` directly after its name, as the tools print it. Otherwise its crash is kept in place.
@@ -27,6 +26,7 @@
 7. Runaway recursion aside, new crashes in two different functions never share a failure, however many wrappers lie above them.
 8. Printing a call with or without its return type never changes its crash's failure.
 9. A dump whose crash site has neither a name nor a library is never removed, unless an old ledger already groups it.
+10. Without `--allow-unmatched`, `apply` changes no file while any name is unmatched.
 
 ## Other rules
 - `apply` makes its own plan, so it differs from an earlier preview if dumps or incidents have changed since. Runs on one folder wait for each other.
@@ -46,7 +46,8 @@
 - Crashes that can't be grouped count as seen and kept, and toward the budget. They aren't in the ledger, so mending a stack file gets its crash grouped.
 - A citation keeps the dumps of that file name whose paths end most like it, and all of them if they tie. An incident is open if any of its rows says so.
 - A cell may list several dumps, with spaces, commas, semicolons, tabs or line breaks between them, unless the whole cell is one crash's path or the end of it. A listed path that has a space needs one of the other separators around it. One that has any of those others needs a cell to itself. Blanks at either end of a name are ignored.
-- A listed entry that's a crash's path, or the end of it, is matched, spaces and all. Its words get no warning, though each still keeps any dump of that name.
+- A listed entry that's a crash's path, or the end of it, is matched, spaces and all. Its words get no warning and stop nothing, though each still keeps any dump of that name. It may have folders in front, as `/crash/my core` does, unless those have a space: `Core.1 /crash/core.2` is two names.
+- A file that's left alone is matched as a dump is, so `core.1` matches a lone `core.1.stack`. If its path has spaces, the warnings name each word.
 - A crash is identified by its dump's first path, size and modification time, and its stack file. If a removed one is delivered again unchanged, it counts as a dump again and not as a summary. A second copy of a kept one is left alone and not counted.
 - If something else takes a kept dump away, the plan warns, and the crash counts as a summary marked `missing`. Its failure then keeps the earliest dump that's left.
 - A damaged ledger stops both commands. A dump that can't be moved or removed is reported, and the rest go ahead.

@@ -25,17 +25,18 @@ grep '"type":"removed"' dumps/failures/ledger.jsonl            # the summaries
 |-|-|
 | `--budget SIZE` | Room for the kept dumps and their stacks, with a unit: `500GB` (powers of 1,000) or `2TiB` (of 1,024) |
 | `--incidents FILE` or `--no-incidents` | One of these is required, so that incidents can't be forgotten |
+| `--allow-unmatched` | Warn and go ahead if a cited name matches nothing, as when one incidents file covers several folders |
 | `--wrapper NAME` | Another call to ignore, such as your own `die` or `'log::*'`. It can be repeated |
 | `--similarity PERCENT` | How alike two stacks of one failure must be. The default is 81 |
 
-It exits with 0 on success, 1 if something couldn't be read or changed, 2 for a bad command line, and 3 if the dumps that must stay exceed the budget.
+It exits with 0 on success, 1 if something couldn't be read or changed, 2 for a bad command line, 3 if the dumps that must stay exceed the budget, and 4 if a cited name is unmatched, even over the budget.
 
 ## What it reads
 **A dump** is any file in the folder or below it that has a stack file beside it, such as `core.1` with `core.1.stack`. Write the stack file once the dump is complete. Other files are listed and left alone.
 
 **A stack file** lists the calls with the innermost first. It may be a backtrace with `#0` lines, as from gdb, lldb or a sanitizer, or a plain list with a call on each line. It may have the headers `build: 4.2`, `machine: web-1` and `time: 2027-01-05T03:12:00Z`. Without a time, the dump's modification time is used. A crash is kept where it is if its stack can't be understood or names no function but wrappers. So is one whose crash site, the innermost call that isn't a wrapper, has neither a name nor a library, as in a program without symbols.
 
-**The incidents** are a CSV file with the columns `incident`, `status` and `dump`. Any status but `closed` or `resolved` is open. Cite a dump by its file name, its path or the id that the plan shows. The plan warns of a citation that matches nothing.
+**The incidents** are a CSV file with the columns `incident`, `status` and `dump`. Any status but `closed` or `resolved` is open. Cite a dump by its file name, its path or the id that the plan shows. A name is *unmatched* if an open incident cites it, and it matches no crash, kept or removed, and no file that the plan lists as left alone. It may be a slip for a dump that you need, so `plan` warns of it, and `apply` lists such names on standard error and changes nothing. A name that matches only a summary, or a file that's left alone, gets a warning and stops nothing.
 
 ## How it chooses
 Addresses, return types, arguments and [wrapper calls](src/wrappers.stet) are stripped, and recursion is folded. A crash then joins the failure that crashed in the same function and whose innermost eight calls are most like its own, if they're alike enough.
@@ -50,6 +51,8 @@ The numbers are those of the rules in [NOTES.md](NOTES.md). The proofs cover any
 **Earliest dumps (1).** It's proved that a plan keeps a dump of each failure that's as early as any other that the failure has on the disk.
 
 **Cited dumps (2).** It's proved that a plan keeps each dump that an open incident's row cites, alone or in a list, and that `apply` plans with the rows of the file that it was given. That covers a crash's id, its first path, its filed path and its own folder, each with names left off the front or folders added there. A cell that's itself the end of a known path isn't read as a list. Which characters separate a list is only tested, and so are looser matches, the warnings, and that uncited dumps aren't taken for cited.
+
+**Unmatched names (10).** It's proved that without `--allow-unmatched`, `apply` only changes a file if each word that an open incident cites has the file name of a crash or of a file that's left alone, or is a piece of such a path. Telling a file name and a whole path is only tested, and so are the messages, the exit code, and that a matched name stops nothing.
 
 **The budget (3).** It's proved that a plan is marked as over the budget exactly when what it keeps is, that it then keeps no samples, and that it never removes a dump that there was room for. Reading the sizes, the message and the exit code are only tested.
 

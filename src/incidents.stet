@@ -37,6 +37,9 @@ pub fn open_citations(rows: [Citation]) -> List<Citation> {
 fn is_closed(status: Str) -> Bool { status.lower_ascii() is "closed" | "resolved" }
 
 pub type Directory { by_name: Map<Text, List<Alias>> }
+  claim every name, namesakes in @by_name {
+    not namesakes.is_empty() and every alias in namesakes { bare_name(alias.path) == name }
+  }
 
 pub spec fn Directory.has(self, alias: Alias) -> Bool {
   @by_name.get(bare_name(alias.path)) is some(namesakes) and namesakes.has(alias)
@@ -79,9 +82,7 @@ spec fn is_known_name(name: Str, is_known: fn(Alias) -> Bool) -> Bool {
 }
 
 spec fn is_known_path(name: Str, is_known: fn(Alias) -> Bool) -> Bool {
-  any alias: Alias {
-    is_known(alias) and shared_ending(dump_named(name), alias.path) > dump_named(name).count("/")
-  }
+  any alias: Alias { is_known(alias) and spells_out(name, alias.path) }
 }
 
 pub fn Directory.new(aliases: [Alias]) -> Directory {
@@ -124,23 +125,52 @@ pub fn Directory.names_in(self, cited: Str) -> List<Text> {
   names
 }
 
+// Returns the names in a cell that match nothing here.
+pub fn Directory.unmatched_in(self, cell: Str) -> List<Str> {
+  claim if result.is_empty() { is_all_matched(cell, alias => @has(alias)) }
+
+  @loose_words(cell).filter(word => not @has_name(word))
+}
+
 // Returns a cell's words, apart from those that are only pieces of a path, such as "my core".
-pub fn loose_words(cell: Str, is_path: fn(Str) -> Bool) -> List<Str> {
-  if not is_word(cell) and is_path(cell) { return [] }
+pub fn Directory.loose_words(self, cell: Str) -> List<Str> {
+  claim @has_path(cell) or every entry in cell.split_in(list_separators) {
+    @has_path(entry.trim())
+      or every word in entry.split_in(separators) { word == "" or result.has(word) }
+  }
+
+  if not is_word(cell) and @has_path(cell) { return [] }
   cell.split_in(list_separators)
-    .filter(entry => is_word(entry.trim()) or not is_path(entry.trim()))
+    .filter(entry => is_word(entry.trim()) or not @has_path(entry.trim()))
     .flat_map(entry => entry.split_in(separators))
     .filter(word => not word.is_empty())
 }
 
 pub fn is_word(name: Str) -> Bool { name.find_in(separators) is none }
 
-// Tests for a known path, or the end of one. Folders in front don't count, since in
+fn Directory.has_name(self, name: Str) -> Bool {
+  claim if result { is_known_name(name, alias => @has(alias)) }
+
+  prove if @by_name.get(bare_name(dump_named(name))) is some(namesakes) { @has(namesakes[0]) }
+  @by_name.has(bare_name(dump_named(name)))
+}
+
+fn Directory.has_path(self, name: Str) -> Bool {
+  claim if result { is_known_path(name, alias => @has(alias)) }
+
+  namesakes = @by_name.get(bare_name(dump_named(name))) else return false
+  namesakes.any(alias => spells_out(name, alias.path))
+}
+
+// Tests for the path or the end of it. Any folders in front have to be one word, since in
 // "Core.1 /crash/core.2" they'd hide a mistyped name.
-pub fn Directory.has_path(self, name: Str) -> Bool {
-  cited = dump_named(name)
-  namesakes = @by_name.get(bare_name(cited)) else return false
-  namesakes.any(alias => shared_ending(cited, alias.path) > cited.count("/"))
+fn spells_out(name: Str, path: Str) -> Bool {
+  (cited, known) = (dump_named(name).trim_end(), dump_named(path).trim_end())
+  if known.strip_suffix(cited) is some(above) {
+    return above.is_blank() or above.trim_end().ends_with("/")
+  }
+
+  cited.strip_suffix(known) is some(front) and front.ends_with("/") and is_word(front)
 }
 
 // Returns the ids of the crashes that a name may mean. People cite a dump by its path on any

@@ -81,6 +81,7 @@ spec fn were_read(rows: [Citation], options: Options) -> Bool {
 
 const failed: u8 = 1
 const over_budget: u8 = 3
+const unmatched: u8 = 4
 
 // A unit is required, since "500" would otherwise mean 500 bytes and remove nearly everything.
 fn parse_budget(text: Str) -> Size? {
@@ -103,6 +104,11 @@ fn make_plan(folder: io.Folder, budget: Size, options: Options) -> Plan {
   plans.make(survey.take_stock(folder, rules), read_citations(options), budget)
 }
 
+// A name that matches nothing may be a slip for a dump that the plan would remove.
+fn is_blocked(plan: Plan, options: Options) -> Bool {
+  not plan.unmatched.is_empty() and not options.allow_unmatched
+}
+
 fn preview(dir: Path, options: Options) -> u8 {
   claim never uses files except [files.read, io.Folder.lock]
 
@@ -110,7 +116,13 @@ fn preview(dir: Path, options: Options) -> u8 {
   folder = io.Folder.open_to_read(dir)
   plan = locked(folder, shared: true, () => make_plan(folder, budget, options))
   io.write_stdout("{report.describe(plan)}This is a preview. Nothing was changed.\n")
-  if plan.is_over_budget() { over_budget } else { 0 }
+  if is_blocked(plan, options) {
+    unmatched
+  } else if plan.is_over_budget() {
+    over_budget
+  } else {
+    0
+  }
 }
 
 // The report is printed last, so that a closed pipe can't stop the work.
@@ -119,8 +131,16 @@ fn apply(dir: Path, options: Options) -> u8 {
   folder = io.Folder.open_to_edit(dir)
   (plan, errors) = locked(folder, shared: false, () => {
     made = make_plan(folder, budget, options)
-    (made, thinning.carry_out(folder, made))
+    (made, if is_blocked(made, options) { [] } else { thinning.carry_out(folder, made) })
   })
+
+  if is_blocked(plan, options) {
+    for message in plan.unmatched { _ = complain(message) }
+    _ = complain(
+      "Nothing was changed. Mend the incidents file, or give --allow-unmatched to go ahead."
+    )
+    return unmatched
+  }
 
   for e in errors { _ = complain("{e}") }
   ending = if errors.is_empty() {

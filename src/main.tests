@@ -409,7 +409,7 @@ test "dumps that open incidents cite stay, even over the budget" with scenarios 
   with_tool(() => {
     add_outage()
     cite("INC-1,open,/var/crash/core.4\nINC-2,closed,core.2\nINC-3,open,core.4 core.9\n")
-    result = run_command("plan d --budget 2kB --incidents incidents.csv")
+    result = run_command("plan d --budget 2kB --incidents incidents.csv --allow-unmatched")
     text = without_ids(result.stdout)
     expect result.exit_code == 3 and text.contains("OVER BUDGET by 1.0 kB")
     expect text.contains(

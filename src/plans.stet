@@ -12,6 +12,7 @@ pub data Plan {
   survey: Survey,
   fates: List<Fate>,
   cited: Cited,
+  unmatched: Set<Text>,  // This has a message for each cited name that matches nothing.
   budget: Size,
   required_bytes: Int,
   kept_bytes: Int,
@@ -41,6 +42,8 @@ pub fn make(take survey: Survey, rows: [Citation], budget: Size) -> Plan {
   claim every at, found in result.survey.found {
     if result.cited.incidents_by_id.has(found.crash.id) { result.fates[at] != :remove }
   }
+
+  claim if result.unmatched.is_empty() { are_all_matched(result.survey, rows) }
 
   // The plan says that it's over the budget exactly when what it keeps is.
   claim result.kept_bytes
@@ -82,6 +85,7 @@ pub fn make(take survey: Survey, rows: [Citation], budget: Size) -> Plan {
     survey,
     fates: decision.fates,
     cited,
+    unmatched: find_unmatched(survey, rows),
     budget,
     required_bytes: decision.required_bytes + ungrouped_bytes,
     kept_bytes: decision.kept_bytes + ungrouped_bytes,
@@ -278,7 +282,7 @@ fn Cited.add(edit self, citation: Citation, directory: Directory, gone: Set<Text
   }
 
   names = directory.names_in(citation.dump)
-  loose = incidents.loose_words(citation.dump, entry => directory.has_path(entry))
+  loose = directory.loose_words(citation.dump)
   for at, name in names {
     invariant every done in names[..at] {
       every alias: Alias {
@@ -296,11 +300,39 @@ fn Cited.add(edit self, citation: Citation, directory: Directory, gone: Set<Text
     // A piece of a path keeps any dump of that name, but it needn't match one.
     if incidents.is_word(name) and not loose.has(name) { continue }
     if ids.is_empty() {
-      @warnings.push("{citation.incident} cites {name}, but no crash has that name.")
+      @warnings.push(no_crash_named(name, citation))
     } else if ids.all(id => gone.has(id)) {
       @warnings.push("{citation.incident} cites {name}, but only its summary is left.")
     }
   }
+}
+
+// The files that are left alone can't be in find_cited's directory, where one could be a closer
+// match than the dump that's meant.
+fn find_unmatched(survey: Survey, rows: [Citation]) -> Set<Text> {
+  claim if result.is_empty() { are_all_matched(survey, rows) }
+
+  strays = survey.strays.map(stray => Alias { id: "", path: stray.path })
+  directory = Directory(aliases(survey) + strays)
+  prove every alias: Alias {
+    directory.has(alias) == (is_known(survey, alias) or is_stray(survey, alias))
+  }
+
+  messages = incidents.open_citations(rows).flat_map(citation => {
+    directory.unmatched_in(citation.dump).map(name => no_crash_named(name, citation))
+  })
+
+  prove every row in rows {
+    if messages.is_empty() and incidents.is_open(rows, row.incident) and row.dump != "" {
+      incidents.is_all_matched(row.dump, alias => directory.has(alias))
+    }
+  }
+
+  Set.of(messages)
+}
+
+fn no_crash_named(name: Str, citation: Citation) -> Text {
+  "{citation.incident} cites {name}, but no crash has that name."
 }
 
 fn aliases(survey: Survey) -> List<Alias> {
