@@ -197,6 +197,43 @@ test "two bugs that crash inside the system's library both keep their dumps" wit
   })
 }
 
+test "two bad calls of regexec are two failures" with scenarios {
+  one_line = """
+    transit_state () at ./posix/regexec.c:2236
+    check_matching () at ./posix/regexec.c:1120
+    re_search_internal () at ./posix/regexec.c:792
+    __GI___regexec () at ./posix/regexec.c:219
+    """
+
+  // This is how gdb breaks its lines on a terminal.
+  arguments = each("()", "(\n    preg=preg@entry=0x555555558080 <re>, \n    eflags=4)\n   ")
+  (first, second) = (
+    backtrace("{one_line}\nparse_header () at app.cc:9\n{gdb_callers}").replace("()", arguments),
+    backtrace("{one_line}\nflush_cache () at app.cc:12\n{gdb_callers}").replace("()", arguments),
+  )
+  with_tool(() => {
+    result = plan_pair(first, second)
+    expect failures_in(result) == "001-parse_header 002-flush_cache" and result.exit_code == 3
+  })
+}
+
+test "a function that qsort calls is still the crash site" with scenarios {
+  callers = """
+    msort_with_tmp () at ./stdlib/msort.c:64
+    __GI___qsort_r () at ./stdlib/msort.c:296
+    sort_rows () at app.cc:15
+    {gdb_callers}
+    """
+  with_tool(() => {
+    result = plan_pair(
+      backtrace("by_name () at app.cc:4\n{callers}"),
+      backtrace("by_size () at app.cc:6\n{callers}"),
+    )
+    expect failures_in(result) == "001-by_name 002-by_size" and result.exit_code == 3
+    expect result.stdout.contains("  in by_name < sort_rows < dispatch")
+  })
+}
+
 const sanitizer_callers = """
   dispatch() src/app.cc:10
   run_task() src/app.cc:11
