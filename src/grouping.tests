@@ -392,3 +392,80 @@ test "a standard library's calls are stripped, and a program's own aren't" (tool
   stack = print(tool, [Call { name: origin.printed }] + called_from_main("parse"))
   expect site_of(stack) == if origin.is_standard { "parse" } else { "{origin.printed}" }
 }
+
+// A call and its source file, as each tool prints them. Some of them go on to a second line.
+table Placement    | is_numbered: Bool | text: Str {
+  gdb              | true              | "0x00401000 in NAME (size=3) at FILE:LINE"
+  gdb_text         | true              | "NAME (text=0x10 \"f () at ./posix/regexec.c:1\") at FILE:LINE"
+  gdb_locals       | true              | "NAME () at FILE:LINE\n        text = 0x10 \"f () at ./posix/regexec.c:1\""
+  gdb_wrapped      | true              | "NAME (\n    size=3, \n    text=0x10 \"a)\") at FILE:LINE"
+  gdb_at           | true              | "NAME (size=3)\n    at FILE:LINE"
+  gdb_name         | true              | "NAME\n    () at FILE:LINE"
+  lldb             | true              | "0x00401000 app`NAME + 26 at FILE:LINE:7 [opt]"
+  sanitizer        | true              | "0x401000 in NAME(char const*, int) FILE:LINE:7"
+  thread_sanitizer | true              | "NAME(int) FILE:LINE (app+0x1a) (BuildId: 9f3c)"
+  plain            | false             | "NAME () at FILE:LINE"
+  parenthesized    | false             | "NAME (FILE:LINE)"
+  breakpad         | false             | "app!NAME [FILE : LINE + 0x1a]"
+  windbg           | false             | "app!NAME+0x1a [FILE @ LINE]"
+  rust             | false             | "NAME\n      at FILE:LINE:7"
+}
+
+// No two of these are the same file, however alike they look.
+table Source   | file: Str {
+  libc         | "./posix/regexec.c"
+  relative     | "posix/regexec.c"
+  bare         | "regexec.c"
+  header       | "./posix/regexec.cc"
+  spaced       | "/my app/regexec.c"
+  other_spaced | "/your app/regexec.c"
+}
+
+table Role  | prefix: Str {
+  ordinary  | "match"
+  internal  | "__GI_match"
+  reserved  | "__GImatch"
+  lookalike | "my__GI_match"
+}
+
+test "a call is stripped exactly if it shares its source file with a __GI_ call" (
+  placement: Placement,
+  calls: List<(Role, Source?)>,
+) {
+  var lines = List<Text>(), own = List<Text>()
+  for depth, (role, source) in calls {
+    name = "{role.prefix}_{depth}"
+    lines.push(match source {
+      some(known) => placement.text
+        .replace("NAME", name)
+        .replace("FILE", known.file)
+        .replace("LINE", "{depth + 1}")
+      none => "{name} (text=0x10 \"f () at ./posix/regexec.c:1 \") from /lib/libapp.so"
+    })
+
+    is_libc = source is not none and calls.has((Role.internal, source))
+    if not is_libc and not name.starts_with("__") { own.push(name) }
+  }
+
+  grouped = group([listed(lines + ["main"], placement.is_numbered)], 0)
+  expect grouped.failures.map(failure => failure.calls.join(" < "))
+    == [(own + ["main"]).first_items(8).join(" < ")]
+}
+
+test "a __GI_ call speaks for its whole stack, and for no other" {
+  crashed = "#0 inner () at a.c:1\n#1 parse () at b.c:2\n"
+  internal = "#0 __GI_read () at a.c:3\n"
+  expect site_of("{crashed}previously allocated here:\n{internal}") == "inner"
+  expect site_of(
+    "[Current thread is 1 (LWP 7)]\nThread 2 (LWP 8):\n{internal}Thread 1 (LWP 7):\n{crashed}"
+  ) == "inner"
+  expect site_of("{internal}#1 <signal handler called>\n#2 inner () at a.c:1\n#3 parse ()")
+    == "parse"
+  expect site_of("#0 0x00401000 in ?? () at a.c:1\n#1 __GI_read () at a.c:3\n#2 parse ()")
+    == "parse"
+}
+
+test "a remark below a call doesn't give it a source file" {
+  threads = "  2    Thread 0x7f31 (LWP 8) \"app\" __GI_read () at a.c:3"
+  expect site_of("#0 __GI_read () at a.c:3\n#1 parse ()\n{threads}") == "parse"
+}
