@@ -5,7 +5,6 @@
 - **What does a dump look like?** The spec gives no format. Here any file is a dump if its calls are listed beside it, in a file with `.stack` added to its name.
 - **What if the dumps that must stay exceed the budget?** The plan says so, and `apply` still removes every other dump, since that comes closest to the budget. It could refuse instead.
 - **What does the budget count?** Kept dumps and their stack files. The summaries and unrelated files aren't counted.
-- **What of a libc call whose line doesn't name libc?** With libc's debug symbols, gdb prints `fputc (…) at ./libio/fputc.c:35`. That isn't a wrapper until it's given to `--wrapper`, so two of its callers are only kept apart by their similarity. Two bad calls of `regexec` aren't, and one can lose its only dump. A call could count as libc's by its source file, at the risk of stripping a program's own.
 - **Is `app+0x1a` a function or a program?** Some tools print a nameless frame as just its program's name. That can't be told from a function's, so it's read as one.
 - **Is `Page render` a call?** In a plain list it can't be told from a remark such as `double free`. So there a call with a return type needs `(` or `<` directly after its name, as the tools print it. Otherwise its crash is kept in place.
 - **Is `Aborted` a call?** In a plain list, a remark of one word can't be told from a function, so it's read as one. Two of them above the calls can join different bugs, until they're given to `--wrapper`.
@@ -36,6 +35,7 @@
 - So if two stacks of eight calls differ only in the crash site's caller, they're 80% alike, which the default of 81 keeps apart. If they differ only in the third call it's 83%, and in the eighth 97%. Short stacks score lower: with four calls, a different caller gives 73%.
 - Of two dumps from the same moment, the one whose first path sorts first is the earlier. Days are in UTC.
 - Between failures with as many kept dumps, the rarer picks first. Between equally varied dumps, a less-kept build wins, then machine, then day, and then the earlier dump. A sample may be removed by a later run.
+- A call only has a source file if it's printed with a line number, on the call's own line or one that continues it. `??` and `<null>` aren't files. A `__GI_` call counts wherever it is in the crashed thread's stack, even above a signal, and it can make a nameless call a wrapper.
 - Rust's `<Type as Trait>::f` is a wrapper if both the type and the trait are the standard library's.
 - A lambda or a local class's method is a call of its own, such as `routes::{lambda(int)#2}::operator()`, if the stack names it so. Overloads and a template's instances are one call.
 - A call's name has no return type, in the plan, in a folder's name or for `--wrapper`. Names such as `operator new`, `Key::operator bool`, `<Page as Drop>::drop` and `-[Store flush:]` stay whole.

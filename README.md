@@ -41,7 +41,7 @@ It exits with 0 on success, 1 if something couldn't be read or changed, 2 for a 
 ## How it chooses
 Addresses, return types, arguments and [wrapper calls](src/wrappers.stet) are stripped, and recursion is folded. A crash then joins the failure that crashed in the same function and whose innermost eight calls are most like its own, if they're alike enough.
 
-The wrappers include common calls of the standard libraries of C++, Rust, Go and Java, each call whose line says that it's in `libc.so`, of any version, and each name that begins with `__` or `_IO_`, even if it's your program's own. No rule can know your own helpers, so two bugs that both end in `die < check_failed` can share a failure until you give those to `--wrapper`. The same goes for a crash handler that calls glibc's `backtrace`, whose output doesn't mark the signal.
+The wrappers include common calls of the standard libraries of C++, Rust, Go and Java, each call whose line says that it's in `libc.so`, of any version, and each name that begins with `__` or `_IO_`, even if it's your program's own. A call is also a wrapper if its source file, exactly as printed but without the line and column, is that of a call in the same stack whose name begins with `__GI_`. That finds libc's inner calls when it has debug symbols, and leaves a function of yours that libc calls back as the crash site. No rule can know your own helpers, so two bugs that both end in `die < check_failed` can share a failure until you give those to `--wrapper`. The same goes for a crash handler that calls glibc's `backtrace`, whose output doesn't mark the signal.
 
 Each failure's earliest dump stays, and so does each cited one. Then the failures take turns to fill the budget, the one with the fewest kept dumps first. Each picks the dump that adds the most new builds, machines and days.
 

@@ -9,6 +9,9 @@ pub type Frame =
   | null_call      // This has no name and is at address zero, so its caller is at fault.
   | unknown
 
+// A frame, and its source file if the stack gives one.
+pub data Call { frame: Frame, source: Text? = none }
+
 const digits = ascii_set("0123456789")
 const hex_digits = ascii_set("0123456789abcdefABCDEF")
 const library_bounds = ascii_set(" \t()[]!`")
@@ -67,6 +70,44 @@ fn is_at_zero(line: Str) -> Bool {
 // Tests for a source file and line, such as "app.go:88".
 pub fn has_source_line(line: Str) -> Bool {
   line.words().any(word => is_source_line(word.trim_suffix(")")))
+}
+
+// Returns the line's source file as it's printed, without the line number and the column.
+pub fn source_in(line: Str) -> Str? {
+  tail = line.cut_last('"').1 else line  // An argument may quote a position.
+  file = try (bracketed_source(tail) else numbered_source(tail))
+  if file is "" | "??" or is_placeholder(file) { none } else { file }
+}
+
+// These are Breakpad's "[app.c : 88 + 0x1a]" and WinDbg's "[app.c @ 88]".
+fn bracketed_source(text: Str) -> Str? {
+  inside = try (try text.strip_suffix("]")).cut_last_text(" [").1
+  if inside.cut_last_text(" : ") is (file, some(_)) { return file }
+  if inside.cut_last_text(" @ ") is (file, some(_)) { file } else { none }
+}
+
+// Finds the last position such as "app.c:88" or "app.c:88:3".
+fn numbered_source(text: Str) -> Str? {
+  var rest = text
+  while rest.cut_last(':') is (before, some(after)) {
+    end = after.skip(0, digits)
+    if end > 0 and after.get(end) is none | some(' ' | ')') {
+      start = if is_source_line(before) { before.cut_last(':').0 } else { before }
+      return if after.get(end) == ')' { start.cut_last('(').1 } else { last_path(start) }
+    }
+
+    rest = before
+  }
+
+  none
+}
+
+// A path may have spaces in it, if it follows "at" or begins with a slash.
+fn last_path(text: Str) -> Str {
+  if (text.strip_prefix("at ") else text.cut_last_text(" at ").1) is some(path) { return path }
+  if text.starts_with("/") { return text }
+  if text.cut_text(" /") is (before, some(_)) { return text[before.size + 1..] }
+  text.cut_last(' ').1 else text
 }
 
 pub fn has_return_type(line: Str) -> Bool {

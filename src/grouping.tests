@@ -406,7 +406,7 @@ table Placement    | is_numbered: Bool | text: Str {
   thread_sanitizer | true              | "NAME(int) FILE:LINE (app+0x1a) (BuildId: 9f3c)"
   plain            | false             | "NAME () at FILE:LINE"
   parenthesized    | false             | "NAME (FILE:LINE)"
-  breakpad         | false             | "app!NAME [FILE : LINE + 0x1a]"
+  breakpad         | false             | "LINE  app!NAME [FILE : LINE + 0x1a]"
   windbg           | false             | "app!NAME+0x1a [FILE @ LINE]"
   rust             | false             | "NAME\n      at FILE:LINE:7"
 }

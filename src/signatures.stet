@@ -1,6 +1,6 @@
 // Reduces a stack to the few calls that identify its failure, and compares two of those.
-import ./frames { Frame }
-import ./wrappers
+import ./frames { Call, Frame }
+import ./wrappers { Wrappers }
 
 // The innermost calls that aren't wrappers, each named once. The first is the crash site.
 pub type Signature = List<Text> where it.size > 0
@@ -20,49 +20,49 @@ pub table Problem | reason: Str {
   nameless_site   | "its crash site has no name"
 }
 
-pub fn of(calls: [Frame], extra_wrappers: [Text]) -> Signature {
-  // A nameless frame is only passed over if the crash site is further in.
+pub fn of(calls: [Call], extra_wrappers: [Text]) -> Signature {
+  spec wrapping = Wrappers(calls, extra_wrappers)
+
+  // A nameless frame is only passed over if it's a wrapper, or the crash site is further in.
   claim if succeeds {
     every at, call in below_signal_handler(calls) {
-      if call is :unknown {
-        any inner in 0..at {
-          can_be_site(below_signal_handler(calls)[inner], extra_wrappers)
-        }
+      if call.frame is :unknown and not wrapping.has(call) {
+        any inner in 0..at { can_be_site(below_signal_handler(calls)[inner], wrapping) }
       }
     }
   }
 
   // A stack is accepted exactly when it has a function of its own, and its crash site is known.
   claim succeeds
-    == (has_own_function(below_signal_handler(calls), extra_wrappers)
-      and crash_site(below_signal_handler(calls), extra_wrappers) is not some(:unknown))
+    == (has_own_function(below_signal_handler(calls), wrapping)
+      and crash_site(below_signal_handler(calls), wrapping) is not some(:unknown))
 
   // Runaway recursion aside, the signature begins with the crash site.
-  claim if succeeds and not is_runaway(own_names(below_signal_handler(calls), extra_wrappers)) {
-    crash_site(below_signal_handler(calls), extra_wrappers)
-        is some(:function(name, _) | :library(name))
+  claim if succeeds and not is_runaway(own_names(below_signal_handler(calls), wrapping)) {
+    crash_site(below_signal_handler(calls), wrapping) is some(:function(name, _) | :library(name))
       and result[0] == name
   }
 
+  ignored = Wrappers(calls, extra_wrappers)
   var names = List<Str>(), has_function = false, is_site_nameless = false
   crashed = below_signal_handler(calls)
   for depth, call in crashed {
-    invariant names == own_names(crashed[..depth], extra_wrappers)
-    invariant has_function == has_own_function(crashed[..depth], extra_wrappers)
-    invariant match crash_site(crashed[..depth], extra_wrappers) {
+    invariant names == own_names(crashed[..depth], ignored)
+    invariant has_function == has_own_function(crashed[..depth], ignored)
+    invariant match crash_site(crashed[..depth], ignored) {
       some(:function(name, _) | :library(name)) => not is_site_nameless and names.first() == name
       some(_) => is_site_nameless
       none => not is_site_nameless and names.is_empty()
     }
 
-    if wrappers.is_wrapper(call, extra_wrappers) { continue }
-    match call {
+    if ignored.has(call) { continue }
+    match call.frame {
       :function(name, _) | :library(name) => names.push(name)
       :unknown => if names.is_empty() { is_site_nameless = true }
       :null_call => {}
     }
 
-    if call is :function(_, _) { has_function = true }
+    if call.frame is :function(_, _) { has_function = true }
   }
 
   if not has_function { fail Problem.no_function }
@@ -70,24 +70,22 @@ pub fn of(calls: [Frame], extra_wrappers: [Text]) -> Signature {
   fold_recursion(names)
 }
 
-spec fn can_be_site(call: Frame, extra_wrappers: [Text]) -> Bool {
-  call is :function(_, _) | :library(_) and not wrappers.is_wrapper(call, extra_wrappers)
+spec fn can_be_site(call: Call, ignored: Wrappers) -> Bool {
+  call.frame is :function(_, _) | :library(_) and not ignored.has(call)
 }
 
 // The innermost call that's neither a wrapper nor a call through a null pointer.
-spec fn crash_site(calls: [Frame], extra_wrappers: [Text]) -> Frame? {
-  calls.first_where(call => call is :unknown or can_be_site(call, extra_wrappers))
+spec fn crash_site(calls: [Call], ignored: Wrappers) -> Frame? {
+  calls.first_where(call => call.frame is not :null_call and not ignored.has(call))?.frame
 }
 
-spec fn has_own_function(calls: [Frame], extra_wrappers: [Text]) -> Bool {
-  any call in calls {
-    call is :function(_, _) and can_be_site(call, extra_wrappers)
-  }
+spec fn has_own_function(calls: [Call], ignored: Wrappers) -> Bool {
+  any call in calls { call.frame is :function(_, _) and can_be_site(call, ignored) }
 }
 
-spec fn own_names(calls: [Frame], extra_wrappers: [Text]) -> [Str] {
-  calls.filter_map(call => match call {
-    :function(name, _) | :library(name) if can_be_site(call, extra_wrappers) => name[..]
+spec fn own_names(calls: [Call], ignored: Wrappers) -> [Str] {
+  calls.filter_map(call => match call.frame {
+    :function(name, _) | :library(name) if can_be_site(call, ignored) => name[..]
     else => none
   })
 }
@@ -101,9 +99,10 @@ spec fn is_runaway(names: [Str]) -> Bool {
 }
 
 // The calls above a signal are the crash reporter's, which are the same for every crash.
-fn below_signal_handler(calls: [Frame]) -> [Frame] {
+fn below_signal_handler(calls: [Call]) -> [Call] {
   signal = calls.find_where(call => {
-    call is :function(name, _) and name is "<signal handler called>" | "__restore_rt" | "_sigtramp"
+    call.frame is :function(name, _)
+      and name is "<signal handler called>" | "__restore_rt" | "_sigtramp"
   })
 
   if signal is some(at) { calls[at + 1..] } else { calls }

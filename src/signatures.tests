@@ -2,7 +2,7 @@ import ./frames
 
 // Takes calls with commas between them.
 fn cleaned(calls: Str, extra_wrappers: [Text] = []) -> Text {
-  signature = of(calls.split(',').map(call => frames.parse(call)), extra_wrappers)
+  signature = of(calls.split(',').map(call => Call { frame: frames.parse(call) }), extra_wrappers)
   signature.join(",")
 }
 
@@ -65,8 +65,14 @@ test "calls near the crash weigh most" {
 type Name = a | b | c | d
 
 test "similarity is symmetric, and full for equal stacks" (first: List<Name>, second: List<Name>) {
-  a = of(first.map(name => Frame.function(name.name, none)), []) catch :no_function { return }
-  b = of(second.map(name => Frame.function(name.name, none)), []) catch :no_function { return }
+  a = of(first.map(name => Call { frame: :function(name.name, none) }), []) catch :no_function {
+    return
+  }
+
+  b = of(second.map(name => Call { frame: :function(name.name, none) }), []) catch :no_function {
+    return
+  }
+
   expect similarity(a, b) == similarity(b, a)
   expect similarity(a, a) == 100
 }

@@ -3,10 +3,10 @@
 // A file that isn't understood is refused, since a guess could make different failures look alike,
 // and get the only dump of one of them removed.
 import time
-import ./frames { Frame }
+import ./frames { Call, Frame }
 import ./return_types
 
-pub data Stack { build: Text = "", machine: Text = "", time: Moment? = none, calls: List<Frame> }
+pub data Stack { build: Text = "", machine: Text = "", time: Moment? = none, calls: List<Call> }
 
 pub type Problem = bad_time | not_a_call(line_number: Int) | several_threads
 
@@ -129,28 +129,48 @@ fn is_thread_heading(line: Str) -> Bool {
 
 // Lines without a number are a debugger's remarks. Only the first stack counts, since a sanitizer
 // goes on to say where the memory was allocated.
-fn numbered_calls(lines: [Str]) -> List<Frame> {
-  var calls = List<Frame>(), previous: u64? = none
-  for line in lines {
+fn numbered_calls(lines: [Str]) -> List<Call> {
+  var calls = List<Call>(), previous: u64? = none
+  for index, line in lines {
     (number, call) = numbered_call(line) else continue
     frame = frames.parse(call)
     if number == 0 and not calls.is_empty() {
       // gdb prints the first frame once as it loads the core, and again in the backtrace.
-      if calls == [frame] { continue }
+      if calls is [first] and first.frame == frame { continue }
       break
     }
 
     // A call whose line is missing may be the crash site. Inlined calls can share a number.
-    if number > 0 and previous != number - 1 and previous != number { calls.push(:unknown) }
-    calls.push(frame)
+    if number > 0 and previous != number - 1 and previous != number {
+      calls.push(Call { frame: :unknown })
+    }
+
+    calls.push(Call { frame, source: source_of(call, lines[index + 1..]) })
     previous = number
   }
 
   calls
 }
 
-fn plain_calls(lines: [Str]) -> List<Frame> {
-  var calls = List<Frame>()
+// A numbered call's source file may be on a later line, since gdb breaks long ones.
+fn source_of(call: Str, below: [Str]) -> Str? {
+  var line = call
+  for next in below {
+    if not continues(line, next) or frames.source_in(line) is not none { break }
+    line = next
+  }
+
+  frames.source_in(line)
+}
+
+fn continues(line: Str, next: Str) -> Bool {
+  is_broken =
+    line.ends_with(",") or line.ends_with("(") or next.starts_with("(") or next.starts_with("at ")
+  numbered_call(next) is none and (is_broken or is_position_of(line, next))
+}
+
+fn plain_calls(lines: [Str]) -> List<Call> {
+  var calls = List<Call>()
   for index, line in lines {
     if line.is_empty() { continue }
     if header(line) is some((key, _)) {
@@ -160,9 +180,14 @@ fn plain_calls(lines: [Str]) -> List<Frame> {
 
     call = without_marker(line)
     frame = frames.parse(call)
-    if frame is :unknown and index > 0 and is_position_of(lines[index - 1], call) { continue }
+    source = frames.source_in(line)
+    if frame is :unknown and index > 0 and is_position_of(lines[index - 1], call) {
+      if edit calls.last() is some(placed) { placed.source = source }
+      continue
+    }
+
     if is_prose(frame, call) { fail Problem.not_a_call(index + 1) }
-    calls.push(frame)
+    calls.push(Call { frame, source })
   }
 
   calls

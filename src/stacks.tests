@@ -1,7 +1,7 @@
 import time
 
 fn names(text: Str) -> Text {
-  parse(text).calls.map(call => if call is :function(name, _) { name } else { "?" }).join(" ")
+  parse(text).calls.map(call => if call.frame is :function(name, _) { name } else { "?" }).join(" ")
 }
 
 test "headers say where and when it crashed" {
@@ -12,10 +12,10 @@ test "headers say where and when it crashed" {
     build: "4.2",
     machine: "web-1",
     time: time.parse("2027-01-05T01:00:00Z"),
-    calls: [:function("f", none)],
+    calls: [Call { frame: :function("f", none) }],
   }
 
-  expect parse("f") == Stack { calls: [:function("f", none)] }
+  expect parse("f") == Stack { calls: [Call { frame: :function("f", none) }] }
   expect parse("time: yesterday\nf") fails Problem.bad_time
 }
 

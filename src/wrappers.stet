@@ -1,6 +1,6 @@
 // Wrappers are calls that appear in many unrelated crashes, so they say nothing about which bug a
 // crash belongs to. A pattern is a function's name, or the start of one followed by "*".
-import ./frames { Frame }
+import ./frames { Call }
 
 const common_patterns: List<Text> = [
   // Names that are reserved for the compiler and the system's libraries
@@ -46,10 +46,23 @@ const common_patterns: List<Text> = [
 
 const type_endings = ascii_set(" <>[(")
 
-pub fn is_wrapper(call: Frame, extra_patterns: [Text]) -> Bool {
-  match call {
+// Says which calls of one stack are wrappers.
+pub type Wrappers { extra_patterns: [Text], libc_sources: Set<Text> }
+
+// With libc's debug symbols, a line gives a source file in place of the library. Only libc has
+// names that begin with "__GI_", so those show which files are its own.
+pub fn Wrappers.new(calls: [Call], extra_patterns: [Text]) -> Wrappers {
+  internal_calls =
+    calls.filter(call => call.frame is :function(name, _) and name.starts_with("__GI_"))
+  Wrappers { extra_patterns, libc_sources: Set.of(internal_calls.filter_map(call => call.source)) }
+}
+
+pub fn Wrappers.has(self, call: Call) -> Bool {
+  if call.source is some(file) and @libc_sources.has(file) { return true }
+  match call.frame {
     :function(_, some(library)) | :library(library) if is_libc(library) => true
-    :function(name, _) | :library(name) => is_listed(name, extra_patterns) or is_standard_impl(name)
+    :function(name, _) | :library(name) =>
+      is_listed(name, @extra_patterns) or is_standard_impl(name)
     :null_call | :unknown => false
   }
 }
