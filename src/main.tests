@@ -324,6 +324,38 @@ test "a null call and nameless callers are passed over" with scenarios {
   })
 }
 
+test "an idle thread isn't taken for the one that crashed" with scenarios {
+  stack = """
+    [New LWP 7691]
+
+    Thread 2 (Thread 0x7f932115e6c0 (LWP 7691) "app"):
+    #0  0x00005649c4e63199 in on_crash (s=11) at app.c:5
+    #1  <signal handler called>
+    #2  SITE () at app.c:6
+
+    Thread 1 (Thread 0x7f932115f740 (LWP 7689) "app"):
+    #0  0x00005649c4e63228 in wait_for_work () at app.c:9
+    #1  0x00005649c4e6327b in main () at app.c:10
+    [Inferior 1 (process 7689) detached]
+
+    """
+  with_tool(() => {
+    _ = plan_pair(stack.replace("SITE", "parse_header"), stack.replace("SITE", "flush_caches"))
+    expect thin("plan d --budget 999B") == CommandResult {
+      stdout: """
+        Kept in place, since they can't be grouped:
+          400 B  core.1: its stack lists several threads
+          400 B  core.2: its stack lists several threads
+
+        2 crashes seen = 2 kept dumps + 0 removal summaries
+        Keep 800 B of a 999 B budget. Remove 0 dumps, 0 B.
+        This is a preview. Nothing was changed.
+
+        """,
+    }
+  })
+}
+
 test "gdb's prompt doesn't hide the crash site" with scenarios {
   with_tool(() => {
     result = plan_pair(
