@@ -314,6 +314,46 @@ test "a crash is grouped by the last fault that's reported" (survived: List<Faul
   expect site_of(reports + Fault.core.line) == "parse"
 }
 
+type Thread = Int where 1 <= it <= 12
+
+// What gdb may say of a thread, before it lists them.
+table Remark | names_crash: Bool | line: Str {
+  signal     | true              | `Thread NUMBER "app" received signal SIGSEGV, Segmentation fault.`
+  current    | true              | "[Current thread is NUMBER (LWP 8)]"
+  attached   | false             | "[New LWP 8]"
+  program    | false             | "Program received signal SIGSEGV, Segmentation fault."
+  core       | false             | "Program terminated with signal SIGSEGV, Segmentation fault."
+  row        | false             | `* 1    Thread 0x7f31 (LWP 7) "app" wait_for_work () at app.c:9`
+}
+
+test "a thread is only read if it's the only one, or gdb says that it crashed" (
+  crashed: Thread,
+  others: List<Thread>,
+  place: u8,
+  remark: Remark,
+) {
+  var threads = others.filter(other => other != crashed)
+  threads.insert(place % (threads.size + 1), crashed)
+  var text = remark.line.replace("NUMBER", "{crashed}")
+  for thread in threads {
+    site = if thread == crashed { "parse" } else { "wait_for_work" }
+    text.add("\nThread {thread} (LWP 8):\n#0 {site} ()\n#1 main ()")
+  }
+
+  grouped = group([text], 0)
+  if remark.names_crash or threads.size == 1 {
+    expect grouped.found.map(found => found.crash.calls[0]) == ["parse"]
+  } else {
+    expect grouped.ungrouped.map(dump => dump.reason) == ["its stack lists several threads"]
+  }
+}
+
+test "a single thread is read, however often it's mentioned" {
+  listing = "Thread 1 (LWP 7):\n#0 parse ()\n#1 main ()\n"
+  above = each(listing, "Thread 1 \"app\" hit Breakpoint 1, parse ()\n")
+  expect site_of(above + listing) == "parse"
+}
+
 // None of these lines begins with a function's name.
 table Misleading | line: Str {
   macos          | "app   0x0000000100003f50 parse + 26 (app.c:3)"
