@@ -9,7 +9,7 @@
 - **Is `Page render` a call?** In a plain list it can't be told from a remark such as `double free`. So there a call with a return type needs `(` or `<` directly after its name, as the tools print it. Otherwise its crash is kept in place.
 - **Is `Aborted` a call?** In a plain list, a remark of one word can't be told from a function, so it's read as one. Two of them above the calls can join different bugs, until they're given to `--wrapper`.
 - **How deep is a runaway recursion?** Here its cycle repeats at least three times, through 100 calls or to the end of the stack. Two bugs in a cycle that deep can share a failure. With no such rule, one overflow would be a failure for each call in its cycle.
-- **Which thread crashed, if gdb doesn't say?** It's taken to be Thread 1, as in a core file. If gdb attached to a live process, that may be an idle thread, and then all its bugs are one failure. Such crashes could be kept in place instead.
+- **Does the `*` in gdb's `info threads` say which thread is current?** It isn't taken to, and nor is `[Switching to …]`, so such a list of threads is kept in place. After gdb attaches, the star is on the main thread, which may be idle. Trusting it would group more crashes, but could join different bugs again.
 - **What of a bug in a signal handler?** Calls above a signal are taken for a crash reporter's, so it's grouped by the code that the signal interrupted. Keeping those calls would need every reporter to be given to `--wrapper`.
 - **What of a null call that a sanitizer reports?** AddressSanitizer can leave out the function that made it, so two such bugs with one caller share a failure. They could be kept in place instead.
 - **Does an empty dump count as the earliest?** It does, so a failure may keep only a core that a full disk left empty. It could keep its earliest whole one too.
@@ -40,7 +40,7 @@
 - A lambda or a local class's method is a call of its own, such as `routes::{lambda(int)#2}::operator()`, if the stack names it so. Overloads and a template's instances are one call.
 - A call's name has no return type, in the plan, in a folder's name or for `--wrapper`. Names such as `operator new`, `Key::operator bool`, `<Page as Drop>::drop` and `-[Store flush:]` stay whole.
 - If a stack file has several of gdb's or a sanitizer's reports, the crash is the last one with a backtrace. A terminal's color codes are ignored.
-- Only the crashed thread's calls count, and only those below a signal handler. A stack file with several threads is only understood if it's gdb's.
+- Only the crashed thread's calls count, and only those below a signal handler. A stack file with several threads is only understood if it's gdb's, and says `[Current thread is 2 …]` or `Thread 2 "app" received signal …`.
 - A backtrace is numbered from `#0`. A number that it skips counts as a nameless frame, so its crash is kept in place if that could be the crash site.
 - A nameless frame at address zero is a call through a null pointer, so its caller is the crash site. Further out than the crash site, frames with neither a name nor a library are passed over. A tool's stand-in, such as `<null>` or `___lldb_unnamed_symbol42`, isn't a name. Nor is text that has no letter, begins with a digit or looks like `build=4.2`, or a word before the address, as in the stacks of macOS and Android, which are kept in place.
 - Crashes that can't be grouped count as seen and kept, and toward the budget. They aren't in the ledger, so mending a stack file gets its crash grouped.

@@ -107,10 +107,14 @@ fn announces_fault(line: Str) -> Bool {
       and (remark.contains("ERROR: ") or remark.contains("WARNING: "))
 }
 
-// gdb says which thread crashed. If those remarks were cut, it's Thread 1, as in any core file.
+// Unless gdb says which thread crashed, there has to be only one, since any other may be idle.
 fn crashed_thread(lines: [Str]) -> [Str] {
-  number = lines.filter_map(crashed_thread_number).last() else 1
-  heading = "Thread {number} ("
+  number = lines.filter_map(crashed_thread_number).last()
+  if number is none and Set.of(lines.filter_map(listed_thread_number)).size > 1 {
+    fail Problem.several_threads
+  }
+
+  heading = "Thread {number else 1} ("
   if lines.find_where(line => line.starts_with(heading)) is some(at) { return lines[at..] }
   if lines.count(is_thread_heading) > 1 { fail Problem.several_threads }
   lines
@@ -119,6 +123,11 @@ fn crashed_thread(lines: [Str]) -> [Str] {
 fn crashed_thread_number(line: Str) -> u64? {
   prefix = if line.contains(" received signal ") { "Thread " } else { "[Current thread is " }
   (try line.strip_prefix(prefix)).cut(' ').0.to_u64()
+}
+
+// Reads gdb's "Thread 2 (LWP 8):".
+fn listed_thread_number(line: Str) -> u64? {
+  (try line.strip_prefix("Thread ")).cut_text(" (").0.to_u64()
 }
 
 fn is_thread_heading(line: Str) -> Bool {

@@ -65,7 +65,8 @@ test "gdb's remarks and repeated first frame are skipped" {
 
 test "only the thread that crashed is read" {
   gdb = "Thread 2 (LWP 8):\n#0 poll ()\n#1 idle ()\nThread 1 (LWP 7):\n#0 parse ()\n#1 main ()"
-  expect names(gdb) == "parse main"
+  expect parse(gdb) fails Problem.several_threads
+  expect names("[Current thread is 1 (LWP 7)]\n{gdb}") == "parse main"
   remark = each(`Thread 2 "app" received signal SIGSEGV`, "[Current thread is 2 (LWP 8)]")
   expect names("{remark}\n{gdb}") == "poll idle"
   expect names("#0 0x1 in parse a.c:1\n#1 0x2 in main a.c:2\nfreed here:\n#0 0x3 in free")
