@@ -114,6 +114,28 @@ test "the plan says when the dumps that must stay exceed the budget" with scenar
   })
 }
 
+test "a failure whose earliest dump is empty keeps its earliest whole one too" with scenarios {
+  with_tool(() => {
+    for index, dump in ["", "", "a whole dump\n", "dump\n"] {
+      write_file("d/core.{index + 1}", dump)
+      write_file("d/core.{index + 1}.stack", "time: 2027-01-05T0{index + 1}:00:00Z\nparse\nmain\n")
+    }
+
+    result = thin("apply d --budget 88B")
+    expect result.exit_code == 3 and result.stdout.contains("OVER BUDGET by 1 B")
+    expect result.stdout.count("keep (earliest)") == 2 and dump_names() == "core.1 core.3"
+  })
+}
+
+test "a dump that's emptied after it was filed counts as empty" with scenarios {
+  with_tool(() => {
+    add_outage()
+    expect thin("apply d --budget 3kB").exit_code == 0
+    write_file("d/{path_of("core.1")}", "")
+    expect thin("apply d --budget 0B").exit_code == 3 and dump_names() == "core.1 core.3 core.5"
+  })
+}
+
 test "the options change how stacks are grouped" with scenarios {
   with_tool(() => {
     add_crash("a", "die parse serve main", 1)
