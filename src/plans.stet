@@ -34,6 +34,16 @@ pub fn make(take survey: Survey, rows: [Citation], budget: Size) -> Plan {
     }
   }
 
+  // No failure is left with nothing to debug: the same holds among its dumps that aren't empty.
+  claim every lost in result.survey.found {
+    lost.crash.dump_bytes == 0 or any at in 0..result.fates.size {
+      result.fates[at] != :remove
+        and result.survey.found[at].crash.dump_bytes > 0
+        and result.survey.found[at].crash.failure == lost.crash.failure
+        and result.survey.found[at].crash.time <= lost.crash.time
+    }
+  }
+
   // A dump stays if an open incident's row cites it.
   claim every at, found in result.survey.found {
     if is_cited(result.survey, rows, found.crash) { result.fates[at] != :remove }
