@@ -12,11 +12,10 @@
 - **Does the `*` in gdb's `info threads` say which thread is current?** It isn't taken to, and nor is `[Switching to …]`, so such a list of threads is kept in place. After gdb attaches, the star is on the main thread, which may be idle. Trusting it would group more crashes, but could join different bugs again.
 - **What of a bug in a signal handler?** Calls above a signal are taken for a crash reporter's, so it's grouped by the code that the signal interrupted. Keeping those calls would need every reporter to be given to `--wrapper`.
 - **What of a null call that a sanitizer reports?** AddressSanitizer can leave out the function that made it, so two such bugs with one caller share a failure. They could be kept in place instead.
-- **Does an empty dump count as the earliest?** It does, so a failure may keep only a core that a full disk left empty. It could keep its earliest whole one too.
 - **Should `apply` work on a completely full disk?** It saves the ledger before it removes anything, so it fails until there's room for that, about 300 bytes a crash. Removing a dump first would risk its summary.
 
 ## Rules that must always hold
-1. Every failure keeps its earliest dump.
+1. Every failure keeps its earliest dump, and its earliest that isn't empty, if it has one.
 2. A dump that an open incident cites is never removed.
 3. What's kept fits the budget. If the dumps that must stay exceed it, the plan says so and keeps no others.
 4. Every crash seen is either a kept dump or one removal summary, even if a run is cut off.

@@ -43,12 +43,12 @@ Addresses, return types, arguments and [wrapper calls](src/wrappers.stet) are st
 
 The wrappers include common calls of the standard libraries of C++, Rust, Go and Java, each call whose line says that it's in `libc.so`, of any version, and each name that begins with `__` or `_IO_`, even if it's your program's own. A call is also a wrapper if its source file, exactly as printed but without the line and column, is that of a call in the same stack whose name begins with `__GI_`. That finds libc's inner calls when it has debug symbols, and leaves a function of yours that libc calls back as the crash site. No rule can know your own helpers, so two bugs that both end in `die < check_failed` can share a failure until you give those to `--wrapper`. The same goes for a crash handler that calls glibc's `backtrace`, whose output doesn't mark the signal.
 
-Each failure's earliest dump stays, and so does each cited one. Then the failures take turns to fill the budget, the one with the fewest kept dumps first. Each picks the dump that adds the most new builds, machines and days.
+Each failure's earliest dump stays, and so does each cited one. If the earliest has 0 bytes, whatever its stack's size, the earliest that isn't empty stays too. Both are shown as `keep (earliest)`, and count as kept. Then the failures take turns to fill the budget, the one with the fewest kept dumps first. Each picks the dump that adds the most new builds, machines and days.
 
 ## What's proved, and what's tested
 The numbers are those of the rules in [NOTES.md](NOTES.md). The proofs cover any input on which the code doesn't panic or run out of memory. They start from the folder's listing, the decoded ledger, the incidents' rows and each stack's frames. Reading those is only tested, except that it's proved that no text makes reading a stack's frames panic.
 
-**Earliest dumps (1).** It's proved that a plan keeps a dump of each failure that's as early as any other that the failure has on the disk.
+**Earliest dumps (1).** It's proved that a plan keeps a dump of each failure that's as early as any other that the failure has on the disk, and that the same holds among its dumps that aren't empty.
 
 **Cited dumps (2).** It's proved that a plan keeps each dump that an open incident's row cites, alone or in a list, and that `apply` plans with the rows of the file that it was given. That covers a crash's id, its first path, its filed path and its own folder, each with names left off the front or folders added there. A cell that's itself the end of a known path isn't read as a list. Which characters separate a list is only tested, and so are looser matches, the warnings, and that uncited dumps aren't taken for cited.
 

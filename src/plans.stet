@@ -61,11 +61,13 @@ pub fn make(take survey: Survey, rows: [Citation], budget: Size) -> Plan {
       + result.survey.ungrouped.sum(dump => dump.bytes)
   claim result.is_over_budget() == (result.kept_bytes > budget)
 
-  // Over the budget, only cited and earliest dumps stay.
+  // Over the budget, only cited and earliest dumps stay, and the earliest that aren't empty.
   claim every at, found in result.survey.found {
     if result.is_over_budget() and result.fates[at] != :remove {
       result.cited.incidents_by_id.has(found.crash.id) or every other in result.survey.found {
-        other.crash.failure != found.crash.failure or found.crash.time <= other.crash.time
+        other.crash.failure != found.crash.failure
+          or found.crash.time <= other.crash.time
+          or other.crash.dump_bytes == 0 and found.crash.dump_bytes > 0
       }
     }
   }
@@ -176,6 +178,7 @@ fn as_dumps(survey: Survey, cited: Cited) -> List<Dump> {
     result[at].failure == found.crash.failure
       and result[at].build == found.crash.build
       and result[at].machine == found.crash.machine
+      and result[at].is_empty == (found.crash.dump_bytes == 0)
       and result[at].bytes == found.crash.dump_bytes + found.crash.stack_bytes
   }
 
@@ -190,6 +193,7 @@ fn as_dump(crash: Crash, cited: Cited) -> Dump {
     build: crash.build,
     machine: crash.machine,
     is_cited: cited.incidents_by_id.has(crash.id),
+    is_empty: crash.dump_bytes == 0,
   }
 }
 

@@ -7,6 +7,7 @@ pub data Dump {
   build: Text = "",
   machine: Text = "",
   is_cited: Bool = false,
+  is_empty: Bool = false,  // `bytes` includes the stack, but this is about the dump alone.
 }
 
 pub type Fate = earliest | cited | sample | remove
@@ -21,9 +22,16 @@ spec fn is_no_later(dumps: [Dump], a: Int, b: Int) -> Bool {
     and (dumps[a].time < dumps[b].time or dumps[a].time == dumps[b].time and a <= b)
 }
 
+// A failure's earliest dump may be empty, so its earliest one that isn't counts too.
 pub spec fn is_earliest(dumps: [Dump], at: Int) -> Bool {
-  0 <= at < dumps.size and every other in 0..dumps.size {
-    if dumps[other].failure == dumps[at].failure { is_no_later(dumps, at, other) }
+  is_first(dumps, at, with_empty: true) or is_first(dumps, at, with_empty: false)
+}
+
+spec fn is_first(dumps: [Dump], at: Int, with_empty: Bool) -> Bool {
+  0 <= at < dumps.size and (with_empty or not dumps[at].is_empty) and every other in 0..dumps.size {
+    if dumps[other].failure == dumps[at].failure and (with_empty or not dumps[other].is_empty) {
+      is_no_later(dumps, at, other)
+    }
   }
 }
 
@@ -108,6 +116,16 @@ pub fn decide(dumps: [Dump], budget: Int, samples: [Size]) -> Decision {
     }
   }
 
+  // Nor is it left with only empty dumps.
+  claim every lost in dumps {
+    lost.is_empty or any at in 0..dumps.size {
+      result.fates[at] != :remove
+        and not dumps[at].is_empty
+        and dumps[at].failure == lost.failure
+        and dumps[at].time <= lost.time
+    }
+  }
+
   // Nothing is removed that there was room for.
   claim every at in 0..dumps.size {
     if result.fates[at] == :remove { result.kept_bytes + dumps[at].bytes > budget }
@@ -158,10 +176,19 @@ pub fn keep_required(dumps: [Dump]) -> Decision {
   claim result.required_bytes == bytes_that_must_stay(dumps)
   claim result.kept_bytes == result.required_bytes == bytes_kept(dumps, result.fates)
   claim every dump in dumps {
-    any at in 0..dumps.size { is_earliest(dumps, at) and dumps[at].failure == dump.failure }
+    any at in 0..dumps.size {
+      is_first(dumps, at, with_empty: true) and dumps[at].failure == dump.failure
+    }
   }
 
-  earliest = earliest_by_failure(dumps)
+  claim every dump in dumps {
+    dump.is_empty or any at in 0..dumps.size {
+      is_first(dumps, at, with_empty: false) and dumps[at].failure == dump.failure
+    }
+  }
+
+  earliest = earliest_by_failure(dumps, with_empty: true)
+  earliest_not_empty = earliest_by_failure(dumps, with_empty: false)
   var fates = List<Fate>(), bytes = 0
   for at, dump in dumps {
     invariant fates.size == at
@@ -170,26 +197,37 @@ pub fn keep_required(dumps: [Dump]) -> Decision {
     invariant bytes
       == range_list(0, at).sum(done => if must_stay(dumps, done) { dumps[done].bytes } else { 0 })
 
-    is_first = earliest.get(dump.failure) == at
-    prove is_first == is_earliest(dumps, at)
-    fates.push(if is_first { :earliest } else if dump.is_cited { :cited } else { :remove })
-    if is_first or dump.is_cited { bytes += dump.bytes }
+    is_early = earliest.get(dump.failure) == at or earliest_not_empty.get(dump.failure) == at
+    prove is_early == is_earliest(dumps, at)
+    fates.push(if is_early { :earliest } else if dump.is_cited { :cited } else { :remove })
+    if is_early or dump.is_cited { bytes += dump.bytes }
   }
 
   Decision { fates, required_bytes: bytes, kept_bytes: bytes }
 }
 
-fn earliest_by_failure(dumps: [Dump]) -> Map<Text, Size> {
-  claim every dump in dumps { result.has(dump.failure) }
-  claim every failure, at in result { is_earliest(dumps, at) and dumps[at].failure == failure }
+fn earliest_by_failure(dumps: [Dump], with_empty: Bool) -> Map<Text, Size> {
+  claim every dump in dumps {
+    if with_empty or not dump.is_empty { result.has(dump.failure) }
+  }
+
+  claim every failure, at in result {
+    is_first(dumps, at, with_empty) and dumps[at].failure == failure
+  }
 
   var earliest = Map<Text, Size>()
   for at, dump in dumps {
-    invariant every failure, first in earliest { first < at and dumps[first].failure == failure }
-    invariant every done in 0..at {
-      earliest.get(dumps[done].failure) is some(first) and is_no_later(dumps, first, done)
+    invariant every failure, first in earliest {
+      first < at and dumps[first].failure == failure and (with_empty or not dumps[first].is_empty)
     }
 
+    invariant every done in 0..at {
+      if with_empty or not dumps[done].is_empty {
+        earliest.get(dumps[done].failure) is some(first) and is_no_later(dumps, first, done)
+      }
+    }
+
+    if dump.is_empty and not with_empty { continue }
     if earliest.get(dump.failure) is some(first) and dumps[first].time <= dump.time { continue }
     earliest[dump.failure] = at
   }

@@ -13,6 +13,20 @@ test "earliest and cited dumps stay, whatever the budget" {
   }
 }
 
+fn empty(take dump: Dump) -> Dump { Dump { ..dump, is_empty: true } }
+
+test "the earliest dump that isn't empty stays too, if there is one" {
+  dumps = [
+    dump("a", 3),
+    empty(dump("a", 1)),
+    cited(dump("a", 2)),
+    dump("a", 2),
+    empty(dump("b", 1)),
+    empty(dump("b", 2)),
+  ]
+  expect decide(dumps, 0, []).fates == [:remove, :earliest, :earliest, :remove, :earliest, :remove]
+}
+
 test "the budget can be used to the last byte" {
   dumps = [dump("a", 1), dump("a", 2, 11), dump("a", 3)]
   expect decide(dumps, 20, []).fates == [:earliest, :remove, :sample]

@@ -46,6 +46,12 @@ test "a cited dump counts toward its failure's share and variety" {
     == [0, 1, 3, 4]
 }
 
+test "the earliest dump that isn't empty counts toward its failure's share" {
+  empty = Dump { ..dump("a"), is_empty: true }
+  expect kept([empty, dump("a"), dump("a"), dump("b"), dump("b"), dump("b"), dump("b")], 4)
+    == [0, 1, 3, 4]
+}
+
 test "a noisy failure doesn't crowd out a rare one" {
   noisy = List.filled_by(1000, i => dump("noisy", build: "{i}"))
   dumps = noisy + [dump("rare"), dump("rare"), dump("rare")]
@@ -122,7 +128,10 @@ fn model_picks(dumps: [Dump], budget: Int, crash_counts: Map<Text, Int>) -> List
   positions: List<Size> = List.filled_by(dumps.size, at => at)
   var staying = positions.filter(at => {
     related = positions.filter(other => dumps[other].failure == dumps[at].failure)
-    dumps[at].is_cited or related.min_by(other => dumps[other].time) == at
+    not_empty = related.filter(other => not dumps[other].is_empty)
+    dumps[at].is_cited
+      or related.min_by(other => dumps[other].time) == at
+      or not_empty.min_by(other => dumps[other].time) == at
   })
 
   required_count = staying.size
@@ -160,6 +169,7 @@ fn random_dump(edit rng: random.Rng) -> Dump {
     build: "{rng.below(4)}",
     machine: "{rng.below(4)}",
     is_cited: rng.below(10) == 0,
+    is_empty: rng.below(3) == 0,
   }
 }
 
