@@ -1,18 +1,8 @@
 # Notes
 
 ## Open questions about the spec
-- **Does the command only preview?** The spec says that it "previews", and also that it retains summaries of removals. So `plan` previews, and `apply` does what the plan says.
-- **What does a dump look like?** The spec gives no format. Here any file is a dump if its calls are listed beside it, in a file with `.stack` added to its name.
-- **What if the dumps that must stay exceed the budget?** The plan says so, and `apply` still removes every other dump, since that comes closest to the budget. It could refuse instead.
-- **What does the budget count?** Kept dumps and their stack files. The summaries and unrelated files aren't counted.
-- **Is `app+0x1a` a function or a program?** Some tools print a nameless frame as just its program's name. That can't be told from a function's, so it's read as one.
-- **Is `Page render` a call?** In a plain list it can't be told from a remark such as `double free`. So there a call with a return type needs `(` or `<` directly after its name, as the tools print it. Otherwise its crash is kept in place.
-- **Is `Aborted` a call?** In a plain list, a remark of one word can't be told from a function, so it's read as one. Two of them above the calls can join different bugs, until they're given to `--wrapper`.
-- **How deep is a runaway recursion?** Here its cycle repeats at least three times, through 100 calls or to the end of the stack. Two bugs in a cycle that deep can share a failure. With no such rule, one overflow would be a failure for each call in its cycle.
 - **Does the `*` in gdb's `info threads` say which thread is current?** It isn't taken to, and nor is `[Switching to …]`, so such a list of threads is kept in place. After gdb attaches, the star is on the main thread, which may be idle. Trusting it would group more crashes, but could join different bugs again.
-- **What of a bug in a signal handler?** Calls above a signal are taken for a crash reporter's, so it's grouped by the code that the signal interrupted. Keeping those calls would need every reporter to be given to `--wrapper`.
-- **What of a null call that a sanitizer reports?** AddressSanitizer can leave out the function that made it, so two such bugs with one caller share a failure. They could be kept in place instead.
-- **Should `apply` work on a completely full disk?** It saves the ledger before it removes anything, so it fails until there's room for that, about 300 bytes a crash. Removing a dump first would risk its summary.
+- **Is `/crash/my core` the path of the crash `my core`?** It's taken to be, since dumps are cited by their paths on any machine. If only the path below the top folder counted, `/crash/my` and `core` would be unmatched, and would stop `apply`.
 
 ## Rules that must always hold
 1. Every failure keeps its earliest dump, and its earliest that isn't empty, if it has one.
@@ -27,7 +17,10 @@
 10. Without `--allow-unmatched`, `apply` changes no file while any name is unmatched.
 
 ## Other rules
-- `apply` makes its own plan, so it differs from an earlier preview if dumps or incidents have changed since. Runs on one folder wait for each other.
+- Any file is a dump if its calls are listed beside it, in a file with `.stack` added to its name.
+- The budget counts kept dumps and their stack files, and not the summaries or unrelated files. If the dumps that must stay exceed it, `apply` still removes every other dump.
+- `apply` saves the ledger before it removes anything, even on a full disk.
+- `plan` previews, and `apply` does what the plan says. `apply` makes its own plan, so it differs from an earlier preview if dumps or incidents have changed since. Runs on one folder wait for each other.
 - A crash never changes its failure once it's in the ledger, even if an older version grouped it. `--wrapper` and `--similarity` only affect new crashes, and one whose stripped calls are the same as an earlier crash's joins that one's failure, unless the ledger has that one under another crash site.
 - A new failure's number is one more than the count of failures, or higher if its folder's name would otherwise be taken.
 - Similarity compares a crash's innermost eight calls, once wrappers and repeats are gone, with those of the crash that began the failure. The crash site weighs 8, its caller 7, and so on down to 1. The percentage is the weight of the calls that are in both stacks, at any depth, out of the weight of all their calls, rounded down. Both sums cover both stacks. Different crash sites never match, even at 0.
@@ -35,13 +28,16 @@
 - Of two dumps from the same moment, the one whose first path sorts first is the earlier. Days are in UTC.
 - Between failures with as many kept dumps, the rarer picks first. Between equally varied dumps, a less-kept build wins, then machine, then day, and then the earlier dump. A sample may be removed by a later run.
 - A call only has a source file if it's printed with a line number, on the call's own line or one that continues it. `??` and `<null>` aren't files. A `__GI_` call counts wherever it is in the crashed thread's stack, even above a signal, and it can make a nameless call a wrapper.
+- A recursion is a runaway if its cycle repeats at least three times, through 100 calls or to the end of the stack. Two bugs in a cycle that deep can share a failure.
 - Rust's `<Type as Trait>::f` is a wrapper if both the type and the trait are the standard library's.
 - A lambda or a local class's method is a call of its own, such as `routes::{lambda(int)#2}::operator()`, if the stack names it so. Overloads and a template's instances are one call.
 - A call's name has no return type, in the plan, in a folder's name or for `--wrapper`. Names such as `operator new`, `Key::operator bool`, `<Page as Drop>::drop` and `-[Store flush:]` stay whole.
+- `app+0x1a` is read as a function, though some tools print a nameless frame that way.
+- In a plain list, a remark of one word, such as `Aborted`, is read as a call. A call with a return type needs `(` or `<` directly after its name, so `Page render` gets its crash kept in place, as `double free` does.
 - If a stack file has several of gdb's or a sanitizer's reports, the crash is the last one with a backtrace. A terminal's color codes are ignored.
 - Only the crashed thread's calls count, and only those below a signal handler. A stack file with several threads is only understood if it's gdb's, and says `[Current thread is 2 …]` or `Thread 2 "app" received signal …`.
 - A backtrace is numbered from `#0`. A number that it skips counts as a nameless frame, so its crash is kept in place if that could be the crash site.
-- A nameless frame at address zero is a call through a null pointer, so its caller is the crash site. Further out than the crash site, frames with neither a name nor a library are passed over. A tool's stand-in, such as `<null>` or `___lldb_unnamed_symbol42`, isn't a name. Nor is text that has no letter, begins with a digit or looks like `build=4.2`, or a word before the address, as in the stacks of macOS and Android, which are kept in place.
+- A nameless frame at address zero is a call through a null pointer, so its caller is the crash site. If a sanitizer leaves that caller out, the next call is. Further out than the crash site, frames with neither a name nor a library are passed over. A tool's stand-in, such as `<null>` or `___lldb_unnamed_symbol42`, isn't a name. Nor is text that has no letter, begins with a digit or looks like `build=4.2`, or a word before the address, as in the stacks of macOS and Android, which are kept in place.
 - Crashes that can't be grouped count as seen and kept, and toward the budget. They aren't in the ledger, so mending a stack file gets its crash grouped.
 - A citation keeps the dumps of that file name whose paths end most like it, and all of them if they tie. An incident is open if any of its rows says so.
 - A cell may list several dumps, with spaces, commas, semicolons, tabs or line breaks between them, unless the whole cell is one crash's path or the end of it. A listed path that has a space needs one of the other separators around it. One that has any of those others needs a cell to itself. Blanks at either end of a name are ignored.

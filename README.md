@@ -41,9 +41,21 @@ It exits with 0 on success, 1 if something couldn't be read or changed, 2 for a 
 ## How it chooses
 Addresses, return types, arguments and [wrapper calls](src/wrappers.stet) are stripped, and recursion is folded. A crash then joins the failure that crashed in the same function and whose innermost eight calls are most like its own, if they're alike enough.
 
-The wrappers include common calls of the standard libraries of C++, Rust, Go and Java, each call whose line says that it's in `libc.so`, of any version, and each name that begins with `__` or `_IO_`, even if it's your program's own. A call is also a wrapper if its source file, exactly as printed but without the line and column, is that of a call in the same stack whose name begins with `__GI_`. That finds libc's inner calls when it has debug symbols, and leaves a function of yours that libc calls back as the crash site. No rule can know your own helpers, so two bugs that both end in `die < check_failed` can share a failure until you give those to `--wrapper`. The same goes for a crash handler that calls glibc's `backtrace`, whose output doesn't mark the signal.
+The wrappers include common calls of the standard libraries of C++, Rust, Go and Java, each call whose line says that it's in `libc.so`, of any version, and each name that begins with `__` or `_IO_`, even if it's your program's own. A call is also a wrapper if its source file, exactly as printed but without the line and column, is that of a call in the same stack whose name begins with `__GI_`. That finds libc's inner calls when it has debug symbols, and leaves a function of yours that libc calls back as the crash site.
 
 Each failure's earliest dump stays, and so does each cited one. If the earliest has 0 bytes, whatever its stack's size, the earliest that isn't empty stays too. Both are shown as `keep (earliest)`, and count as kept. Then the failures take turns to fill the budget, the one with the fewest kept dumps first. Each picks the dump that adds the most new builds, machines and days.
+
+## Limits
+In these cases two bugs can share a failure, so one of them can lose its only dump:
+- **Your own helpers.** No rule can know them, so give calls such as `die` and `check_failed` to `--wrapper`. The same goes for a crash handler that calls glibc's `backtrace`, whose output doesn't mark the signal.
+- **libc calls that the `__GI_` rule misses.** A call such as `fputc (…) at ./libio/fputc.c:35` isn't a wrapper if no `__GI_` call in its stack has that same source file. Its callers are then only kept apart by their similarity, until you give it to `--wrapper`.
+- **A bug inside a signal handler.** The calls above a signal are taken for a crash reporter's, so it's grouped by the code that the signal interrupted.
+- **A sanitizer's null call.** AddressSanitizer can leave out the function that called through a null pointer, so two such bugs with one caller look the same.
+- **One-word remarks.** In a plain list, a remark such as `Aborted` is read as a call. Two of them above the calls can join different bugs, until you give them to `--wrapper`.
+
+A full disk has two more:
+- **Dumps that are cut short but not empty.** Only a dump of 0 bytes counts as empty, so a failure may keep only one that's cut short. Cite a whole one to keep it.
+- **The room that `apply` needs.** It saves the whole ledger before it removes anything, so it fails until there's room for a new copy of that, about 300 bytes a crash.
 
 ## What's proved, and what's tested
 The numbers are those of the rules in [NOTES.md](NOTES.md). The proofs cover any input on which the code doesn't panic or run out of memory. They start from the folder's listing, the decoded ledger, the incidents' rows and each stack's frames. Reading those is only tested, except that it's proved that no text makes reading a stack's frames panic.
@@ -67,7 +79,7 @@ The line's wording, the ledger's format, and recognizing a dump again after it w
 
 **Fair turns (5).** It's proved that each sample goes to a failure with the fewest kept dumps, among those that have one that fits, and then to one with the fewest crashes. It's also proved that if a removed dump could take a sample's place, the sample's failure has at most one more dump that's large enough for that than the other failure keeps in all, and no more if it's the noisier. Which dump a failure picks for variety is only tested, against a plain model.
 
-**Grouping (7, 8).** It's proved that a recorded crash keeps its failure, that no two failures share a folder, and that a new crash only joins a failure with its own crash site. That leaves out runaway recursion, where the innermost calls repeat at least three times, through 100 calls or to the end of the stack. The site is the one that was read from the stack file. That it's the function that really crashed is only tested. It's also proved that a stack that hasn't been seen before joins the most similar failure, and begins a new one exactly when none at its site is similar enough. The similarity's formula and ties are only tested, against a plain model, and that `--similarity` and `--wrapper` take effect is tested by example. Which calls are wrappers or belong to a signal handler, and taking off return types, are only tested, on generated stacks in several tools' formats.
+**Grouping (7, 8).** It's proved that a recorded crash keeps its failure, that no two failures share a folder, and that a new crash only joins a failure with its own crash site. That leaves out runaway recursion, where the innermost calls repeat at least three times, through 100 calls or to the end of the stack. The site is the one that was read from the stack file. That it's the function that really crashed is only tested. It's also proved that a stack that hasn't been seen before joins the most similar failure, and begins a new one exactly when none at its site is similar enough. The similarity's formula and ties are only tested, against a plain model, and that `--similarity` and `--wrapper` take effect is tested by example. Which thread crashed, which calls are wrappers or belong to a signal handler, and reading source files and return types are only tested, on generated stacks in several tools' formats.
 
 **Ungrouped dumps (9).** It's proved that a stack's frames are refused exactly when they name no function but wrappers, or the crash site has neither a name nor a library. A dump that the ledger doesn't have is only grouped if its stack was accepted, and `apply` never moves or deletes an ungrouped one.
 
