@@ -134,6 +134,7 @@ fn apply(dir: Path, options: Options) -> u8 {
     (made, if is_blocked(made, options) { [] } else { thinning.carry_out(folder, made) })
   })
 
+  prove plan.fates.size == plan.survey.found.size
   if is_blocked(plan, options) {
     for message in plan.unmatched { _ = complain(message) }
     _ = complain(
