@@ -509,3 +509,9 @@ test "a remark below a call doesn't give it a source file" {
   threads = "  2    Thread 0x7f31 (LWP 8) \"app\" __GI_read () at a.c:3"
   expect site_of("#0 __GI_read () at a.c:3\n#1 parse ()\n{threads}") == "parse"
 }
+
+test "a crash is kept in place if every call shares a __GI_ call's source file" {
+  grouped = group(["#0 __GI_raise () at app.c:1\n#1 parse () at app.c:2\n#2 main () at app.c:3"], 0)
+  expect grouped.ungrouped.map(dump => dump.reason)
+    == ["its stack names no function apart from wrappers"]
+}

@@ -10,6 +10,7 @@ import sys
 CRASHES = int(sys.argv[1]) if len(sys.argv) > 1 else 3000
 RARE_BUGS = 40
 BUDGET = 300 * 10**9
+LIBC_SOURCES = {"__GI_raise": "../sysdeps/posix/raise.c", "abort": "./stdlib/abort.c"}
 rng = random.Random(1)
 
 
@@ -28,7 +29,8 @@ def write_crash(number):
     with open(f"dumps/{path}.stack", "w") as stack:
         stack.write(f"build: {build}\nmachine: {machine}\ntime: {time}\n")
         for depth, call in enumerate(calls):
-            stack.write(f"#{depth}  {rng.getrandbits(47):#018x} in {call} (p=0x1) at app.c:{depth}\n")
+            position = f"{LIBC_SOURCES.get(call, 'app.c')}:{depth}"
+            stack.write(f"#{depth}  {rng.getrandbits(47):#018x} in {call} (p=0x1) at {position}\n")
     return dict(name=f"core.{number}", path=path, bug=bug, time=time, build=build)
 
 
