@@ -1,7 +1,7 @@
 # Notes
 
 ## Open questions about the spec
-- **Does the `*` in gdb's `info threads` say which thread is current?** It isn't taken to, and nor is `[Switching to …]`, so such a list of threads is kept in place. After gdb attaches, the star is on the main thread, which may be idle. Trusting it would group more crashes, but could join different bugs again.
+- **Does the `*` in gdb's `info threads` say which thread is current?** It isn't taken to, and nor is `[Switching to …]`, so a crash with several threads' backtraces is then kept in place. After gdb attaches, the star is on the main thread, which may be idle. Trusting it would group more crashes, but could join different bugs again. A lone backtrace below that table counts as a single thread, so it's read even if that thread was idle.
 - **Is `/crash/my core` the path of the crash `my core`?** It's taken to be, since dumps are cited by their paths on any machine. If only the path below the top folder counted, `/crash/my` and `core` would be unmatched, and would stop `apply`.
 
 ## Rules that must always hold

@@ -354,6 +354,11 @@ test "a single thread is read, however often it's mentioned" {
   expect site_of(above + listing) == "parse"
 }
 
+test "a lone backtrace below a table of threads is a single thread" {
+  threads = "  1    Thread 0x7f31 (LWP 7) idle ()\n* 2    Thread 0x7f32 (LWP 8) parse ()\n"
+  expect site_of("{threads}#0 parse ()\n#1 main ()") == "parse"
+}
+
 // None of these lines begins with a function's name.
 table Misleading | line: Str {
   macos          | "app   0x0000000100003f50 parse + 26 (app.c:3)"
