@@ -151,7 +151,6 @@ pub fn is_word(name: Str) -> Bool { name.find_in(separators) is none }
 fn Directory.has_name(self, name: Str) -> Bool {
   claim if result { is_known_name(name, alias => @has(alias)) }
 
-  prove if @by_name.get(bare_name(dump_named(name))) is some(namesakes) { @has(namesakes[0]) }
   @by_name.has(bare_name(dump_named(name)))
 }
 

@@ -40,7 +40,7 @@ pub fn picks(dumps: [Dump], budget: Int, crash_counts: Map<Text, Int>) -> List<S
   while turns.pop() is some((_, crash_count, failure)) {
     invariant fates == retention.with_samples(dumps, picked)
     invariant room == budget - retention.bytes_kept(dumps, fates)
-    invariant fairness.are_fair_turns(dumps, budget, crash_counts, picked)
+    invariant fairness.are_fair_turns(dumps, budget, crash_counts, picked)  // Each turn was fair.
     invariant every name, pool in pools { pool.agrees_with(dumps, fates, name, room) }
     invariant turns.agrees_with(pools, crash_counts)
     invariant every at, dump in dumps {
