@@ -64,7 +64,7 @@ The numbers are those of the rules in [NOTES.md](NOTES.md). The proofs cover any
 
 **Cited dumps (2).** It's proved that a plan keeps each dump that an open incident's row cites, alone or in a list, and that `apply` plans with the rows of the file that it was given. That covers a crash's id, its first path, its filed path and its own folder, each with names left off the front or folders added there. A cell that's itself the end of a known path isn't read as a list. Which characters separate a list is only tested, and so are looser matches, the warnings, and that uncited dumps aren't taken for cited.
 
-**Unmatched names (10).** It's proved that without `--allow-unmatched`, `apply` only changes a file if each word that an open incident cites has the file name of a crash or of a file that's left alone, or is a piece of such a path. Telling a file name and a whole path is only tested, and so are the messages, the exit code, and that a matched name stops nothing.
+**Unmatched names (10).** It's proved that without `--allow-unmatched`, `apply` only changes a file if each word that an open incident cites ends in a crash's file name, id or own folder, or in the name of a file that's left alone, or is a piece of such a path. Telling a file name and a whole path is only tested, and so are the messages, the exit code, and that a matched name stops nothing.
 
 **The budget (3).** It's proved that a plan is marked as over the budget exactly when what it keeps is, that it then keeps no samples, and that it never removes a dump that there was room for. Reading the sizes, the message and the exit code are only tested.
 
