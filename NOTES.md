@@ -1,26 +1,34 @@
 # Notes
 
 ## Open questions about the spec
-- **Does the `*` in gdb's `info threads` say which thread is current?** It isn't taken to, and nor is `[Switching to …]`, so a crash with several threads' backtraces is then kept in place. After gdb attaches, the star is on the main thread, which may be idle. Trusting it would group more crashes, but could join different bugs again. A lone backtrace below that table counts as a single thread, so it's read even if that thread was idle.
-- **Is `/crash/my core` the path of the crash `my core`?** It's taken to be, since dumps are cited by their paths on any machine. If only the path below the top folder counted, `/crash/my` and `core` would be unmatched, and would stop `apply`.
+- **Is a folder that was renamed "another folder"?** It's taken to be. A saved plan knows its folder by the full path, with links resolved, so a copy or a renamed folder needs a new plan, and one that's restored to the same path doesn't. A device and inode would follow a rename, but can change at the restart after a run was cut off.
+- **Is a filed dump that has been rewritten "a changed one"?** It isn't taken to be, since by today's rule the dump in a crash's own folder is that crash. So a saved plan that shows it as `remove` still removes it.
 
 ## Rules that must always hold
-1. Every failure keeps its earliest dump, and its earliest that isn't empty, if it has one.
-2. A dump that an open incident cites is never removed.
-3. What's kept fits the budget. If the dumps that must stay exceed it, the plan says so and keeps no others.
-4. Every crash seen is either a kept dump or one removal summary, even if a run is cut off.
+1. Every failure keeps its earliest dump, and its earliest that isn't empty, if it has one, whatever has changed since a preview.
+2. A dump that an open incident cites is never removed, even by a plan that was saved before it was cited.
+3. What's kept fits the budget. If the dumps that must stay exceed it, the plan says so and keeps no others. A saved plan removes nothing more to fit, and its run says if what's kept exceeds the budget.
+4. Every crash seen is either a kept dump or one removal summary, even if a run is cut off and repeated.
 5. A noisy failure can't crowd out a rare one.
-6. A preview changes nothing.
+6. A preview changes nothing, apart from making the new file that `--save` names, outside the folder.
 7. Runaway recursion aside, new crashes in two different functions never share a failure, however many wrappers lie above them.
 8. Printing a call with or without its return type never changes its crash's failure.
 9. A dump whose crash site has neither a name nor a library is never removed, unless an old ledger already groups it.
 10. Without `--allow-unmatched`, `apply` changes no file while any name is unmatched.
+11. Applying a saved plan never removes a dump that its preview didn't show as `remove`.
 
 ## Other rules
 - Any file is a dump if its calls are listed beside it, in a file with `.stack` added to its name.
-- The budget counts kept dumps and their stack files, and not the summaries or unrelated files. If the dumps that must stay exceed it, `apply` still removes every other dump.
+- The budget counts kept dumps and their stack files, and not the summaries or unrelated files. If the dumps that must stay exceed it, `apply` still removes every other dump, unless it follows a saved plan.
 - `apply` saves the ledger before it removes anything, even on a full disk.
-- `plan` previews, and `apply` does what the plan says. `apply` makes its own plan, so it differs from an earlier preview if dumps or incidents have changed since. Runs on one folder wait for each other.
+- `plan` previews, and `apply` does what the plan says. Without `--plan`, `apply` makes its own plan, so it differs from an earlier preview if dumps or incidents have changed since. Runs on one folder wait for each other.
+- `--save` refuses a file that exists or is inside the folder before it plans, so that exits with 1 even if a name is unmatched. At exit 4 no write is tried.
+- A saved plan that has been edited isn't a plan. A copy of its file is the same plan, but each `--save` makes a different one, even if their previews are alike.
+- The ledger has changed if any failure or record has, even by hand. The order of its records doesn't count, so an `apply` that had nothing to do spoils no plan. A plan that's out of date is refused before the incidents are read.
+- A run of a saved plan that changes the ledger adds a line of the type `applied` to it, or replaces that line, so that the same plan can be run again.
+- A dump that comes back after a preview that only found its summary is left in place. Its record then says `kept`, so that it isn't counted twice.
+- A saved plan only records a new failure if it still has a planned dump. The others keep their previewed numbers, so a later failure may have the same number as one of them, but never the same folder.
+- "Left in place" includes the stack files' sizes, and not the files that are left alone and not counted. "Remove" includes a dump that couldn't be removed, as it does without `--plan`.
 - A crash never changes its failure once it's in the ledger, even if an older version grouped it. `--wrapper` and `--similarity` only affect new crashes, and one whose stripped calls are the same as an earlier crash's joins that one's failure, unless the ledger has that one under another crash site.
 - A new failure's number is one more than the count of failures, or higher if its folder's name would otherwise be taken.
 - Similarity compares a crash's innermost eight calls, once wrappers and repeats are gone, with those of the crash that began the failure. The crash site weighs 8, its caller 7, and so on down to 1. The percentage is the weight of the calls that are in both stacks, at any depth, out of the weight of all their calls, rounded down. Both sums cover both stacks. Different crash sites never match, even at 0.
@@ -35,7 +43,7 @@
 - `app+0x1a` is read as a function, though some tools print a nameless frame that way.
 - In a plain list, a remark of one word, such as `Aborted`, is read as a call. A call with a return type needs `(` or `<` directly after its name, so `Page render` gets its crash kept in place, as `double free` does.
 - If a stack file has several of gdb's or a sanitizer's reports, the crash is the last one with a backtrace. A terminal's color codes are ignored.
-- Only the crashed thread's calls count, and only those below a signal handler. A stack file with several threads is only understood if it's gdb's, and says `[Current thread is 2 …]` or `Thread 2 "app" received signal …`.
+- Only the crashed thread's calls count, and only those below a signal handler. A stack file with several threads is only understood if it's gdb's, and says `[Current thread is 2 …]` or `Thread 2 "app" received signal …`. The `*` in `info threads` doesn't say that, and nor does `[Switching to …]`. A lone backtrace below that table is a single thread.
 - A backtrace is numbered from `#0`. A number that it skips counts as a nameless frame, so its crash is kept in place if that could be the crash site.
 - A nameless frame at address zero is a call through a null pointer, so its caller is the crash site. If a sanitizer leaves that caller out, the next call is. Further out than the crash site, frames with neither a name nor a library are passed over. A tool's stand-in, such as `<null>` or `___lldb_unnamed_symbol42`, isn't a name. Nor is text that has no letter, begins with a digit or looks like `build=4.2`, or a word before the address, as in the stacks of macOS and Android, which are kept in place.
 - Crashes that can't be grouped count as seen and kept, and toward the budget. They aren't in the ledger, so mending a stack file gets its crash grouped.
