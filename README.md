@@ -49,6 +49,7 @@ Each failure's earliest dump stays, and so does each cited one. If the earliest 
 In these cases two bugs can share a failure, so one of them can lose its only dump:
 - **Your own helpers.** No rule can know them, so give calls such as `die` and `check_failed` to `--wrapper`. The same goes for a crash handler that calls glibc's `backtrace`, whose output doesn't mark the signal.
 - **libc calls that the `__GI_` rule misses.** A call such as `fputc (…) at ./libio/fputc.c:35` isn't a wrapper if no `__GI_` call in its stack has that same source file. Its callers are then only kept apart by their similarity, until you give it to `--wrapper`.
+- **The lone backtrace of an idle thread.** A single backtrace is taken for the crashed thread's. After gdb attaches, a plain `bt` shows the main thread, which may be idle, so different bugs look the same. Use `thread apply all bt`.
 - **A bug inside a signal handler.** The calls above a signal are taken for a crash reporter's, so it's grouped by the code that the signal interrupted.
 - **A sanitizer's null call.** AddressSanitizer can leave out the function that called through a null pointer, so two such bugs with one caller look the same.
 - **One-word remarks.** In a plain list, a remark such as `Aborted` is read as a call. Two of them above the calls can join different bugs, until you give them to `--wrapper`.
