@@ -1,7 +1,9 @@
 // The ledger lists every failure, and every crash that has been filed or removed. It has a line of
 // JSON for each, so a removed crash's line is its summary.
+import codec
 import io
 import json { Json }
+import sha256
 import ./crashes { Crash }
 import ./failures { Failure }
 
@@ -43,6 +45,12 @@ pub fn load(folder: io.Folder) -> Ledger {
 pub fn save(folder: io.Folder, ledger: Ledger) {
   folder.make_folders(crashes.failures_folder)
   folder.save(path, encode(ledger))
+}
+
+// A run may put the records in another order without changing any, so their order doesn't count.
+pub fn digest(ledger: Ledger) -> Text {
+  records = ledger.records.sorted_by(record => record.crash.id[..])
+  codec.hex(sha256.sha256(encode(Ledger { failures: ledger.failures, records })))
 }
 
 fn encode(ledger: Ledger) -> Text {

@@ -41,3 +41,11 @@ test "a damaged ledger is refused" {
     reason: "it's a repeat",
   }
 }
+
+test "a digest changes with any record, but not with their order" {
+  (first, second) = (crash_line("kept"), crash_line("removed").replace("9f", "a0"))
+  original = digest(decode("{failure_line}\n{first}\n{second}"))
+  expect digest(decode("{failure_line}\n{second}\n{first}")) == original
+  changed = each("", second.replace("removed", "kept"), second.replace(":7,", ":0,"))
+  expect digest(decode("{failure_line}\n{first}\n{changed}")) != original
+}

@@ -1,5 +1,6 @@
 // The command line. README.md describes the files that it works on.
 import cli
+import codec
 import csv
 import io
 import settings
@@ -7,6 +8,7 @@ import system
 import ./incidents { Citation }
 import ./ledgers
 import ./plans { Plan }
+import ./previews
 import ./report
 import ./signatures { Percent }
 import ./survey { Rules }
@@ -14,8 +16,8 @@ import ./thinning
 
 // Groups crash dumps by call stack, and keeps a varied sample of each failure.
 type Command =
-  | plan(dir: cli.File, Options)   // preview the folders and the dumps to remove
-  | apply(dir: cli.File, Options)  // file the kept dumps, and remove the rest
+  | plan(dir: cli.File, Options, Saving)  // preview the folders and the dumps to remove
+  | apply(dir: cli.File, Options)         // file the kept dumps, and remove the rest
 
 // Forgetting the incidents would remove their dumps, so the command line has to mention them.
 // The default similarity is just above that of two stacks that differ in the crash site's caller.
@@ -28,7 +30,12 @@ data Options {
   wrappers: List<Text>,      // another wrapper call to ignore, which may end with *
 } where (incidents is none) == no_incidents, "give either --incidents FILE or --no-incidents"
 
+data Saving {
+  save: cli.File?,  // save the plan in this new file, for apply --plan
+}
+
 Command is cli.Cli
+Saving is cli.Cli { save as "--save FILE" }
 
 Options is cli.Cli {
   budget as "--budget SIZE", similarity as "--similarity PERCENT", wrappers as "--wrapper NAME"
@@ -38,6 +45,7 @@ claim never uses files except [
   files.read,
   io.Folder.lock,
   io.Folder.open_to_edit,
+  io.save_new,
   thinning.carry_out,
 ]
 
@@ -99,9 +107,12 @@ fn read_citations(options: Options) -> List<Citation> {
   incidents.parse(io.read_text(file.path()))
 }
 
+fn Options.rules(self) -> Rules {
+  Rules { min_similarity: @similarity, extra_wrappers: @wrappers }
+}
+
 fn make_plan(folder: io.Folder, budget: Size, options: Options) -> Plan {
-  rules = Rules { min_similarity: options.similarity, extra_wrappers: options.wrappers }
-  plans.make(survey.take_stock(folder, rules), read_citations(options), budget)
+  plans.make(survey.take_stock(folder, options.rules()), read_citations(options), budget)
 }
 
 // A name that matches nothing may be a slip for a dump that the plan would remove.
@@ -109,12 +120,25 @@ fn is_blocked(plan: Plan, options: Options) -> Bool {
   not plan.unmatched.is_empty() and not options.allow_unmatched
 }
 
-fn preview(dir: Path, options: Options) -> u8 {
-  claim never uses files except [files.read, io.Folder.lock]
+fn preview(dir: Path, options: Options, save: Path?) -> u8 {
+  claim never uses files except [files.read, io.Folder.lock, io.save_new]
+  claim before io.save_new(file, _, _) { save == file and io.is_within(file, dir) returned false }
 
   budget = read_budget(options)
   folder = io.Folder.open_to_read(dir)
+  if save is some(file) {
+    if io.exists(file) { fail io.error(file, :exists) }
+    if io.is_within(file, dir) {
+      return complain("--save can't name a file inside the folder")
+    }
+  }
+
   plan = locked(folder, shared: true, () => make_plan(folder, budget, options))
+  if save is some(file) and not is_blocked(plan, options) {
+    saved = previews.of(plan, options.rules(), io.real_path(dir), codec.hex(Random.bytes(16)))
+    io.save_new(file, previews.encode(saved))
+  }
+
   io.write_stdout("{report.describe(plan)}This is a preview. Nothing was changed.\n")
   if is_blocked(plan, options) {
     unmatched
@@ -162,7 +186,7 @@ fn locked<T: Owned, E>(folder: io.Folder, shared: Bool, work: fn() -> T fails E)
 
 fn run() -> u8 {
   match cli.read<Command>("thinner") {
-    :plan(dir, options) => preview(dir.path(), options)
+    :plan(dir, options, saving) => preview(dir.path(), options, saving.save?.path())
     :apply(dir, options) => apply(dir.path(), options)
   }
 }

@@ -950,3 +950,47 @@ test "a dump that can't be removed doesn't hold up the others" with scenarios {
     expect dump_names() == "core.0 core.1 core.5"
   })
 }
+
+test "a plan that's saved prints and exits as it otherwise would" with scenarios {
+  with_tool(() => {
+    add_outage()
+    before = all_files()
+    command = "plan d --budget {each("1B", "3kB")}"
+    expect thin("{command} --save p.plan") == thin(command)
+    expect read_file("p.plan") is not none and all_files() == before
+  })
+}
+
+test "a plan with an unmatched name isn't saved, unless that's allowed" with scenarios {
+  with_tool(() => {
+    add_outage()
+    cite("INC-7,open,Core.2\n")
+    command = "plan d --budget 3kB --incidents incidents.csv"
+    refused = run_command("{command} --save p.plan")
+    expect refused == run_command(command) and refused.exit_code == 4
+    expect read_file("p.plan") is none
+    expect run_command("{command} --save p.plan --allow-unmatched").exit_code == 0
+    expect read_file("p.plan") is not none
+  })
+}
+
+test "a plan isn't printed if its file exists, is inside the folder or can't be written"
+    with scenarios {
+  with_tool(() => {
+    add_outage()
+    cite("INC-7,open,core.1\n")
+    main_host()
+      .run_function(() => file_details.make_symlink("d/db", "link") catch e { panic("{e}") })
+    before = (all_files(), read_file("incidents.csv"))
+    (file, reason) = each(
+      ("incidents.csv", "exists"),
+      ("d/p.plan", "inside the folder"),
+      ("./d/db/../p.plan", "inside the folder"),
+      ("link/p.plan", "inside the folder"),
+      ("nowhere/p.plan", "no such file or folder"),
+    )
+    result = run_command("plan d --budget 1kB --incidents incidents.csv --save {file}")
+    expect result.exit_code == 1 and result.stdout == "" and result.stderr.contains(reason)
+    expect (all_files(), read_file("incidents.csv")) == before
+  })
+}

@@ -22,6 +22,7 @@ pub data Untouched { path: Text, bytes: Int, reason: Text }
 pub data Leftover { old_name: Text, new_name: Text }
 
 pub data Survey {
+  ledger: Ledger = Ledger {},  // This is as it was loaded.
   failures: List<Failure> = [],
   found: List<Found> = [],          // These are in order of time.
   gone: List<Record> = [],          // Only a summary is left of these.
@@ -75,6 +76,7 @@ pub fn take_stock(folder: io.Folder, rules: Rules) -> Survey {
   arrivals = survey.sort_files(folder, ledger, files, rules)
   survey.group(ledger, arrivals, rules)
   survey.add_lone_stacks(files)
+  survey.ledger = ledger
   survey
 }
 

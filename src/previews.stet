@@ -1,0 +1,59 @@
+// A preview that was saved, so that a later run can carry out just what it showed.
+//
+// Its file is a line with a checksum, and then a line of JSON.
+import codec
+import json { Json }
+import sha256
+import ./failures { Failure }
+import ./ledgers
+import ./plans { Plan }
+import ./survey { Rules }
+
+pub data Preview {
+  id: Text,             // This tells two previews apart, even if they showed the same.
+  folder: Text,         // This is the full path, with links resolved.
+  ledger_digest: Text,  // This is of the ledger that the preview found.
+  budget: Size,
+  rules: Rules,
+  failures: List<Failure>,
+  verdicts: Map<Text, Verdict>,  // This has each grouped dump, by its crash's id.
+}
+
+pub data Verdict { failure: Text, is_removed: Bool }
+
+Preview is Json { is_saved = true }
+
+pub data NotAPlan {}
+
+pub fn of(plan: Plan, rules: Rules, folder: Str, id: Str) -> Preview {
+  var verdicts = Map<Text, Verdict>()
+  for at, found in plan.survey.found {
+    verdicts[found.crash.id] = Verdict {
+      failure: found.crash.failure,
+      is_removed: plan.fates[at] == :remove,
+    }
+  }
+
+  Preview {
+    id,
+    folder,
+    ledger_digest: ledgers.digest(plan.survey.ledger),
+    budget: plan.budget,
+    rules,
+    failures: plan.survey.failures,
+    verdicts,
+  }
+}
+
+pub fn encode(preview: Preview) -> Text {
+  body = "{json.encode(preview)}\n"
+  "{heading(body)}\n{body}"
+}
+
+pub fn decode(contents: [u8]) -> Preview {
+  (first_line, some(body)) = contents.cut('\n') else fail NotAPlan {}
+  if first_line != heading(body).bytes { fail NotAPlan {} }
+  json.decode_saved<Preview>(body) catch _ { fail NotAPlan {} }
+}
+
+fn heading(body: [u8]) -> Text { "thinner plan {codec.hex(sha256.sha256(body))}" }
