@@ -1,13 +1,16 @@
 // Turns a survey into a plan, which gives every crash a fate.
+part following
+
 import ./crashes { Crash }
 import ./fairness
 import ./incidents { Alias, Citation, Directory }
 import ./ledgers { Ledger, Record }
+import ./previews { Preview }
 import ./retention { Dump, Fate }
 import ./sampling
 import ./survey { Found, Survey }
 
-// `fates` has an item for each of `survey.found`. The byte counts include the ungrouped dumps.
+// `fates` has an item for each of `survey.found`. The byte counts include the dumps left in place.
 pub data Plan {
   survey: Survey,
   fates: List<Fate>,
@@ -122,7 +125,7 @@ pub fn Plan.ledger(self) -> Ledger {
   claim never panics
 
   // Each crash has exactly one record, which is a summary unless its dump is kept.
-  claim result.records.size == @survey.found.size + @survey.gone.size
+  claim result.records.size == @survey.found.size + @survey.gone.size + @survey.returned().size
   claim every at, found in @survey.found {
     result.records[at].crash == found.crash
       and at < @fates.size
@@ -135,7 +138,7 @@ pub fn Plan.ledger(self) -> Ledger {
   }
 
   claim result.records.count(record => record.status == :kept)
-    == @fates.count(fate => fate != :remove)
+    == @fates.count(fate => fate != :remove) + @survey.returned().size
 
   var records = List<Record>()
   for at, found in @survey.found {
@@ -151,6 +154,7 @@ pub fn Plan.ledger(self) -> Ledger {
     )
   }
 
+  for found in @survey.returned() { records.push(Record { status: :kept, crash: found.crash }) }
   Ledger { failures: @survey.failures, records }
 }
 
@@ -159,15 +163,17 @@ pub data Tally { seen: Int, kept: Int, summaries: Int }
 pub fn Plan.tally(self) -> Tally {
   proved require @fates.size == @survey.found.size
 
-  // These are the ledger's numbers, apart from the ungrouped dumps, which aren't in it.
+  // These are the ledger's numbers, apart from the dumps that are left in place and aren't in it.
   claim result.kept
-    == @ledger().records.count(record => record.status == :kept) + @survey.ungrouped.size
+    == @ledger().records.count(record => record.status == :kept)
+      + @survey.ungrouped.size
+      + @survey.unplanned.count(found => not found.is_recorded)
   claim result.summaries == @ledger().records.count(record => record.status != :kept)
   claim result.seen == result.kept + result.summaries
 
   Tally {
-    seen: @survey.found.size + @survey.gone.size + @survey.ungrouped.size,
-    kept: @fates.count(fate => fate != :remove) + @survey.ungrouped.size,
+    seen: @survey.found.size + @survey.gone.size + @survey.count_left_in_place(),
+    kept: @fates.count(fate => fate != :remove) + @survey.count_left_in_place(),
     summaries: @fates.count(fate => fate == :remove) + @survey.gone.size,
   }
 }
@@ -226,6 +232,9 @@ spec fn is_known(survey: Survey, alias: Alias) -> Bool {
   (any found in survey.found {
     found.crash.id == alias.id and goes_by(found.crash, alias.path)
   })
+    or (any found in survey.unplanned {
+      found.crash.id == alias.id and goes_by(found.crash, alias.path)
+    })
     or (any record in survey.gone {
       record.crash.id == alias.id and goes_by(record.crash, alias.path)
     })
@@ -353,7 +362,9 @@ fn aliases(survey: Survey) -> List<Alias> {
   claim every alias: Alias { result.has(alias) == is_known(survey, alias) }
 
   var all = List<Alias>()
-  grouped = survey.found.map(found => found.crash) + survey.gone.map(record => record.crash)
+  grouped = survey.found.map(found => found.crash)
+    + survey.unplanned.map(found => found.crash)
+    + survey.gone.map(record => record.crash)
   for at, crash in grouped {
     invariant every alias: Alias {
       all.has(alias) == any done in 0..at {

@@ -1,5 +1,6 @@
 import io
 import system { FakeDisk }
+import ./previews
 import ./survey { Rules }
 
 with Fs, Disk, FileInfo, FileControl = FakeDisk.new()
@@ -8,6 +9,10 @@ fn add(path: Str, stack: Str? = none) {
   Fs.files["d/{path}"] = copy "dump".bytes
   if stack is some(text) { Fs.files["d/{path}.stack"] = copy text.bytes }
 }
+
+const rules = Rules { min_similarity: 81, extra_wrappers: [] }
+
+fn look() -> Survey { survey.take_stock(io.Folder.open_to_read("d"), rules) }
 
 // The crash "old core" has been removed, "bare core" can't be grouped, and the files that have no
 // stack are left alone.
@@ -18,8 +23,7 @@ fn plan_citing(cell: Str) -> Plan {
 
   add("bare core", "??")
   for path in ["notes", "read me", "logs/core.2"] { add(path) }
-  rules = Rules { min_similarity: 81, extra_wrappers: [] }
-  var stock = survey.take_stock(io.Folder.open_to_read("d"), rules)
+  var stock = look()
   at = stock.found.find_where(found => found.at == "old core") else panic("it was just added")
   stock.gone.push(Record { status: :removed, crash: stock.found.remove(at).crash })
   make(stock, [Citation { incident: "INC-1", status: "open", dump: cell }], 0)
@@ -86,4 +90,59 @@ test "a cell that's one path is matched, whatever separates its words" (separato
   path = "a{separator.text}b "
   add(path, each<Str?>("parse", none))
   expect plan_citing(path.trim()).unmatched.is_empty()
+}
+
+// Adds a crash whose dump and stack take 37 bytes, if its site has five letters.
+fn add_crash(path: Str, site: Str, day: Int) {
+  add(path, "time: 2027-01-0{day}T00:00:00Z\n{site}\n")
+}
+
+fn citing(cell: Str) -> List<Citation> {
+  [Citation { incident: "INC-1", status: "open", dump: cell }]
+}
+
+fn preview_of(budget: Size, cell: Str = "") -> Preview {
+  previews.of(make(look(), citing(cell), budget), rules, "/d", "7")
+}
+
+fn fates_in(plan: Plan) -> Text {
+  var rows = List<Text>()
+  for at, found in plan.survey.found { rows.push("{found.at} {plan.fates[at].name}") }
+  rows.join(", ")
+}
+
+test "a saved plan's dumps stay if it kept them, or if they're cited now" {
+  for day in 1..=4 { add_crash("core.{day}", "parse", day) }
+  preview = preview_of(0, "core.2")
+  plan = follow(look(), citing("core.4"), preview)
+  expect fates_in(plan) == "core.1 earliest, core.2 sample, core.3 remove, core.4 cited"
+  expect plan.kept_bytes == 111 and plan.is_over_budget()
+}
+
+test "a dump that wasn't previewed is counted, but isn't recorded or taken for the earliest" {
+  for day in 2..=4 { add_crash("core.{day}", "parse", day) }
+  preview = preview_of(37)
+  add_crash("core.1", "parse", 1)
+  add_crash("core.2", "parse", 5)
+  add_crash("core.5", "?????", 5)
+  plan = follow(look(), citing("core.1 {look().found[0].crash.id}"), preview)
+  expect fates_in(plan) == "core.3 earliest, core.4 remove"
+  expect plan.tally() == Tally { seen: 5, kept: 4, summaries: 1 } and plan.kept_bytes == 148
+  expect plan.ledger().records.map(record => record.crash.path) == ["core.3", "core.4"]
+  expect plan.unmatched.is_empty() and plan.cited.warnings.is_empty()
+}
+
+test "a planned dump keeps its previewed failure, whatever has come or gone" {
+  add_crash("core.2", "flush", 2)
+  add_crash("core.3", "parse", 3)
+  preview = preview_of(0)
+  io.remove("d/core.2")
+  if each(false, true) {
+    add_crash("core.0", "serve", 1)
+    add_crash("core.1", "write", 1)
+  }
+
+  ledger = follow(look(), [], preview).ledger()
+  expect ledger.failures.map(failure => failure.folder) == ["002-parse"]
+  expect ledger.records.map(record => record.crash.failure) == ["002-parse"]
 }

@@ -4,6 +4,7 @@
 import codec
 import json { Json }
 import sha256
+import ./crashes { Crash }
 import ./failures { Failure }
 import ./ledgers
 import ./plans { Plan }
@@ -44,6 +45,8 @@ pub fn of(plan: Plan, rules: Rules, folder: Str, id: Str) -> Preview {
     verdicts,
   }
 }
+
+pub fn Preview.removes(self, crash: Crash) -> Bool { @verdicts.get(crash.id)?.is_removed == true }
 
 pub fn encode(preview: Preview) -> Text {
   body = "{json.encode(preview)}\n"

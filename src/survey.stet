@@ -13,8 +13,8 @@ import ./stacks
 
 pub data Rules { min_similarity: Percent, extra_wrappers: List<Text> }
 
-// A crash whose dump is on the disk, at the path `at`.
-pub data Found { crash: Crash, at: Text, stat: io.Stat }
+// A crash whose dump is on the disk, at the path `at`. It's recorded if the ledger has it.
+pub data Found { crash: Crash, at: Text, stat: io.Stat, is_recorded: Bool }
 
 pub data Untouched { path: Text, bytes: Int, reason: Text }
 
@@ -25,6 +25,7 @@ pub data Survey {
   ledger: Ledger = Ledger {},  // This is as it was loaded.
   failures: List<Failure> = [],
   found: List<Found> = [],          // These are in order of time.
+  unplanned: List<Found> = [],      // A saved plan doesn't have these, so they stay where they are.
   gone: List<Record> = [],          // Only a summary is left of these.
   ungrouped: List<Untouched> = [],  // These crashes can't be compared with others, so they stay.
   strays: List<Untouched> = [],     // These aren't crashes.
@@ -79,6 +80,15 @@ pub fn take_stock(folder: io.Folder, rules: Rules) -> Survey {
   survey.ledger = ledger
   survey
 }
+
+pub fn Survey.count_left_in_place(self) -> Int { @unplanned.size + @ungrouped.size }
+
+pub fn Survey.bytes_left_in_place(self) -> Int {
+  @unplanned.sum(found => found.crash.bytes()) + @ungrouped.sum(dump => dump.bytes)
+}
+
+// Returns the unplanned dumps that the ledger has. A preview only found their summaries.
+pub fn Survey.returned(self) -> List<Found> { @unplanned.filter(found => found.is_recorded) }
 
 fn drop_old_names(edit files: Files, leftovers: [Leftover]) {
   claim every path: Text {
@@ -166,7 +176,12 @@ fn Survey.sort_files(
         // A stack that isn't beside its dump may have been filed ahead of it.
         stack_bytes = Size.of(stack_stat?.size else crash.stack_bytes)
           else fail folder.error(crashes.stack_of(path), :too_large)
-        @found.push(Found { crash: Crash { ..crash, stack_bytes }, at: path, stat })
+        @found.push(Found {
+          crash: Crash { ..crash, stack_bytes },
+          at: path,
+          stat,
+          is_recorded: true,
+        })
       }
       :duplicate(of) => @add_stray(path, stat, "it's a copy of crash {of}")
       :stranger => if stack_stat is some(beside) {
@@ -175,7 +190,7 @@ fn Survey.sort_files(
           continue
         }
 
-        arrivals.push(Found { crash, at: path, stat })
+        arrivals.push(Found { crash, at: path, stat, is_recorded: false })
       } else {
         @add_stray(path, stat, "it has no stack file")
       }
