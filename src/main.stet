@@ -8,7 +8,7 @@ import system
 import ./incidents { Citation }
 import ./ledgers
 import ./plans { Plan }
-import ./previews
+import ./previews { Preview, Stale }
 import ./report
 import ./signatures { Percent }
 import ./survey { Rules }
@@ -16,30 +16,55 @@ import ./thinning
 
 // Groups crash dumps by call stack, and keeps a varied sample of each failure.
 type Command =
-  | plan(dir: cli.File, Options, Saving)  // preview the folders and the dumps to remove
-  | apply(dir: cli.File, Options)         // file the kept dumps, and remove the rest
+  | plan(dir: cli.File, PlanOptions, Options)    // preview the folders and the dumps to remove
+  | apply(dir: cli.File, ApplyOptions, Options)  // file the kept dumps, and remove the rest
+
+// This is just above the similarity of two stacks that differ in the crash site's caller.
+const default_similarity = 81
+
+data PlanOptions {
+  budget: Text,                              // disk space for the kept dumps, such as 500GB or 2TiB
+  similarity: Percent = default_similarity,  // how alike two stacks of one failure must be
+  wrappers: List<Text>,                      // another wrapper call to ignore, which may end with *
+  save: cli.File?,                           // save the plan in this new file, for apply --plan
+}
+
+data ApplyOptions {
+  budget: Text?,  // disk space for the kept dumps, such as 500GB or 2TiB (required without --plan)
+  similarity: Percent?,  // how alike two stacks of one failure must be (81 by default)
+  wrappers: List<Text>,  // another wrapper call to ignore, which may end with *
+  plan: cli.File?,  // carry out only this plan, which plan --save made
+}
+  where budget is not none or plan is not none, "--budget is needed",
+    plan is none or budget is none and similarity is none and wrappers.is_empty(),
+    "--plan can't be given with --budget, --wrapper or --similarity"
 
 // Forgetting the incidents would remove their dumps, so the command line has to mention them.
-// The default similarity is just above that of two stacks that differ in the crash site's caller.
 data Options {
-  budget: Text,              // disk space for the kept dumps, such as 500GB or 2TiB
-  incidents: cli.File?,      // a CSV file with the columns incident, status and dump
-  no_incidents: Bool,        // say that no incident cites a dump
-  allow_unmatched: Bool,     // go ahead even if an open incident cites a name that matches nothing
-  similarity: Percent = 81,  // how alike two stacks of one failure must be
-  wrappers: List<Text>,      // another wrapper call to ignore, which may end with *
+  incidents: cli.File?,   // a CSV file with the columns incident, status and dump
+  no_incidents: Bool,     // say that no incident cites a dump
+  allow_unmatched: Bool,  // go ahead even if an open incident cites a name that matches nothing
 } where (incidents is none) == no_incidents, "give either --incidents FILE or --no-incidents"
 
-data Saving {
-  save: cli.File?,  // save the plan in this new file, for apply --plan
-}
-
 Command is cli.Cli
-Saving is cli.Cli { save as "--save FILE" }
+Options is cli.Cli
 
-Options is cli.Cli {
-  budget as "--budget SIZE", similarity as "--similarity PERCENT", wrappers as "--wrapper NAME"
+PlanOptions is cli.Cli {
+  budget as "--budget SIZE",
+  similarity as "--similarity PERCENT",
+  wrappers as "--wrapper NAME",
+  save as "--save FILE"
 }
+
+ApplyOptions is cli.Cli {
+  budget as "--budget SIZE",
+  similarity as "--similarity PERCENT",
+  wrappers as "--wrapper NAME",
+  plan as "--plan FILE"
+}
+
+// Where a run's plan comes from.
+type Source = afresh(budget: Size, rules: Rules) | saved(Preview)
 
 claim never uses files except [
   files.read,
@@ -49,31 +74,57 @@ claim never uses files except [
   thinning.carry_out,
 ]
 
-// Only `apply` carries out a plan, and it's made from the budget and incidents that were given.
+// Only `apply` carries out a plan, and it's made from the incidents that were given, and from the
+// budget or the saved plan that was.
 claim before thinning.carry_out(_, plan) {
   any cli.read<Command>(_, _, _, _, _) returned command {
-    command is :apply(_, options) and was_planned(plan, options)
+    command is :apply(_, given, options)
+      and if given.plan is some(file) {
+        was_followed(plan, file, options)
+      } else {
+        given.budget is some(budget) and was_planned(plan, budget, options)
+      }
   }
 }
 
 // No file is changed while a cited name is unmatched, unless that's allowed.
 claim before thinning.carry_out(_, plan) {
   any cli.read<Command>(_, _, _, _, _) returned command {
-    command is :apply(_, options) and (options.allow_unmatched or was_all_matched(plan, options))
+    command is :apply(_, _, options) and (options.allow_unmatched or was_all_matched(plan, options))
   }
 }
 
 spec fn was_all_matched(plan: Plan, options: Options) -> Bool {
-  any plans.make(_, rows, _) returned _ {
+  any read_citations(_) returned rows {
     were_read(rows, options) and plans.are_all_matched(plan.survey, rows)
   }
 }
 
-spec fn was_planned(plan: Plan, options: Options) -> Bool {
+spec fn was_planned(plan: Plan, given_budget: Str, options: Options) -> Bool {
   (any survey.take_stock(_, _) returned stock { identical(stock, plan.survey) })
     and any plans.make(_, rows, budget) returned made {
-      identical(made, plan) and budget == parse_budget(options.budget) and were_read(rows, options)
+      identical(made, plan) and budget == parse_budget(given_budget) and were_read(rows, options)
     }
+}
+
+spec fn was_followed(plan: Plan, file: cli.File, options: Options) -> Bool {
+  any plans.follow(stock, rows, followed) returned made {
+    identical(made, plan)
+      and were_read(rows, options)
+      and was_saved_in(file, followed)
+      and followed.is_up_to_date(stock.ledger)
+      and any survey.take_stock(_, rules) returned taken {
+        identical(taken, stock) and rules == followed.rules
+      }
+  }
+}
+
+spec fn was_saved_in(file: cli.File, followed: Preview) -> Bool {
+  any io.read(path, _) returned contents {
+    path == file.path() and any previews.decode(decoded) returned saved {
+      decoded == contents and identical(saved, followed)
+    }
+  }
 }
 
 spec fn were_read(rows: [Citation], options: Options) -> Bool {
@@ -90,6 +141,7 @@ spec fn were_read(rows: [Citation], options: Options) -> Bool {
 const failed: u8 = 1
 const over_budget: u8 = 3
 const unmatched: u8 = 4
+const stale: u8 = 5
 
 // A unit is required, since "500" would otherwise mean 500 bytes and remove nearly everything.
 fn parse_budget(text: Str) -> Size? {
@@ -97,8 +149,8 @@ fn parse_budget(text: Str) -> Size? {
   Size.of(try settings.SizeBase.decimal.parse_size(text))
 }
 
-fn read_budget(options: Options) -> Size {
-  parse_budget(options.budget)
+fn read_budget(text: Str) -> Size {
+  parse_budget(text)
     else fail cli.invalid("thinner", "--budget has to be a size with a unit, such as 500GB")
 }
 
@@ -107,12 +159,29 @@ fn read_citations(options: Options) -> List<Citation> {
   incidents.parse(io.read_text(file.path()))
 }
 
-fn Options.rules(self) -> Rules {
-  Rules { min_similarity: @similarity, extra_wrappers: @wrappers }
+// `dir` is the folder that the plan has to be for.
+fn read_source(dir: Path, given: ApplyOptions) -> Source {
+  if given.plan is some(file) {
+    saved = previews.decode(io.read(file.path()))
+    if saved.folder != io.real_path(dir) { fail Stale.other_folder(saved.folder) }
+    return :saved(saved)
+  }
+
+  budget = given.budget else panic("the options have a budget if they have no plan")
+  min_similarity = given.similarity else default_similarity
+  :afresh(read_budget(budget), Rules { min_similarity, extra_wrappers: given.wrappers })
 }
 
-fn make_plan(folder: io.Folder, budget: Size, options: Options) -> Plan {
-  plans.make(survey.take_stock(folder, options.rules()), read_citations(options), budget)
+fn make_plan(folder: io.Folder, source: Source, options: Options) -> Plan {
+  match source {
+    :afresh(budget, rules) =>
+      plans.make(survey.take_stock(folder, rules), read_citations(options), budget)
+    :saved(saved) => {
+      stock = survey.take_stock(folder, saved.rules)
+      if not saved.is_up_to_date(stock.ledger) { fail Stale.ledger_changed }
+      plans.follow(stock, read_citations(options), saved)
+    }
+  }
 }
 
 // A name that matches nothing may be a slip for a dump that the plan would remove.
@@ -120,12 +189,16 @@ fn is_blocked(plan: Plan, options: Options) -> Bool {
   not plan.unmatched.is_empty() and not options.allow_unmatched
 }
 
-fn preview(dir: Path, options: Options, save: Path?) -> u8 {
+fn preview(dir: Path, given: PlanOptions, options: Options) -> u8 {
   claim never uses files except [files.read, io.Folder.lock, io.save_new]
-  claim before io.save_new(file, _, _) { save == file and io.is_within(file, dir) returned false }
+  claim before io.save_new(file, _, _) {
+    given.save?.path() == file and io.is_within(file, dir) returned false
+  }
 
-  budget = read_budget(options)
+  budget = read_budget(given.budget)
+  rules = Rules { min_similarity: given.similarity, extra_wrappers: given.wrappers }
   folder = io.Folder.open_to_read(dir)
+  save = given.save?.path()
   if save is some(file) {
     if io.exists(file) { fail io.error(file, :exists) }
     if io.is_within(file, dir) {
@@ -133,9 +206,9 @@ fn preview(dir: Path, options: Options, save: Path?) -> u8 {
     }
   }
 
-  plan = locked(folder, shared: true, () => make_plan(folder, budget, options))
+  plan = locked(folder, shared: true, () => make_plan(folder, :afresh(budget, rules), options))
   if save is some(file) and not is_blocked(plan, options) {
-    saved = previews.of(plan, options.rules(), io.real_path(dir), codec.hex(Random.bytes(16)))
+    saved = previews.of(plan, rules, io.real_path(dir), codec.hex(Random.bytes(16)))
     io.save_new(file, previews.encode(saved))
   }
 
@@ -150,11 +223,11 @@ fn preview(dir: Path, options: Options, save: Path?) -> u8 {
 }
 
 // The report is printed last, so that a closed pipe can't stop the work.
-fn apply(dir: Path, options: Options) -> u8 {
-  budget = read_budget(options)
+fn apply(dir: Path, given: ApplyOptions, options: Options) -> u8 {
+  source = read_source(dir, given)
   folder = io.Folder.open_to_edit(dir)
   (plan, errors) = locked(folder, shared: false, () => {
-    made = make_plan(folder, budget, options)
+    made = make_plan(folder, source, options)
     (made, if is_blocked(made, options) { [] } else { thinning.carry_out(folder, made) })
   })
 
@@ -174,7 +247,12 @@ fn apply(dir: Path, options: Options) -> u8 {
     "Not finished: {errors.size.with_noun("dump", "dumps")} couldn't be filed or removed. Run it again."
   }
 
-  io.write_stdout("{report.describe(plan)}{ending}\n")
+  description = match source {
+    :afresh(_, _) => report.describe(plan)
+    :saved(saved) => report.describe_briefly(plan, saved)
+  }
+
+  io.write_stdout("{description}{ending}\n")
   if not errors.is_empty() { failed } else if plan.is_over_budget() { over_budget } else { 0 }
 }
 
@@ -186,13 +264,13 @@ fn locked<T: Owned, E>(folder: io.Folder, shared: Bool, work: fn() -> T fails E)
 
 fn run() -> u8 {
   match cli.read<Command>("thinner") {
-    :plan(dir, options, saving) => preview(dir.path(), options, saving.save?.path())
-    :apply(dir, options) => apply(dir.path(), options)
+    :plan(dir, given, options) => preview(dir.path(), given, options)
+    :apply(dir, given, options) => apply(dir.path(), given, options)
   }
 }
 
-fn complain(message: Str) -> u8 {
-  io.report(failed, "thinner: {system.unquoted_line(message)}")
+fn complain(message: Str, exit_code: u8 = failed) -> u8 {
+  io.report(exit_code, "thinner: {system.unquoted_line(message)}")
 }
 
 fn main() -> u8 {
@@ -203,6 +281,8 @@ fn main() -> u8 {
       csv.RecordError(e) => complain("the incidents file: {e}")
       ledgers.Damaged(e) =>
         complain("line {e.line_number} of {ledgers.path} is damaged: {e.reason}")
+      previews.NotAPlan(_) => complain("the file given to --plan isn't a plan, or is cut short")
+      Stale(why) => complain("{why}, so make a new plan. Nothing was changed.", stale)
       io.Error(e) => complain("{e}")
     }
   }

@@ -2,6 +2,7 @@
 import codec
 import file_details
 import json
+import printf
 import random
 import sim
 import server/scenarios {
@@ -992,5 +993,181 @@ test "a plan isn't printed if its file exists, is inside the folder or can't be 
     result = run_command("plan d --budget 1kB --incidents incidents.csv --save {file}")
     expect result.exit_code == 1 and result.stdout == "" and result.stderr.contains(reason)
     expect (all_files(), read_file("incidents.csv")) == before
+  })
+}
+
+fn save_plan(budget: Str, file: Str = "p.plan") {
+  expect thin("plan d --budget {budget} --save {file}").exit_code is 0 | 3
+}
+
+const apply_with_incidents = "apply d --plan p.plan --incidents incidents.csv"
+
+// Returns the short report's lines before its totals.
+fn remarks_in(result: CommandResult) -> List<Str> {
+  lines = result.stdout.lines()
+  lines.first_items(lines.find_where(line => line.contains(" seen = ")) else panic("no totals"))
+}
+
+test "a saved plan files the dumps as its preview showed, with its budget and grouping"
+    with scenarios {
+  with_tool(() => {
+    add_crash("core.1", "die parse serve main", 1)
+    add_crash("core.2", "parse serve loop main", 2)
+    add_crash("core.3", "?? die parse serve main", 3)
+    add_crash("core.4", "parse serve main", 4)
+    expect thin(
+      "plan d --budget 3kB --wrapper die --wrapper 'vm_*' --similarity 100 --save p.plan"
+    ).exit_code == 0
+    add_crash("core.0", "flush main", 1)
+    expect thin("apply d --plan p.plan") == CommandResult {
+      exit_code: 3,
+      stdout: """
+        Left in place: 2 dumps, 2.0 kB.
+        5 crashes seen = 4 kept dumps + 1 removal summary
+        Keep 4.0 kB of a 3.0 kB budget. Remove 1 dump, 1.0 kB.
+        OVER BUDGET by 1.0 kB.
+        Done.
+
+        """,
+    }
+
+    expect path_of("core.1").starts_with("failures/001-parse/")
+    expect path_of("core.2").starts_with("failures/002-parse/")
+    expect ["core.0", "core.0.stack", "core.3", "core.3.stack"].all(path => paths().has(path))
+    expect recorded("kept") == "core.1 core.2" and recorded("removed") == "core.4"
+    expect failures_in(thin("plan d --budget 1G")) == "001-parse 002-parse 003-flush"
+  })
+}
+
+test "a dump is spared if the one before it has changed" with scenarios {
+  with_tool(() => {
+    for day in 1..=3 { add_crash("core.{day}", "parse main", day) }
+    save_plan("1.5kB")
+    write_file("d/core.1", "x".repeat(500 - (read_file("d/core.1.stack") else "").size))
+    expect thin("apply d --plan p.plan") == CommandResult {
+      stdout: """
+        Spared core.2 (earliest)
+        Left in place: 1 dump, 500 B.
+        3 crashes seen = 2 kept dumps + 1 removal summary
+        Keep 1.5 kB of a 1.5 kB budget. Remove 1 dump, 1.0 kB.
+        Done.
+
+        """,
+    }
+
+    expect paths().has("core.1") and recorded("kept") == "core.2"
+  })
+}
+
+test "spared dumps are listed by their first paths, earliest first, before the warnings"
+    with scenarios {
+  with_tool(() => {
+    add_outage()
+    add_crash("a\u{1b}c", "flush main", 6)
+    expect thin("apply d --budget 1G").exit_code == 0
+    save_plan("2kB")
+    write_file("d/{path_of("core.1")}", "")
+    home = path_of("core.5")
+    remove_file("d/{home}")
+    cite("INC-1,open,core.4 core.2 core.9\n")
+    expect remarks_in(run_command("{apply_with_incidents} --allow-unmatched")) == [
+      "Spared core.2 (earliest)",
+      "Spared core.4 (cited)",
+      "Spared {printf.replace_control_chars("a\u{1b}c")} (earliest)",
+      "Warning: INC-1 cites core.9, but no crash has that name.",
+      "Warning: the kept dump {home} is missing. It now counts as a summary.",
+    ]
+    expect recorded("removed") == "core.3" and recorded("missing") == "db/core.5"
+  })
+}
+
+test "a previewed dump that has gone isn't counted, and no sample takes its place" with scenarios {
+  with_tool(() => {
+    add_outage()
+    save_plan("3kB")
+    for name in ["core.3", "core.3.stack", "core.4.stack"] { remove_file("d/{name}") }
+    expect thin("apply d --plan p.plan").stdout.starts_with("3 crashes seen = 2 kept dumps + 1 rem")
+    expect dump_names() == "core.1 core.4 core.5" and recorded("removed") == "core.2"
+  })
+}
+
+test "a removed dump that comes back after the preview is left in place, and counted once"
+    with scenarios {
+  with_tool(() => {
+    add_outage()
+    for suffix in ["", ".stack"] { copy_with_times("d/core.4{suffix}", "backup{suffix}") }
+    expect thin("apply d --budget 2kB").exit_code == 0
+    save_plan("2kB")
+    for suffix in ["", ".stack"] { copy_with_times("backup{suffix}", "d/core.4{suffix}") }
+    result = thin("apply d --plan p.plan")
+    expect remarks_in(result) == ["Left in place: 1 dump, 1.0 kB."]
+    for suffix in ["", ".stack"] { expect read_file("d/core.4{suffix}") is not none }
+    expect result.stdout.contains("5 crashes seen = 3 kept dumps + 2 removal summaries")
+    expect recorded("kept") == "core.1 core.4 db/core.5" and recorded("removed") == "core.2 core.3"
+  })
+}
+
+fn copy_with_times(from: Path, at: Path) {
+  main_host().run_function(() => file_details.copy_with_times(from, at) catch e { panic("{e}") })
+}
+
+// Runs a command that has to change nothing, and print only to standard error.
+fn expect_refusal(command: Str, exit_code: Int, message: Str) {
+  before = all_files()
+  result = run_command(command)
+  expect result.exit_code == exit_code and result.stdout == "" and result.stderr.contains(message)
+  expect all_files() == before
+}
+
+test "a saved plan needs the incidents, and takes no budget or grouping" with scenarios {
+  with_tool(() => {
+    add_outage()
+    save_plan("2kB")
+    for option in ["--budget 2kB", "--wrapper die", "--similarity 81"] {
+      expect_refusal("apply d --plan p.plan --no-incidents {option}", 2, "--plan can't be given")
+    }
+
+    expect_refusal("apply d --plan p.plan", 2, "give either --incidents FILE or")
+    expect_refusal("apply d --no-incidents", 2, "--budget is needed")
+    expect_refusal("apply d --budget 2kB --no-incidents --save q.plan", 2, "unknown option")
+    expect_refusal("plan d --budget 2kB --no-incidents --plan p.plan", 2, "unknown option")
+    cite("INC-7,open,Core.2\n")
+    expect_refusal(apply_with_incidents, 4, "INC-7 cites Core.2, but no crash has that name.")
+  })
+}
+
+test "a file that's missing, cut short or isn't a plan is refused" with scenarios {
+  with_tool(() => {
+    add_outage()
+    expect_refusal("apply d --plan p.plan --no-incidents", 1, "no such file")
+    save_plan("2kB")
+    whole = read_file("p.plan") else panic("it was saved")
+    for contents in ["", "hello\n", whole.trim_end()] {
+      write_file("p.plan", contents)
+      expect_refusal("apply d --plan p.plan --no-incidents", 1, "isn't a plan")
+    }
+  })
+}
+
+test "a plan is only for its own folder, however that's spelled" with scenarios {
+  with_tool(() => {
+    add_outage()
+    write_file("e/notes", "")
+    expect thin("plan e --budget 2kB --save e.plan").exit_code == 0
+    expect_refusal("apply d --plan e.plan --no-incidents", 5, "make a new plan")
+    save_plan("2kB")
+    main_host().run_function(() => file_details.make_symlink("d", "link") catch e { panic("{e}") })
+    expect thin("apply {each("./e/../d/", "link")} --plan p.plan").exit_code == 0
+  })
+}
+
+test "a plan is refused once a different apply has changed the ledger" with scenarios {
+  with_tool(() => {
+    add_outage()
+    save_plan("3kB")
+    save_plan("3kB", "twin.plan")
+    expect thin("apply d {each("--budget 1G", "--budget 3kB", "--plan twin.plan")}").exit_code == 0
+    cite("INC-7,open,Core.2\n")
+    expect_refusal(apply_with_incidents, 5, "make a new plan")
   })
 }

@@ -6,7 +6,7 @@ import json { Json }
 import sha256
 import ./crashes { Crash }
 import ./failures { Failure }
-import ./ledgers
+import ./ledgers { Ledger }
 import ./plans { Plan }
 import ./survey { Rules }
 
@@ -25,6 +25,17 @@ pub data Verdict { failure: Text, is_removed: Bool }
 Preview is Json { is_saved = true }
 
 pub data NotAPlan {}
+
+pub type Stale = other_folder(Text) | ledger_changed
+
+pub Stale is Shown {
+  fn text(self) -> Text {
+    match self {
+      :other_folder(folder) => "the plan is for another folder, {folder}"
+      :ledger_changed => "the ledger has changed since the plan was made"
+    }
+  }
+}
 
 pub fn of(plan: Plan, rules: Rules, folder: Str, id: Str) -> Preview {
   var verdicts = Map<Text, Verdict>()
@@ -47,6 +58,10 @@ pub fn of(plan: Plan, rules: Rules, folder: Str, id: Str) -> Preview {
 }
 
 pub fn Preview.removes(self, crash: Crash) -> Bool { @verdicts.get(crash.id)?.is_removed == true }
+
+pub fn Preview.is_up_to_date(self, ledger: Ledger) -> Bool {
+  ledgers.digest(ledger) == @ledger_digest
+}
 
 pub fn encode(preview: Preview) -> Text {
   body = "{json.encode(preview)}\n"

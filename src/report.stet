@@ -5,6 +5,7 @@ import unicode
 import ./crashes { Crash }
 import ./failures { Failure }
 import ./plans { Plan, Tally }
+import ./previews { Preview }
 import ./retention { Fate }
 import ./survey { Untouched }
 
@@ -30,6 +31,40 @@ pub fn describe(plan: Plan) -> Text {
 
   text.add(describe_files("Kept in place, since they can't be grouped:", plan.survey.ungrouped))
   text.add(describe_files("Left alone, and not counted:", plan.survey.strays))
+  text.add(describe_warnings(plan) + equation(plan.tally()) + describe_budget(plan))
+  if plan.is_over_budget() {
+    text.add(
+      "{excess(plan)}: the dumps that must stay take {size(plan.required_bytes)} by themselves.\n"
+    )
+  }
+
+  text
+}
+
+// Leaves out what the preview has already shown.
+pub fn describe_briefly(plan: Plan, preview: Preview) -> Text {
+  proved require plan.fates.size == plan.survey.found.size
+  claim result.contains(equation(plan.tally()))
+
+  var text = ""
+  for at, found in plan.survey.found {
+    if plan.fates[at] == :remove or not preview.removes(found.crash) { continue }
+    text.add("Spared {printf.replace_control_chars(found.crash.path)} ({plan.fates[at].name})\n")
+  }
+
+  left = plan.survey.count_left_in_place()
+  if left > 0 {
+    bytes = size(plan.survey.bytes_left_in_place())
+    text.add("Left in place: {left.with_noun("dump", "dumps")}, {bytes}.\n")
+  }
+
+  text.add(describe_warnings(plan) + equation(plan.tally()) + describe_budget(plan))
+  if plan.is_over_budget() { text.add("{excess(plan)}.\n") }
+  text
+}
+
+fn describe_warnings(plan: Plan) -> Text {
+  var text = ""
   for warning in plan.cited.warnings {
     text.add("Warning: {printf.replace_control_chars(warning)}\n")
   }
@@ -40,7 +75,7 @@ pub fn describe(plan: Plan) -> Text {
     text.add("Warning: the kept dump {home} is missing. It now counts as a summary.\n")
   }
 
-  text + equation(plan.tally()) + describe_budget(plan)
+  text
 }
 
 fn describe_failure(plan: Plan, failure: Failure, positions: [Size], gone: Int) -> Text {
@@ -91,15 +126,11 @@ fn describe_budget(plan: Plan) -> Text {
     removed_bytes += found.crash.bytes()
   }
 
-  var text = "Keep {size(plan.kept_bytes)} of a {size(plan.budget)} budget."
-  text.add(" Remove {removed.with_noun("dump", "dumps")}, {size(removed_bytes)}.\n")
-  if plan.is_over_budget() {
-    text.add("OVER BUDGET by {size(plan.required_bytes - plan.budget)}:")
-    text.add(" the dumps that must stay take {size(plan.required_bytes)} by themselves.\n")
-  }
-
-  text
+  kept = "Keep {size(plan.kept_bytes)} of a {size(plan.budget)} budget."
+  "{kept} Remove {removed.with_noun("dump", "dumps")}, {size(removed_bytes)}.\n"
 }
+
+fn excess(plan: Plan) -> Text { "OVER BUDGET by {size(plan.required_bytes - plan.budget)}" }
 
 fn count(crashes: Int) -> Text { crashes.with_noun("crash", "crashes") }
 
