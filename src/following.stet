@@ -19,7 +19,7 @@ pub fn follow(take stock: Survey, rows: [Citation], preview: Preview) -> Plan {
   }
 
   // Nothing more may be removed, so all that's kept is required.
-  Plan {
+  var plan = Plan {
     survey,
     fates,
     cited,
@@ -27,7 +27,16 @@ pub fn follow(take stock: Survey, rows: [Citation], preview: Preview) -> Plan {
     budget: preview.budget,
     required_bytes: kept_bytes,
     kept_bytes,
+    receipt: survey.ledger.receipt,
   }
+
+  // A run that changes no record leaves the receipt alone, since another plan may need it.
+  digest = ledgers.digest(plan.ledger())
+  if digest != ledgers.digest(plan.survey.ledger) {
+    plan.receipt = Receipt { plan: preview.id, digest }
+  }
+
+  plan
 }
 
 // Gives each planned dump the failure that the preview showed, and sets the others aside.

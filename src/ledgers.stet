@@ -13,9 +13,18 @@ pub const path = "failures/ledger.jsonl"
 pub type Status = kept | removed | missing
 
 pub data Record { status: Status, crash: Crash }
-pub data Ledger { failures: List<Failure> = [], records: List<Record> = [] }
 
-type Line = failure(Failure) | kept(Crash) | removed(Crash) | missing(Crash)
+// Says which saved plan last changed the ledger, and what the ledger's digest then was. It's saved
+// with the records, so that a run that's cut off leaves both or neither.
+pub data Receipt { plan: Text, digest: Text }
+
+pub data Ledger {
+  failures: List<Failure> = [],
+  records: List<Record> = [],
+  receipt: Receipt? = none,
+}
+
+type Line = failure(Failure) | kept(Crash) | removed(Crash) | missing(Crash) | applied(Receipt)
 
 Line is Json {
   tag = :member("type")
@@ -48,6 +57,7 @@ pub fn save(folder: io.Folder, ledger: Ledger) {
 }
 
 // A run may put the records in another order without changing any, so their order doesn't count.
+// Nor does the receipt.
 pub fn digest(ledger: Ledger) -> Text {
   records = ledger.records.sorted_by(record => record.crash.id[..])
   codec.hex(sha256.sha256(encode(Ledger { failures: ledger.failures, records })))
@@ -66,6 +76,7 @@ fn encode(ledger: Ledger) -> Text {
     text.add("{json.encode(line)}\n")
   }
 
+  if ledger.receipt is some(receipt) { text.add("{json.encode(Line.applied(receipt))}\n") }
   text
 }
 
@@ -84,6 +95,11 @@ fn decode(contents: [u8]) -> Ledger {
       :failure(failure) => {
         if not folders.add(failure.folder) { fail Damaged { line_number, reason: "it's a repeat" } }
         ledger.failures.push(failure)
+        continue
+      }
+      :applied(receipt) => {
+        if ledger.receipt is not none { fail Damaged { line_number, reason: "it's a repeat" } }
+        ledger.receipt = receipt
         continue
       }
       :kept(crash) => Record { status: :kept, crash }

@@ -49,3 +49,10 @@ test "a digest changes with any record, but not with their order" {
   changed = each("", second.replace("removed", "kept"), second.replace(":7,", ":0,"))
   expect digest(decode("{failure_line}\n{first}\n{changed}")) != original
 }
+
+test "a ledger has at most one receipt, which isn't part of its digest" {
+  receipt_line = `{"type":"applied","plan":"7","digest":"9f"}`
+  text = "{failure_line}\n{receipt_line}\n"
+  expect encode(decode(text)) == text and digest(decode(text)) == digest(decode(failure_line))
+  expect decode(text + receipt_line) fails Damaged { line_number: 3, reason: "it's a repeat" }
+}

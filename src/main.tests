@@ -1171,3 +1171,104 @@ test "a plan is refused once a different apply has changed the ledger" with scen
     expect_refusal(apply_with_incidents, 5, "make a new plan")
   })
 }
+
+test "a plan can be run again and spares afresh, until a different apply changes the ledger"
+    with scenarios {
+  with_tool(() => {
+    for day in 1..=4 { add_crash("core.{day}", "parse main", day) }
+    add_crash("core.5", "flush main", 5)
+    save_plan("3kB")
+    add_crash("core.6", "parse main", 6, build: "4.3")
+    cite("INC-7,open,core.3\n")
+    expect run_command(apply_with_incidents) == CommandResult {
+      exit_code: 3,
+      stdout: """
+        Spared core.3 (cited)
+        Left in place: 1 dump, 1.0 kB.
+        6 crashes seen = 5 kept dumps + 1 removal summary
+        Keep 5.0 kB of a 3.0 kB budget. Remove 1 dump, 1.0 kB.
+        OVER BUDGET by 2.0 kB.
+        Done.
+
+        """,
+    }
+
+    expect path_of("core.3").starts_with("failures/001-parse/")
+    expect thin("apply d --plan p.plan") == CommandResult {
+      exit_code: 3,
+      stdout: """
+        Left in place: 1 dump, 1.0 kB.
+        6 crashes seen = 4 kept dumps + 2 removal summaries
+        Keep 4.0 kB of a 3.0 kB budget. Remove 1 dump, 1.0 kB.
+        OVER BUDGET by 1.0 kB.
+        Done.
+
+        """,
+    }
+
+    expect thin("apply d --plan p.plan").stdout.contains("Remove 0 dumps, 0 B.")
+    expect thin("apply d --budget 3kB").exit_code == 0
+    expect_refusal("apply d --plan p.plan --no-incidents", 5, "make a new plan")
+  })
+}
+
+test "an apply that has nothing to do spoils no plan" with scenarios {
+  with_tool(() => {
+    add_outage()
+    save_plan("3kB")
+    expect thin("apply d --plan p.plan").exit_code == 0
+    save_plan("3kB", "idle.plan")
+    save_plan("2kB", "tight.plan")
+    expect thin("apply d {each("--budget 3kB", "--plan idle.plan")}").exit_code == 0
+    expect thin("apply d --plan p.plan").exit_code == 0
+    expect thin("apply d --plan tight.plan").exit_code == 0 and dump_names() == "core.1 core.5"
+    expect_refusal("apply d --plan p.plan --no-incidents", 5, "make a new plan")
+  })
+}
+
+test "two runs at once act as if one ran after the other, with saved plans too" with scenarios {
+  with_tool(() => {
+    add_outage()
+    save_plan("3kB")
+    save_plan("2kB", "tight.plan")
+    other = each("--plan p.plan", "--plan tight.plan", "--budget 2kB")
+    check_concurrent("apply d --plan p.plan --no-incidents", "apply d {other} --no-incidents")
+  })
+}
+
+test "whatever fails, a second run of a saved plan finishes it, and removes nothing else"
+    with scenarios {
+  set_time_limit(120s)
+  with_tool(() => {
+    // The run under test removes a filed dump and a new one, spares one, files one and leaves one.
+    add_crash("core.1", "parse serve main", 1)
+    add_crash("core.2", "parse serve main", 2)
+    expect thin("apply d --budget 2kB").exit_code == 0
+    add_crash("core.3", "parse serve main", 3)
+    add_crash("core.4", "parse serve main", 4)
+    add_crash("db/core.5", "flush main", 5)
+    save_plan("2kB")
+    add_crash("core.6", "parse serve main", 6)
+    cite("INC-1,open,core.3\n")
+
+    exit_code = simulate(() => run_command(apply_with_incidents).exit_code)
+    if exit_code == 3 {
+      power_loss()
+      expect dump_names() == "core.1 core.3 core.5 core.6"
+    }
+
+    for name in ["core.1", "core.3", "core.5", "core.6"] { expect dump_names().contains(name) }
+    for name in ["core.2", "core.4"] {
+      expect dump_names().contains(name) or recorded("removed").contains(name)
+    }
+
+    finished = run_command(apply_with_incidents)
+    expect remarks_in(finished) == ["Spared core.3 (cited)", "Left in place: 1 dump, 1.0 kB."]
+    expect finished.exit_code == 3
+    expect finished.stdout.contains("6 crashes seen = 4 kept dumps + 2 removal summaries")
+    expect recorded("kept") == "core.1 core.3 db/core.5" and recorded("removed") == "core.2 core.4"
+    expect paths().map(path => "{crashes.file_name(path)}").join(" ")
+      == "core.6 core.6.stack core.1 core.1.stack core.3 core.3.stack core.5 core.5.stack ledger.jsonl"
+    expect paths().count(path => not path.starts_with("failures/")) == 2
+  })
+}

@@ -4,7 +4,7 @@ part following
 import ./crashes { Crash }
 import ./fairness
 import ./incidents { Alias, Citation, Directory }
-import ./ledgers { Ledger, Record }
+import ./ledgers { Ledger, Receipt, Record }
 import ./previews { Preview }
 import ./retention { Dump, Fate }
 import ./sampling
@@ -19,6 +19,7 @@ pub data Plan {
   budget: Size,
   required_bytes: Int,
   kept_bytes: Int,
+  receipt: Receipt?,  // This goes in the ledger.
 }
 
 // `incidents_by_id` has the open incidents that cite each crash.
@@ -104,6 +105,7 @@ pub fn make(take survey: Survey, rows: [Citation], budget: Size) -> Plan {
     budget,
     required_bytes: decision.required_bytes + ungrouped_bytes,
     kept_bytes: decision.kept_bytes + ungrouped_bytes,
+    receipt: survey.ledger.receipt,
   }
 }
 
@@ -155,7 +157,7 @@ pub fn Plan.ledger(self) -> Ledger {
   }
 
   for found in @survey.returned() { records.push(Record { status: :kept, crash: found.crash }) }
-  Ledger { failures: @survey.failures, records }
+  Ledger { failures: @survey.failures, records, receipt: @receipt }
 }
 
 pub data Tally { seen: Int, kept: Int, summaries: Int }

@@ -6,7 +6,7 @@ import json { Json }
 import sha256
 import ./crashes { Crash }
 import ./failures { Failure }
-import ./ledgers { Ledger }
+import ./ledgers { Ledger, Receipt }
 import ./plans { Plan }
 import ./survey { Rules }
 
@@ -59,8 +59,10 @@ pub fn of(plan: Plan, rules: Rules, folder: Str, id: Str) -> Preview {
 
 pub fn Preview.removes(self, crash: Crash) -> Bool { @verdicts.get(crash.id)?.is_removed == true }
 
+// The ledger has to be as the preview found it, or as a run of this plan left it.
 pub fn Preview.is_up_to_date(self, ledger: Ledger) -> Bool {
-  ledgers.digest(ledger) == @ledger_digest
+  digest = ledgers.digest(ledger)
+  digest == @ledger_digest or ledger.receipt == Receipt { plan: @id, digest }
 }
 
 pub fn encode(preview: Preview) -> Text {
