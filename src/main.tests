@@ -1272,3 +1272,103 @@ test "whatever fails, a second run of a saved plan finishes it, and removes noth
     expect paths().count(path => not path.starts_with("failures/")) == 2
   })
 }
+
+// Returns each row's verdict and failure folder by its first path, as a person would read them.
+fn rows_of(preview: Str) -> Map<Text, (Bool, Text)> {
+  var rows = Map<Text, (Bool, Text)>(), folder = ""
+  for line in preview.lines() {
+    if line.starts_with("failures/") { folder = line.cut(' ').0 }
+    is_removed = line.starts_with("  remove ")
+    if not is_removed and not line.starts_with("  keep ") { continue }
+    path = without_ids(line).cut_text("ID  ").1 else panic("each row has an id")
+    rows[path.cut_text("  ").0] = (is_removed, folder)
+  }
+
+  rows
+}
+
+// Changes the folder and the incidents after a preview, and checks each run against a plain model.
+test "whatever changes after a preview, only what it showed is carried out" (seed: u64)
+    with scenarios {
+  set_time_limit(120s)
+  with_tool(() => {
+    var rng = random.new(seed), seen = List<Delivered>()
+    for _ in 0..4 { seen.push(deliver(seen.size, edit rng)) }
+    if rng.below(2) == 0 { expect thin("apply d --budget 1G").exit_code == 0 }
+    for _ in 0..5 { seen.push(deliver(seen.size, edit rng)) }
+    room = rng.below(8)
+    cite("INC-1,open,{seen[rng.below(seen.size)].path}\n")
+    preview = run_command("plan d --budget {room}kB --incidents incidents.csv --save p.plan")
+    var rows = rows_of(preview.stdout)
+    expect rows.size == seen.count(crash => crash.site != "??")
+
+    for number in 100..102 {
+      // A dump that the ledger doesn't have leaves no trace if it goes, or is written over.
+      if rng.choice(on_disk(seen)) is some(lost) {
+        path = path_of(lost.name())
+        if path == lost.path {
+          seen.retain(crash => crash != lost)
+          _ = rows.swap_remove(path)
+        }
+
+        if path == lost.path and rng.below(2) == 0 {
+          add_crash(path, "abort {lost.site} serve main", lost.day, build: "{number}")
+          seen.push(lost)
+        } else {
+          remove_file("d/{path}")
+        }
+      }
+
+      seen.push(deliver(number, edit rng))
+      cited = seen.filter(_ => rng.below(5) == 0)
+      cite("INC-1,open,{cited.map(crash => crash.path).join("; ")}\n")
+      apply_saved_and_audit(seen, cited, rows, room)
+    }
+  })
+}
+
+fn apply_saved_and_audit(
+  seen: [Delivered],
+  cited: [Delivered],
+  rows: Map<Text, (Bool, Text)>,
+  room: Int,
+) {
+  before = on_disk(seen)
+  planned =
+    before.filter(crash => rows.has(crash.path)).sorted_by(crash => (crash.day, crash.path[..]))
+  var doomed = List<Delivered>(), remarks = List<Text>()
+  for crash in planned {
+    if rows.get(crash.path) is not some((true, _)) { continue }
+    if planned.first_where(other => other.site == crash.site) == crash {
+      remarks.push("Spared {crash.path} (earliest)")
+    } else if cited.has(crash) {
+      remarks.push("Spared {crash.path} (cited)")
+    } else {
+      doomed.push(crash)
+    }
+  }
+
+  left = before.size - planned.size
+  remarks.push("Left in place: {left.with_noun("dump", "dumps")}, {left}.0 kB.")
+
+  result = run_command(apply_with_incidents)
+  kept = on_disk(seen)
+  expect kept == before.filter(crash => not doomed.has(crash))
+  expect result.exit_code == if kept.size > room { 3 } else { 0 }
+  expect remarks_in(result).filter(line => not line.starts_with("Warning")).join("\n")
+    == remarks.join("\n")
+  for crash in kept {
+    expect match rows.get(crash.path) {
+      some((_, folder)) => path_of(crash.name()).starts_with(folder)
+      none => path_of(crash.name()) == crash.path
+    }
+  }
+
+  expect recorded_paths("kept")
+    == kept.map(crash => crash.path).filter(path => rows.has(path)).sorted()
+  gone = seen.filter(crash => not kept.has(crash)).map(crash => crash.path)
+  expect (recorded_paths("removed") + recorded_paths("missing")).sorted() == gone.sorted()
+  totals = result.stdout.lines().filter(line => line.contains(" seen = ")).join(" ")
+  expect totals.words().filter_map(word => word.to_int()) == [seen.size, kept.size, gone.size]
+  expect result.stdout.contains("Remove {doomed.size} dump")
+}

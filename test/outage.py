@@ -38,8 +38,8 @@ def files():
     return {os.path.join(top, name) for top, _, names in os.walk("dumps") for name in names}
 
 
-def thinner(command, budget):
-    arguments = [command, "dumps", "--budget", f"{budget}B", "--incidents", "incidents.csv"]
+def thinner(command, *options):
+    arguments = [command, "dumps", *options, "--incidents", "incidents.csv"]
     return subprocess.run([os.environ["PROGRAM"], *arguments], capture_output=True, text=True)
 
 
@@ -71,9 +71,9 @@ with open("incidents.csv", "w") as incidents:
     incidents.writelines(f"INC-1,open,/var/crash/{crash['path']}\n" for crash in cited)
 
 before = files()
-preview = thinner("plan", BUDGET)
+preview = thinner("plan", f"--budget={BUDGET}B")
 assert preview.returncode == 0 and files() == before, preview.stderr
-applied = thinner("apply", BUDGET)
+applied = thinner("apply", f"--budget={BUDGET}B")
 assert applied.returncode == 0, applied.stderr
 assert applied.stdout.splitlines()[:-1] == preview.stdout.splitlines()[:-1]
 
@@ -85,7 +85,29 @@ assert len({crash["build"] for crash in by_bug[0]}) == 4
 assert len({crash["path"].split("/")[0] for crash in by_bug[0]}) == 20
 assert len({crash["time"][:10] for crash in by_bug[0]}) == 7
 
-squeezed = thinner("apply", 10**9)
+squeezed = thinner("apply", "--budget=1GB")
 assert squeezed.returncode == 3 and "OVER BUDGET" in squeezed.stdout, squeezed.stderr
 by_bug = audit()
 assert all(len(by_bug[bug]) == 1 for bug in range(1, RARE_BUGS + 1))
+
+# A second outage is previewed, and more dumps arrive before its plan is applied.
+crashes += [write_crash(number) for number in range(CRASHES, 2 * CRASHES)]
+preview = thinner("plan", f"--budget={BUDGET}B", "--save", "outage.plan")
+assert preview.returncode == 0, preview.stderr
+rows = [line.split() for line in preview.stdout.splitlines() if line.startswith("  remove ")]
+doomed = {os.path.basename(row[-1]) for row in rows}
+late = [write_crash(number) for number in range(2 * CRASHES, 2 * CRASHES + 60)]
+before = {os.path.basename(path) for path in files()}
+for removals in len(doomed), 0:
+    applied = thinner("apply", "--plan", "outage.plan")
+    assert applied.returncode == 3 and applied.stdout.startswith("Left in place: 60 dumps"), applied
+    assert f"{2 * CRASHES + 60:,} crashes seen" in applied.stdout
+    assert f"Remove {removals:,} dumps" in applied.stdout
+    lost = before - {os.path.basename(path) for path in files()}
+    assert lost == doomed | {f"{name}.stack" for name in doomed}
+    assert all(os.path.exists(f"dumps/{crash['path']}") for crash in late)
+
+crashes += late
+assert thinner("apply", f"--budget={BUDGET}B").returncode == 0
+audit()
+assert thinner("apply", "--plan", "outage.plan").returncode == 5
