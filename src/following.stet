@@ -3,11 +3,71 @@ part of plans
 
 // `stock` is a survey of the folder that the preview was made for, with the preview's rules.
 pub fn follow(take stock: Survey, rows: [Citation], preview: Preview) -> Plan {
+  proved require stock.counts_no_file_twice() and stock.unplanned.is_empty()
+  claim is_narrowed(result.survey, old stock, preview) and result.survey.counts_no_file_twice()
+  claim result.fates.size == result.survey.found.size
+
+  // A dump is only removed if the preview showed that.
+  claim every at, found in result.survey.found {
+    if result.fates[at] == :remove {
+      preview.verdicts.get(found.crash.id) is some(verdict) and verdict.is_removed
+    }
+  }
+
+  // Whatever has changed, a failure's planned dump is only removed if one that's as early stays.
+  claim every lost in result.survey.found {
+    any at in 0..result.fates.size {
+      result.fates[at] != :remove
+        and result.survey.found[at].crash.failure == lost.crash.failure
+        and result.survey.found[at].crash.time <= lost.crash.time
+    }
+  }
+
+  // The same holds among the dumps that aren't empty.
+  claim every lost in result.survey.found {
+    lost.crash.dump_bytes == 0 or any at in 0..result.fates.size {
+      result.fates[at] != :remove
+        and result.survey.found[at].crash.dump_bytes > 0
+        and result.survey.found[at].crash.failure == lost.crash.failure
+        and result.survey.found[at].crash.time <= lost.crash.time
+    }
+  }
+
+  // A dump stays if an open incident's row cites it now.
+  claim every at, found in result.survey.found {
+    if is_cited(result.survey, rows, found.crash) { result.fates[at] != :remove }
+  }
+
+  claim if result.unmatched.is_empty() { are_all_matched(result.survey, rows) }
+
+  // Only cited and earliest dumps are spared, and the earliest that aren't empty.
+  claim every at, found in result.survey.found {
+    if preview.removes(found.crash) and result.fates[at] != :remove {
+      result.cited.incidents_by_id.has(found.crash.id) or every other in result.survey.found {
+        other.crash.failure != found.crash.failure
+          or found.crash.time <= other.crash.time
+          or other.crash.dump_bytes == 0 and found.crash.dump_bytes > 0
+      }
+    }
+  }
+
+  // The plan says that it's over the preview's budget exactly when what it keeps is.
+  claim result.kept_bytes
+    == bytes_kept(result.survey.found, result.fates)
+      + result.survey.unplanned.sum(found => found.crash.dump_bytes + found.crash.stack_bytes)
+      + result.survey.ungrouped.sum(dump => dump.bytes)
+  claim result.is_over_budget() == (result.kept_bytes > preview.budget)
+
   survey = narrow(stock, preview)
   cited = find_cited(survey, rows)
   required = retention.keep_required(as_dumps(survey, cited))
   var fates = List<Fate>(), kept_bytes = survey.bytes_left_in_place()
   for at, found in survey.found {
+    invariant fates.size == at and every done in 0..at {
+      (fates[done] != :remove)
+        == (required.fates[done] != :remove or not preview.removes(survey.found[done].crash))
+    }
+
     fate = if required.fates[at] != :remove or preview.removes(found.crash) {
       required.fates[at]
     } else {
@@ -39,10 +99,37 @@ pub fn follow(take stock: Survey, rows: [Citation], preview: Preview) -> Plan {
   plan
 }
 
+// Every dump is still counted once. It's planned if the preview has it, and then has that failure.
+spec fn is_narrowed(narrowed: Survey, stock: Survey, preview: Preview) -> Bool {
+  narrowed.gone == stock.gone
+    and narrowed.ungrouped == stock.ungrouped
+    and narrowed.unplanned == stock.found.filter(found => not preview.verdicts.has(found.crash.id))
+    and narrowed.found.size + narrowed.unplanned.size == stock.found.size
+    and (every id: Text {
+      narrowed.found.count(found => found.crash.id == id)
+          + narrowed.unplanned.count(found => found.crash.id == id)
+        == stock.found.count(found => found.crash.id == id)
+    })
+    and every planned in narrowed.found {
+      preview.verdicts.get(planned.crash.id) is some(verdict) and any found in stock.found {
+        planned == Found { ..found, crash: Crash { ..found.crash, failure: verdict.failure } }
+      }
+    }
+}
+
 // Gives each planned dump the failure that the preview showed, and sets the others aside.
 fn narrow(take stock: Survey, preview: Preview) -> Survey {
+  proved require stock.counts_no_file_twice() and stock.unplanned.is_empty()
+  claim is_narrowed(result, old stock, preview) and result.counts_no_file_twice()
+  claim result.ledger == (old stock).ledger
+
   var planned = List<Found>(), unplanned = List<Found>()
-  for found in stock.found {
+  for at, found in stock.found {
+    invariant every path: Text {
+      planned.count(dump => dump.at == path) + unplanned.count(dump => dump.at == path)
+        == stock.found[..at].count(dump => dump.at == path)
+    }
+
     if preview.verdicts.get(found.crash.id) is some(verdict) {
       planned.push(Found { ..found, crash: Crash { ..found.crash, failure: verdict.failure } })
     } else {

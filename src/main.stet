@@ -95,9 +95,12 @@ claim before thinning.carry_out(_, plan) {
 }
 
 spec fn was_all_matched(plan: Plan, options: Options) -> Bool {
-  any read_citations(_) returned rows {
-    were_read(rows, options) and plans.are_all_matched(plan.survey, rows)
-  }
+  (any plans.make(_, rows, _) returned _ { are_all_matched(plan, rows, options) })
+    or any plans.follow(_, rows, _) returned _ { are_all_matched(plan, rows, options) }
+}
+
+spec fn are_all_matched(plan: Plan, rows: [Citation], options: Options) -> Bool {
+  were_read(rows, options) and plans.are_all_matched(plan.survey, rows)
 }
 
 spec fn was_planned(plan: Plan, given_budget: Str, options: Options) -> Bool {
@@ -193,6 +196,15 @@ fn preview(dir: Path, given: PlanOptions, options: Options) -> u8 {
   claim never uses files except [files.read, io.Folder.lock, io.save_new]
   claim before io.save_new(file, _, _) {
     given.save?.path() == file and io.is_within(file, dir) returned false
+  }
+
+  // What's saved is the plan that's shown.
+  claim before report.describe(shown) {
+    every previews.of(saved, _, _, _) returned _ { identical(saved, shown) }
+  }
+
+  claim before io.save_new(_, contents, _) {
+    any previews.of(_, _, _, _) returned saved { contents == previews.encode(saved).bytes }
   }
 
   budget = read_budget(given.budget)

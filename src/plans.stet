@@ -139,6 +139,11 @@ pub fn Plan.ledger(self) -> Ledger {
       and result.records[@survey.found.size + at].status != :kept
   }
 
+  claim every at, found in @survey.returned() {
+    result.records[@survey.found.size + @survey.gone.size + at]
+      == Record { status: :kept, crash: found.crash }
+  }
+
   claim result.records.count(record => record.status == :kept)
     == @fates.count(fate => fate != :remove) + @survey.returned().size
 
@@ -245,6 +250,7 @@ spec fn is_known(survey: Survey, alias: Alias) -> Bool {
 
 // Each name that an open incident cites matches a crash, or a file that's left alone.
 pub spec fn are_all_matched(survey: Survey, rows: [Citation]) -> Bool {
+  opaque
   every row in rows {
     if incidents.is_open(rows, row.incident) and row.dump != "" {
       incidents.is_all_matched(
@@ -351,6 +357,13 @@ fn find_unmatched(survey: Survey, rows: [Citation]) -> Set<Text> {
     if messages.is_empty() and incidents.is_open(rows, row.incident) and row.dump != "" {
       incidents.is_all_matched(row.dump, alias => directory.has(alias))
     }
+  }
+
+  prove every row in rows {
+    incidents.is_all_matched(row.dump, alias => directory.has(alias)) == incidents.is_all_matched(
+      row.dump,
+      alias => is_known(survey, alias) or is_stray(survey, alias),
+    )
   }
 
   Set.of(messages)

@@ -38,6 +38,18 @@ pub Stale is Shown {
 }
 
 pub fn of(plan: Plan, rules: Rules, folder: Str, id: Str) -> Preview {
+  // Each verdict is one that the plan gave.
+  claim every crash_id, verdict in result.verdicts {
+    any at, found in plan.survey.found {
+      found.crash.id == crash_id
+        and found.crash.failure == verdict.failure
+        and (plan.fates.get(at) == :remove) == verdict.is_removed
+    }
+  }
+
+  claim every found in plan.survey.found { result.verdicts.has(found.crash.id) }
+  claim result.budget == plan.budget
+
   var verdicts = Map<Text, Verdict>()
   for at, found in plan.survey.found {
     verdicts[found.crash.id] = Verdict {

@@ -50,7 +50,13 @@ pub fn take_stock(folder: io.Folder, rules: Rules) -> Survey {
     }
   }
 
-  claim if succeeds { result.counts_no_file_twice() }
+  claim if succeeds {
+    result.counts_no_file_twice() and result.unplanned.is_empty()
+  }
+
+  claim if succeeds {
+    any ledgers.load(_) returned ledger { result.ledger == ledger }
+  }
 
   // A dump is only grouped as the ledger has it, or else by the crash site in its own stack file.
   claim if succeeds { failures.have_own_folders(result.failures) }

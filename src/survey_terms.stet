@@ -57,7 +57,7 @@ spec fn names_as_copy(strays: [Untouched], path: Str, id: Str) -> Bool {
 // A stack file or a leftover name isn't counted at all.
 pub spec fn Survey.counts_no_file_twice(self) -> Bool {
   every path: Text {
-    @times_counted(@found, path)
+    @times_counted(@found, path) + count_at(@unplanned, path)
       <= Int(not path.ends_with(crashes.stack_suffix) and not @is_leftover(path))
   }
 }
@@ -69,6 +69,11 @@ pub proof fn paths_are_apart(survey: Survey) {
   }
 
   claim every dump in survey.ungrouped { not survey.is_leftover(dump.path) }
+  claim every dump in survey.unplanned {
+    not survey.is_leftover(dump.at)
+      and not dump.at.ends_with(crashes.stack_suffix)
+      and every found in survey.found { found.at != dump.at }
+  }
 }
 
 spec fn is_as_recorded(found: Found, ledger: Ledger) -> Bool {
@@ -78,7 +83,7 @@ spec fn is_as_recorded(found: Found, ledger: Ledger) -> Bool {
     modified: found.stat.modified,
   }
 
-  any record in ledger.records {
+  found.is_recorded and any record in ledger.records {
     found.crash == Crash {
       ..record.crash,
       dump_bytes: seen.dump_bytes,
@@ -88,7 +93,7 @@ spec fn is_as_recorded(found: Found, ledger: Ledger) -> Bool {
 }
 
 spec fn is_new(found: Found, ledger: Ledger) -> Bool {
-  every record in ledger.records { record.crash.id != found.crash.id }
+  not found.is_recorded and every record in ledger.records { record.crash.id != found.crash.id }
 }
 
 spec fn was_read_as(dump: Str, calls: Signature, rules: Rules) -> Bool {

@@ -29,12 +29,13 @@ pub fn carry_out(folder: io.Folder, plan: Plan) -> List<io.Error> {
 
   claim never uses io.Folder.remove except [remove_dump, finish_move]
 
-  // No dump that the plan keeps is deleted or overwritten, and no ungrouped one is even moved.
+  // No dump that the plan keeps is deleted or overwritten, and none that it leaves in place is even
+  // moved.
   claim before io.Folder.remove(_, path, _) {
-    not is_kept(plan, path) and not is_ungrouped(plan, path) and not io.Folder.rename_new called
+    not is_kept(plan, path) and not is_left_in_place(plan, path) and not io.Folder.rename_new called
   }
 
-  claim before io.Folder.rename_new(_, from, _, _, _) { not is_ungrouped(plan, from) }
+  claim before io.Folder.rename_new(_, from, _, _, _) { not is_left_in_place(plan, from) }
   claim before io.Folder.rename(_, from, to, _, _) {
     from.ends_with(".stack") and to.ends_with(".stack")
   }
@@ -81,8 +82,9 @@ spec fn is_kept(plan: Plan, path: Str) -> Bool {
   any at, found in plan.survey.found { found.at == path and plan.fates.get(at) != :remove }
 }
 
-spec fn is_ungrouped(plan: Plan, path: Str) -> Bool {
-  any dump in plan.survey.ungrouped { dump.path == path }
+spec fn is_left_in_place(plan: Plan, path: Str) -> Bool {
+  (any dump in plan.survey.ungrouped { dump.path == path })
+    or any dump in plan.survey.unplanned { dump.at == path }
 }
 
 fn remove_dump(folder: io.Folder, found: Found) {
