@@ -28,8 +28,38 @@ grep '"type":"removed"' dumps/failures/ledger.jsonl            # the summaries
 | `--allow-unmatched` | Warn and go ahead if a cited name matches nothing, as when one incidents file covers several folders |
 | `--wrapper NAME` | Another call to ignore, such as your own `die` or `'log::*'`. It can be repeated |
 | `--similarity PERCENT` | How alike two stacks of one failure must be. The default is 81 |
+| `--save FILE` | For `plan`: save the plan in a new file, outside the folder |
+| `--plan FILE` | For `apply`: carry out only that plan. It takes the place of `--budget`, `--wrapper` and `--similarity` |
 
-It exits with 0 on success, 1 if something couldn't be read or changed, 2 for a bad command line, 3 if the dumps that must stay exceed the budget, and 4 if a cited name is unmatched, even over the budget.
+It exits with 0 on success, 1 if something couldn't be read or changed, 2 for a bad command line, 3 if the dumps that must stay exceed the budget, 4 if a cited name is unmatched, even over the budget, and 5 if a saved plan is out of date or for another folder.
+
+## Applying the plan that you previewed
+By itself `apply` plans afresh, so dumps that arrive while you read a preview can change what it removes. To approve a plan, save it. In place of the two `thinner` commands above:
+
+```sh
+thinner plan dumps --budget 3.5GB --incidents incidents.csv --save outage.plan
+truncate -s 1GB dumps/core.6; echo parse > dumps/core.6.stack  # a dump arrives,
+echo INC-8,open,core.3 >> incidents.csv                        # and another is cited
+thinner apply dumps --plan outage.plan --incidents incidents.csv
+```
+```
+Spared core.3 (cited)
+Left in place: 1 dump, 1.0 GB.
+6 crashes seen = 5 kept dumps + 1 removal summary
+Keep 5.0 GB of a 3.5 GB budget. Remove 1 dump, 1.0 GB.
+OVER BUDGET by 1.5 GB.
+Done.
+```
+
+A dump is *planned* if the preview grouped it and it's still the same crash, filed or not. It gets the failure and the folder that the preview showed.
+- One shown as `keep` stays, even if its incident has closed.
+- One shown as `remove` is removed, unless it's *spared* and filed: an open incident now cites it, or it's now the earliest of its failure's planned dumps, or the earliest of them that isn't empty.
+- Every other dump is *left in place*, for a later plan: a new one, a changed one, or one that can't be grouped. It counts as seen and kept, and toward the budget.
+- A previewed dump that has gone only counts if the ledger had it. No sample takes its place.
+
+Nothing more is removed to fit the budget, so the run may exit with 3. You can run the same plan again, to finish a run that was cut off, and each run decides afresh what to spare. Once a different `apply` has changed the ledger, you have to make a new plan.
+
+`plan` saves nothing if it exits with 4. If the file exists, is inside the folder or can't be written, it prints no plan and exits with 1. `apply` exits with 1 if the file is missing, cut short or isn't a plan.
 
 ## What it reads
 **A dump** is any file in the folder or below it that has a stack file beside it, such as `core.1` with `core.1.stack`. Write the stack file once the dump is complete. Other files are listed and left alone.
@@ -59,21 +89,21 @@ A full disk has two more:
 - **The room that `apply` needs.** It saves the whole ledger before it removes anything, so it fails until there's room for a new copy of that, about 300 bytes a crash.
 
 ## What's proved, and what's tested
-The numbers are those of the rules in [NOTES.md](NOTES.md). The proofs cover any input on which the code doesn't panic or run out of memory. They start from the folder's listing, the decoded ledger, the incidents' rows and each stack's frames. Reading those is only tested, except that it's proved that no text makes reading a stack's frames panic.
+The numbers are those of the rules in [NOTES.md](NOTES.md). The proofs cover any input on which the code doesn't panic or run out of memory. They start from the folder's listing, the decoded ledger, a decoded saved plan, the incidents' rows and each stack's frames. Reading those is only tested, except that it's proved that no text makes reading a stack's frames panic.
 
-**Earliest dumps (1).** It's proved that a plan keeps a dump of each failure that's as early as any other that the failure has on the disk, and that the same holds among its dumps that aren't empty.
+**Earliest dumps (1).** It's proved that a plan keeps a dump of each failure that's as early as any other that the failure has on the disk, and that the same holds among its dumps that aren't empty. For a saved plan that's proved of the planned dumps, and no others are removed.
 
-**Cited dumps (2).** It's proved that a plan keeps each dump that an open incident's row cites, alone or in a list, and that `apply` plans with the rows of the file that it was given. That covers a crash's id, its first path, its filed path and its own folder, each with names left off the front or folders added there. A cell that's itself the end of a known path isn't read as a list. Which characters separate a list is only tested, and so are looser matches, the warnings, and that uncited dumps aren't taken for cited.
+**Cited dumps (2).** It's proved that a plan, fresh or saved, keeps each dump that an open incident's row cites, alone or in a list, and that `apply` plans with the rows of the file that it was given. That covers a crash's id, its first path, its filed path and its own folder, each with names left off the front or folders added there. A cell that's itself the end of a known path isn't read as a list. Which characters separate a list is only tested, and so are looser matches, the warnings, and that uncited dumps aren't taken for cited.
 
 **Unmatched names (10).** It's proved that without `--allow-unmatched`, `apply` only changes a file if each word that an open incident cites ends in a crash's file name, id or own folder, or in the name of a file that's left alone, or is a piece of such a path. Telling a file name and a whole path is only tested, and so are the messages, the exit code, and that a matched name stops nothing.
 
-**The budget (3).** It's proved that a plan is marked as over the budget exactly when what it keeps is, that it then keeps no samples, and that it never removes a dump that there was room for. Reading the sizes, the message and the exit code are only tested.
+**The budget (3).** It's proved that a plan is marked as over the budget exactly when what it keeps is, that a fresh one then keeps no samples, and that a fresh one never removes a dump that there was room for. Reading the sizes, the message and the exit code are only tested.
 
 **The count (4).** These are proved:
 - Each record in the old ledger is counted exactly once, as a dump or a summary.
 - No path is counted twice, and each listed dump with a stack file is counted. The exceptions are one that's reported as a copy of a counted crash, and a second name for the same dump or stack, which a cut-off move can leave.
-- The ledger that `apply` saves has one record for each grouped crash, which is a summary exactly when its dump isn't kept.
-- The report's "crashes seen" line is made from that ledger's numbers plus the ungrouped dumps, and they add up.
+- The ledger that `apply` saves has one record for each grouped crash, which is a summary exactly when its dump isn't kept. A dump that a saved plan leaves in place only has one if it had one before.
+- The report's "crashes seen" line is made from that ledger's numbers plus the dumps left in place that it doesn't have, and they add up.
 - `apply` only sets about removing a dump if the plan says so and its summary has been saved.
 
 The line's wording, the ledger's format, and recognizing a dump again after it was moved or a run was cut off are only tested.
@@ -84,8 +114,16 @@ The line's wording, the ledger's format, and recognizing a dump again after it w
 
 **Ungrouped dumps (9).** It's proved that a stack's frames are refused exactly when they name no function but wrappers, or the crash site has neither a name nor a library. A dump that the ledger doesn't have is only grouped if its stack was accepted, and `apply` never moves or deletes an ungrouped one.
 
-**Files (6).** It's proved that `plan` changes no file, and that `apply` never deletes a dump that its plan keeps, or moves a file over it. Where kept dumps are moved to, what becomes of stack files, and that the other dumps do get deleted are only tested.
+**Files (6).** It's proved that `plan` changes no file, apart from making the one that `--save` names, and that `apply` never deletes a dump that its plan keeps, or moves a file over it. Where kept dumps are moved to, what becomes of stack files, and that the other dumps do get deleted are only tested.
 
-Generated histories check the rules over several runs. Simulations cover kills, power losses, disk errors and two runs at once. test/outage.py audits the built program on 3,000 dumps.
+**Saved plans (11).** These are proved:
+- The plan that's saved is the one that's given to the report, and it has each grouped dump's failure and whether it's removed.
+- `apply --plan` follows the file that it was given.
+- It only removes a dump whose crash the file marks for removal. It only spares one that it takes for cited, or that's as early as any of its failure's planned dumps, or of those that aren't empty.
+- It plans each planned dump under the failure in the file, and never moves or deletes another dump.
+
+The file's format and checksum, the reports' wording, telling that a dump has changed, refusing another folder or a ledger that another run changed, and running a plan again are only tested.
+
+Generated histories check the rules over several runs. Simulations cover kills, power losses, disk errors and two runs at once. test/outage.py audits the built program on 3,000 dumps, and then on a saved plan for 3,000 more.
 
 Two things are checked on every run: that the ledger repeats no crash or failure, and that a dump hasn't changed since it was planned, just before it's moved or removed.
