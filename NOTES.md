@@ -1,8 +1,7 @@
 # Notes
 
 ## Open questions about the spec
-- **Is a folder that was renamed "another folder"?** It's taken to be. A saved plan knows its folder by the full path, with links resolved, so a copy or a renamed folder needs a new plan, and one that's restored to the same path doesn't. A device and inode would follow a rename, but can change at the restart after a run was cut off.
-- **Is a filed dump that has been rewritten "a changed one"?** It isn't taken to be, since by today's rule the dump in a crash's own folder is that crash. So a saved plan that shows it as `remove` still removes it.
+- **Should retiring a build also remove its earliest, cited or ungrouped dumps?** It doesn't. The ticket says that the build's dumps are removed, but it doesn't lift rules 1, 2 and 9, and a removal can't be undone. So a failure that began in a retired build keeps that dump, even if it has others from later builds. A dump that can't be grouped, for any reason, stays in place, since it has no failure to be summarized under.
 
 ## Rules that must always hold
 1. Every failure keeps its earliest dump, and its earliest that isn't empty, if it has one, whatever has changed since a preview.
@@ -16,6 +15,9 @@
 9. A dump whose crash site has neither a name nor a library is never removed, unless an old ledger already groups it.
 10. Without `--allow-unmatched`, `apply` changes no file while any name is unmatched.
 11. Applying a saved plan never removes a dump that its preview didn't show as `remove`.
+12. No sample is spent on a build that the plan retires.
+13. Retiring a build never changes which failure a crash belongs to.
+14. `--retire-build` holds for its own plan alone, and has no effect on a plan that's made without it.
 
 ## Other rules
 - Any file is a dump if its calls are listed beside it, in a file with `.stack` added to its name.
@@ -35,6 +37,8 @@
 - So if two stacks of eight calls differ only in the crash site's caller, they're 80% alike, which the default of 81 keeps apart. If they differ only in the third call it's 83%, and in the eighth 97%. Short stacks score lower: with four calls, a different caller gives 73%.
 - Of two dumps from the same moment, the one whose first path sorts first is the earlier. Days are in UTC.
 - Between failures with as many kept dumps, the rarer picks first. Between equally varied dumps, a less-kept build wins, then machine, then day, and then the earlier dump. A sample may be removed by a later run.
+- A retired build's crashes still count toward how rare their failure is. Its dumps that must stay count toward their failure's share and variety. One that a saved plan shows as `keep` stays, even if its incident has closed since (rule 11).
+- `--retire-build` goes by the build that the plan shows. That's the header's value without the blanks around it, as it was when the crash was recorded. NAME is taken as it is, with no lists or wildcards.
 - A call only has a source file if it's printed with a line number, on the call's own line or one that continues it. `??` and `<null>` aren't files. A `__GI_` call counts wherever it is in the crashed thread's stack, even above a signal, and it can make a nameless call a wrapper.
 - A recursion is a runaway if its cycle repeats at least three times, through 100 calls or to the end of the stack. Two bugs in a cycle that deep can share a failure.
 - Rust's `<Type as Trait>::f` is a wrapper if both the type and the trait are the standard library's.
