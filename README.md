@@ -59,6 +59,8 @@ A dump is *planned* if the preview grouped it and it's still the same crash, fil
 
 Nothing more is removed to fit the budget, so the run may exit with 3. You can run the same plan again, to finish a run that was cut off, and each run decides afresh what to spare. Once a different `apply` has changed the ledger, you have to make a new plan.
 
+A plan knows its folder by the full path, with links resolved. So a renamed folder needs a new plan, as a copy does, but one that's restored to the same path doesn't. A filed dump that's been rewritten is still the same crash, so a plan that shows it as `remove` still removes it.
+
 `plan` saves nothing if it exits with 4. If the file exists, is inside the folder or can't be written, it prints no plan and exits with 1. `apply` exits with 1 if the file is missing, cut short or isn't a plan.
 
 ## What it reads
