@@ -63,9 +63,9 @@ pub spec fn is_fair(
   }
 }
 
-// Suppose that a removed dump could take the place of a sample. Then the sample's failure has at
-// most one more dump that's large enough for that than the removed dump's failure keeps in all. If
-// it's the noisier of the two, it has no more.
+// Suppose that a removed dump could take the place of a sample, which a retired one can't. Then the
+// sample's failure has at most one more dump that's large enough for that than the removed dump's
+// failure keeps in all. If it's the noisier of the two, it has no more.
 pub spec fn crowds_nothing_out(
   dumps: [Dump],
   fates: [Fate],
@@ -76,6 +76,7 @@ pub spec fn crowds_nothing_out(
     every sample_at, sample in dumps {
       shortfall = retention.bytes_kept(dumps, fates) + lost.bytes - budget
       if fates.get(lost_at) == :remove
+          and not lost.is_retired
           and fates.get(sample_at) == :sample
           and sample.bytes >= shortfall {
         large_count(dumps, fates, sample.failure, shortfall)

@@ -7,7 +7,8 @@ pub data Dump {
   build: Text = "",
   machine: Text = "",
   is_cited: Bool = false,
-  is_empty: Bool = false,  // `bytes` includes the stack, but this is about the dump alone.
+  is_empty: Bool = false,    // `bytes` includes the stack, but this is about the dump alone.
+  is_retired: Bool = false,  // It can't be a sample, though it may have to stay.
 }
 
 pub type Fate = earliest | cited | sample | remove
@@ -65,10 +66,11 @@ pub spec fn required_fates(dumps: [Dump]) -> [Fate] {
   })
 }
 
-// Says that this dump isn't kept yet, and that there's room for it.
+// Says that this dump isn't kept yet, that it may be a sample, and that there's room for it.
 pub spec fn fits(dumps: [Dump], fates: [Fate], budget: Int, at: Int) -> Bool {
   0 <= at < dumps.size
     and fates.get(at) == :remove
+    and not dumps[at].is_retired
     and bytes_kept(dumps, fates) + dumps[at].bytes <= budget
 }
 
@@ -126,9 +128,16 @@ pub fn decide(dumps: [Dump], budget: Int, samples: [Size]) -> Decision {
     }
   }
 
-  // Nothing is removed that there was room for.
+  // Whatever is proposed, a retired dump is only kept if it has to stay.
+  claim every at, dump in dumps {
+    if dump.is_retired { result.fates[at] == required_fates(dumps)[at] }
+  }
+
+  // Nothing else is removed that there was room for.
   claim every at in 0..dumps.size {
-    if result.fates[at] == :remove { result.kept_bytes + dumps[at].bytes > budget }
+    if result.fates[at] == :remove and not dumps[at].is_retired {
+      result.kept_bytes + dumps[at].bytes > budget
+    }
   }
 
   // A proposal that fills the budget is followed exactly.
@@ -145,7 +154,9 @@ pub fn decide(dumps: [Dump], budget: Int, samples: [Size]) -> Decision {
 
   for at in 0..dumps.size {
     invariant every done in 0..at {
-      if decision.fates[done] == :remove { decision.kept_bytes + dumps[done].bytes > budget }
+      if decision.fates[done] == :remove and not dumps[done].is_retired {
+        decision.kept_bytes + dumps[done].bytes > budget
+      }
     }
 
     decision.keep_if_it_fits(dumps, at, budget)
@@ -160,6 +171,9 @@ spec fn is_sound(decision: Decision, dumps: [Dump], budget: Int) -> Bool {
     and decision.required_bytes == bytes_that_must_stay(dumps)
     and decision.kept_bytes == bytes_kept(dumps, decision.fates)
     and decision.required_bytes <= decision.kept_bytes <= max(budget, decision.required_bytes)
+    and (every at, dump in dumps {
+      if dump.is_retired { decision.fates[at] == required_fates(dumps)[at] }
+    })
     and every at in 0..dumps.size {
       if must_stay(dumps, at) {
         decision.fates[at] != :remove
@@ -246,7 +260,9 @@ fn Decision.keep_if_it_fits(edit self, dumps: [Dump], at: Size, budget: Int) {
       }
   }
 
-  if @fates[at] == :remove and @kept_bytes + dumps[at].bytes <= budget {
+  if @fates[at] == :remove
+      and not dumps[at].is_retired
+      and @kept_bytes + dumps[at].bytes <= budget {
     @fates[at] = :sample
     @kept_bytes += dumps[at].bytes
   }

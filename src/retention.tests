@@ -38,6 +38,19 @@ test "proposed samples come first" {
   expect decide(dumps, 20, [2, 2, 0, 1]).fates == [:earliest, :remove, :sample]
 }
 
+fn retired(take dump: Dump) -> Dump { Dump { ..dump, is_retired: true } }
+
+test "a retired dump isn't a sample, even if it's proposed and there's room" {
+  dumps = [dump("a", 1), retired(dump("a", 2, each<Size>(0, 10))), dump("a", 3)]
+  expect decide(dumps, each(20, 1000), [1]).fates == [:earliest, :remove, :sample]
+}
+
+test "a retired dump stays if it's the earliest, the earliest that isn't empty, or cited" {
+  dumps = [empty(dump("a", 1)), dump("a", 2), dump("a", 2), cited(dump("a", 3))]
+  expect decide(dumps.map(one => retired(one)), each(0, 1000), []).fates
+    == [:earliest, :earliest, :remove, :cited]
+}
+
 test "no dumps" {
   expect decide([], 0, []) == Decision { fates: [], required_bytes: 0, kept_bytes: 0 }
 }

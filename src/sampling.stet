@@ -44,7 +44,9 @@ pub fn picks(dumps: [Dump], budget: Int, crash_counts: Map<Text, Int>) -> List<S
     invariant every name, pool in pools { pool.agrees_with(dumps, fates, name, room) }
     invariant turns.agrees_with(pools, crash_counts)
     invariant every at, dump in dumps {
-      if fates[at] == :remove and dump.bytes <= room { turns.has_failure(dump.failure) }
+      if fates[at] == :remove and not dump.is_retired and dump.bytes <= room {
+        turns.has_failure(dump.failure)
+      }
     }
 
     prove every at, dump in dumps {
@@ -69,7 +71,7 @@ pub fn picks(dumps: [Dump], budget: Int, crash_counts: Map<Text, Int>) -> List<S
   picked
 }
 
-// The pool has each of its failure's dumps that isn't kept and still fits, in order.
+// The pool has each of its failure's dumps that isn't kept or retired and still fits, in order.
 spec fn Pool.agrees_with(self, dumps: [Dump], fates: [Fate], failure: Str, room: Int) -> Bool {
   @kept_count == fairness.kept_count(dumps, fates, failure)
     and @is_in_order()
@@ -77,10 +79,14 @@ spec fn Pool.agrees_with(self, dumps: [Dump], fates: [Fate], failure: Str, room:
       dumps.get(candidate.position) is some(dump)
         and dump.failure == failure
         and dump.bytes == candidate.bytes
+        and not dump.is_retired
         and fates.get(candidate.position) == :remove
     })
     and every at, dump in dumps {
-      if dump.failure == failure and fates.get(at) == :remove and dump.bytes <= room {
+      if dump.failure == failure
+          and fates.get(at) == :remove
+          and not dump.is_retired
+          and dump.bytes <= room {
         any candidate in @candidates { candidate.position == at }
       }
     }
@@ -163,7 +169,7 @@ fn Queue.pop(edit self) -> Turn? {
 
 fn Pool.add(edit self, position: Size, dump: Dump, is_kept: Bool) {
   claim @kept_count == old @kept_count + Int(is_kept)
-  claim if is_kept {
+  claim if is_kept or dump.is_retired {
     @candidates == old @candidates
   } else {
     @candidates.last() is some(added)
@@ -178,7 +184,7 @@ fn Pool.add(edit self, position: Size, dump: Dump, is_kept: Bool) {
     @number(:day(time.date(dump.time))),
   ]
   candidate = Candidate { position, bytes: dump.bytes, traits }
-  if is_kept { @keep(candidate) } else { @candidates.push(candidate) }
+  if is_kept { @keep(candidate) } else if not dump.is_retired { @candidates.push(candidate) }
 }
 
 fn Pool.number(edit self, take key: Trait) -> Size {

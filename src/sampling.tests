@@ -63,6 +63,13 @@ test "a dump that's too large gives way to one that fits" {
   expect kept([dump("a"), dump("a", build: "2", bytes: 9), dump("a")], 5) == [0, 2]
 }
 
+test "a retired dump's room goes to the failure whose turn it is" {
+  retired = Dump { ..dump("a", build: "2"), is_retired: true }
+  dumps = [dump("a"), retired, dump("a")] + List.filled(4, dump("b"))
+  expect kept(dumps, 3) == [0, 2, 3]
+  expect kept(dumps, 5) == [0, 2, 3, 4, 5]
+}
+
 type Few = Int where 0 <= it <= 2
 type Small = Int where 0 <= it <= 9
 data Drawn { failure: Few, build: Few, machine: Few, day: Few, bytes: Small, citations: Small }
@@ -137,7 +144,9 @@ fn model_picks(dumps: [Dump], budget: Int, crash_counts: Map<Text, Int>) -> List
   required_count = staying.size
   loop {
     room = budget - staying.sum(at => dumps[at].bytes)
-    waiting = positions.filter(at => not staying.has(at) and dumps[at].bytes <= room)
+    waiting = positions.filter(
+      at => not staying.has(at) and not dumps[at].is_retired and dumps[at].bytes <= room
+    )
     kept_so_far = staying.map(at => dumps[at])
     best = waiting.min_by(at => model_rank(dumps[at], kept_so_far, crash_counts)) else break
     staying.push(best)
@@ -179,4 +188,7 @@ test "samples are picked as by a plain model" (seed: u64) {
   crash_counts = Map.of(["0", "1", "2"], failure => ("{failure}", 40 + Int(rng.below(3))))
   budget = rng.below(200)
   expect picks(dumps, budget, crash_counts) == model_picks(dumps, budget, crash_counts)
+
+  retiring = dumps.map(dump => Dump { ..dump, is_retired: dump.build is "0" | "1" })
+  expect picks(retiring, budget, crash_counts) == model_picks(retiring, budget, crash_counts)
 }
