@@ -60,7 +60,7 @@ pub fn follow(take stock: Survey, rows: [Citation], preview: Preview) -> Plan {
 
   survey = narrow(stock, preview)
   cited = find_cited(survey, rows)
-  required = retention.keep_required(as_dumps(survey, cited))
+  required = retention.keep_required(as_dumps(survey, cited, retired: []))
   var fates = List<Fate>(), kept_bytes = survey.bytes_left_in_place()
   for at, found in survey.found {
     invariant fates.size == at and every done in 0..at {

@@ -7,7 +7,7 @@ import settings
 import system
 import ./incidents { Citation }
 import ./ledgers
-import ./plans { Plan }
+import ./plans { BuildName, Plan }
 import ./previews { Preview, Stale }
 import ./report
 import ./signatures { Percent }
@@ -26,6 +26,7 @@ data PlanOptions {
   budget: Text,                              // disk space for the kept dumps, such as 500GB or 2TiB
   similarity: Percent = default_similarity,  // how alike two stacks of one failure must be
   wrappers: List<Text>,                      // another wrapper call to ignore, which may end with *
+  retired: List<BuildName>,                  // a build to keep no samples from
   save: cli.File?,                           // save the plan in this new file, for apply --plan
 }
 
@@ -33,11 +34,13 @@ data ApplyOptions {
   budget: Text?,  // disk space for the kept dumps, such as 500GB or 2TiB (required without --plan)
   similarity: Percent?,  // how alike two stacks of one failure must be (81 by default)
   wrappers: List<Text>,  // another wrapper call to ignore, which may end with *
+  retired: List<BuildName>,  // a build to keep no samples from
   plan: cli.File?,  // carry out only this plan, which plan --save made
 }
   where budget is not none or plan is not none, "--budget is needed",
     plan is none or budget is none and similarity is none and wrappers.is_empty(),
-    "--plan can't be given with --budget, --wrapper or --similarity"
+    "--plan can't be given with --budget, --wrapper or --similarity",
+    plan is none or retired.is_empty(), "--plan can't be given with --retire-build"
 
 // Forgetting the incidents would remove their dumps, so the command line has to mention them.
 data Options {
@@ -53,6 +56,7 @@ PlanOptions is cli.Cli {
   budget as "--budget SIZE",
   similarity as "--similarity PERCENT",
   wrappers as "--wrapper NAME",
+  retired as "--retire-build NAME",
   save as "--save FILE"
 }
 
@@ -60,11 +64,12 @@ ApplyOptions is cli.Cli {
   budget as "--budget SIZE",
   similarity as "--similarity PERCENT",
   wrappers as "--wrapper NAME",
+  retired as "--retire-build NAME",
   plan as "--plan FILE"
 }
 
 // Where a run's plan comes from.
-type Source = afresh(budget: Size, rules: Rules) | saved(Preview)
+type Source = afresh(budget: Size, rules: Rules, retired: List<BuildName>) | saved(Preview)
 
 claim never uses files except [
   files.read,
@@ -74,15 +79,15 @@ claim never uses files except [
   thinning.carry_out,
 ]
 
-// Only `apply` carries out a plan, and it's made from the incidents that were given, and from the
-// budget or the saved plan that was.
+// Only `apply` carries out a plan, and it's made from what was given: the incidents, and either a
+// saved plan or a budget and the builds to retire.
 claim before thinning.carry_out(_, plan) {
   any cli.read<Command>(_, _, _, _, _) returned command {
     command is :apply(_, given, options)
       and if given.plan is some(file) {
         was_followed(plan, file, options)
       } else {
-        given.budget is some(budget) and was_planned(plan, budget, options)
+        given.budget is some(budget) and was_planned(plan, budget, given.retired, options)
       }
   }
 }
@@ -95,7 +100,7 @@ claim before thinning.carry_out(_, plan) {
 }
 
 spec fn was_all_matched(plan: Plan, options: Options) -> Bool {
-  (any plans.make(_, rows, _) returned _ { are_all_matched(plan, rows, options) })
+  (any plans.make(_, rows, _, _) returned _ { are_all_matched(plan, rows, options) })
     or any plans.follow(_, rows, _) returned _ { are_all_matched(plan, rows, options) }
 }
 
@@ -103,10 +108,18 @@ spec fn are_all_matched(plan: Plan, rows: [Citation], options: Options) -> Bool 
   were_read(rows, options) and plans.are_all_matched(plan.survey, rows)
 }
 
-spec fn was_planned(plan: Plan, given_budget: Str, options: Options) -> Bool {
+spec fn was_planned(
+  plan: Plan,
+  given_budget: Str,
+  given_builds: [BuildName],
+  options: Options,
+) -> Bool {
   (any survey.take_stock(_, _) returned stock { identical(stock, plan.survey) })
-    and any plans.make(_, rows, budget) returned made {
-      identical(made, plan) and budget == parse_budget(given_budget) and were_read(rows, options)
+    and any plans.make(_, rows, budget, retired) returned made {
+      identical(made, plan)
+        and budget == parse_budget(given_budget)
+        and retired == given_builds
+        and were_read(rows, options)
     }
 }
 
@@ -172,13 +185,17 @@ fn read_source(dir: Path, given: ApplyOptions) -> Source {
 
   budget = given.budget else panic("the options have a budget if they have no plan")
   min_similarity = given.similarity else default_similarity
-  :afresh(read_budget(budget), Rules { min_similarity, extra_wrappers: given.wrappers })
+  :afresh(
+    read_budget(budget),
+    Rules { min_similarity, extra_wrappers: given.wrappers },
+    given.retired,
+  )
 }
 
 fn make_plan(folder: io.Folder, source: Source, options: Options) -> Plan {
   match source {
-    :afresh(budget, rules) =>
-      plans.make(survey.take_stock(folder, rules), read_citations(options), budget)
+    :afresh(budget, rules, retired) =>
+      plans.make(survey.take_stock(folder, rules), read_citations(options), budget, retired)
     :saved(saved) => {
       stock = survey.take_stock(folder, saved.rules)
       if not saved.is_up_to_date(stock.ledger) { fail Stale.ledger_changed }
@@ -218,7 +235,11 @@ fn preview(dir: Path, given: PlanOptions, options: Options) -> u8 {
     }
   }
 
-  plan = locked(folder, shared: true, () => make_plan(folder, :afresh(budget, rules), options))
+  plan = locked(
+    folder,
+    shared: true,
+    () => make_plan(folder, :afresh(budget, rules, given.retired), options),
+  )
   if save is some(file) and not is_blocked(plan, options) {
     saved = previews.of(plan, rules, io.real_path(dir), codec.hex(Random.bytes(16)))
     io.save_new(file, previews.encode(saved))
@@ -260,7 +281,7 @@ fn apply(dir: Path, given: ApplyOptions, options: Options) -> u8 {
   }
 
   description = match source {
-    :afresh(_, _) => report.describe(plan)
+    :afresh(_, _, _) => report.describe(plan)
     :saved(saved) => report.describe_briefly(plan, saved)
   }
 

@@ -25,8 +25,11 @@ pub data Plan {
 // `incidents_by_id` has the open incidents that cite each crash.
 pub data Cited { incidents_by_id: Map<Text, List<Text>> = Map(), warnings: List<Text> = [] }
 
+// A crash without a build has an empty one, so no name matches it.
+pub type BuildName = Text where not it.is_empty(), "can't be empty"
+
 // `rows` has all the rows of the incidents file.
-pub fn make(take survey: Survey, rows: [Citation], budget: Size) -> Plan {
+pub fn make(take survey: Survey, rows: [Citation], budget: Size, retired: [BuildName]) -> Plan {
   claim identical(result.survey, old survey) and result.fates.size == result.survey.found.size
 
   // Every failure keeps a dump that's as early as any of its others.
@@ -65,9 +68,15 @@ pub fn make(take survey: Survey, rows: [Citation], budget: Size) -> Plan {
       + result.survey.ungrouped.sum(dump => dump.bytes)
   claim result.is_over_budget() == (result.kept_bytes > budget)
 
-  // Over the budget, only cited and earliest dumps stay, and the earliest that aren't empty.
+  // No sample is spent on a retired build.
   claim every at, found in result.survey.found {
-    if result.is_over_budget() and result.fates[at] != :remove {
+    if is_from(retired, found.crash) { result.fates[at] != :sample }
+  }
+
+  // Over the budget, or from a retired build, only cited and earliest dumps stay, and the earliest
+  // that aren't empty.
+  claim every at, found in result.survey.found {
+    if (result.is_over_budget() or is_from(retired, found.crash)) and result.fates[at] != :remove {
       result.cited.incidents_by_id.has(found.crash.id) or every other in result.survey.found {
         other.crash.failure != found.crash.failure
           or found.crash.time <= other.crash.time
@@ -76,21 +85,21 @@ pub fn make(take survey: Survey, rows: [Citation], budget: Size) -> Plan {
     }
   }
 
-  // Nothing is removed that there was room for.
+  // Nothing is removed that there was room for, unless its build is retired.
   claim every at, found in result.survey.found {
-    if result.fates[at] == :remove {
+    if result.fates[at] == :remove and not is_from(retired, found.crash) {
       result.kept_bytes + found.crash.dump_bytes + found.crash.stack_bytes > budget
     }
   }
 
   // The failures take fair turns, so a noisy one can't crowd out a rare one.
-  spec planned = as_dumps(result.survey, result.cited)
+  spec planned = as_dumps(result.survey, result.cited, retired)
   spec available = budget - result.survey.ungrouped.sum(dump => dump.bytes)
   claim fairness.is_fair(planned, result.fates, available, crash_counts(result.survey))
   claim fairness.crowds_nothing_out(planned, result.fates, available, crash_counts(result.survey))
 
   cited = find_cited(survey, rows)
-  dumps = as_dumps(survey, cited)
+  dumps = as_dumps(survey, cited, retired)
   ungrouped_bytes = survey.ungrouped.sum(dump => dump.bytes)
   room = budget - ungrouped_bytes
   counts = crash_counts(survey)
@@ -107,6 +116,10 @@ pub fn make(take survey: Survey, rows: [Citation], budget: Size) -> Plan {
     kept_bytes: decision.kept_bytes + ungrouped_bytes,
     receipt: survey.ledger.receipt,
   }
+}
+
+spec fn is_from(builds: [BuildName], crash: Crash) -> Bool {
+  crash.build != "" and any name in builds { name == crash.build }
 }
 
 spec fn bytes_kept(found: [Found], fates: [Fate]) -> Int {
@@ -185,20 +198,21 @@ pub fn Plan.tally(self) -> Tally {
   }
 }
 
-fn as_dumps(survey: Survey, cited: Cited) -> List<Dump> {
+fn as_dumps(survey: Survey, cited: Cited, retired: [BuildName]) -> List<Dump> {
   claim result.size == survey.found.size
   claim every at, found in survey.found {
     result[at].failure == found.crash.failure
       and result[at].build == found.crash.build
       and result[at].machine == found.crash.machine
       and result[at].is_empty == (found.crash.dump_bytes == 0)
+      and result[at].is_retired == is_from(retired, found.crash)
       and result[at].bytes == found.crash.dump_bytes + found.crash.stack_bytes
   }
 
-  survey.found.map(found => as_dump(found.crash, cited))
+  survey.found.map(found => as_dump(found.crash, cited, retired))
 }
 
-fn as_dump(crash: Crash, cited: Cited) -> Dump {
+fn as_dump(crash: Crash, cited: Cited, retired: [BuildName]) -> Dump {
   Dump {
     failure: crash.failure,
     time: crash.time,
@@ -207,6 +221,7 @@ fn as_dump(crash: Crash, cited: Cited) -> Dump {
     machine: crash.machine,
     is_cited: cited.incidents_by_id.has(crash.id),
     is_empty: crash.dump_bytes == 0,
+    is_retired: retired.any(name => name == crash.build),
   }
 }
 

@@ -26,7 +26,7 @@ fn plan_citing(cell: Str) -> Plan {
   var stock = look()
   at = stock.found.find_where(found => found.at == "old core") else panic("it was just added")
   stock.gone.push(Record { status: :removed, crash: stock.found.remove(at).crash })
-  make(stock, [Citation { incident: "INC-1", status: "open", dump: cell }], 0)
+  make(stock, [Citation { incident: "INC-1", status: "open", dump: cell }], 0, retired: [])
 }
 
 // `cites` lists the dumps that an entry keeps, and `warned` the names that the plan warns of.
@@ -102,7 +102,7 @@ fn citing(cell: Str) -> List<Citation> {
 }
 
 fn preview_of(budget: Size, cell: Str = "") -> Preview {
-  previews.of(make(look(), citing(cell), budget), rules, "/d", "7")
+  previews.of(make(look(), citing(cell), budget, retired: []), rules, "/d", "7")
 }
 
 fn fates_in(plan: Plan) -> Text {
