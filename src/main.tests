@@ -788,7 +788,7 @@ test "a damaged ledger stops everything" with scenarios {
 }
 
 // A crash whose site is "??" can't be grouped.
-data Delivered { path: Text, site: Text, day: Int }
+data Delivered { path: Text, site: Text, day: Int, build: Text }
 
 fn Delivered.name(self) -> Str { crashes.file_name(@path) }
 
@@ -797,9 +797,10 @@ fn deliver(number: Int, edit rng: random.Rng) -> Delivered {
     path: "{["", "db/", "web 1/"][rng.below(3)]}core{[".", " no"][rng.below(2)]}{number}",
     site: ["parse", "parse", "parse", "flush", "flush", "connect", "??"][rng.below(7)],
     day: 1 + rng.below(5),
+    build: ["4.2", "4.2", "4.20", "rc1", ""][rng.below(5)],
   }
 
-  add_crash(crash.path, "abort {crash.site} serve main", crash.day)
+  add_crash(crash.path, "abort {crash.site} serve main", crash.day, build: crash.build)
   crash
 }
 
@@ -809,7 +810,7 @@ fn on_disk(delivered: [Delivered]) -> List<Delivered> {
 }
 
 // Applies a budget with room for this many dumps, and checks the rules against the files.
-fn apply_and_audit(delivered: [Delivered], cited: [Delivered], room: Int) {
+fn apply_and_audit(delivered: [Delivered], cited: [Delivered], room: Int, retired: [Text] = []) {
   before = on_disk(delivered)
   required = before.filter(crash => {
     crash.site == "??" or cited.has(crash) or before.all(other => {
@@ -817,11 +818,14 @@ fn apply_and_audit(delivered: [Delivered], cited: [Delivered], room: Int) {
     })
   })
 
-  result = run_command("apply d --budget {room}kB --incidents incidents.csv")
+  allowed = before.filter(crash => required.has(crash) or not retired.has(crash.build))
+  retiring = retired.map(name => " --retire-build {name}").join("")
+  result = run_command("apply d --budget {room}kB --incidents incidents.csv{retiring}")
   kept = on_disk(delivered)
   expect result.exit_code == if required.size > room { 3 } else { 0 }
   expect required.all(crash => kept.has(crash))
-  expect kept.size == room.clamp(required.size, before.size)
+  expect kept.all(crash => allowed.has(crash))
+  expect kept.size == room.clamp(required.size, allowed.size)
   for crash in kept {
     expect if crash.site == "??" {
       paths().has(crash.path)
@@ -832,7 +836,7 @@ fn apply_and_audit(delivered: [Delivered], cited: [Delivered], room: Int) {
 
   for sample in kept.filter(crash => not required.has(crash)) {
     share = kept.count(crash => crash.site == sample.site)
-    expect before.all(
+    expect allowed.all(
       lost => kept.has(lost) or share <= kept.count(crash => crash.site == lost.site) + 1
     )
   }
@@ -1501,6 +1505,32 @@ test "an empty build name is a bad command line" with scenarios {
     command = "{each("plan", "apply")} d --budget 1G --no-incidents"
     for option in ["--retire-build ''", "--retire-build=", "--retire-build 1.0 --retire-build ''"] {
       expect_refusal("{command} {option}", 2, "can't be empty")
+    }
+  })
+}
+
+test "a filed crash is retired by the build that was recorded" with scenarios {
+  with_tool(() => {
+    add_outage()
+    expect thin("apply d --budget 1G").exit_code == 0
+    write_file("d/{path_of("core.3.stack")}", "build: 9\nparse\n")
+    expect removals_in(thin("plan d --budget 1G --retire-build 9")) == ""
+    expect removals_in(thin("plan d --budget 1G --retire-build 1.1")) == "core.3"
+  })
+}
+
+const build_names: List<Text> = ["4.2", "4.20", "rc1", "RC1"]
+
+test "the rules hold as each run retires different builds" (seed: u64) with scenarios {
+  set_time_limit(120s)
+  with_tool(() => {
+    var rng = random.new(seed), delivered = List<Delivered>()
+    for _ in 0..2 {
+      for _ in 0..7 { delivered.push(deliver(delivered.size, edit rng)) }
+      cited = delivered.filter(_ => rng.below(6) == 0)
+      cite("INC-1,open,{cited.map(crash => crash.path).join("; ")}\n")
+      retired = build_names.filter(_ => rng.below(2) == 0)
+      apply_and_audit(delivered, cited, rng.below(delivered.size + 1), retired)
     }
   })
 }

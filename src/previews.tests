@@ -14,6 +14,15 @@ test "a plan with any names reads back" (name: Text) {
   expect decode(encode(example(name))) == example(name)
 }
 
+test "a plan that was saved before --retire-build existed still reads" {
+  body = `{"id":"7","folder":"/crash/parse","ledger_digest":"9f","budget":300,`
+    + `"rules":{"min_similarity":81,"extra_wrappers":["parse"]},`
+    + `"failures":[{"folder":"001-parse","calls":["parse"]}],`
+    + `"verdicts":{"a1":{"failure":"001-parse","is_removed":false}}}`
+    + "\n"
+  expect decode("{heading(body)}\n{body}") == example()
+}
+
 test "a plan that's cut short anywhere is refused" {
   whole = encode(example())
   for size in 0..whole.size { expect decode(whole.bytes[..size]) fails NotAPlan {} }

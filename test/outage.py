@@ -111,3 +111,13 @@ crashes += late
 assert thinner("apply", f"--budget={BUDGET}B").returncode == 0
 audit()
 assert thinner("apply", "--plan", "outage.plan").returncode == 5
+
+# In a third outage a build is retired. Its room goes to the others, and its filed samples go too.
+crashes += [write_crash(number) for number in range(len(crashes), len(crashes) + CRASHES)]
+applied = thinner("apply", f"--budget={BUDGET}B", "--retire-build", "4.2")
+assert applied.returncode == 0, applied.stderr
+for kept in audit().values():
+    earliest = min(kept, key=lambda crash: (crash["time"], crash["path"]))
+    assert all(crash["build"] != "4.2" or crash == earliest or crash in cited for crash in kept)
+used = sum(os.path.getsize(path) for path in files() if not path.endswith("ledger.jsonl"))
+assert BUDGET - 2 * 10**9 < used <= BUDGET
