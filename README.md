@@ -28,8 +28,9 @@ grep '"type":"removed"' dumps/failures/ledger.jsonl            # the summaries
 | `--allow-unmatched` | Warn and go ahead if a cited name matches nothing, as when one incidents file covers several folders |
 | `--wrapper NAME` | Another call to ignore, such as your own `die` or `'log::*'`. It can be repeated |
 | `--similarity PERCENT` | How alike two stacks of one failure must be. The default is 81 |
+| `--retire-build NAME` | Keep no samples from this build. It can be repeated |
 | `--save FILE` | For `plan`: save the plan in a new file, outside the folder |
-| `--plan FILE` | For `apply`: carry out only that plan. It takes the place of `--budget`, `--wrapper` and `--similarity` |
+| `--plan FILE` | For `apply`: carry out only that plan. It takes the place of `--budget`, `--wrapper`, `--similarity` and `--retire-build` |
 
 It exits with 0 on success, 1 if something couldn't be read or changed, 2 for a bad command line, 3 if the dumps that must stay exceed the budget, 4 if a cited name is unmatched, even over the budget, and 5 if a saved plan is out of date or for another folder.
 
@@ -62,6 +63,21 @@ Nothing more is removed to fit the budget, so the run may exit with 3. You can r
 A plan knows its folder by the full path, with links resolved. So a renamed folder needs a new plan, as a copy does, but one that's restored to the same path doesn't. A filed dump that's been rewritten is still the same crash, so a plan that shows it as `remove` still removes it.
 
 `plan` saves nothing if it exits with 4. If the file exists, is inside the folder or can't be written, it prints no plan and exits with 1. `apply` exits with 1 if the file is missing, cut short or isn't a plan.
+
+## Retiring a build
+The plan favors variety, so a build that you've rolled back can take much of the budget. To clear it out:
+
+```sh
+thinner plan dumps --budget 4.5GB --incidents incidents.csv --retire-build 4.2
+```
+
+Its dumps are shown as `remove`, even if there's room for them or an earlier run filed them, and `apply` with the same option removes them with the usual summaries. Their room goes to other dumps, by the usual turns.
+
+**The dumps that must stay still do,** even from a retired build: a failure's earliest, its earliest that isn't empty, those that open incidents cite, and those that can't be grouped.
+
+NAME has to equal the value of the crash's `build:` header, so `4.2` isn't `4.20`, and `RC1` isn't `rc1`. A crash without a build never matches. A NAME that no dump has changes nothing, and an empty one is a bad command line.
+
+The option holds for that plan alone, so give it again if more of the build's dumps arrive. It works with `--save`. The saved plan then has the removals, and giving the option to `apply --plan` is a bad command line.
 
 ## What it reads
 **A dump** is any file in the folder or below it that has a stack file beside it, such as `core.1` with `core.1.stack`. Write the stack file once the dump is complete. Other files are listed and left alone.
@@ -99,7 +115,7 @@ The numbers are those of the rules in [NOTES.md](NOTES.md). The proofs cover any
 
 **Unmatched names (10).** It's proved that without `--allow-unmatched`, `apply` only changes a file if each word that an open incident cites ends in a crash's file name, id or own folder, or in the name of a file that's left alone, or is a piece of such a path. Telling a file name and a whole path is only tested, and so are the messages, the exit code, and that a matched name stops nothing.
 
-**The budget (3).** It's proved that a plan is marked as over the budget exactly when what it keeps is, that a fresh one then keeps no samples, and that a fresh one never removes a dump that there was room for. Reading the sizes, the message and the exit code are only tested.
+**The budget (3).** It's proved that a plan is marked as over the budget exactly when what it keeps is, that a fresh one then keeps no samples, and that a fresh one never removes a dump that there was room for, unless its build is retired. Reading the sizes, the message and the exit code are only tested.
 
 **The count (4).** These are proved:
 - Each record in the old ledger is counted exactly once, as a dump or a summary.
@@ -110,7 +126,7 @@ The numbers are those of the rules in [NOTES.md](NOTES.md). The proofs cover any
 
 The line's wording, the ledger's format, and recognizing a dump again after it was moved or a run was cut off are only tested.
 
-**Fair turns (5).** It's proved that each sample goes to a failure with the fewest kept dumps, among those that have one that fits, and then to one with the fewest crashes. It's also proved that if a removed dump could take a sample's place, the sample's failure has at most one more dump that's large enough for that than the other failure keeps in all, and no more if it's the noisier. Which dump a failure picks for variety is only tested, against a plain model.
+**Fair turns (5).** It's proved that each sample goes to a failure with the fewest kept dumps, among those that have one that fits, and then to one with the fewest crashes. It's also proved that if a removed dump could take a sample's place, the sample's failure has at most one more dump that's large enough for that than the other failure keeps in all, and no more if it's the noisier. In both, a retired build's dump never counts as one that fits or could take a place. Which dump a failure picks for variety is only tested, against a plain model.
 
 **Grouping (7, 8).** It's proved that a recorded crash keeps its failure, that no two failures share a folder, and that a new crash only joins a failure with its own crash site. That leaves out runaway recursion, where the innermost calls repeat at least three times, through 100 calls or to the end of the stack. The site is the one that was read from the stack file. That it's the function that really crashed is only tested. It's also proved that a stack that hasn't been seen before joins the most similar failure, and begins a new one exactly when none at its site is similar enough. The similarity's formula and ties are only tested, against a plain model, and that `--similarity` and `--wrapper` take effect is tested by example. Which thread crashed, which calls are wrappers or belong to a signal handler, and reading source files and return types are only tested, on generated stacks in several tools' formats.
 
@@ -126,6 +142,8 @@ The line's wording, the ledger's format, and recognizing a dump again after it w
 
 The file's format and checksum, the reports' wording, telling that a dump has changed, refusing another folder or a ledger that another run changed, and running a plan again are only tested.
 
-Generated histories check the rules over several runs. Simulations cover kills, power losses, disk errors and two runs at once. test/outage.py audits the built program on 3,000 dumps, and then on a saved plan for 3,000 more.
+**Retired builds (12 to 14).** It's proved that a fresh plan spends no sample on a retired build, and only keeps a grouped dump of one if it takes that for cited, or it's as early as any of its failure's dumps, or of those that aren't empty. It's also proved that the plan leaves each crash in the failure that it was grouped in, which is done without the retired names, and that `apply` plans with the names that it was given. That `plan` does too is only tested, as are reading the `build:` header, the bad command lines, that a later plan forgets the names, that a name that no dump has changes nothing, and that older saved plans still read.
+
+Generated histories check the rules over several runs. Simulations cover kills, power losses, disk errors and two runs at once. test/outage.py audits the built program on 3,000 dumps, on a saved plan for 3,000 more, and on retiring a build among another 3,000.
 
 Two things are checked on every run: that the ledger repeats no crash or failure, and that a dump hasn't changed since it was planned, just before it's moved or removed.
