@@ -60,6 +60,8 @@ pub fn picks(dumps: [Dump], budget: Int, crash_counts: Map<Text, Int>) -> List<S
 
     // The room only shrinks, so a failure with nothing that fits needs no more turns.
     candidate = pool.pick(room) else continue
+
+    // The pick fits and isn't retired, and no failure that's ahead has such a dump.
     prove fairness.is_fair_turn(dumps, fates, budget, crash_counts, candidate.position)
     proof fairness.one_more_sample(dumps, fates, candidate.position)
     spec fates = fates.with_item_at(candidate.position, :sample)
