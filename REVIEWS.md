@@ -52,8 +52,11 @@ I ran the built program on these, and found nothing wrong apart from what's belo
 ### For the owner to decide
 The notes allow or leave open each of these, but each can hurt. I saw them all.
 - **Lambdas that are only named `operator()`.** That's how gdb and AddressSanitizer print a lambda in an ordinary function, built by g++ 12. Two handlers in one table, one with a null write and one with an `abort`, became one failure, and one lost its only dump. Only their line numbers differ. NOTES.md says "if the stack names it so", but README.md's limits leave this out.
+- **Overloads, and a library without symbols.** `Store::put(int)` and `Store::put(Page const&)` share a failure if their callers are alike. So do two crashes at different addresses in `?? () from /opt/libapp.so`. README.md's limits leave these out too.
 - **A citation of a symbolic link.** An incident cites `inc7.core`, a link to `core.3` in the folder. `apply` deletes `core.3`, warns afterward and exits with 0, since a file that's left alone stops nothing.
 - **Paths with an unknown separator.** With the cell `/x/core.2|/x/core.3`, `apply` deletes `core.2` with no warning, since all that's before `core.3` is taken for folders. A no-break space between them is read in the same way.
 - **A second delivery of kept dumps.** After `cp -p` delivers them again, the copies are left alone and not counted, so the disk can hold twice the budget at exit 0. A retired dump's copy outlives `--retire-build`, and the next plan keeps it as a sample.
 - **A ledger that's cut short at a line's end, or emptied.** It isn't taken for damaged. Its lost summaries drop out of "crashes seen" with no warning.
 - **A retired build's earliest and cited dumps stay.** That's the open question in NOTES.md.
+
+I also tried README.md's limits on own helpers, missed libc calls, signal handlers, one-word remarks and dumps that are cut short. Each loses a dump just as it says. Earlier tickets accepted those.
