@@ -107,28 +107,38 @@ A full disk has two more:
 - **The room that `apply` needs.** It saves the whole ledger before it removes anything, so it fails until there's room for a new copy of that, about 300 bytes a crash.
 
 ## What's proved, and what's tested
-The numbers are those of the rules in [NOTES.md](NOTES.md). The proofs cover any input on which the code doesn't panic or run out of memory. They start from the folder's listing, the decoded ledger, a decoded saved plan, the incidents' rows and each stack's frames. Reading those is only tested, except that it's proved that no text makes reading a stack's frames panic.
+The numbers are those of the rules in [NOTES.md](NOTES.md). The proofs cover any input on which the code doesn't panic or run out of memory. They share these gaps, and [REVIEWS.md](REVIEWS.md) has the bugs that have been found:
+- **Reading.** It's only tested that the folder, the ledger, a saved plan and the incidents file are read correctly, and each crash's calls, time, build, machine and size. It's proved that no text makes reading a stack file panic.
+- **The preview.** It's proved that `apply` plans with the budget, the incidents and the retired builds that it was given. That `plan` does too is only tested, and so is that the report shows `keep` and `remove` as they were planned.
+- **One folder.** The proofs only know the ledger of the folder that you name. If you thin both a folder and one inside it, a cited dump can be removed and crashes miscounted.
 
-**Earliest dumps (1).** It's proved that a plan keeps a dump of each failure that's as early as any other that the failure has on the disk, and that the same holds among its dumps that aren't empty. For a saved plan that's proved of the planned dumps, and no others are removed.
+**Earliest dumps (1).** It's proved that a plan keeps each failure's earliest dump on the disk, and its earliest that isn't empty. A saved plan keeps the earliest of its planned dumps in the same way, and leaves the unplanned ones in place.
 
-**Cited dumps (2).** It's proved that a plan, fresh or saved, keeps each dump that an open incident's row cites, alone or in a list, and that `apply` plans with the rows of the file that it was given. That covers a crash's id, its first path, its filed path and its own folder, each with names left off the front or folders added there. A cell that's itself the end of a known path isn't read as a list. Which characters separate a list is only tested, and so are looser matches, the warnings, and that uncited dumps aren't taken for cited.
+**Cited dumps (2).** It's proved that a plan, fresh or saved, keeps each dump that an open incident cites, alone or in a list. That covers citing it by its id, its first path, its filed path or its own folder, even with folders left off the front or added there. A cell that's itself the end of a known path isn't read as a list. Which characters separate a list is only tested, and so are looser matches, the warnings, and that uncited dumps aren't taken for cited.
 
-**Unmatched names (10).** It's proved that without `--allow-unmatched`, `apply` only changes a file if each word that an open incident cites ends in a crash's file name, id or own folder, or in the name of a file that's left alone, or is a piece of such a path. Telling a file name and a whole path is only tested, and so are the messages, the exit code, and that a matched name stops nothing.
+**Unmatched names (10).** It's proved that without `--allow-unmatched`, `apply` only changes a file if each name that an open incident cites matches a crash, or a file that's left alone. Only the part after the name's last `/` has to match, so a slip in a folder's name stops nothing. How two names are compared is only tested, and so are the messages, the exit code, and that a matched name stops nothing.
 
-**The budget (3).** It's proved that a plan is marked as over the budget exactly when what it keeps is, that a fresh one then keeps no samples, and that a fresh one never removes a dump that there was room for, unless its build is retired. Reading the sizes, the message and the exit code are only tested.
+**The budget (3).** It's proved that a plan is marked as over the budget exactly when its kept dumps and their stacks exceed it. Files that are left alone don't count, even second copies of dumps. It's also proved that a fresh plan keeps no samples if it's over the budget, and never removes a dump that there was room for, unless its build is retired. The message and the exit code are only tested.
 
 **The count (4).** These are proved:
 - Each record in the old ledger is counted exactly once, as a dump or a summary.
-- No path is counted twice, and each listed dump with a stack file is counted. The exceptions are one that's reported as a copy of a counted crash, and a second name for the same dump or stack, which a cut-off move can leave.
+- No path is counted twice, and each listed dump with a stack file is counted. The exceptions are one that's reported as a copy of a counted crash, and one whose dump or stack file is a hard link to another file in the folder, as a cut-off move can leave.
 - The ledger that `apply` saves has one record for each grouped crash, which is a summary exactly when its dump isn't kept. A dump that a saved plan leaves in place only has one if it had one before.
 - The report's "crashes seen" line is made from that ledger's numbers plus the dumps left in place that it doesn't have, and they add up.
 - `apply` only sets about removing a dump if the plan says so and its summary has been saved.
 
 The line's wording, the ledger's format, and recognizing a dump again after it was moved or a run was cut off are only tested.
 
-**Fair turns (5).** It's proved that each sample goes to a failure with the fewest kept dumps, among those that have one that fits, and then to one with the fewest crashes. It's also proved that if a removed dump could take a sample's place, the sample's failure has at most one more dump that's large enough for that than the other failure keeps in all, and no more if it's the noisier. In both, a retired build's dump never counts as one that fits or could take a place. Which dump a failure picks for variety is only tested, against a plain model.
+**Fair turns (5).** It's proved that each sample goes to the failure with the fewest kept dumps, or in a tie, to the one with the fewest crashes. A failure is only passed over if each dump that it has left is too large for the remaining room, or is from a retired build. Which dump a failure picks for variety is only tested, against a plain model.
 
-**Grouping (7, 8).** It's proved that a recorded crash keeps its failure, that no two failures share a folder, and that a new crash only joins a failure with its own crash site. That leaves out runaway recursion, where the innermost calls repeat at least three times, through 100 calls or to the end of the stack. The site is the one that was read from the stack file. That it's the function that really crashed is only tested. It's also proved that a stack that hasn't been seen before joins the most similar failure, and begins a new one exactly when none at its site is similar enough. The similarity's formula and ties are only tested, against a plain model, and that `--similarity` and `--wrapper` take effect is tested by example. Which thread crashed, which calls are wrappers or belong to a signal handler, and reading source files and return types are only tested, on generated stacks in several tools' formats.
+**Grouping (7, 8).** These are proved:
+- A recorded crash keeps its failure, and no two failures share a folder.
+- A new crash only joins a failure whose crash site has the same name as its own. That leaves out runaway recursion, where the innermost calls repeat at least three times, through 100 calls or to the end of the stack.
+- A stack that hasn't been seen before joins the most similar failure, and begins a new one exactly when none at its site is similar enough.
+
+That's less than rule 7, since two functions can be printed with one name, as static functions in two files are, or two lambdas named `operator()`. Those can share a failure, and one can lose its only dump.
+
+Finding the function that really crashed is only tested, on generated stacks in several tools' formats. That includes which thread crashed, which calls are wrappers or belong to a signal handler, and reading source files and return types (rule 8). The similarity's formula and ties are tested against a plain model, and `--similarity` and `--wrapper` by example.
 
 **Ungrouped dumps (9).** It's proved that a stack's frames are refused exactly when they name no function but wrappers, or the crash site has neither a name nor a library. A dump that the ledger doesn't have is only grouped if its stack was accepted, and `apply` never moves or deletes an ungrouped one.
 
@@ -137,13 +147,18 @@ The line's wording, the ledger's format, and recognizing a dump again after it w
 **Saved plans (11).** These are proved:
 - The plan that's saved is the one that's given to the report, and it has each grouped dump's failure and whether it's removed.
 - `apply --plan` follows the file that it was given.
-- It only removes a dump whose crash the file marks for removal. It only spares one that it takes for cited, or that's as early as any of its failure's planned dumps, or of those that aren't empty.
+- It only removes a dump whose crash the file marks for removal. It only spares one that it takes for cited, or that's its failure's earliest planned dump, or the earliest that isn't empty, or ties with one of those.
 - It plans each planned dump under the failure in the file, and never moves or deletes another dump.
 
 The file's format and checksum, the reports' wording, telling that a dump has changed, refusing another folder or a ledger that another run changed, and running a plan again are only tested.
 
-**Retired builds (12 to 14).** It's proved that a fresh plan spends no sample on a retired build, and only keeps a grouped dump of one if it takes that for cited, or it's as early as any of its failure's dumps, or of those that aren't empty. It's also proved that the plan leaves each crash in the failure that it was grouped in, which is done without the retired names, and that `apply` plans with the names that it was given. That `plan` does too is only tested, as are reading the `build:` header, the bad command lines, that a later plan forgets the names, that a name that no dump has changes nothing, and that older saved plans still read.
+**Retired builds (12 to 14).** These are proved of a fresh plan:
+- It spends no sample on a retired build.
+- It only keeps a grouped dump of that build if it takes the dump for cited, or the dump is its failure's earliest, or the earliest that isn't empty, or ties with one of those.
+- Once the crashes are grouped, choosing which to keep changes no crash's failure.
+
+It's only tested that the retired names don't affect the grouping itself, that a later plan forgets them, and that a name that no dump has changes nothing. So are the bad command lines, and reading older saved plans.
 
 Generated histories check the rules over several runs. Simulations cover kills, power losses, disk errors and two runs at once. test/outage.py audits the built program on 3,000 dumps, on a saved plan for 3,000 more, and on retiring a build among another 3,000.
 
-Two things are checked on every run: that the ledger repeats no crash or failure, and that a dump hasn't changed since it was planned, just before it's moved or removed.
+Two things are checked on every run. The ledger mustn't repeat a crash or a failure. And just before a dump is moved or removed, it has to be the file that this run listed, with the same size and modification time.
