@@ -1534,3 +1534,35 @@ test "the rules hold as each run retires different builds" (seed: u64) with scen
     }
   })
 }
+
+test "an option that takes one value can't be given twice" with scenarios {
+  with_tool(() => {
+    add_outage()
+    write_file("a.csv", "incident,status,dump\nI,open,core.2\n")
+    write_file("b.csv", "incident,status,dump\nJ,open,core.3\n")
+    save_plan("2kB")
+    either = each("plan", "apply")
+    for (command, option, first, second) in [
+      ("{either} d --budget 100B", "--incidents", "a.csv", "b.csv"),
+      ("{either} d --no-incidents", "--budget", "1G", "1B"),
+      ("{either} d --no-incidents --budget 1B", "--similarity", "81", "81"),
+      ("plan d --no-incidents --budget 1B", "--save", "q.plan", "r.plan"),
+      ("apply d --no-incidents", "--plan", "p.plan", "p.plan"),
+      ("apply d --plan p.plan", "--incidents", "a.csv", "b.csv"),
+    ] {
+      twice = "{command} {option} {first} {option}"
+      expect_refusal("{twice} {second}", 2, "{option} was given twice")
+      expect_refusal("{twice}={second}", 2, "{option} was given twice")
+    }
+
+    expect read_file("q.plan") is none and read_file("r.plan") is none
+  })
+}
+
+test "a flag can be given twice" with scenarios {
+  with_tool(() => {
+    add_outage()
+    command = "plan d --budget 3kB --allow-unmatched"
+    expect thin("{command} {each("--no-incidents", "--allow-unmatched")}") == thin(command)
+  })
+}
