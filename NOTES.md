@@ -18,6 +18,7 @@
 12. No sample is spent on a build that the plan retires.
 13. Retiring a build never changes which failure a crash belongs to.
 14. `--retire-build` holds for its own plan alone, and has no effect on a plan that's made without it.
+15. No run deletes a cited dump because it ignored an incidents file.
 
 ## Other rules
 - Any file is a dump if its calls are listed beside it, in a file with `.stack` added to its name.

@@ -32,6 +32,8 @@ grep '"type":"removed"' dumps/failures/ledger.jsonl            # the summaries
 | `--save FILE` | For `plan`: save the plan in a new file, outside the folder |
 | `--plan FILE` | For `apply`: carry out only that plan. It takes the place of `--budget`, `--wrapper`, `--similarity` and `--retire-build` |
 
+Giving `--budget`, `--incidents`, `--similarity`, `--save` or `--plan` twice is a bad command line, so put all the incidents in one file.
+
 It exits with 0 on success, 1 if something couldn't be read or changed, 2 for a bad command line, 3 if the dumps that must stay exceed the budget, 4 if a cited name is unmatched, even over the budget, and 5 if a saved plan is out of date or for another folder.
 
 ## Applying the plan that you previewed

@@ -296,7 +296,7 @@ fn locked<T: Owned, E>(folder: io.Folder, shared: Bool, work: fn() -> T fails E)
 }
 
 fn run() -> u8 {
-  match cli.read<Command>("thinner") {
+  match cli.read<Command>("thinner", reject_repeats: true) {
     :plan(dir, given, options) => preview(dir.path(), given, options)
     :apply(dir, given, options) => apply(dir.path(), given, options)
   }
