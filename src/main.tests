@@ -1566,3 +1566,20 @@ test "a flag can be given twice" with scenarios {
     expect thin("{command} {each("--no-incidents", "--allow-unmatched")}") == thin(command)
   })
 }
+
+test "a folder isn't thinned once one inside it or around it has been" with scenarios {
+  with_tool(() => {
+    for day in 1..=3 {
+      add_crash("web-1/cores/core.{day}", "parse main", day)
+      add_crash("web-2/cores/core.{day}", "parse main", day + 3)
+    }
+
+    cite("I,open,web-1/cores/core.3\n")
+    options = "--budget 2kB --incidents incidents.csv"
+    (first, second) = each(("d/web-1", "d"), ("d", "d/web-1"), ("d", "d/failures/001-parse"))
+    expect run_command("apply {first} {options}").exit_code == 0
+    for command in ["apply", "plan"] {
+      expect_refusal("{command} {second} {options}", 1, "{first}/failures/ledger.jsonl")
+    }
+  })
+}
