@@ -18,13 +18,15 @@
 12. No sample is spent on a build that the plan retires.
 13. Retiring a build never changes which failure a crash belongs to.
 14. `--retire-build` holds for its own plan alone, and has no effect on a plan that's made without it.
-15. No run deletes a cited dump because it ignored an incidents file.
+15. No run deletes a cited dump because it ignored an incidents file or another folder's ledger.
 
 ## Other rules
 - Any file is a dump if its calls are listed beside it, in a file with `.stack` added to its name.
 - The budget counts kept dumps and their stack files, and not the summaries or unrelated files. If the dumps that must stay exceed it, `apply` still removes every other dump, unless it follows a saved plan.
 - `apply` saves the ledger before it removes anything, even on a full disk.
 - `plan` previews, and `apply` does what the plan says. Without `--plan`, `apply` makes its own plan, so it differs from an earlier preview if dumps or incidents have changed since. Runs on one folder wait for each other.
+- A run holds a shared lock on each folder above its own that it may open. So an `apply` and a run on a folder inside its own wait for each other too, and runs side by side don't.
+- Anything named `failures/ledger.jsonl` counts as another folder's ledger, even if it's empty or damaged. A `failures` folder above or below that this user can't look in stops both commands too. Either refusal comes before exits 3, 4 and 5.
 - `--save` refuses a file that exists or is inside the folder before it plans, so that exits with 1 even if a name is unmatched. At exit 4 no write is tried.
 - A saved plan that has been edited isn't a plan. A copy of its file is the same plan, but each `--save` makes a different one, even if their previews are alike.
 - The ledger has changed if any failure or record has, even by hand. The order of its records doesn't count, so an `apply` that had nothing to do spoils no plan. A plan that's out of date is refused before the incidents are read.

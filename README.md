@@ -36,6 +36,8 @@ Giving `--budget`, `--incidents`, `--similarity`, `--save` or `--plan` twice is 
 
 It exits with 0 on success, 1 if something couldn't be read or changed, 2 for a bad command line, 3 if the dumps that must stay exceed the budget, 4 if a cited name is unmatched, even over the budget, and 5 if a saved plan is out of date or for another folder.
 
+**One thinned folder can't be inside another.** If a folder above or below yours, at any depth, has a `failures/ledger.jsonl`, both commands name it, print no plan, change nothing and exit with 1. "Above" goes by the full path, with links resolved. Folders side by side are fine, so move the inner one out.
+
 ## Applying the plan that you previewed
 By itself `apply` plans afresh, so dumps that arrive while you read a preview can change what it removes. To approve a plan, save it. In place of the two `thinner` commands above:
 
@@ -112,7 +114,7 @@ A full disk has two more:
 The numbers are those of the rules in [NOTES.md](NOTES.md). The proofs cover any input on which the code doesn't panic or run out of memory. They share these gaps, and [REVIEWS.md](REVIEWS.md) has the bugs that have been found:
 - **Reading.** It's only tested that the folder, the ledger, a saved plan and the incidents file are read correctly, and each crash's calls, time, build, machine and size. It's proved that no text makes reading a stack file panic.
 - **The preview.** It's proved that `apply` plans with the budget, the incidents and the retired builds that it was given. That `plan` does too is only tested, and so is that the report shows `keep` and `remove` as they were planned.
-- **One folder.** The proofs only know the ledger of the folder that you name. If you thin both a folder and one inside it, a cited dump can be removed and crashes miscounted.
+- **One folder.** The proofs only know the ledger of the folder that you name. Refusing a folder that has another ledger above or below it is only tested, on generated pairs of folders and with two runs at once. So is refusing a second incidents file (15).
 
 **Earliest dumps (1).** It's proved that a plan keeps each failure's earliest dump on the disk, and its earliest that isn't empty. A saved plan keeps the earliest of its planned dumps in the same way, and leaves the unplanned ones in place.
 

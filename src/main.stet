@@ -7,6 +7,7 @@ import settings
 import system
 import ./incidents { Citation }
 import ./ledgers
+import ./nesting
 import ./plans { BuildName, Plan }
 import ./previews { Preview, Stale }
 import ./report
@@ -175,13 +176,8 @@ fn read_citations(options: Options) -> List<Citation> {
   incidents.parse(io.read_text(file.path()))
 }
 
-// `dir` is the folder that the plan has to be for.
-fn read_source(dir: Path, given: ApplyOptions) -> Source {
-  if given.plan is some(file) {
-    saved = previews.decode(io.read(file.path()))
-    if saved.folder != io.real_path(dir) { fail Stale.other_folder(saved.folder) }
-    return :saved(saved)
-  }
+fn read_source(given: ApplyOptions) -> Source {
+  if given.plan is some(file) { return :saved(previews.decode(io.read(file.path()))) }
 
   budget = given.budget else panic("the options have a budget if they have no plan")
   min_similarity = given.similarity else default_similarity
@@ -192,12 +188,14 @@ fn read_source(dir: Path, given: ApplyOptions) -> Source {
   )
 }
 
-fn make_plan(folder: io.Folder, source: Source, options: Options) -> Plan {
+fn make_plan(folder: io.Folder, full_path: Str, source: Source, options: Options) -> Plan {
   match source {
     :afresh(budget, rules, retired) =>
       plans.make(survey.take_stock(folder, rules), read_citations(options), budget, retired)
     :saved(saved) => {
+      // The survey comes first, since a new plan wouldn't help a folder that it refuses.
       stock = survey.take_stock(folder, saved.rules)
+      if saved.folder != full_path { fail Stale.other_folder(saved.folder) }
       if not saved.is_up_to_date(stock.ledger) { fail Stale.ledger_changed }
       plans.follow(stock, read_citations(options), saved)
     }
@@ -235,13 +233,15 @@ fn preview(dir: Path, given: PlanOptions, options: Options) -> u8 {
     }
   }
 
+  full_path = io.real_path(dir)
   plan = locked(
     folder,
+    full_path,
     shared: true,
-    () => make_plan(folder, :afresh(budget, rules, given.retired), options),
+    () => make_plan(folder, full_path, :afresh(budget, rules, given.retired), options),
   )
   if save is some(file) and not is_blocked(plan, options) {
-    saved = previews.of(plan, rules, io.real_path(dir), codec.hex(Random.bytes(16)))
+    saved = previews.of(plan, rules, full_path, codec.hex(Random.bytes(16)))
     io.save_new(file, previews.encode(saved))
   }
 
@@ -257,10 +257,11 @@ fn preview(dir: Path, given: PlanOptions, options: Options) -> u8 {
 
 // The report is printed last, so that a closed pipe can't stop the work.
 fn apply(dir: Path, given: ApplyOptions, options: Options) -> u8 {
-  source = read_source(dir, given)
+  source = read_source(given)
   folder = io.Folder.open_to_edit(dir)
-  (plan, errors) = locked(folder, shared: false, () => {
-    made = make_plan(folder, source, options)
+  full_path = io.real_path(dir)
+  (plan, errors) = locked(folder, full_path, shared: false, () => {
+    made = make_plan(folder, full_path, source, options)
     (made, if is_blocked(made, options) { [] } else { thinning.carry_out(folder, made) })
   })
 
@@ -290,8 +291,14 @@ fn apply(dir: Path, given: ApplyOptions, options: Options) -> u8 {
 }
 
 // The lock isn't held while printing, so that an open pager doesn't keep other runs waiting.
-fn locked<T: Owned, E>(folder: io.Folder, shared: Bool, work: fn() -> T fails E) -> T {
+fn locked<T: Owned, E>(
+  folder: io.Folder,
+  full_path: Str,
+  shared: Bool,
+  work: fn() -> T fails E,
+) -> T {
   _lock = folder.lock(shared: shared)
+  _locks_above = nesting.guard_above(full_path)
   work()
 }
 
@@ -314,6 +321,9 @@ fn main() -> u8 {
       csv.RecordError(e) => complain("the incidents file: {e}")
       ledgers.Damaged(e) =>
         complain("line {e.line_number} of {ledgers.path} is damaged: {e.reason}")
+      nesting.OtherLedger(other) => complain(
+        "found {other.path}, and one thinned folder can't be inside another. Nothing was changed."
+      )
       previews.NotAPlan(_) => complain("the file given to --plan isn't a plan, or is cut short")
       Stale(why) => complain("{why}, so make a new plan. Nothing was changed.", stale)
       io.Error(e) => complain("{e}")

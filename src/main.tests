@@ -1622,13 +1622,19 @@ test "two folders are both thinned exactly if neither is inside the other" (
       return
     }
 
+    // A ledger below the folder is named as any file in it is, from DIR as that was given.
+    var ledger = "{path_to(first)}/failures/ledger.jsonl"
+    if is_linked and first.size > second.size {
+      ledger = "link{ledger.trim_prefix(path_to(second))}"
+    }
+
     for command in [
       "plan {dir} --budget 1G --save q.plan",
       "apply {dir} --budget 1G",
       "apply {dir} --plan p.plan",
       "apply {dir} --plan first.plan",
     ] {
-      expect_refusal("{command} --no-incidents", 1, "{path_to(first)}/failures/ledger.jsonl")
+      expect_refusal("{command} --no-incidents", 1, ledger)
     }
 
     expect read_file("q.plan") is none
@@ -1663,5 +1669,17 @@ test "of two runs at once, on a folder and one inside it, one is refused" with s
     (first, second) = each(("d", "d/web/1"), ("d/web/1", "d"))
     options = "--budget 1kB --no-incidents"
     check_concurrent("apply {first} {options}", "apply {second} {options}")
+  })
+}
+
+test "a folder above needn't be readable, and its ledger is still found" with scenarios {
+  with_tool(() => {
+    add_outage()
+    is_thinned = each(false, true)
+    if is_thinned { expect thin("apply d --budget 1G").exit_code == 0 }
+    main_host().run_function(() => file_details.chmod("d", 0o111) catch e { panic("{e}") })
+    result = thin("apply d/db --budget 1G")
+    expect result.exit_code == if is_thinned { 1 } else { 0 }
+    expect result.stderr.contains("d/failures/ledger.jsonl") == is_thinned
   })
 }

@@ -7,6 +7,7 @@ import time
 import ./crashes { Crash, Sighting }
 import ./failures { Failure, Failures }
 import ./ledgers { Ledger, Record }
+import ./nesting
 import ./recognition { Known }
 import ./signatures { Percent, Signature }
 import ./stacks
@@ -281,17 +282,19 @@ fn Survey.add_lone_stacks(edit self, files: Files) {
 }
 
 // Returns the regular files. A folder that's closed to this user, as lost+found is, is passed over,
-// unless kept dumps may be in it, since those would then seem to be missing.
+// unless kept dumps may be in it, since those would then seem to be missing, or another ledger may.
 fn Survey.list_files(edit self, folder: io.Folder, ledger: Ledger) -> Files {
   var files = Map<Text, io.Stat>()
   entries = folder.walk("", _ => true, on_failure: (path, e) => {
-    if e.reason is not :denied or path == "" or is_in_failures(path) { fail e }
+    may_have_ledger = crashes.file_name(path) == crashes.failures_folder
+    if e.reason is not :denied or path == "" or is_in_failures(path) or may_have_ledger { fail e }
 
     @strays.push(Untouched { path, bytes: 0, reason: "the folder can't be read" })
   })
 
   origins = Set.of(ledger.records.map(record => "{record.crash.path.cut_last('/').0}"))
   for entry in entries {
+    nesting.check_below(folder, entry.name)
     match entry.stat.kind {
       :file => if entry.name != ledgers.path { files[entry.name] = entry.stat }
       :folder => if is_in_failures(entry.name) or origins.has(entry.name) {
