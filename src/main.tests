@@ -474,6 +474,35 @@ test "two bugs that crash inside a language's library both keep their dumps" wit
   })
 }
 
+// `prefix` comes before each of the program's own classes.
+fn java_trace(prefix: Str, site: Str) -> Text {
+  """
+    Exception in thread "main" java.lang.IllegalStateException: x
+    \tat java.base/java.util.ArrayList.get(ArrayList.java:427)
+    \tat {prefix}.{site}(Main.java:2)
+    \tat {prefix}.Main.main(Main.java:3)
+
+    """
+}
+
+test "two bugs in one Java module or package both keep their dumps" with scenarios {
+  prefix = each("shop@4.2/com.acme", "com.acme.part")
+  with_tool(() => {
+    result = plan_pair(java_trace(prefix, "Parser.parse"), java_trace(prefix, "Cache.evict"))
+    expect result.stdout.count("keep (earliest)") == 2 and result.exit_code == 3
+  })
+}
+
+test "a Java module's next version has the same failures" with scenarios {
+  with_tool(() => {
+    result = plan_pair(
+      java_trace("shop@4.2/com.acme", "Cache.evict"),
+      java_trace("shop@4.3/com.acme", "Cache.evict"),
+    )
+    expect failures_in(result) == "001-shop-com-acme-Cache-evict" and result.exit_code == 0
+  })
+}
+
 test "two bugs a few levels down in one recursion both keep their dumps" with scenarios {
   with_tool(() => {
     result = plan_pair("{"visit\nwalk\n".repeat(3)}main", "{"walk\nvisit\n".repeat(3)}walk\nmain")
