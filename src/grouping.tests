@@ -404,6 +404,41 @@ test "a function keeps its own name, whatever it's declared in" (tool: Tool, sco
     == "app::{named}Pen::stroke"
 }
 
+// Compilers name their copies of a function with these words, which a program may use too.
+type CopyWord = part | cold | isra | constprop | llvm | lto_priv
+
+table Module | printed: Str                    | named: Str {
+  unnamed    | ""                              | ""
+  loader     | "app//"                         | "app//"
+  plain      | "shop/"                         | "shop/"
+  versioned  | "shop@4.2/"                     | "shop/"
+  snapshot   | "com.acme.part@4.3-SNAPSHOT+7/" | "com.acme.part/"
+  loaded     | "plugins/shop@1.part.2/"        | "plugins/shop/"
+  go         | "example.com/shop/"             | "example.com/shop/"
+}
+
+test "a name with dots loses its module's version, and none of its parts" (
+  module: Module,
+  packages: List<CopyWord>,
+  class: CopyWord?,
+  method: CopyWord,
+) {
+  parts = ["com"] + packages.map(word => word.name) + [class?.name else "ACE", method.name]
+  name = parts.join(".")
+  expect site_of("at {module.printed}{name}(Main.java:2)") == "{module.named}{name}"
+}
+
+test "a function's copies all have its name" (
+  tool: Tool,
+  function: CopyWord,
+  copies: List<(CopyWord, u8)>,
+) {
+  suffixes = copies.map(((word, number)) => ".{word.name}.{number}").join("")
+  ending = each("", ".cold", ".llvm.A5310EB9", "@plt", "@@V_2.2")
+  expect site_of(print(tool, called_from_main("{function.name}{suffixes}{ending}")))
+    == "{function.name}"
+}
+
 // Most of the standard ones are from real crashes. The others are a program's own, but look like
 // them.
 table Origin   | is_standard: Bool | printed: Str {
