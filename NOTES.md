@@ -47,6 +47,8 @@
 - Rust's `<Type as Trait>::f` is a wrapper if both the type and the trait are the standard library's.
 - A lambda or a local class's method is a call of its own, such as `routes::{lambda(int)#2}::operator()`, if the stack names it so. Overloads and a template's instances are one call.
 - A call's name has no return type, in the plan, in a folder's name or for `--wrapper`. Names such as `operator new`, `Key::operator bool`, `<Page as Drop>::drop` and `-[Store flush:]` stay whole.
+- A Java call keeps its module's name but not its version, so `shop@4.2/com.acme.Cache.evict` is `shop/com.acme.Cache.evict`, in the plan and for `--wrapper`.
+- `.part`, `.isra` and the like only mark a compiler's copy of a function if a number follows. `parse.cold` is a copy too, but `acme.Cache.cold` is a method.
 - `app+0x1a` is read as a function, though some tools print a nameless frame that way.
 - In a plain list, a remark of one word, such as `Aborted`, is read as a call. A call with a return type needs `(` or `<` directly after its name, so `Page render` gets its crash kept in place, as `double free` does.
 - If a stack file has several of gdb's or a sanitizer's reports, the crash is the last one with a backtrace. A terminal's color codes are ignored.

@@ -21,9 +21,6 @@ const name_endings = ascii_set("(+")
 const module_marks = ascii_set("!`")
 const operator_symbols = ascii_set("<>=!+-*/%&|^~[]")
 
-// A compiler adds these to the copies that it makes of a function, and a linker adds "@".
-const copy_suffixes: List<Text> = [".isra.", ".constprop.", ".part.", ".llvm.", ".lto_priv.", "@"]
-
 // Reads a frame whose number has already been taken off.
 pub fn parse(line: Str) -> Frame {
   name = without_suffixes(name_words(return_types.strip(call_in(line))).join(" "))
@@ -212,10 +209,8 @@ fn is_source_line(word: Str) -> Bool {
 }
 
 fn without_suffixes(function: Str) -> Text {
-  var name = without_hex_numbers(without_offset(function))
-  for suffix in copy_suffixes {
-    if name.find_bytes(suffix) is some(at) { name.truncate(at) }
-  }
+  symbol = without_versions(without_hex_numbers(without_offset(function)))
+  name = without_copy_suffixes(symbol)
 
   // Rust ends each symbol with a hash that changes from build to build.
   if name.find_bytes("::h") is not none
@@ -225,7 +220,39 @@ fn without_suffixes(function: Str) -> Text {
     return before.trim_suffix(":")
   }
 
-  if name.cut_text(".cold.") is (before, some(_)) { before } else { name.trim_suffix(".cold") }
+  name
+}
+
+// A linker's version ends the name, as in "parse@@V_2". A Java module's begins with a digit, and
+// the name goes on after it, as in "shop@4.2/com.acme.Cache.evict".
+fn without_versions(name: Str) -> Text {
+  var kept = "", rest = name
+  while rest.cut('@') is (before, some(after)) {
+    kept.add(before)
+    if after.skip(0, digits) == 0 { return kept }
+    rest = after[after.find_or_end('/')..]
+  }
+
+  kept + rest
+}
+
+// A compiler numbers its copies of a function, as in "parse.part.0". Without a number, the word is
+// the program's own, as in "com.acme.part.Stock.count".
+fn without_copy_suffixes(name: Str) -> Str {
+  var original = name, rest = name
+  while rest.cut_last('.') is (before, some(last)) {
+    if (last.skip(0, digits) > 0 or is_address(last))
+        and before.cut_last('.') is (function, some(word))
+        and word is "isra" | "constprop" | "part" | "cold" | "llvm" | "lto_priv" {
+      original = function
+    }
+
+    rest = before
+  }
+
+  // gcc's "parse.cold" has no number, so it's told from "acme.Cache.cold" by having no class.
+  hot = original.strip_suffix(".cold") else return original
+  if hot.cut_last('.').1 is some(class) and class.skip(0, digits) == 0 { original } else { hot }
 }
 
 fn without_offset(function: Str) -> Str {
