@@ -503,6 +503,20 @@ test "a Java module's next version has the same failures" with scenarios {
   })
 }
 
+test "two bugs in the JVM's native frames both keep their dumps" with scenarios {
+  stack = """
+    Native frames: (J=compiled Java code, j=interpreted, Vv=VM code, C=native code)
+    C  [libapp.so+0x1145]  SITE+0xc
+    C  [libapp.so+0x118c]  work+0x29
+
+    """
+  with_tool(() => {
+    result = plan_pair(stack.replace("SITE", "parse"), stack.replace("SITE", "flush"))
+    expect failures_in(result) == "" and result.exit_code == 3
+    expect result.stdout.contains("2 crashes seen = 2 kept dumps")
+  })
+}
+
 test "two bugs a few levels down in one recursion both keep their dumps" with scenarios {
   with_tool(() => {
     result = plan_pair("{"visit\nwalk\n".repeat(3)}main", "{"walk\nvisit\n".repeat(3)}walk\nmain")
