@@ -364,6 +364,11 @@ table Misleading | line: Str {
   macos          | "app   0x0000000100003f50 parse + 26 (app.c:3)"
   android        | "pc 0001a2b4  /data/app (parse+12)"
   unmapped       | "pc 0001a2b4  <unknown>"
+  jvm_native     | "C  [libapp.so+0x1145]  parse+0xc"
+  jvm_own        | "V  [libjvm.so+0x8f21a0]  Heap::grow(long)+0x1a  (heap.cpp:88)"
+  jvm_nameless   | "C  [libapp.so+0x1145]"
+  jvm_windows    | "C  [my app.dll+0x1145]"
+  jvm_unmapped   | "C  0x00007f3c1a2b4c5d"
   setting        | "build=4.2"
   time           | "2027-01-05T03:12:00Z"
   version        | "4.2-rc1"
@@ -382,6 +387,18 @@ test "only a function's name gets into a signature" (
   grouped = group([hiding, between], 0)
   expect grouped.failures.map(failure => failure.calls.join(" < ")) == ["flush < main"]
   expect grouped.ungrouped.map(dump => dump.reason) == ["its crash site has no name"]
+}
+
+test "a Java method isn't blamed for the native code that it called, but can be a crash site" {
+  method = "j  com.acme.Main.run()V+0"
+  native = each(Misleading.all.filter(other => other.name.starts_with("jvm_"))).line
+  expect site_of("{native}\n{method}") is none
+  expect site_of("{method}\n{native}") == "com.acme.Main.run"
+}
+
+test "a function may have the name of one of the JVM's letters" {
+  after = each("", " ()", " 0x401000 a.c:3", " [a.c @ 88]", " [a.c : 88 + 0x1a]")
+  expect site_of("C{after}\nmain") == "C"
 }
 
 test "Valgrind's lines look like headers, so its crashes aren't grouped" {
