@@ -54,7 +54,7 @@
 - If a stack file has several of gdb's or a sanitizer's reports, the crash is the last one with a backtrace. A terminal's color codes are ignored.
 - Only the crashed thread's calls count, and only those below a signal handler. A stack file with several threads is only understood if it's gdb's, and says `[Current thread is 2 …]` or `Thread 2 "app" received signal …`. The `*` in `info threads` doesn't say that, and nor does `[Switching to …]`. A lone backtrace below that table is a single thread.
 - A backtrace is numbered from `#0`. A number that it skips counts as a nameless frame, so its crash is kept in place if that could be the crash site.
-- A nameless frame at address zero is a call through a null pointer, so its caller is the crash site. If a sanitizer leaves that caller out, the next call is. Further out than the crash site, frames with neither a name nor a library are passed over. A tool's stand-in, such as `<null>` or `___lldb_unnamed_symbol42`, isn't a name. Nor is text that has no letter, begins with a digit or looks like `build=4.2`, or a word before the address, as in the stacks of macOS and Android, which are kept in place.
+- A nameless frame at address zero is a call through a null pointer, so its caller is the crash site. If a sanitizer leaves that caller out, the next call is. Further out than the crash site, frames with neither a name nor a library are passed over. A tool's stand-in, such as `<null>` or `___lldb_unnamed_symbol42`, isn't a name. Nor is text that has no letter, begins with a digit or looks like `build=4.2`, or a word before the address, as in the stacks of macOS and Android, which are kept in place. One of the JVM's native frames counts as having neither a name nor a library.
 - Crashes that can't be grouped count as seen and kept, and toward the budget. They aren't in the ledger, so mending a stack file gets its crash grouped.
 - A citation keeps the dumps of that file name whose paths end most like it, and all of them if they tie. An incident is open if any of its rows says so.
 - A cell may list several dumps, with spaces, commas, semicolons, tabs or line breaks between them, unless the whole cell is one crash's path or the end of it. A listed path that has a space needs one of the other separators around it. One that has any of those others needs a cell to itself. Blanks at either end of a name are ignored.

@@ -86,7 +86,7 @@ The option holds for that plan alone, so give it again if more of the build's du
 ## What it reads
 **A dump** is any file in the folder or below it that has a stack file beside it, such as `core.1` with `core.1.stack`. Write the stack file once the dump is complete. Other files are listed and left alone.
 
-**A stack file** lists the calls with the innermost first. It may be a backtrace with `#0` lines, as from gdb, lldb or a sanitizer, or a plain list with a call on each line. It may have the headers `build: 4.2`, `machine: web-1` and `time: 2027-01-05T03:12:00Z`. Without a time, the dump's modification time is used. A crash is kept where it is if its stack can't be understood or names no function but wrappers. So is one whose crash site, the innermost call that isn't a wrapper, has neither a name nor a library, as in a program without symbols, and one for which gdb lists several threads, but says neither which is current nor which received the signal.
+**A stack file** lists the calls with the innermost first. It may be a backtrace with `#0` lines, as from gdb, lldb or a sanitizer, or a plain list with a call on each line. It may have the headers `build: 4.2`, `machine: web-1` and `time: 2027-01-05T03:12:00Z`. Without a time, the dump's modification time is used. A crash is kept where it is if its stack can't be understood or names no function but wrappers. So is one whose crash site, the innermost call that isn't a wrapper, has neither a name nor a library, as in a program without symbols, and one for which gdb lists several threads, but says neither which is current nor which received the signal. The JVM's native frames, such as `C  [libapp.so+0x1145]  parse+0xc`, aren't read, so a crash in one is kept in place too.
 
 **The incidents** are a CSV file with the columns `incident`, `status` and `dump`. Any status but `closed` or `resolved` is open. Cite a dump by its file name, its path or the id that the plan shows. A name is *unmatched* if an open incident cites it, and it matches no crash, kept or removed, and no file that the plan lists as left alone. It may be a slip for a dump that you need, so `plan` warns of it, and `apply` lists such names on standard error and changes nothing. A name that matches only a summary, or a file that's left alone, gets a warning and stops nothing.
 

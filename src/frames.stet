@@ -23,6 +23,8 @@ const operator_symbols = ascii_set("<>=!+-*/%&|^~[]")
 
 // Reads a frame whose number has already been taken off.
 pub fn parse(line: Str) -> Frame {
+  if is_jvm_native_frame(line) { return :unknown }
+
   name = without_suffixes(name_words(return_types.strip(call_in(line))).join(" "))
   library = library_in(line)
   if is_a_name(name) and not starts_with_label(line) { return :function(name, library) }
@@ -55,6 +57,14 @@ fn starts_with_label(line: Str) -> Bool {
     and first.find_in(name_endings) is none
     and third is not "at" | "from" | "in"
     and not has_source_line(third)
+}
+
+// Tests for "C  [libapp.so+0x1145]  parse+0xc" or "C  0x7f31". Its function isn't read, so its
+// library mustn't be either, or all the bugs in that would have one crash site.
+fn is_jvm_native_frame(line: Str) -> Bool {
+  ("C" | "V", some(rest)) = line.trim().cut(' ') else return false
+  place = rest.trim()
+  place.starts_with("[") and place.contains("+0x") or is_address(place) and not place.has(' ')
 }
 
 // The address comes first, except in glibc's "./app() [0x400b2c]".
