@@ -87,7 +87,7 @@ pub fn source_in(line: Str) -> Str? {
 }
 
 // These are Breakpad's "[app.c : 88 + 0x1a]" and WinDbg's "[app.c @ 88]".
-fn bracketed_source(text: Str) -> Str? {
+pub fn bracketed_source(text: Str) -> Str? {
   inside = try (try text.strip_suffix("]")).cut_last_text(" [").1
   if inside.cut_last_text(" : ") is (file, some(_)) { return file }
   if inside.cut_last_text(" @ ") is (file, some(_)) { file } else { none }

@@ -74,6 +74,7 @@ fn without_prompts(line: Str) -> Str {
 fn header(line: Str) -> (Str, Str)? {
   (key, some(value)) = line.cut(':') else return none
   if key.is_empty() or key[0].is_digit() or key.has('(') { return none }
+  if key.contains(" [") and frames.bracketed_source(line) is not none { return none }
   is_header = value.is_empty() or value[0].is_space() or is_ours(key.trim()) and value[0] != ':'
   if is_header { (key.trim(), value.trim()) } else { none }
 }
