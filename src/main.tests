@@ -987,6 +987,41 @@ test "a crash that takes a doomed dump's name during a run isn't removed" with s
   })
 }
 
+// Runs a command, and does something else just before one of its file operations. The second result
+// is none if the command had fewer.
+fn thin_during<T: Owned>(
+  arguments: Str,
+  operation: Int,
+  meanwhile: concurrent fn() -> T,
+) -> (CommandResult, T?) {
+  sim.pause_at_file_operation(operation, 1m, () => thin(arguments), _ => meanwhile())
+}
+
+test "a failure keeps its other dumps if its earliest is overwritten during a run" with scenarios {
+  set_time_limit(120s)
+  with_tool(() => {
+    for day in 1..=3 { add_crash("web-{day}/core", "flush main", day) }
+    for day in 4..=5 { add_crash("core.{day}", "parse main", day) }
+    operation = each(1..=80)
+    (result, arrival) = thin_during("apply d --budget 2kB", operation, () => {
+      is_in_time = recorded("removed") != "" and paths().has("web-2/core.stack")
+      if is_in_time { add_crash("web-1/core", "parse main", 6) }
+      is_in_time
+    })
+
+    if operation == 80 { expect arrival != true and dump_names() == "core core.4" }
+    if arrival != true { return }
+    expect dump_names() == "core core core core.4" and path_of("core.4").starts_with("failures/")
+    expect result.exit_code == 1 and result.stdout.contains("Not finished: 3 dumps")
+    expect result.stderr.contains("web-3/core wasn't removed")
+      and result.stderr.contains("web-1/core")
+
+    next = thin("apply d --budget 2kB")
+    expect next.exit_code == 0 and next.stdout.contains("6 crashes seen = 2 kept dumps + 4 removal")
+    expect recorded("kept") == "core.4 web-2/core" and recorded("missing") == "web-1/core"
+  })
+}
+
 test "a dump that can't be removed doesn't hold up the others" with scenarios {
   with_tool(() => {
     add_outage()
