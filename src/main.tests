@@ -1022,6 +1022,61 @@ test "a failure keeps its other dumps if its earliest is overwritten during a ru
   })
 }
 
+type Mishap = overwritten | taken_away
+
+test "once an earliest dump has changed or gone, no other removal in its failure begins" (
+  mishap: Mishap,
+  strikes_empty: Bool,
+  is_filed: Bool,
+  is_saved: Bool,
+  seed: u64,
+) with scenarios {
+  set_time_limit(120s)
+  with_tool(() => {
+    // Both core.1 and core.2 are kept as earliest, since core.1 is empty.
+    for day in 1..=5 { add_crash("core.{day}", "flush main", day) }
+    write_file("d/core.1", "")
+    for day in 6..=7 { add_crash("core.{day}", "parse main", day) }
+    if is_filed { expect thin("apply d --budget 1G").exit_code == 0 }
+    if is_saved { save_plan("3kB") }
+    command = if is_saved { "apply d --plan p.plan" } else { "apply d --budget 3kB" }
+    victim = if strikes_empty { "core.1" } else { "core.2" }
+    var rng = random.new(seed)
+    (result, struck) = thin_during(command, 1 + rng.below(300), () => {
+      // The folder has been read once the summaries are saved, and core.7 is the last to go.
+      if recorded("removed") == "" or not dump_names().contains("core.7") { return List<Text>() }
+      match mishap {
+        :overwritten => write_file("d/{path_of(victim)}", "another crash")
+        :taken_away => remove_file("d/{path_of(victim)}")
+      }
+
+      paths()
+    })
+
+    before = struck else []
+    if before.is_empty() { return }
+    for path in before {
+      is_whole = before.has("{path}.stack")
+      if is_whole and crashes.file_name(path) is "core.3" | "core.4" | "core.5" {
+        expect paths().has(path)
+      }
+    }
+
+    expect result.exit_code == 1 and result.stderr.contains(victim)
+    expect path_of("core.6").starts_with("failures/") and not dump_names().contains("core.7")
+
+    // A dump that's overwritten is one more crash, unless it was filed.
+    seen = if mishap == :overwritten and not is_filed { 8 } else { 7 }
+    left = dump_names()
+    expect thin(command).stdout.contains("{seen} crashes seen")
+    heir = ["core.3", "core.4", "core.5"].first_where(name => left.contains(name)) else return
+    is_needed = not strikes_empty and (mishap == :taken_away or not is_filed)
+    if is_needed {
+      expect dump_names().contains(heir) and recorded("kept").contains(heir)
+    }
+  })
+}
+
 test "a dump that can't be removed doesn't hold up the others" with scenarios {
   with_tool(() => {
     add_outage()

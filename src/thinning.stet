@@ -27,6 +27,19 @@ pub fn carry_out(folder: io.Folder, plan: Plan) -> List<io.Error> {
     }
   }
 
+  // No dump is deleted unless those that its failure keeps as earliest are still there.
+  claim before io.Folder.remove(_, path, _) {
+    every doomed in plan.survey.found {
+      every at, kept in plan.survey.found {
+        if doomed.at == path
+            and kept.crash.failure == doomed.crash.failure
+            and plan.fates.get(at) == :earliest {
+          was_just_found_unchanged(kept)
+        }
+      }
+    }
+  }
+
   claim never uses io.Folder.remove except [remove_dump, finish_move]
 
   // No dump that the plan keeps is deleted or overwritten, and none that it leaves in place is even
@@ -85,6 +98,15 @@ spec fn is_kept(plan: Plan, path: Str) -> Bool {
 spec fn is_left_in_place(plan: Plan, path: Str) -> Bool {
   (any dump in plan.survey.ungrouped { dump.path == path })
     or any dump in plan.survey.unplanned { dump.at == path }
+}
+
+// The dump has been looked at since the last file was removed.
+spec fn was_just_found_unchanged(dump: Found) -> Bool {
+  was_found_unchanged(dump) and after io.Folder.remove returned _ { was_found_unchanged(dump) }
+}
+
+spec fn was_found_unchanged(dump: Found) -> Bool {
+  any io.Folder.stat(_, path) returned stat { path == dump.at and stat == dump.stat }
 }
 
 fn remove_dump(folder: io.Folder, found: Found) {
