@@ -19,6 +19,7 @@
 13. Retiring a build never changes which failure a crash belongs to.
 14. `--retire-build` holds for its own plan alone, and has no effect on a plan that's made without it.
 15. No run deletes a cited dump because it ignored an incidents file or another folder's ledger.
+16. `apply` never removes a failure's dump without having just found its kept earliest dumps unchanged.
 
 ## Other rules
 - Any file is a dump if its calls are listed beside it, in a file with `.stack` added to its name.
@@ -63,4 +64,5 @@
 - A crash is identified by its dump's first path, size and modification time, and its stack file. If a removed one is delivered again unchanged, it counts as a dump again and not as a summary. A second copy of a kept one is left alone and not counted.
 - If something else takes a kept dump away, the plan warns, and the crash counts as a summary marked `missing`. Its failure then keeps the earliest dump that's left.
 - A damaged ledger stops both commands. A dump that can't be moved or removed is reported, and the rest go ahead.
+- If an earliest dump changes, goes or can't be looked at during a run, each dump that's held back gets a line on standard error, and counts as one that couldn't be removed. The report and the ledger give it as removed until the next run. An earliest dump that changed before a saved plan's run began holds nothing back, since the next earliest is spared.
 - Symbolic links inside the folder are never followed, moved or removed.

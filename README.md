@@ -106,6 +106,12 @@ In these cases two bugs can share a failure, so one of them can lose its only du
 - **A sanitizer's null call.** AddressSanitizer can leave out the function that called through a null pointer, so two such bugs with one caller look the same.
 - **One-word remarks.** In a plain list, a remark such as `Aborted` is read as a call. Two of them above the calls can join different bugs, until you give them to `--wrapper`.
 
+**Dumps that change during a run.** Collectors don't take the lock. So before each removal, `apply` looks at the dumps that the failure keeps as earliest. Once one has changed or gone, it removes no more of that failure's dumps, says so, finishes the other failures and exits with 1. The next run keeps the earliest that's left. These windows remain:
+- A change in the instant between that look and the removal doesn't save that one dump. One that comes just after its stack file was removed saves it without the stack.
+- What's been removed can't come back. Kept dumps are filed after all the removals, so if the earliest is overwritten between its failure's last removal and its filing, that's reported, but the failure may have no dump left.
+- A change to just the stack file isn't noticed, and nor is one that keeps the dump's file, size and modification time.
+- If an earliest dump that's already filed is overwritten, the next run takes it for the same crash, and removes the others.
+
 A full disk has two more:
 - **Dumps that are cut short but not empty.** Only a dump of 0 bytes counts as empty, so a failure may keep only one that's cut short. Cite a whole one to keep it.
 - **The room that `apply` needs.** It saves the whole ledger before it removes anything, so it fails until there's room for a new copy of that, about 300 bytes a crash.
@@ -117,6 +123,8 @@ The numbers are those of the rules in [NOTES.md](NOTES.md). The proofs cover any
 - **One folder.** The proofs only know the ledger of the folder that you name. Refusing a folder that has another ledger above or below it is only tested, on generated pairs of folders and with two runs at once. So is refusing a second incidents file (15).
 
 **Earliest dumps (1).** It's proved that a plan keeps each failure's earliest dump on the disk, and its earliest that isn't empty. A saved plan keeps the earliest of its planned dumps in the same way, and leaves the unplanned ones in place.
+
+**Earliest dumps during a run (16).** It's proved that `apply` only deletes a dump if, since the last file that it removed, it has found each dump that the failure keeps as earliest to be the file that it listed, with the same size and modification time. The report, the exit code and finishing the other failures are only tested.
 
 **Cited dumps (2).** It's proved that a plan, fresh or saved, keeps each dump that an open incident cites, alone or in a list. That covers citing it by its id, its first path, its filed path or its own folder, even with folders left off the front or added there. A cell that's itself the end of a known path isn't read as a list. Which characters separate a list is only tested, and so are looser matches, the warnings, and that uncited dumps aren't taken for cited.
 

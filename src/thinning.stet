@@ -7,21 +7,22 @@ import io
 import ./crashes
 import ./ledgers
 import ./plans { Plan }
+import ./retention { Fate }
 import ./survey { Found, Leftover }
 
-// One file that's stuck doesn't hold up the rest. Returns the errors of those that were.
-pub fn carry_out(folder: io.Folder, plan: Plan) -> List<io.Error> {
+// One file that's stuck doesn't hold up the rest. Returns a message for each that was.
+pub fn carry_out(folder: io.Folder, plan: Plan) -> List<Text> {
   proved require plan.survey.counts_no_file_twice() and plan.fates.size == plan.survey.found.size
   claim before ledgers.save(_, saved) { saved == plan.ledger() }
 
   // A dump is only removed if the plan says so, and once its summary has been saved.
-  claim before remove_dump(_, doomed) {
+  claim before remove_dump(_, doomed, _) {
     any at in 0..plan.fates.size {
       at < plan.survey.found.size and plan.survey.found[at] == doomed and plan.fates[at] == :remove
     }
   }
 
-  claim before remove_dump(_, doomed) {
+  claim before remove_dump(_, doomed, _) {
     any ledgers.save(_, saved) returned _ {
       any record in saved.records { record.crash == doomed.crash and record.status == :removed }
     }
@@ -70,21 +71,22 @@ pub fn carry_out(folder: io.Folder, plan: Plan) -> List<io.Error> {
   folder.sync_all(plan.survey.folders + [""])
 
   ledgers.save(folder, plan.ledger())
-  var errors = List<io.Error>()
+  var errors = List<Text>()
   for leftover in plan.survey.leftovers {
-    finish_move(folder, leftover) catch e { errors.push(e) }
+    finish_move(folder, leftover) catch e { errors.push("{e}") }
   }
 
   // Removals come first, since a full disk has no room for new folders.
+  var earliest = Earliest(plan)
   for at, found in plan.survey.found {
     if plan.fates[at] == :remove {
-      remove_dump(folder, found) catch e { errors.push(e) }
+      remove_dump(folder, found, edit earliest) catch e { errors.push("{e}") }
     }
   }
 
   for at, found in plan.survey.found {
     if plan.fates[at] != :remove {
-      file_dump(folder, found) catch e { errors.push(e) }
+      file_dump(folder, found, plan.fates[at]) catch e { errors.push("{e}") }
     }
   }
 
@@ -109,18 +111,71 @@ spec fn was_found_unchanged(dump: Found) -> Bool {
   any io.Folder.stat(_, path) returned stat { path == dump.at and stat == dump.stat }
 }
 
-fn remove_dump(folder: io.Folder, found: Found) {
+// The dumps that each failure keeps as earliest, and what went wrong for those that have lost one.
+type Earliest { dumps: Map<Text, List<Found>> = Map(), losses: Map<Text, io.Error> = Map() }
+
+data HeldBack { path: Text, loss: io.Error }
+
+HeldBack is Shown {
+  fn text(self) -> Text {
+    "{@path} wasn't removed, since its failure may have lost its earliest dump: {@loss}"
+  }
+}
+
+spec fn Earliest.has(self, dump: Found) -> Bool {
+  @dumps.get(dump.crash.failure) is some(dumps) and dumps.has(dump)
+}
+
+fn Earliest.new(plan: Plan) -> Earliest {
+  claim every at, found in plan.survey.found {
+    if plan.fates.get(at) == :earliest { result.has(found) }
+  }
+
+  var earliest = Earliest {}
+  for at, found in plan.survey.found {
+    if plan.fates[at] == :earliest {
+      earliest.dumps.get_or_insert(found.crash.failure, []).push(found)
+    }
+  }
+
+  earliest
+}
+
+// Once this has failed, it fails for the rest of that failure's dumps.
+fn Earliest.allow_removal(edit self, folder: io.Folder, doomed: Found) {
+  claim every dump: Found {
+    if succeeds and @has(dump) and dump.crash.failure == doomed.crash.failure {
+      was_found_unchanged(dump)
+    }
+  }
+
+  failure = doomed.crash.failure
+  dumps = @dumps.get(failure) else panic("every failure keeps its earliest dump")
+  for at, dump in dumps {
+    invariant @losses.has(failure) or every done in dumps[..at] { was_found_unchanged(done) }
+
+    check_unchanged(folder, dump) catch e { @losses[failure] = e }
+  }
+
+  if @losses.get(failure) is some(loss) { fail HeldBack { path: folder.name_of(doomed.at), loss } }
+}
+
+fn remove_dump(folder: io.Folder, found: Found, edit earliest: Earliest) {
+  earliest.allow_removal(folder, found)
   check_unchanged(folder, found)
   folder.remove(crashes.stack_of(found.at))
   folder.remove(crashes.stack_of(found.crash.home()))
+
+  // Each removal waits for the disk, which can take seconds while dumps are being written.
+  earliest.allow_removal(folder, found)
   folder.remove(found.at)
   _ = folder.remove_folder_if_empty(found.crash.own_folder())
 }
 
-fn file_dump(folder: io.Folder, found: Found) {
+fn file_dump(folder: io.Folder, found: Found, fate: Fate) {
   home = found.crash.home()
+  if found.at != home or fate == :earliest { check_unchanged(folder, found) }
   if found.at == home { return }
-  check_unchanged(folder, found)
   folder.make_folders(found.crash.own_folder())
   stack = crashes.stack_of(found.at)
   if folder.exists(stack) { folder.rename(stack, crashes.stack_of(home)) }
