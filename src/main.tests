@@ -517,6 +517,47 @@ test "two bugs in the JVM's native frames both keep their dumps" with scenarios 
   })
 }
 
+fn dispatched(site: Str) -> Text {
+  backtrace("{site}\ndispatch () at main.c:4\nmain () at main.c:9")
+}
+
+// Writes a crash whose dump and stack take 1,000 bytes together.
+fn add_dispatched(day: Int, site: Str) {
+  stack = "time: 2027-01-{day.zero_pad(2)}T00:00:00Z\n{dispatched(site)}"
+  write_file("d/core.{day}", "x".repeat(1000 - stack.size))
+  write_file("d/core.{day}.stack", stack)
+}
+
+test "two functions with one name are two failures, even after a crash that gave no file"
+    with scenarios {
+  with_tool(() => {
+    add_dispatched(1, "handle ()")
+    add_dispatched(2, "handle (p=0x0) at upload.c:1")
+
+    // The second crash may be new, kept or only a summary.
+    if each(none, some("1G"), some("1kB")) is some(budget) {
+      expect thin("apply d --budget {budget}").exit_code == 0
+    }
+
+    add_dispatched(3, "handle (p=0x0) at search.c:1")
+    result = thin("apply d --budget 1kB")
+    expect failures_in(result) == "001-handle 002-handle" and result.exit_code == 3
+    expect dump_names() == "core.1 core.3"
+  })
+}
+
+test "a source file's folders and line don't part a failure, and nor does a compiler's copy"
+    with scenarios {
+  (first, second) = each(
+    ("handle (p=0x0) at /build/4.2/src/upload.c:1", "handle (p=0x0) at ../src/upload.c:17"),
+    ("handle () at upload.c:3", "handle.part.0 ()"),
+  )
+  with_tool(() => {
+    result = plan_pair(dispatched(first), dispatched(second))
+    expect failures_in(result) == "001-handle" and result.exit_code == 0
+  })
+}
+
 test "two bugs a few levels down in one recursion both keep their dumps" with scenarios {
   with_tool(() => {
     result = plan_pair("{"visit\nwalk\n".repeat(3)}main", "{"walk\nvisit\n".repeat(3)}walk\nmain")
