@@ -572,3 +572,64 @@ test "a crash is kept in place if every call shares a __GI_ call's source file" 
   expect grouped.ungrouped.map(dump => dump.reason)
     == ["its stack names no function apart from wrappers"]
 }
+
+table Folders | text: Str {
+  bare        | ""
+  relative    | "../src/"
+  spaced      | "/my build/4.2/"
+  windows     | `C:\build\`
+}
+
+table FileName | text: Str {
+  upload       | "upload.c"
+  header       | "upload.h"
+  search       | "search.c"
+}
+
+// The callers are in one file, and the wrapper in another.
+data Handled {
+  placement: Placement,
+  folders: Folders,
+  file: FileName?,
+  line: u8,
+  has_wrapper: Bool,
+  caller: Word,
+}
+
+fn Handled.stack(self) -> Text {
+  var calls: List<(Text, Text?)> = [
+    ("handle", @file.map(file => "{@folders.text}{file.text}")),
+    (@caller.text, "main.c"),
+  ]
+  if @has_wrapper { calls.insert(0, ("abort", "abort.c")) }
+  lines = calls.map(((name, source)) => match source {
+    some(file) =>
+      @placement.text.replace("NAME", name).replace("FILE", file).replace("LINE", "{@line}")
+    none => "{name} ()"
+  })
+
+  listed(lines, @placement.is_numbered)
+}
+
+test "crashes in functions with one name have a failure for each source file's name" (
+  crashes: List<Handled>,
+) {
+  grouped = group(crashes.map(crash => crash.stack()), 0)
+  expect grouped.found.size == crashes.size
+  var files = Map<Text, FileName>()
+  for found in grouped.found {
+    index = found.at.trim_prefix("core.").to_int() else panic("each dump is numbered")
+    file = crashes[index].file else continue
+    expect files.get_or_insert(found.crash.failure, file) == file
+  }
+
+  file_count = Set.of(crashes.filter_map(crash => crash.file)).size
+  expect grouped.failures.size == max(file_count, min(crashes.size, 1))
+}
+
+test "runaway recursion is one failure, whichever file it overflows in" {
+  cycle: List<Text> = ["walk () at tree.c:1", "walk () at list.c:2", "visit () at visit.c:3"]
+  stacks =
+    [0, 1, 2].map(top => listed(List.filled_by(120, depth => cycle[(top + depth) % 3]), true))
+  expect failures_of(stacks, 100) == "001-visit 001-visit 001-visit"
+}
