@@ -20,6 +20,7 @@
 14. `--retire-build` holds for its own plan alone, and has no effect on a plan that's made without it.
 15. No run deletes a cited dump because it ignored an incidents file or another folder's ledger.
 16. `apply` never removes a failure's dump without having just found its kept earliest dumps unchanged.
+17. Runaway recursion aside, new crashes whose sites give different source file names never share a failure.
 
 ## Other rules
 - Any file is a dump if its calls are listed beside it, in a file with `.stack` added to its name.
@@ -35,7 +36,8 @@
 - A dump that comes back after a preview that only found its summary is left in place. Its record then says `kept`, so that it isn't counted twice.
 - A saved plan only records a new failure if it still has a planned dump. The others keep their previewed numbers, so a later failure may have the same number as one of them, but never the same folder.
 - "Left in place" includes the stack files' sizes, and not the files that are left alone and not counted. "Remove" includes a dump that couldn't be removed, as it does without `--plan`.
-- A crash never changes its failure once it's in the ledger, even if an older version grouped it. `--wrapper` and `--similarity` only affect new crashes, and one whose stripped calls are the same as an earlier crash's joins that one's failure, unless the ledger has that one under another crash site.
+- A crash never changes its failure once it's in the ledger, even if an older version grouped it. `--wrapper` and `--similarity` only affect new crashes, and one whose stripped calls are the same as an earlier crash's joins that one's failure, unless the ledger has that one under another crash site, or the source files disagree. If there are several such crashes, it follows one that gave the same file, or none as it does, and otherwise the earliest.
+- A crash site's file name is what follows the last `/` or `\`, and its case counts. It's recorded as `site_file`, and still counts once the dump has gone. A runaway recursion gives no file.
 - A new failure's number is one more than the count of failures, or higher if its folder's name would otherwise be taken.
 - Similarity compares a crash's innermost eight calls, once wrappers and repeats are gone, with those of the crash that began the failure. The crash site weighs 8, its caller 7, and so on down to 1. The percentage is the weight of the calls that are in both stacks, at any depth, out of the weight of all their calls, rounded down. Both sums cover both stacks. Different crash sites never match, even at 0.
 - So if two stacks of eight calls differ only in the crash site's caller, they're 80% alike, which the default of 81 keeps apart. If they differ only in the third call it's 83%, and in the eighth 97%. Short stacks score lower: with four calls, a different caller gives 73%.

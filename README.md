@@ -93,6 +93,8 @@ The option holds for that plan alone, so give it again if more of the build's du
 ## How it chooses
 Addresses, return types, arguments, Java modules' versions and [wrapper calls](src/wrappers.stet) are stripped, and recursion is folded. A crash then joins the failure that crashed in the same function and whose innermost eight calls are most like its own, if they're alike enough.
 
+Two functions can have one name, so a crash joins no failure in which another crash's site gave a different source file. Only the file's name counts, without its folders, line or column. A site that gives no file agrees with every file, and so does a runaway recursion, or a crash that an older version recorded.
+
 The wrappers include common calls of the standard libraries of C++, Rust, Go and Java, each call whose line says that it's in `libc.so`, of any version, and each name that begins with `__` or `_IO_`, even if it's your program's own. A call is also a wrapper if its source file, exactly as printed but without the line and column, is that of a call in the same stack whose name begins with `__GI_`. That finds libc's inner calls when it has debug symbols, and leaves a function of yours that libc calls back as the crash site.
 
 Each failure's earliest dump stays, and so does each cited one. If the earliest has 0 bytes, whatever its stack's size, the earliest that isn't empty stays too. Both are shown as `keep (earliest)`, and count as kept. Then the failures take turns to fill the budget, the one with the fewest kept dumps first. Each picks the dump that adds the most new builds, machines and days.

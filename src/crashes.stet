@@ -3,7 +3,7 @@ import codec
 import sha256
 import system { FileTime }
 import time
-import ./signatures { Signature }
+import ./signatures { Fingerprint, Signature }
 
 // A dump's calls are listed in a file that has this added to the dump's name.
 pub const stack_suffix = ".stack"
@@ -18,6 +18,7 @@ pub data Crash {
   machine: Text,
   failure: Text,
   calls: Signature,
+  site_file: Text? = none,  // A none isn't written, so an older ledger keeps its digest.
   dump_bytes: Size,
   stack_bytes: Size,
   modified: FileTime,
@@ -34,6 +35,10 @@ pub fn Sighting.id(self, stack: [u8]) -> Text {
 }
 
 pub fn Crash.bytes(self) -> Size { @dump_bytes + @stack_bytes }
+
+pub fn Crash.fingerprint(self) -> Fingerprint {
+  Fingerprint { calls: @calls, site_file: @site_file }
+}
 
 // Crashes are listed by time, and then by path.
 pub fn Crash.order(self) -> (Moment, Str, Str) { (@time, @path, @id) }

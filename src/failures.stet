@@ -1,9 +1,10 @@
 // Groups crashes into failures.
 //
 // A crash is compared with the stack that each failure began with, and not with every member, so
-// that a chain of small differences can't join two unrelated bugs.
+// that a chain of small differences can't join two unrelated bugs. But its site's source file has
+// to agree with every member's, since the first may have given none.
 import ./crashes { Crash }
-import ./signatures { Percent, Signature }
+import ./signatures { Fingerprint, Percent, Signature }
 
 pub data Failure { folder: Text, calls: Signature }
 
@@ -11,7 +12,8 @@ pub type Failures {
   pub readonly all: List<Failure> = [],
   positions_by_site: Map<Text, List<Size>> = Map(),
   positions_by_folder: Map<Text, Size> = Map(),
-  positions_by_calls: Map<List<Text>, Size> = Map(),
+  positions_by_fingerprint: Map<Fingerprint, Size> = Map(),
+  site_files_by_folder: Map<Text, List<Text>> = Map(),
 }
   claim have_own_folders(@all)
   // The indexes agree with the list.
@@ -23,9 +25,10 @@ pub type Failures {
   claim every site, positions in @positions_by_site {
     every at in positions { at < @all.size and @all[at].calls[0] == site }
   }
-  claim every calls, at in @positions_by_calls {
-    at < @all.size and calls.size > 0 and @all[at].calls[0] == calls[0]
+  claim every stack, at in @positions_by_fingerprint {
+    at < @all.size and @all[at].calls[0] == stack.calls[0]
   }
+  claim every folder, _ in @site_files_by_folder { @positions_by_folder.has(folder) }
 
 pub spec fn have_own_folders(failures: [Failure]) -> Bool {
   every later in 0..failures.size {
@@ -33,29 +36,83 @@ pub spec fn have_own_folders(failures: [Failure]) -> Bool {
   }
 }
 
+pub spec fn is_listed(failures: [Failure], folder: Str) -> Bool {
+  any failure in failures { failure.folder == folder }
+}
+
 // Says that the folder is that of a failure with the same crash site as these calls.
 pub spec fn is_for_site(failures: [Failure], folder: Str, calls: Signature) -> Bool {
   any failure in failures { failure.folder == folder and failure.calls[0] == calls[0] }
 }
 
-// This is the folder of an earlier crash with the same calls.
-pub spec fn Failures.folder_of(self, calls: List<Text>) -> Text? {
-  @all[try @positions_by_calls.get(calls)].folder
+// This is the folder of an earlier crash with the same calls, and the same file if one is given.
+pub spec fn Failures.folder_of(self, stack: Fingerprint) -> Text? {
+  @all[try @positions_by_fingerprint.get(stack)].folder
+}
+
+// This is the folder of an earlier crash with the same calls, if the stack may join it.
+spec fn Failures.twin_of(self, stack: Fingerprint) -> Text? {
+  if @folder_of(stack) is some(folder) and @agrees(folder, stack.site_file) { return folder }
+  fileless = try @folder_of(Fingerprint { calls: stack.calls })
+  if @agrees(fileless, stack.site_file) { fileless } else { none }
+}
+
+// One of the failure's crashes gave this file for its site.
+pub spec fn Failures.has_file(self, folder: Text, file: Text) -> Bool {
+  @site_files_by_folder.get(folder) is some(files) and files.has(file)
+}
+
+pub spec fn Failures.agrees(self, folder: Text, site_file: Text?) -> Bool {
+  site_file is none or every file: Text {
+    if @has_file(folder, file) { site_file == file }
+  }
+}
+
+spec fn Failures.may_join(
+  self,
+  failure: Failure,
+  stack: Fingerprint,
+  min_similarity: Percent,
+) -> Bool {
+  failure.calls[0] == stack.calls[0]
+    and signatures.similarity(stack.calls, failure.calls) >= min_similarity
+    and @agrees(failure.folder, stack.site_file)
+}
+
+spec fn Failures.is_closest(self, failure: Failure, stack: Fingerprint) -> Bool {
+  every other in @all {
+    if @agrees(other.folder, stack.site_file) {
+      signatures.similarity(stack.calls, other.calls)
+        <= signatures.similarity(stack.calls, failure.calls)
+    }
+  }
 }
 
 const max_site_bytes = 60
 
-// Starts from what earlier runs decided, so that no crash ever changes its failure.
+// Starts from what earlier runs decided, so that no crash ever changes its failure. `members` has
+// the earliest crash first.
 pub fn Failures.new(known: [Failure] = [], members: [Crash] = []) -> Failures {
   proved require have_own_folders(known)
   claim result.all == known
   claim every crash in members {
-    if is_for_site(known, crash.failure, crash.calls) { result.folder_of(crash.calls) is not none }
+    if is_for_site(known, crash.failure, crash.calls) {
+      result.folder_of(crash.fingerprint()) is not none
+        and result.folder_of(Fingerprint { calls: crash.calls }) is not none
+    }
   }
 
-  claim every calls: List<Text> {
-    result.folder_of(calls) is none or any crash in members {
-      crash.calls == calls and result.folder_of(calls) == crash.failure
+  claim every stack: Fingerprint {
+    result.folder_of(stack) is none or any crash in members {
+      crash.calls == stack.calls and result.folder_of(stack) == crash.failure
+    }
+  }
+
+  claim every folder: Text {
+    every file: Text {
+      result.has_file(folder, file)
+        == (is_listed(known, folder)
+          and any crash in members { crash.failure == folder and crash.site_file == file })
     }
   }
 
@@ -67,64 +124,105 @@ pub fn Failures.new(known: [Failure] = [], members: [Crash] = []) -> Failures {
   }
 
   for crash in members {
-    // Someone may have edited the ledger, and new crashes mustn't follow one to another site.
     at = failures.positions_by_folder.get(crash.failure) else continue
-    if failures.all[at].calls[0] == crash.calls[0] { failures.positions_by_calls[crash.calls] = at }
+    failures.add_file(crash.failure, crash.site_file)
+
+    // Someone may have edited the ledger, and new crashes mustn't follow one to another site.
+    if failures.all[at].calls[0] == crash.calls[0] { failures.remember(crash.fingerprint(), at) }
   }
 
   failures
 }
 
-// Returns the folder of the most similar failure, or of a new one if none is similar enough.
-pub fn Failures.place(edit self, calls: Signature, min_similarity: Percent) -> Text {
+// Returns the folder of the most similar failure whose crashes gave no other file, or of a new one
+// if none of those is similar enough.
+pub fn Failures.place(edit self, stack: Fingerprint, min_similarity: Percent) -> Text {
   // A crash only joins a failure with its own crash site, and no failure is changed.
-  claim is_for_site(@all, result, calls)
-  claim @all == old @all or @all == old @all + [Failure { folder: result, calls }]
+  claim is_for_site(@all, result, stack.calls)
+  claim @all == old @all or @all == old @all + [Failure { folder: result, calls: stack.calls }]
+
+  // No crash in that failure gave another file, and from now on it has this one.
+  claim (old self).agrees(result, stack.site_file)
+  claim every folder: Text {
+    every file: Text {
+      @has_file(folder, file)
+        == ((old self).has_file(folder, file) or folder == result and stack.site_file == file)
+    }
+  }
 
   // Equal stacks stay together, even if a closer failure has turned up in between.
-  claim @folder_of(calls) == result
-  claim every other: List<Text> {
-    if other != calls or (old self).folder_of(other) is not none {
+  claim if (old self).twin_of(stack) is some(folder) { result == folder }
+  claim @twin_of(stack) == result and @folder_of(Fingerprint { calls: stack.calls }) is not none
+  claim every other: Fingerprint {
+    if other.calls != stack.calls or other != stack and (old self).folder_of(other) is not none {
       @folder_of(other) == (old self).folder_of(other)
     }
   }
 
-  // A failure is begun exactly when the stack is new, and none at its site is similar enough.
+  // A failure is begun exactly when the stack is new, and there's none that it may join.
   claim (@all.size > old @all.size)
-    == ((old self).folder_of(calls) is none and every other in old @all {
-      other.calls[0] != calls[0] or signatures.similarity(calls, other.calls) < min_similarity
-    })
+    == ((old self).twin_of(stack) is none
+      and every other in old @all { not (old self).may_join(other, stack, min_similarity) })
 
-  // Any other new stack joins the most similar failure.
-  claim if (old self).folder_of(calls) is none and @all.size == old @all.size {
+  // Any other new stack joins the most similar failure that it agrees with.
+  claim if (old self).twin_of(stack) is none and @all.size == old @all.size {
     any joined in @all {
-      joined.folder == result and every other in @all {
-        signatures.similarity(calls, other.calls) <= signatures.similarity(calls, joined.calls)
-      }
+      joined.folder == result and (old self).is_closest(joined, stack)
     }
   }
 
-  if @positions_by_calls.get(calls) is some(known) { return @all[known].folder }
-
-  at = @closest(calls, min_similarity) else @add(Failure { folder: @free_folder(calls[0]), calls })
-  @positions_by_calls[calls] = at
+  at = @recall(stack, stack.site_file)
+    else @recall(Fingerprint { calls: stack.calls }, stack.site_file)
+    else @closest(stack, min_similarity)
+    else @add(Failure { folder: @free_folder(stack.calls[0]), calls: stack.calls })
+  @remember(stack, at)
+  @add_file(@all[at].folder, stack.site_file)
   @all[at].folder
 }
 
-fn Failures.closest(self, calls: Signature, min_similarity: Percent) -> Size? {
-  claim (result is none) == every other in @all {
-    other.calls[0] != calls[0] or signatures.similarity(calls, other.calls) < min_similarity
-  }
+fn Failures.recall(self, earlier: Fingerprint, site_file: Text?) -> Size? {
+  at = try @positions_by_fingerprint.get(earlier)
+  if @admits(@all[at].folder, site_file) { at } else { none }
+}
 
+// A stack that gives no file follows the first crash with its calls, until there's one just like
+// it.
+fn Failures.remember(edit self, stack: Fingerprint, at: Size) {
+  proved require at < @all.size and @all[at].calls[0] == stack.calls[0]
+
+  _ = @positions_by_fingerprint.get_or_insert(Fingerprint { calls: stack.calls }, at)
+  @positions_by_fingerprint[stack] = at
+}
+
+fn Failures.admits(self, folder: Text, site_file: Text?) -> Bool {
+  claim result == @agrees(folder, site_file)
+
+  given = site_file else return true
+  files = @site_files_by_folder.get(folder) else return true
+  files.all(file => file == given)
+}
+
+fn Failures.add_file(edit self, folder: Text, site_file: Text?) {
+  proved require @positions_by_folder.has(folder)
+
+  if site_file is some(file) {
+    @site_files_by_folder.get_or_insert(folder, []).push_unique(file)
+  }
+}
+
+fn Failures.closest(self, stack: Fingerprint, min_similarity: Percent) -> Size? {
+  claim (result is none) == every other in @all { not @may_join(other, stack, min_similarity) }
   claim if result is some(at) {
-    at < @all.size and @all[at].calls[0] == calls[0] and every other in @all {
-      signatures.similarity(calls, other.calls) <= signatures.similarity(calls, @all[at].calls)
-    }
+    at < @all.size and @may_join(@all[at], stack, min_similarity) and @is_closest(@all[at], stack)
   }
 
-  positions = try @positions_by_site.get(calls[0])
-  best = try positions.min_by(at => -signatures.similarity(calls, @all[at].calls))
-  if signatures.similarity(calls, @all[best].calls) >= min_similarity { best } else { none }
+  positions = try @positions_by_site.get(stack.calls[0])
+  candidates = positions.filter(at => {
+    signatures.similarity(stack.calls, @all[at].calls) >= min_similarity
+      and @admits(@all[at].folder, stack.site_file)
+  })
+
+  candidates.min_by(at => -signatures.similarity(stack.calls, @all[at].calls))
 }
 
 // The next number may be in use, if someone has cut a failure from the ledger.

@@ -5,7 +5,7 @@ fn calls(names: Str) -> Signature { names.split(' ').map(name => "{name}") }
 
 fn folders(stacks: [Str], min_similarity: Percent = 80) -> Text {
   var failures = Failures()
-  stacks.map(stack => failures.place(calls(stack), min_similarity)).join(" ")
+  stacks.map(stack => failures.place(Fingerprint { calls: calls(stack) }, min_similarity)).join(" ")
 }
 
 test "similar stacks share a failure, and others don't" {
@@ -33,7 +33,7 @@ test "a folder's name is short and plain" {
   expect folder_name(1, "x".repeat(500)).size == 64
 }
 
-fn member(calls: Signature, failure: Str) -> Crash {
+fn member(calls: Signature, failure: Str, site_file: Text? = none) -> Crash {
   Crash {
     id: "",
     path: "core",
@@ -42,6 +42,7 @@ fn member(calls: Signature, failure: Str) -> Crash {
     machine: "",
     failure,
     calls,
+    site_file,
     dump_bytes: 0,
     stack_bytes: 0,
     modified: FileTime.from_seconds(0),
@@ -50,17 +51,18 @@ fn member(calls: Signature, failure: Str) -> Crash {
 
 test "a new failure gets a folder of its own after one was cut from the ledger" {
   var failures = Failures([Failure { folder: "002-Key-operator", calls: ["Key::operator+"] }])
-  expect failures.place(["Key::operator-"], 80) == "003-Key-operator"
-  expect failures.place(["Key::operator*"], 80) == "004-Key-operator"
+  expect failures.place(Fingerprint { calls: ["Key::operator-"] }, 80) == "003-Key-operator"
+  expect failures.place(Fingerprint { calls: ["Key::operator*"] }, 80) == "004-Key-operator"
 }
 
 test "a new crash doesn't follow one that the ledger has under another crash site" {
   var failures = Failures([Failure { folder: "001-a", calls: ["a"] }], [member(["b"], "001-a")])
-  expect failures.place(["b"], 80) == "002-b"
+  expect failures.place(Fingerprint { calls: ["b"] }, 80) == "002-b"
 }
 
 // This follows NOTES.md's words, and shares no code with the real grouping.
-type Model { founders: List<Signature> = [], placed: List<(Signature, Size)> = [] }
+type Model { founders: List<Signature> = [], placed: List<Placed> = [] }
+data Placed { stack: Signature, file: Text?, at: Size }
 
 fn model_similarity(a: Signature, b: Signature) -> Int {
   var in_both = 0, in_all = 0
@@ -74,19 +76,28 @@ fn model_similarity(a: Signature, b: Signature) -> Int {
   100 * in_both / in_all
 }
 
+fn Model.is_open_to(self, at: Size, file: Text?) -> Bool {
+  file is none or @placed.all(other => other.at != at or other.file is none or other.file == file)
+}
+
 // Returns the failure's position.
-fn Model.place(edit self, stack: Signature, min_similarity: Int) -> Size {
-  if @placed.first_where(earlier => earlier.0 == stack) is some(earlier) { return earlier.1 }
+fn Model.place(edit self, stack: Signature, file: Text?, min_similarity: Int) -> Size {
   var chosen = @founders.size, to_beat = min_similarity - 1
   for at, founder in @founders {
+    if not @is_open_to(at, file) { continue }
     if founder[0] == stack[0] and model_similarity(stack, founder) > to_beat {
       chosen = at
       to_beat = model_similarity(stack, founder)
     }
   }
 
+  twins = @placed.filter(earlier => earlier.stack == stack and @is_open_to(earlier.at, file))
+  if (twins.first_where(twin => twin.file == file) else twins.first()) is some(twin) {
+    chosen = twin.at
+  }
+
   if chosen == @founders.size { @founders.push(stack) }
-  @placed.push((stack, chosen))
+  @placed.push(Placed { stack, file, at: chosen })
   chosen
 }
 
@@ -104,9 +115,10 @@ test "crashes are grouped as by a plain model, over runs with different similari
     min_similarity: Percent = rng.below(101)
     for _ in 0..15 {
       stack = random_stack(edit rng)
-      folder = failures.place(stack, min_similarity)
-      expect folder == "{(model.place(stack, min_similarity) + 1).zero_pad(3)}-{stack[0]}"
-      members.push(member(stack, folder))
+      file: Text? = if rng.below(2) == 0 { none } else { "{rng.below(3)}.c" }
+      folder = failures.place(Fingerprint { calls: stack, site_file: file }, min_similarity)
+      expect folder == "{(model.place(stack, file, min_similarity) + 1).zero_pad(3)}-{stack[0]}"
+      members.push(member(stack, folder, file))
     }
 
     known = failures.all

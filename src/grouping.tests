@@ -39,6 +39,7 @@ fn listed(lines: [Text], is_numbered: Bool) -> Text {
 }
 
 fn group(stacks: [Text], min_similarity: Percent) -> Survey {
+  io.make_folders("d")
   for index, stack in stacks {
     Fs.files["d/core.{index}"] = copy "dump".bytes
     Fs.files["d/core.{index}.stack"] = copy stack.bytes

@@ -56,3 +56,9 @@ test "a ledger has at most one receipt, which isn't part of its digest" {
   expect encode(decode(text)) == text and digest(decode(text)) == digest(decode(failure_line))
   expect decode(text + receipt_line) fails Damaged { line_number: 3, reason: "it's a repeat" }
 }
+
+test "a crash site's source file is saved with its crash" {
+  with_file = crash_line("removed").replace(`"dump_bytes"`, `"site_file":"a.c","dump_bytes"`)
+  text = "{failure_line}\n{with_file}\n"
+  expect decode(text).records[0].crash.site_file == "a.c" and encode(decode(text)) == text
+}

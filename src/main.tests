@@ -558,6 +558,19 @@ test "a source file's folders and line don't part a failure, and nor does a comp
   })
 }
 
+test "a crash that was recorded without its file agrees with every file" with scenarios {
+  with_tool(() => {
+    add_dispatched(1, "handle () at upload.c:1")
+    expect thin("apply d --budget 1G").exit_code == 0
+    ledger = read_file("d/failures/ledger.jsonl") else panic("it was saved")
+    write_file("d/failures/ledger.jsonl", ledger.replace(`"site_file":"upload.c",`, ""))
+    add_dispatched(2, "handle () at search.c:1")
+    expect failures_in(thin("apply d --budget 1G")) == "001-handle"
+    add_dispatched(3, "handle () at upload.c:1")
+    expect failures_in(thin("apply d --budget 1G")) == "001-handle 002-handle"
+  })
+}
+
 test "two bugs a few levels down in one recursion both keep their dumps" with scenarios {
   with_tool(() => {
     result = plan_pair("{"visit\nwalk\n".repeat(3)}main", "{"walk\nvisit\n".repeat(3)}walk\nmain")

@@ -1,13 +1,18 @@
 // Reduces a stack to the few calls that identify its failure, and compares two of those.
-import ./frames { Call, Frame }
+import ./frames { Call }
 import ./wrappers { Wrappers }
 
 // The innermost calls that aren't wrappers, each named once. The first is the crash site.
 pub type Signature = List<Text> where it.size > 0
 
+// What a crash is grouped by. `site_file` is the name of the crash site's source file, which tells
+// apart two functions with one name.
+pub data Fingerprint { calls: Signature, site_file: Text? = none }
+
 pub type Percent = Int where 0 <= it <= 100
 
 const max_calls = 8
+const slashes = ascii_set(`/\`)
 
 // A cycle at the top of a stack is taken for runaway recursion if it repeats this often, and goes
 // on for this many calls. A stack that ends inside the cycle was cut off, so it may be shorter.
@@ -20,7 +25,7 @@ pub table Problem | reason: Str {
   nameless_site   | "its crash site has no name"
 }
 
-pub fn of(calls: [Call], extra_wrappers: [Text]) -> Signature {
+pub fn of(calls: [Call], extra_wrappers: [Text]) -> Fingerprint {
   spec wrapping = Wrappers(calls, extra_wrappers)
 
   // A nameless frame is only passed over if it's a wrapper, or the crash site is further in.
@@ -35,27 +40,35 @@ pub fn of(calls: [Call], extra_wrappers: [Text]) -> Signature {
   // A stack is accepted exactly when it has a function of its own, and its crash site is known.
   claim succeeds
     == (has_own_function(below_signal_handler(calls), wrapping)
-      and crash_site(below_signal_handler(calls), wrapping) is not some(:unknown))
+      and crash_site(below_signal_handler(calls), wrapping)?.frame is not some(:unknown))
 
-  // Runaway recursion aside, the signature begins with the crash site.
+  // Runaway recursion aside, the signature begins with the crash site, and the file is that call's.
   claim if succeeds and not is_runaway(own_names(below_signal_handler(calls), wrapping)) {
-    crash_site(below_signal_handler(calls), wrapping) is some(:function(name, _) | :library(name))
-      and result[0] == name
+    crash_site(below_signal_handler(calls), wrapping) is some(site)
+      and site.frame is :function(name, _) | :library(name)
+      and result.calls[0] == name
+      and result.site_file == file_of(site)
   }
 
   ignored = Wrappers(calls, extra_wrappers)
   var names = List<Str>(), has_function = false, is_site_nameless = false
+  var site_file: Text? = none
   crashed = below_signal_handler(calls)
   for depth, call in crashed {
     invariant names == own_names(crashed[..depth], ignored)
     invariant has_function == has_own_function(crashed[..depth], ignored)
-    invariant match crash_site(crashed[..depth], ignored) {
+    invariant match crash_site(crashed[..depth], ignored)?.frame {
       some(:function(name, _) | :library(name)) => not is_site_nameless and names.first() == name
       some(_) => is_site_nameless
       none => not is_site_nameless and names.is_empty()
     }
 
+    invariant if crash_site(crashed[..depth], ignored) is some(site) {
+      is_site_nameless or site_file == file_of(site)
+    }
+
     if ignored.has(call) { continue }
+    if names.is_empty() { site_file = file_of(call) }
     match call.frame {
       :function(name, _) | :library(name) => names.push(name)
       :unknown => if names.is_empty() { is_site_nameless = true }
@@ -67,7 +80,18 @@ pub fn of(calls: [Call], extra_wrappers: [Text]) -> Signature {
 
   if not has_function { fail Problem.no_function }
   if is_site_nameless { fail Problem.nameless_site }
-  fold_recursion(names)
+
+  // Where a runaway recursion overflows is chance, so its file says nothing.
+  cycle = runaway_cycle(names)
+  if not cycle.is_empty() { site_file = none }
+  Fingerprint { calls: fold_recursion(names, cycle), site_file }
+}
+
+// The folders are left out, since they vary from build to build.
+fn file_of(call: Call) -> Text? {
+  path = try call.source
+  last_slash = path.bytes.find_last_where(byte => slashes.has(byte)) else return path
+  path[last_slash + 1..]
 }
 
 spec fn can_be_site(call: Call, ignored: Wrappers) -> Bool {
@@ -75,8 +99,8 @@ spec fn can_be_site(call: Call, ignored: Wrappers) -> Bool {
 }
 
 // The innermost call that's neither a wrapper nor a call through a null pointer.
-spec fn crash_site(calls: [Call], ignored: Wrappers) -> Frame? {
-  calls.first_where(call => call.frame is not :null_call and not ignored.has(call))?.frame
+spec fn crash_site(calls: [Call], ignored: Wrappers) -> Call? {
+  calls.first_where(call => call.frame is not :null_call and not ignored.has(call))
 }
 
 spec fn has_own_function(calls: [Call], ignored: Wrappers) -> Bool {
@@ -109,11 +133,10 @@ fn below_signal_handler(calls: [Call]) -> [Call] {
 }
 
 // Keeps the innermost call of each function, so that the depth of a recursion doesn't matter.
-fn fold_recursion(names: [Str]) -> List<Text> {
-  claim if not is_runaway(names) { result.first() == names.first() }
+fn fold_recursion(names: [Str], cycle: [Str]) -> List<Text> {
+  claim if cycle.is_empty() { result.first() == names.first() }
 
   // A stack can overflow at any call of a cycle, so always start from the same one.
-  cycle = runaway_cycle(names)
   start = cycle.find_min_by(name => name) else 0
   var folded = List<Text>()
   for name in names[start..] {

@@ -2,8 +2,8 @@ import ./frames
 
 // Takes calls with commas between them.
 fn cleaned(calls: Str, extra_wrappers: [Text] = []) -> Text {
-  signature = of(calls.split(',').map(call => Call { frame: frames.parse(call) }), extra_wrappers)
-  signature.join(",")
+  stack = calls.split(',').map(call => Call { frame: frames.parse(call) })
+  of(stack, extra_wrappers).calls.join(",")
 }
 
 fn score(a: Str, b: Str) -> Int { similarity(signature(a), signature(b)) }
@@ -73,8 +73,8 @@ test "similarity is symmetric, and full for equal stacks" (first: List<Name>, se
     return
   }
 
-  expect similarity(a, b) == similarity(b, a)
-  expect similarity(a, a) == 100
+  expect similarity(a.calls, b.calls) == similarity(b.calls, a.calls)
+  expect similarity(a.calls, a.calls) == 100
 }
 
 test "the depth of an ordinary recursion never changes a signature" (cycle: List<Name>, depth: u8) {

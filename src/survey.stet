@@ -9,7 +9,7 @@ import ./failures { Failure, Failures }
 import ./ledgers { Ledger, Record }
 import ./nesting
 import ./recognition { Known }
-import ./signatures { Percent, Signature }
+import ./signatures { Fingerprint, Percent }
 import ./stacks
 
 pub data Rules { min_similarity: Percent, extra_wrappers: List<Text> }
@@ -66,7 +66,7 @@ pub fn take_stock(folder: io.Folder, rules: Rules) -> Survey {
       every found in result.found {
         is_as_recorded(found, ledger)
           or is_new(found, ledger)
-            and was_read_as(found.at, found.crash.calls, rules)
+            and was_read_as(found.at, found.crash, rules)
             and failures.is_for_site(result.failures, found.crash.failure, found.crash.calls)
       }
     }
@@ -136,7 +136,7 @@ fn Survey.sort_files(
 
   claim if succeeds {
     every found in result {
-      is_new(found, ledger) and was_read_as(found.at, found.crash.calls, rules)
+      is_new(found, ledger) and was_read_as(found.at, found.crash, rules)
     }
   }
 
@@ -148,7 +148,7 @@ fn Survey.sort_files(
   for path, stat in files {
     invariant known.is_indexed() and known.records == ledger.records
     invariant every found in @found { is_as_recorded(found, ledger) }
-    invariant every found in arrivals { was_read_as(found.at, found.crash.calls, rules) }
+    invariant every found in arrivals { was_read_as(found.at, found.crash, rules) }
     invariant every dump in @ungrouped { was_refused(dump.path, rules) }
     invariant every home, at in known.at_home {
       is_dump(files, home) and (_rest.has(home) or known.is_matched[at])
@@ -246,7 +246,10 @@ fn Survey.group(edit self, ledger: Ledger, take arrivals: List<Found>, rules: Ru
     (old @found).has(found) or is_placed(found, old arrivals, @failures)
   }
 
-  var groups = Failures(ledger.failures, ledger.records.map(record => record.crash))
+  // The ledger's order depends on which dumps were removed, and that mustn't affect the grouping.
+  var members = ledger.records.map(record => record.crash)
+  members.sort_by(crash => crash.order())
+  var groups = Failures(ledger.failures, members)
   in_order = arrivals.sorted_by(found => found.crash.order())
   for at, arrival in in_order {
     invariant every found in @found {
@@ -261,7 +264,7 @@ fn Survey.group(edit self, ledger: Ledger, take arrivals: List<Found>, rules: Ru
       count_at(@found, path) == count_at(old @found, path) + count_at(in_order[..at], path)
     }
 
-    failure = groups.place(arrival.crash.calls, rules.min_similarity)
+    failure = groups.place(arrival.crash.fingerprint(), rules.min_similarity)
     @found.push(Found { ..arrival, crash: Crash { ..arrival.crash, failure } })
   }
 
@@ -330,18 +333,18 @@ fn read_stack(folder: io.Folder, dump: Str) -> List<u8>? {
 fn read_crash(dump: Sighting, contents: List<u8>?, rules: Rules) -> Crash {
   claim if succeeds {
     contents is some(text)
-      and signature_in(text, rules) == result.calls
+      and has_fingerprint_of(result, text, rules)
       and result.id == dump.id(text)
   }
 
   // Only its time can get a crash refused if its stack has a signature.
-  claim if contents is some(text) and signature_in(text, rules) is not none {
+  claim if contents is some(text) and fingerprint_in(text, rules) is not none {
     succeeds or fails Ungroupable { reason: "its time is outside the years 0 to 9999" }
   }
 
   text = contents else fail Ungroupable { reason: "its stack file can't be read" }
   stack = stacks.parse(text.utf8_lossy()) catch problem { fail Ungroupable { reason: "{problem}" } }
-  calls = signatures.of(stack.calls, rules.extra_wrappers) catch problem {
+  fingerprint = signatures.of(stack.calls, rules.extra_wrappers) catch problem {
     fail Ungroupable { reason: problem.reason }
   }
 
@@ -357,7 +360,8 @@ fn read_crash(dump: Sighting, contents: List<u8>?, rules: Rules) -> Crash {
     build: stack.build,
     machine: stack.machine,
     failure: "",
-    calls,
+    calls: fingerprint.calls,
+    site_file: fingerprint.site_file,
     dump_bytes: dump.dump_bytes,
     stack_bytes: text.size,
     modified: dump.modified,

@@ -96,10 +96,16 @@ spec fn is_new(found: Found, ledger: Ledger) -> Bool {
   not found.is_recorded and every record in ledger.records { record.crash.id != found.crash.id }
 }
 
-spec fn was_read_as(dump: Str, calls: Signature, rules: Rules) -> Bool {
+spec fn was_read_as(dump: Str, crash: Crash, rules: Rules) -> Bool {
   any read_stack(_, path) returned some(text) {
-    path == dump and signature_in(text, rules) == calls
+    path == dump and has_fingerprint_of(crash, text, rules)
   }
+}
+
+spec fn has_fingerprint_of(crash: Crash, stack: List<u8>, rules: Rules) -> Bool {
+  fingerprint_in(stack, rules) is some(given)
+    and crash.calls == given.calls
+    and crash.site_file == given.site_file
 }
 
 spec fn was_refused(dump: Str, rules: Rules) -> Bool {
@@ -111,7 +117,7 @@ spec fn was_refused(dump: Str, rules: Rules) -> Bool {
 }
 
 // Returns none if the stack is refused.
-fn signature_in(text: [u8], rules: Rules) -> Signature? {
+fn fingerprint_in(text: [u8], rules: Rules) -> Fingerprint? {
   signatures.of(stacks.parse(text.utf8_lossy()).calls, rules.extra_wrappers) catch _ { return none }
 }
 
