@@ -1230,6 +1230,35 @@ test "a saved plan files the dumps as its preview showed, with its budget and gr
   })
 }
 
+// Rewrites the plan as a version that ignored source files made it, with room for one dump.
+fn join_failures_in_plan() {
+  var plan = previews.decode(read_file("p.plan") else panic("it was saved"))
+  plan.failures.truncate(1)
+  for at, id in plan.verdicts.keys() {
+    plan.verdicts[id] = previews.Verdict { failure: plan.failures[0].folder, is_removed: at > 0 }
+  }
+
+  write_file("p.plan", previews.encode(plan))
+}
+
+test "an old plan is followed, but puts no new crashes from two files in one failure"
+    with scenarios {
+  with_tool(() => {
+    for index, file in ["upload.c", "search.c", "upload.c"] {
+      add_dispatched(index + 1, "handle () at {file}:1")
+    }
+
+    save_plan("1kB")
+    join_failures_in_plan() catch e { panic("{e}") }
+    for _ in 0..2 {
+      expect remarks_in(thin("apply d --plan p.plan")) == ["Left in place: 1 dump, 1.0 kB."]
+      expect recorded("kept") == "core.1" and recorded("removed") == "core.3"
+    }
+
+    expect failures_in(thin("apply d --budget 1kB")) == "001-handle 002-handle"
+  })
+}
+
 test "a dump is spared if the one before it has changed" with scenarios {
   with_tool(() => {
     for day in 1..=3 { add_crash("core.{day}", "parse main", day) }
