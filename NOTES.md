@@ -1,7 +1,7 @@
 # Notes
 
 ## Open questions about the spec
-- **Should retiring a build also remove its earliest, cited or ungrouped dumps?** It doesn't. The ticket says that the build's dumps are removed, but it doesn't lift rules 1, 2 and 9, and a removal can't be undone. So a failure that began in a retired build keeps that dump, even if it has others from later builds. A dump that can't be grouped, for any reason, stays in place, since it has no failure to be summarized under.
+- **Should an older version's saved plan be followed where it joins two bugs?** The ticket says that old plans still work, and also gives rule 17. Where they clash, the rule wins, since a removal can't be undone: a new crash is left in place if the plan puts it with a recorded or earlier one from another source file. The rest is done as it was previewed, even if it joins two bugs in one file of a Java module.
 
 ## Rules that must always hold
 1. Every failure keeps its earliest dump, and its earliest that isn't empty, if it has one, whatever has changed since a preview.

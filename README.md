@@ -66,6 +66,8 @@ Nothing more is removed to fit the budget, so the run may exit with 3. You can r
 
 A plan knows its folder by the full path, with links resolved. So a renamed folder needs a new plan, as a copy does, but one that's restored to the same path doesn't. A filed dump that's been rewritten is still the same crash, so a plan that shows it as `remove` still removes it.
 
+An older version's plan still works, with the grouping that it showed, so make a new one if that joined a Java module's bugs. But a crash that isn't recorded yet is left in place if it can't be grouped now, or if the plan puts it with one whose site gave another source file.
+
 `plan` saves nothing if it exits with 4. If the file exists, is inside the folder or can't be written, it prints no plan and exits with 1. `apply` exits with 1 if the file is missing, cut short or isn't a plan.
 
 ## Retiring a build

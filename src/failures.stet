@@ -5,15 +5,16 @@
 // to agree with every member's, since the first may have given none.
 import ./crashes { Crash }
 import ./signatures { Fingerprint, Percent, Signature }
+import ./site_files { SiteFiles }
 
 pub data Failure { folder: Text, calls: Signature }
 
 pub type Failures {
   pub readonly all: List<Failure> = [],
+  pub readonly files: SiteFiles = SiteFiles(),
   positions_by_site: Map<Text, List<Size>> = Map(),
   positions_by_folder: Map<Text, Size> = Map(),
   positions_by_fingerprint: Map<Fingerprint, Size> = Map(),
-  site_files_by_folder: Map<Text, List<Text>> = Map(),
 }
   claim have_own_folders(@all)
   // The indexes agree with the list.
@@ -28,7 +29,11 @@ pub type Failures {
   claim every stack, at in @positions_by_fingerprint {
     at < @all.size and @all[at].calls[0] == stack.calls[0]
   }
-  claim every folder, _ in @site_files_by_folder { @positions_by_folder.has(folder) }
+  claim every folder: Text {
+    every file: Text {
+      if @files.has(folder, file) { @positions_by_folder.has(folder) }
+    }
+  }
 
 pub spec fn have_own_folders(failures: [Failure]) -> Bool {
   every later in 0..failures.size {
@@ -52,20 +57,9 @@ pub spec fn Failures.folder_of(self, stack: Fingerprint) -> Text? {
 
 // This is the folder of an earlier crash with the same calls, if the stack may join it.
 spec fn Failures.twin_of(self, stack: Fingerprint) -> Text? {
-  if @folder_of(stack) is some(folder) and @agrees(folder, stack.site_file) { return folder }
+  if @folder_of(stack) is some(folder) and @files.agrees(folder, stack.site_file) { return folder }
   fileless = try @folder_of(Fingerprint { calls: stack.calls })
-  if @agrees(fileless, stack.site_file) { fileless } else { none }
-}
-
-// One of the failure's crashes gave this file for its site.
-pub spec fn Failures.has_file(self, folder: Text, file: Text) -> Bool {
-  @site_files_by_folder.get(folder) is some(files) and files.has(file)
-}
-
-pub spec fn Failures.agrees(self, folder: Text, site_file: Text?) -> Bool {
-  site_file is none or every file: Text {
-    if @has_file(folder, file) { site_file == file }
-  }
+  if @files.agrees(fileless, stack.site_file) { fileless } else { none }
 }
 
 spec fn Failures.may_join(
@@ -76,12 +70,12 @@ spec fn Failures.may_join(
 ) -> Bool {
   failure.calls[0] == stack.calls[0]
     and signatures.similarity(stack.calls, failure.calls) >= min_similarity
-    and @agrees(failure.folder, stack.site_file)
+    and @files.agrees(failure.folder, stack.site_file)
 }
 
 spec fn Failures.is_closest(self, failure: Failure, stack: Fingerprint) -> Bool {
   every other in @all {
-    if @agrees(other.folder, stack.site_file) {
+    if @files.agrees(other.folder, stack.site_file) {
       signatures.similarity(stack.calls, other.calls)
         <= signatures.similarity(stack.calls, failure.calls)
     }
@@ -110,7 +104,7 @@ pub fn Failures.new(known: [Failure] = [], members: [Crash] = []) -> Failures {
 
   claim every folder: Text {
     every file: Text {
-      result.has_file(folder, file)
+      result.files.has(folder, file)
         == (is_listed(known, folder)
           and any crash in members { crash.failure == folder and crash.site_file == file })
     }
@@ -125,7 +119,7 @@ pub fn Failures.new(known: [Failure] = [], members: [Crash] = []) -> Failures {
 
   for crash in members {
     at = failures.positions_by_folder.get(crash.failure) else continue
-    failures.add_file(crash.failure, crash.site_file)
+    failures.files.add(crash.failure, crash.site_file)
 
     // Someone may have edited the ledger, and new crashes mustn't follow one to another site.
     if failures.all[at].calls[0] == crash.calls[0] { failures.remember(crash.fingerprint(), at) }
@@ -142,11 +136,11 @@ pub fn Failures.place(edit self, stack: Fingerprint, min_similarity: Percent) ->
   claim @all == old @all or @all == old @all + [Failure { folder: result, calls: stack.calls }]
 
   // No crash in that failure gave another file, and from now on it has this one.
-  claim (old self).agrees(result, stack.site_file)
+  claim (old self).files.agrees(result, stack.site_file)
   claim every folder: Text {
     every file: Text {
-      @has_file(folder, file)
-        == ((old self).has_file(folder, file) or folder == result and stack.site_file == file)
+      @files.has(folder, file)
+        == ((old self).files.has(folder, file) or folder == result and stack.site_file == file)
     }
   }
 
@@ -176,13 +170,13 @@ pub fn Failures.place(edit self, stack: Fingerprint, min_similarity: Percent) ->
     else @closest(stack, min_similarity)
     else @add(Failure { folder: @free_folder(stack.calls[0]), calls: stack.calls })
   @remember(stack, at)
-  @add_file(@all[at].folder, stack.site_file)
+  @files.add(@all[at].folder, stack.site_file)
   @all[at].folder
 }
 
 fn Failures.recall(self, earlier: Fingerprint, site_file: Text?) -> Size? {
   at = try @positions_by_fingerprint.get(earlier)
-  if @admits(@all[at].folder, site_file) { at } else { none }
+  if @files.admits(@all[at].folder, site_file) { at } else { none }
 }
 
 // A stack that gives no file follows the first crash with its calls, until there's one just like
@@ -194,22 +188,6 @@ fn Failures.remember(edit self, stack: Fingerprint, at: Size) {
   @positions_by_fingerprint[stack] = at
 }
 
-fn Failures.admits(self, folder: Text, site_file: Text?) -> Bool {
-  claim result == @agrees(folder, site_file)
-
-  given = site_file else return true
-  files = @site_files_by_folder.get(folder) else return true
-  files.all(file => file == given)
-}
-
-fn Failures.add_file(edit self, folder: Text, site_file: Text?) {
-  proved require @positions_by_folder.has(folder)
-
-  if site_file is some(file) {
-    @site_files_by_folder.get_or_insert(folder, []).push_unique(file)
-  }
-}
-
 fn Failures.closest(self, stack: Fingerprint, min_similarity: Percent) -> Size? {
   claim (result is none) == every other in @all { not @may_join(other, stack, min_similarity) }
   claim if result is some(at) {
@@ -219,7 +197,7 @@ fn Failures.closest(self, stack: Fingerprint, min_similarity: Percent) -> Size? 
   positions = try @positions_by_site.get(stack.calls[0])
   candidates = positions.filter(at => {
     signatures.similarity(stack.calls, @all[at].calls) >= min_similarity
-      and @admits(@all[at].folder, stack.site_file)
+      and @files.admits(@all[at].folder, stack.site_file)
   })
 
   candidates.min_by(at => -signatures.similarity(stack.calls, @all[at].calls))

@@ -99,11 +99,16 @@ pub fn follow(take stock: Survey, rows: [Citation], preview: Preview) -> Plan {
   plan
 }
 
-// Every dump is still counted once. It's planned if the preview has it, and then has that failure.
+// Every dump is still counted once. It's planned if the preview has it and didn't misgroup it, and
+// then has that failure.
 spec fn is_narrowed(narrowed: Survey, stock: Survey, preview: Preview) -> Bool {
-  narrowed.gone == stock.gone
+  find_misgrouped(stock, preview) returns _
+    and narrowed.gone == stock.gone
     and narrowed.ungrouped == stock.ungrouped
-    and narrowed.unplanned == stock.found.filter(found => not preview.verdicts.has(found.crash.id))
+    and narrowed.unplanned == stock.found.filter(
+      found => not preview.verdicts.has(found.crash.id)
+        or find_misgrouped(stock, preview).has(found.crash.id)
+    )
     and narrowed.found.size + narrowed.unplanned.size == stock.found.size
     and (every id: Text {
       narrowed.found.count(found => found.crash.id == id)
@@ -123,6 +128,7 @@ fn narrow(take stock: Survey, preview: Preview) -> Survey {
   claim is_narrowed(result, old stock, preview) and result.counts_no_file_twice()
   claim result.ledger == (old stock).ledger
 
+  misgrouped = find_misgrouped(stock, preview)
   var planned = List<Found>(), unplanned = List<Found>()
   for at, found in stock.found {
     invariant every path: Text {
@@ -130,7 +136,8 @@ fn narrow(take stock: Survey, preview: Preview) -> Survey {
         == stock.found[..at].count(dump => dump.at == path)
     }
 
-    if preview.verdicts.get(found.crash.id) is some(verdict) {
+    if preview.verdicts.get(found.crash.id) is some(verdict)
+        and not misgrouped.has(found.crash.id) {
       planned.push(Found { ..found, crash: Crash { ..found.crash, failure: verdict.failure } })
     } else {
       unplanned.push(found)
@@ -142,4 +149,22 @@ fn narrow(take stock: Survey, preview: Preview) -> Survey {
   for found in planned { folders.add(found.crash.failure) }
   failures = preview.failures.filter(failure => folders.has(failure.folder))
   Survey { ..stock, failures, found: planned, unplanned }
+}
+
+// An older version's preview ignored source files. Returns the ids of the new crashes that it put
+// with a recorded or earlier crash from another file.
+fn find_misgrouped(stock: Survey, preview: Preview) -> Set<Text> {
+  var files = SiteFiles(), ids = Set<Text>()
+  for record in stock.ledger.records { files.add(record.crash.failure, record.crash.site_file) }
+  for found in stock.found {
+    verdict = preview.verdicts.get(found.crash.id) else continue
+    if found.is_recorded { continue }
+    if files.admits(verdict.failure, found.crash.site_file) {
+      files.add(verdict.failure, found.crash.site_file)
+    } else {
+      ids.add(found.crash.id)
+    }
+  }
+
+  ids
 }

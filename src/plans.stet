@@ -8,6 +8,7 @@ import ./ledgers { Ledger, Receipt, Record }
 import ./previews { Preview }
 import ./retention { Dump, Fate }
 import ./sampling
+import ./site_files { SiteFiles }
 import ./survey { Found, Survey }
 
 // `fates` has an item for each of `survey.found`. The byte counts include the dumps left in place.
