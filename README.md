@@ -147,14 +147,15 @@ The line's wording, the ledger's format, and recognizing a dump again after it w
 
 **Fair turns (5).** It's proved that each sample goes to the failure with the fewest kept dumps, or in a tie, to the one with the fewest crashes. A failure is only passed over if each dump that it has left is too large for the remaining room, or is from a retired build. Which dump a failure picks for variety is only tested, against a plain model.
 
-**Grouping (7, 8).** These are proved:
+**Grouping (7, 8, 17).** These are proved:
 - A recorded crash keeps its failure, and no two failures share a folder.
 - A new crash only joins a failure whose crash site has the same name as its own. That leaves out runaway recursion, where the innermost calls repeat at least three times, through 100 calls or to the end of the stack.
-- A stack that hasn't been seen before joins the most similar failure, and begins a new one exactly when none at its site is similar enough.
+- A new crash shares no failure with another, new or recorded, whose site was read as giving a different source file. That holds under a saved plan too, and leaves out runaway recursion.
+- A stack that hasn't been seen before joins the most similar failure whose files agree with its own, and begins a new one exactly when none of those at its site is similar enough.
 
-That's less than rule 7, since two functions can be printed with one name, as static functions in two files are, or two lambdas named `operator()`. Those can share a failure, and one can lose its only dump.
+That's less than rule 7, since two functions can be printed with one name, and with one file or none. See the limits above.
 
-Finding the function that really crashed is only tested, on generated stacks in several tools' formats. That includes which thread crashed, which calls are wrappers or belong to a signal handler, and reading source files and return types (rule 8). The similarity's formula and ties are tested against a plain model, and `--similarity` and `--wrapper` by example.
+Finding the function that really crashed is only tested, on generated stacks in several tools' formats. That includes which thread crashed, which calls are wrappers or belong to a signal handler, reading source files and return types (rule 8), and taking folders off a file and versions and suffixes off a name. The similarity's formula and ties are tested against a plain model, and `--similarity` and `--wrapper` by example.
 
 **Ungrouped dumps (9).** It's proved that a stack's frames are refused exactly when they name no function but wrappers, or the crash site has neither a name nor a library. A dump that the ledger doesn't have is only grouped if its stack was accepted, and `apply` never moves or deletes an ungrouped one.
 
@@ -166,7 +167,7 @@ Finding the function that really crashed is only tested, on generated stacks in 
 - It only removes a dump whose crash the file marks for removal. It only spares one that it takes for cited, or that's its failure's earliest planned dump, or the earliest that isn't empty, or ties with one of those.
 - It plans each planned dump under the failure in the file, and never moves or deletes another dump.
 
-The file's format and checksum, the reports' wording, telling that a dump has changed, refusing another folder or a ledger that another run changed, and running a plan again are only tested.
+The file's format and checksum, the reports' wording, telling that a dump has changed, that no dump is left in place for its source file without cause, refusing another folder or a ledger that another run changed, and running a plan again are only tested.
 
 **Retired builds (12 to 14).** These are proved of a fresh plan:
 - It spends no sample on a retired build.

@@ -117,7 +117,21 @@ pub fn Failures.new(known: [Failure] = [], members: [Crash] = []) -> Failures {
     _ = failures.add(failure)
   }
 
-  for crash in members {
+  for done, crash in members {
+    invariant failures.all == known
+    invariant every earlier in members[..done] {
+      if is_for_site(known, earlier.failure, earlier.calls) {
+        failures.positions_by_fingerprint.has(earlier.fingerprint())
+          and failures.positions_by_fingerprint.has(Fingerprint { calls: earlier.calls })
+      }
+    }
+
+    invariant every stack, position in failures.positions_by_fingerprint {
+      any member in members {
+        member.calls == stack.calls and member.failure == failures.all[position].folder
+      }
+    }
+
     at = failures.positions_by_folder.get(crash.failure) else continue
     failures.files.add(crash.failure, crash.site_file)
 

@@ -7,6 +7,9 @@ pub fn follow(take stock: Survey, rows: [Citation], preview: Preview) -> Plan {
   claim is_narrowed(result.survey, old stock, preview) and result.survey.counts_no_file_twice()
   claim result.fates.size == result.survey.found.size
 
+  // Whatever the preview says, new crashes from different source files don't share a failure.
+  claim survey.keeps_files_apart(result.survey.found, (old stock).ledger)
+
   // A dump is only removed if the preview showed that.
   claim every at, found in result.survey.found {
     if result.fates[at] == :remove {
@@ -127,6 +130,7 @@ fn narrow(take stock: Survey, preview: Preview) -> Survey {
   proved require stock.counts_no_file_twice() and stock.unplanned.is_empty()
   claim is_narrowed(result, old stock, preview) and result.counts_no_file_twice()
   claim result.ledger == (old stock).ledger
+  claim survey.keeps_files_apart(result.found, (old stock).ledger)
 
   misgrouped = find_misgrouped(stock, preview)
   var planned = List<Found>(), unplanned = List<Found>()
@@ -134,6 +138,13 @@ fn narrow(take stock: Survey, preview: Preview) -> Survey {
     invariant every path: Text {
       planned.count(dump => dump.at == path) + unplanned.count(dump => dump.at == path)
         == stock.found[..at].count(dump => dump.at == path)
+    }
+
+    invariant every dump in planned {
+      dump.is_recorded or any source in stock.found {
+        new_failure(source, preview, misgrouped) == dump.crash.failure
+          and source.crash.site_file == dump.crash.site_file
+      }
     }
 
     if preview.verdicts.get(found.crash.id) is some(verdict)
@@ -151,12 +162,41 @@ fn narrow(take stock: Survey, preview: Preview) -> Survey {
   Survey { ..stock, failures, found: planned, unplanned }
 }
 
+// Returns none unless the crash is new and planned.
+spec fn new_failure(found: Found, preview: Preview, misgrouped: Set<Text>) -> Text? {
+  if found.is_recorded or misgrouped.has(found.crash.id) { return none }
+  preview.verdicts.get(found.crash.id)?.failure
+}
+
 // An older version's preview ignored source files. Returns the ids of the new crashes that it put
 // with a recorded or earlier crash from another file.
 fn find_misgrouped(stock: Survey, preview: Preview) -> Set<Text> {
+  claim every found in stock.found {
+    if new_failure(found, preview, result) is some(failure)
+        and found.crash.site_file is some(file) {
+      (every record in stock.ledger.records {
+        record.crash.failure != failure
+          or record.crash.site_file is none
+          or record.crash.site_file == file
+      })
+        and every other in stock.found {
+          new_failure(other, preview, result) != failure
+            or other.crash.site_file is none
+            or other.crash.site_file == file
+        }
+    }
+  }
+
   var files = SiteFiles(), ids = Set<Text>()
   for record in stock.ledger.records { files.add(record.crash.failure, record.crash.site_file) }
-  for found in stock.found {
+  for at, found in stock.found {
+    invariant every record in stock.ledger.records { files.knows(record.crash) }
+    invariant every done in stock.found[..at] {
+      if new_failure(done, preview, ids) is some(failure) and done.crash.site_file is some(file) {
+        files.has(failure, file) and files.agrees(failure, file)
+      }
+    }
+
     verdict = preview.verdicts.get(found.crash.id) else continue
     if found.is_recorded { continue }
     if files.admits(verdict.failure, found.crash.site_file) {

@@ -43,8 +43,12 @@ pub spec fn Ledger.has_no_repeats(self) -> Bool {
   failures.have_own_folders(@failures) and have_own_ids(@records)
 }
 
+pub spec fn Ledger.lists_each_failure(self) -> Bool {
+  every record in @records { failures.is_listed(@failures, record.crash.failure) }
+}
+
 pub fn load(folder: io.Folder) -> Ledger {
-  claim if succeeds { result.has_no_repeats() }
+  claim if succeeds { result.has_no_repeats() and result.lists_each_failure() }
 
   contents = folder.read(path) catch io.Error { reason: :missing, .. } { return Ledger {} }
   decode(contents)
@@ -81,11 +85,12 @@ fn encode(ledger: Ledger) -> Text {
 }
 
 fn decode(contents: [u8]) -> Ledger {
-  claim if succeeds { result.has_no_repeats() }
+  claim if succeeds { result.has_no_repeats() and result.lists_each_failure() }
 
   var ledger = Ledger {}, folders = Set<Text>(), ids = Set<Text>(), line_number = 0
   for text in contents.split('\n') {
     invariant every failure in ledger.failures { folders.has(failure.folder) }
+    invariant every folder in folders { failures.is_listed(ledger.failures, folder) }
     invariant every record in ledger.records { ids.has(record.crash.id) }
 
     line_number += 1

@@ -7,6 +7,10 @@ pub spec fn SiteFiles.has(self, failure: Text, file: Text) -> Bool {
   @by_failure.get(failure) is some(files) and files.has(file)
 }
 
+pub spec fn SiteFiles.knows(self, crash: Crash) -> Bool {
+  if crash.site_file is some(file) { @has(crash.failure, file) }
+}
+
 pub spec fn SiteFiles.agrees(self, failure: Text, site_file: Text?) -> Bool {
   site_file is none or every file: Text {
     if @has(failure, file) { site_file == file }

@@ -10,6 +10,7 @@ import ./ledgers { Ledger, Record }
 import ./nesting
 import ./recognition { Known }
 import ./signatures { Fingerprint, Percent }
+import ./site_files
 import ./stacks
 
 pub data Rules { min_similarity: Percent, extra_wrappers: List<Text> }
@@ -71,6 +72,8 @@ pub fn take_stock(folder: io.Folder, rules: Rules) -> Survey {
       }
     }
   }
+
+  claim if succeeds { keeps_files_apart(result.found, result.ledger) }
 
   claim if succeeds {
     every dump in result.ungrouped { was_refused(dump.path, rules) }
@@ -232,7 +235,9 @@ fn find_leftovers(ledger: Ledger, files: Files) -> List<Leftover> {
 }
 
 fn Survey.group(edit self, ledger: Ledger, take arrivals: List<Found>, rules: Rules) {
-  proved require ledger.has_no_repeats()
+  proved require ledger.has_no_repeats() and ledger.lists_each_failure()
+  proved require every found in @found { found.is_recorded }
+  claim keeps_files_apart(@found, ledger)
   claim every id: Text {
     count_with_id(@found, id) == count_with_id(old @found + old arrivals, id)
   }
@@ -263,6 +268,10 @@ fn Survey.group(edit self, ledger: Ledger, take arrivals: List<Found>, rules: Ru
     invariant every path: Text {
       count_at(@found, path) == count_at(old @found, path) + count_at(in_order[..at], path)
     }
+
+    invariant keeps_files_apart(@found, ledger)
+    invariant every record in ledger.records { groups.files.knows(record.crash) }
+    invariant every found in @found { found.is_recorded or groups.files.knows(found.crash) }
 
     failure = groups.place(arrival.crash.fingerprint(), rules.min_similarity)
     @found.push(Found { ..arrival, crash: Crash { ..arrival.crash, failure } })

@@ -96,6 +96,16 @@ spec fn is_new(found: Found, ledger: Ledger) -> Bool {
   not found.is_recorded and every record in ledger.records { record.crash.id != found.crash.id }
 }
 
+// No new crash shares a failure with any other, new or recorded, whose site gave a different file.
+pub spec fn keeps_files_apart(found: [Found], ledger: Ledger) -> Bool {
+  every dump in found {
+    dump.is_recorded
+      or (every other in found {
+        other.is_recorded or not site_files.clash(dump.crash, other.crash)
+      }) and every record in ledger.records { not site_files.clash(dump.crash, record.crash) }
+  }
+}
+
 spec fn was_read_as(dump: Str, crash: Crash, rules: Rules) -> Bool {
   any read_stack(_, path) returned some(text) {
     path == dump and has_fingerprint_of(crash, text, rules)
