@@ -103,12 +103,35 @@ Each failure's earliest dump stays, and so does each cited one. If the earliest 
 
 ## Limits
 In these cases two bugs can share a failure, so one of them can lose its only dump:
+- **Functions that are printed alike.** Overloads, lambdas that are only named `operator()`, and other functions with one name share a failure if their files' names agree, as `a/util.c` and `b/util.c` do, or if a site gives no file. So do Rust's `show::<impl Display for Page>::fmt` and the same for another type in that file, and any two places in a library without symbols.
 - **Your own helpers.** No rule can know them, so give calls such as `die` and `check_failed` to `--wrapper`. The same goes for a crash handler that calls glibc's `backtrace`, whose output doesn't mark the signal.
 - **libc calls that the `__GI_` rule misses.** A call such as `fputc (…) at ./libio/fputc.c:35` isn't a wrapper if no `__GI_` call in its stack has that same source file. Its callers are then only kept apart by their similarity, until you give it to `--wrapper`.
-- **The lone backtrace of an idle thread.** A single backtrace is taken for the crashed thread's. After gdb attaches, a plain `bt` shows the main thread, which may be idle, so different bugs look the same. Use `thread apply all bt`.
+- **Other library calls that aren't wrappers.** These are taken for the crash site until you give them to `--wrapper`: Go's `panic` and much of its library, such as `math/rand`, `net/http` and `strings`; AddressSanitizer's `MemcmpInterceptorCommon`; and a libc call whose line gdb breaks before `from …/libc.so.6`.
+- **Node's unnamed functions.** Directly below the error's message, one is passed over, so its crash is grouped under its caller.
+- **The lone backtrace of an idle thread.** A single backtrace is taken for the crashed thread's. After gdb attaches, a plain `bt` shows the main thread, which may be idle, so different bugs look the same. Use `thread apply all bt`. That doesn't help on a dump from `gcore`, where gdb calls thread 1 current, whichever crashed.
+- **Threads that are headed `TID 7:`,** as from `eu-stack`. The first is taken for the one that crashed.
+- **A sanitizer's warning.** If the crash itself has no backtrace, it's grouped by that of an earlier warning.
+- **A stack file that's cut short.** That isn't noticed, even in the middle of a name.
 - **A bug inside a signal handler.** The calls above a signal are taken for a crash reporter's, so it's grouped by the code that the signal interrupted.
 - **A sanitizer's null call.** AddressSanitizer can leave out the function that called through a null pointer, so two such bugs with one caller look the same.
 - **One-word remarks.** In a plain list, a remark such as `Aborted` is read as a call. Two of them above the calls can join different bugs, until you give them to `--wrapper`.
+
+In these cases a dump that you meant to keep can be removed:
+- **Citing a symbolic link** doesn't keep the dump that it leads to. You only get a warning.
+- **Paths with an unknown separator,** such as `|` or a no-break space, are read as one, so `/x/core.2|/x/core.3` only keeps `core.3`, with no warning.
+- **A summary can take a citation** from a dump with the same name, if its path ends more like the cited one. You only get a warning.
+- **A later line that looks like a header,** such as a request's `Host:`, `Build:` or `Time:`, replaces the real one. So the wrong build may be retired, or the wrong dump taken for the earliest.
+
+These can make the count or the budget wrong:
+- **A second delivery of kept dumps** is left alone and not counted, so the disk can hold more than the budget. A retired dump's copy outlives `--retire-build`, and a later plan may keep it.
+- **A filed dump that's copied or moved** out of its `DATE-ID` folder with its stack, to elsewhere in the thinned folder, counts as a new crash and can be removed.
+- **A new stack file that's a hard link** to that of a filed crash with the same first path is deleted, and its dump isn't counted.
+- **A ledger that's emptied, or cut at a line's end,** isn't taken for damaged, so its lost summaries drop out of the count.
+- **A sparse dump** counts at its full length, and not by its room on the disk.
+
+Filing has two limits:
+- **A private folder's protection is lost,** since the dump is moved to folders that are made with your umask.
+- **A kept dump can lack its stack file,** with no warning, if an earlier run stopped between removing the two.
 
 **Dumps that change during a run.** Collectors don't take the lock. So before each removal, `apply` looks at the dumps that the failure keeps as earliest. Once one has changed or gone, it removes no more of that failure's dumps, says so, finishes the other failures and exits with 1. The next run keeps the earliest that's left. These windows remain:
 - A change in the instant between that look and the removal doesn't save that one dump. One that comes just after its stack file was removed saves it without the stack.
@@ -116,7 +139,7 @@ In these cases two bugs can share a failure, so one of them can lose its only du
 - A change to just the stack file isn't noticed, and nor is one that keeps the dump's file, size and modification time.
 - If an earliest dump that's already filed is overwritten, the next run takes it for the same crash, and removes the others.
 
-A full disk has two more:
+A full disk has two limits:
 - **Dumps that are cut short but not empty.** Only a dump of 0 bytes counts as empty, so a failure may keep only one that's cut short. Cite a whole one to keep it.
 - **The room that `apply` needs.** It saves the whole ledger before it removes anything, so it fails until there's room for a new copy of that, about 300 bytes a crash.
 
