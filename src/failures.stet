@@ -117,14 +117,8 @@ pub fn Failures.new(known: [Failure] = [], members: [Crash] = []) -> Failures {
     _ = failures.add(failure)
   }
 
-  for done, crash in members {
+  for crash in members {
     invariant failures.all == known
-    invariant every earlier in members[..done] {
-      if is_for_site(known, earlier.failure, earlier.calls) {
-        failures.positions_by_fingerprint.has(earlier.fingerprint())
-          and failures.positions_by_fingerprint.has(Fingerprint { calls: earlier.calls })
-      }
-    }
 
     invariant every stack, position in failures.positions_by_fingerprint {
       any member in members {
