@@ -95,7 +95,7 @@ The option holds for that plan alone, so give it again if more of the build's du
 ## How it chooses
 Addresses, return types, arguments, Java modules' versions and [wrapper calls](src/wrappers.stet) are stripped, and recursion is folded. A crash then joins the failure that crashed in the same function and whose innermost eight calls are most like its own, if they're alike enough.
 
-Two functions can have one name, so a crash joins no failure in which another crash's site gave a different source file. Only the file's name counts, without its folders, line or column. A site that gives no file agrees with every file, and so does a runaway recursion, or a crash that an older version recorded.
+Two functions can have one name, so a crash joins no failure in which another crash's site gave a different source file. Only the file's name counts, without its folders, line or column. A site that gives no file agrees with every file, and so does a runaway recursion, or a crash that an older version recorded. Those versions can't read a ledger that has a file's name in it.
 
 The wrappers include common calls of the standard libraries of C++, Rust, Go and Java, each call whose line says that it's in `libc.so`, of any version, and each name that begins with `__` or `_IO_`, even if it's your program's own. A call is also a wrapper if its source file, exactly as printed but without the line and column, is that of a call in the same stack whose name begins with `__GI_`. That finds libc's inner calls when it has debug symbols, and leaves a function of yours that libc calls back as the crash site.
 
@@ -103,7 +103,7 @@ Each failure's earliest dump stays, and so does each cited one. If the earliest 
 
 ## Limits
 In these cases two bugs can share a failure, so one of them can lose its only dump:
-- **Functions that are printed alike.** Overloads, lambdas that are only named `operator()`, and other functions with one name share a failure if their files' names agree, as `a/util.c` and `b/util.c` do, or if a site gives no file. So do Rust's `show::<impl Display for Page>::fmt` and the same for another type in that file, and any two places in a library without symbols.
+- **Functions that are printed alike.** Overloads, lambdas that are only named `operator()`, and other functions with one name share a failure if their files' names agree, as `a/util.c` and `b/util.c` do, or if a site gives no file with a line number. So do Rust's `show::<impl Display for Page>::fmt` and the same for another type in that file, and any two places in a library without symbols.
 - **Your own helpers.** No rule can know them, so give calls such as `die` and `check_failed` to `--wrapper`. The same goes for a crash handler that calls glibc's `backtrace`, whose output doesn't mark the signal.
 - **libc calls that the `__GI_` rule misses.** A call such as `fputc (…) at ./libio/fputc.c:35` isn't a wrapper if no `__GI_` call in its stack has that same source file. Its callers are then only kept apart by their similarity, until you give it to `--wrapper`.
 - **Other library calls that aren't wrappers.** These are taken for the crash site until you give them to `--wrapper`: Go's `panic` and much of its library, such as `math/rand`, `net/http` and `strings`; AddressSanitizer's `MemcmpInterceptorCommon`; and a libc call whose line gdb breaks before `from …/libc.so.6`.
