@@ -686,6 +686,80 @@ test "a plan with an unmatched name exits with 4, unless that's allowed" with sc
   })
 }
 
+// Writes six crashes of one failure, a day apart. Each is named core, and takes 100 bytes in all.
+fn add_namesakes(folder_prefix: Str) {
+  for day in 1..=6 {
+    path = "d/{folder_prefix}{day}/core"
+    write_file(path, "x".repeat(62))
+    write_file("{path}.stack", "time: 2027-01-0{day}T00:00:00Z\nparse\nmain\n")
+  }
+}
+
+fn cite_in_one_cell(cell: Str) { cite("I,open,\"{cell}\"\n") }
+
+test "a list of two paths doesn't cite the other dumps with that file name" with scenarios {
+  with_tool(() => {
+    (web, separator) =
+      each(("web-", "; "), ("web-", " "), ("web-", ","), ("web-", "\n"), ("web ", "; "))
+    add_namesakes(web)
+    cite_in_one_cell("{web}2/core{separator}{web}3/core")
+    expect run_command("plan d --budget 300B --incidents incidents.csv").exit_code == 0
+    expect run_command("plan d --budget 299B --incidents incidents.csv").exit_code == 3
+    expect run_command("apply d --budget 300B --incidents incidents.csv").exit_code == 0
+    expect recorded("kept") == "{web}1/core {web}2/core {web}3/core"
+  })
+}
+
+test "a saved plan spares just the dumps that a list names" with scenarios {
+  with_tool(() => {
+    add_namesakes("web-")
+    cite_in_one_cell("web-2/core; web-3/core")
+    expect run_command("plan d --budget 300B --incidents incidents.csv --save p.plan").exit_code
+      == 0
+    cite_in_one_cell("web-4/core web-5/core")
+    expect run_command(apply_with_incidents) == CommandResult {
+      exit_code: 3,
+      stdout: """
+        Spared web-4/core (cited)
+        Spared web-5/core (cited)
+        6 crashes seen = 5 kept dumps + 1 removal summary
+        Keep 500 B of a 300 B budget. Remove 1 dump, 100 B.
+        OVER BUDGET by 200 B.
+        Done.
+
+        """,
+    }
+
+    cite_in_one_cell("web-4/core; /var/crash/web-6/core")
+    expect run_command(apply_with_incidents) == CommandResult {
+      exit_code: 3,
+      stdout: """
+        Spared web-4/core (cited)
+        Warning: I cites /var/crash/web-6/core, but only its summary is left.
+        6 crashes seen = 4 kept dumps + 2 removal summaries
+        Keep 400 B of a 300 B budget. Remove 1 dump, 100 B.
+        OVER BUDGET by 100 B.
+        Done.
+
+        """,
+    }
+  })
+}
+
+test "a listed name keeps all the dumps that tie, and stops apply if it's unmatched"
+    with scenarios {
+  with_tool(() => {
+    add_namesakes("web-")
+    cite_in_one_cell("/elsewhere/core,web-2/core")
+    expect run_command("plan d --budget 599B --incidents incidents.csv").exit_code == 3
+    cite_in_one_cell("db.core\nweb-3/core")
+    command = "apply d --budget 200B --incidents incidents.csv"
+    expect_refusal(command, 4, "I cites db.core, but no crash has that name.")
+    expect run_command("{command} --allow-unmatched").exit_code == 0
+    expect recorded("kept") == "web-1/core web-3/core"
+  })
+}
+
 test "the incidents can't be forgotten or unreadable" with scenarios {
   with_tool(() => {
     add_outage()
