@@ -94,59 +94,75 @@ pub fn Directory.new(aliases: [Alias]) -> Directory {
   Directory { by_name }
 }
 
-// Returns the names in a citation, which may be a list of dumps. A path may have spaces in it.
-pub fn Directory.names_in(self, cited: Str) -> List<Text> {
-  claim every alias: Alias {
-    if @has(alias) and cites(cited, alias.path, other => @has(other)) {
-      any name in result { means(name, alias.path) }
-    }
+// Returns the names in a cell, in order. Each is to be read as it would be in a row of its own.
+pub fn Directory.names_in(self, cell: Str) -> List<Str> {
+  claim @has_path(cell) or every entry in cell.split_in(list_separators) {
+    @has_path(entry.trim())
+      or every word in entry.split_in(separators) { word == "" or result.has(word) }
   }
 
-  namesakes = @by_name.get(bare_name(cited)) else []
-  if namesakes.any(alias => ends_in(alias.path, cited)) { return [cited] }
-  var names = List<Text>()
-  words = cited.split_in(separators)
-  for at, word in words {
-    invariant every done in words[..at] { done == "" or names.has(done) }
-
-    if not word.is_empty() { names.push_unique(word) }
-  }
-
-  entries = cited.split_in(list_separators).map(entry => entry.trim()) + [cited]
-  for at, name in entries {
-    invariant every word in words { word == "" or names.has(word) }
-    invariant every done in entries[..at] {
-      names.has(done) or every alias: Alias { not (@has(alias) and means(done, alias.path)) }
-    }
-
-    if not @lookup(name).is_empty() { names.push_unique(name) }
-  }
-
+  if @is_path_of_several_words(cell) { return [cell.trim()] }
+  var names = @names_in_list(cell)
+  if @matches_across(cell, list_separators) { names.push(cell) }
   names
+}
+
+fn Directory.names_in_list(self, cell: Str) -> List<Str> {
+  cell.split_in(list_separators).flat_map(entry => @names_in_entry(entry))
+}
+
+// An entry may be one path, such as "my core", or several names with spaces between them.
+fn Directory.names_in_entry(self, entry: Str) -> List<Str> {
+  whole = entry.trim()
+  if @is_path_of_several_words(whole) { return [whole] }
+  var names = words_in(entry)
+  if @matches_across(whole, separators) { names.push(whole) }
+  names
+}
+
+// Returns the ids of the crashes that have to stay even if `names_in` has split the cell wrongly.
+pub fn Directory.kept_in_any_reading(self, cell: Str) -> List<Text> {
+  claim every alias: Alias {
+    if @has(alias) and cites(cell, alias.path, other => @has(other)) { result.has(alias.id) }
+  }
+
+  namesakes = @by_name.get(bare_name(cell)) else []
+  if namesakes.any(alias => ends_in(alias.path, cell)) { return @full_matches(cell) }
+
+  // These needn't be names, so they can't have `lookup`, where "2/core" ties with every core.
+  pieces = words_in(cell) + cell.split_in(list_separators).map(entry => entry.trim()) + [cell]
+  var ids = pieces.flat_map(piece => @full_matches(piece))
+
+  // "/crash/a,b" may be a list even if a dump is named "a,b".
+  if @is_path_of_several_words(cell) { ids += @names_in_list(cell).flat_map(name => @lookup(name)) }
+  ids
 }
 
 // Returns the names in a cell that match nothing here.
 pub fn Directory.unmatched_in(self, cell: Str) -> List<Str> {
   claim if result.is_empty() { is_all_matched(cell, alias => @has(alias)) }
 
-  @loose_words(cell).filter(word => not @has_name(word))
+  @names_in(cell).filter(name => not @has_name(name))
 }
 
-// Returns a cell's words, apart from those that are only pieces of a path, such as "my core".
-pub fn Directory.loose_words(self, cell: Str) -> List<Str> {
-  claim @has_path(cell) or every entry in cell.split_in(list_separators) {
-    @has_path(entry.trim())
-      or every word in entry.split_in(separators) { word == "" or result.has(word) }
-  }
-
-  if not is_word(cell) and @has_path(cell) { return [] }
-  cell.split_in(list_separators)
-    .filter(entry => is_word(entry.trim()) or not @has_path(entry.trim()))
-    .flat_map(entry => entry.split_in(separators))
-    .filter(word => not word.is_empty())
+fn words_in(text: Str) -> List<Str> {
+  text.split_in(separators).filter(word => not word.is_empty())
 }
 
-pub fn is_word(name: Str) -> Bool { name.find_in(separators) is none }
+fn is_word(name: Str) -> Bool { name.find_in(separators) is none }
+
+fn Directory.is_path_of_several_words(self, text: Str) -> Bool {
+  not is_word(text) and @has_path(text)
+}
+
+// Tests for a path that ends like the text as far back as one of its gaps, which may then be part
+// of a name. Any other likeness is only that of the last name in a list.
+fn Directory.matches_across(self, text: Str, gaps: AsciiSet) -> Bool {
+  cited = dump_named(text)
+  parts = cited.split('/').list().reversed()
+  depth = parts.find_where(part => bare_name(part).find_in(gaps) is not none) else return false
+  @namesakes(text).any(alias => shared_ending(cited, alias.path) > depth)
+}
 
 fn Directory.has_name(self, name: Str) -> Bool {
   claim if result { is_known_name(name, alias => @has(alias)) }
@@ -180,6 +196,31 @@ pub fn Directory.lookup(self, name: Str) -> List<Text> {
   }
 
   cited = dump_named(name)
+  aliases = @namesakes(name)
+  longest = aliases.map(alias => shared_ending(cited, alias.path)).max()
+  aliases
+    .filter(
+      alias => shared_ending(cited, alias.path) == longest or is_full_match(cited, alias.path)
+    )
+    .map(alias => alias.id)
+}
+
+// This is `lookup` without the crashes whose paths only come closest.
+fn Directory.full_matches(self, name: Str) -> List<Text> {
+  claim every alias: Alias {
+    if @has(alias) and means(name, alias.path) { result.has(alias.id) }
+  }
+
+  cited = dump_named(name)
+  @namesakes(name).filter(alias => is_full_match(cited, alias.path)).map(alias => alias.id)
+}
+
+fn Directory.namesakes(self, name: Str) -> [Alias] {
+  claim every alias: Alias {
+    if @has(alias) and means(name, alias.path) { result.has(alias) }
+  }
+
+  cited = dump_named(name)
   prove every path: Text {
     if means(name, path) { crashes.file_name(path) == crashes.file_name(cited) }
   } by {
@@ -188,16 +229,12 @@ pub fn Directory.lookup(self, name: Str) -> List<Text> {
   }
 
   aliases = @by_name.get(bare_name(cited)) else return []
-  longest = aliases.map(alias => shared_ending(cited, alias.path)).max()
   aliases
-    .filter(alias => {
-      shared = shared_ending(cited, alias.path)
-      shared == longest
-        or shared > min(cited.count("/"), alias.path.count("/"))
-        or ends_in(cited, alias.path)
-        or ends_in(alias.path, cited)
-    })
-    .map(alias => alias.id)
+}
+
+// Tests whether either path is the end of the other.
+fn is_full_match(a: Str, b: Str) -> Bool {
+  shared_ending(a, b) > min(a.count("/"), b.count("/")) or ends_in(a, b) or ends_in(b, a)
 }
 
 fn dump_named(name: Str) -> Str {

@@ -42,8 +42,8 @@ test "a cell may cite several dumps" {
   expect dumps.names_in("a; b,c") == ["a", "b", "c"]
   expect dumps.names_in("u v\tw\rx\ny,z;a") == ["u", "v", "w", "x", "y", "z", "a"]
   expect dumps.names_in("my core") == ["my core"]
-  expect dumps.names_in("/crash/my core").has("/crash/my core")
-  expect dumps.names_in("/crash/a /crash/b").first_items(2) == ["/crash/a", "/crash/b"]
+  expect dumps.names_in("/crash/my core") == ["/crash/my core"]
+  expect dumps.names_in("/crash/a /crash/b") == ["/crash/a", "/crash/b"]
 }
 
 test "a list may have paths with spaces in them" {

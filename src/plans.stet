@@ -328,30 +328,21 @@ fn Cited.add(edit self, citation: Citation, directory: Directory, gone: Set<Text
     }
   }
 
-  names = directory.names_in(citation.dump)
-  loose = directory.loose_words(citation.dump)
-  for at, name in names {
-    invariant every done in names[..at] {
-      every alias: Alias {
-        if directory.has(alias) and incidents.means(done, alias.path) {
-          @incidents_by_id.has(alias.id)
-        }
-      }
-    }
-
+  for name in directory.names_in(citation.dump) {
     ids = directory.lookup(name)
-    for id in ids {
-      @incidents_by_id.get_or_insert(id, []).push_unique(citation.incident)
-    }
-
-    // A piece of a path keeps any dump of that name, but it needn't match one.
-    if incidents.is_word(name) and not loose.has(name) { continue }
+    @keep(ids, citation.incident)
     if ids.is_empty() {
       @warnings.push(no_crash_named(name, citation))
     } else if ids.all(id => gone.has(id)) {
       @warnings.push("{citation.incident} cites {name}, but only its summary is left.")
     }
   }
+
+  @keep(directory.kept_in_any_reading(citation.dump), citation.incident)
+}
+
+fn Cited.keep(edit self, ids: [Text], incident: Str) {
+  for id in ids { @incidents_by_id.get_or_insert(id, []).push_unique(incident) }
 }
 
 // The files that are left alone can't be in find_cited's directory, where one could be a closer

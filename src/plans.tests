@@ -190,6 +190,11 @@ test "a path from another machine keeps the closest dump, whatever separates its
   expect cited_paths(make(look(), citing(cell), 0, retired: [])).has(closest)
 }
 
+test "a cell that may be a list, or one path with folders in front, keeps the dumps of both" {
+  for path in ["a,b", "b", "c", "web-1/a"] { add(path, "parse") }
+  expect cited_paths(make(look(), citing("/crash/a,b"), 0, retired: [])) == ["a,b", "b", "web-1/a"]
+}
+
 test "a word of a listed path keeps a dump just if either is the end of the other" {
   for path in ["web 2/core", "web 5/core", "5/core", "a/2/core", "core", "a/web ", "x"] {
     add(path, "parse")
