@@ -131,7 +131,22 @@ pub fn Directory.kept_in_any_reading(self, cell: Str) -> List<Text> {
 
   // These needn't be names, so they can't have `lookup`, where "2/core" ties with every core.
   pieces = words_in(cell) + cell.split_in(list_separators).map(entry => entry.trim()) + [cell]
-  var ids = pieces.flat_map(piece => @full_matches(piece))
+  prove every path: Text {
+    if means(cell, path) or lists(cell, path) {
+      any piece in pieces { means(piece, path) }
+    }
+  }
+
+  var ids = List<Text>()
+  for at, piece in pieces {
+    invariant every done in pieces[..at] {
+      every alias: Alias {
+        if @has(alias) and means(done, alias.path) { ids.has(alias.id) }
+      }
+    }
+
+    ids += @full_matches(piece)
+  }
 
   // "/crash/a,b" may be a list even if a dump is named "a,b".
   if @is_path_of_several_words(cell) { ids += @names_in_list(cell).flat_map(name => @lookup(name)) }
@@ -161,7 +176,7 @@ fn Directory.matches_across(self, text: Str, gaps: AsciiSet) -> Bool {
   cited = dump_named(text)
   parts = cited.split('/').list().reversed()
   depth = parts.find_where(part => bare_name(part).find_in(gaps) is not none) else return false
-  @namesakes(text).any(alias => shared_ending(cited, alias.path) > depth)
+  @namesakes(text).any(alias => shared_ending(cited, alias.path).names > depth)
 }
 
 fn Directory.has_name(self, name: Str) -> Bool {
@@ -197,12 +212,14 @@ pub fn Directory.lookup(self, name: Str) -> List<Text> {
 
   cited = dump_named(name)
   aliases = @namesakes(name)
-  longest = aliases.map(alias => shared_ending(cited, alias.path)).max()
-  aliases
-    .filter(
-      alias => shared_ending(cited, alias.path) == longest or is_full_match(cited, alias.path)
-    )
-    .map(alias => alias.id)
+  shared = aliases.map(alias => shared_ending(cited, alias.path))
+  longest = shared.map(ending => ending.names).max()
+  var ids = List<Text>()
+  for at, alias in aliases {
+    if shared[at].names == longest or shared[at].is_whole_path { ids.push(alias.id) }
+  }
+
+  ids
 }
 
 // This is `lookup` without the crashes whose paths only come closest.
@@ -212,7 +229,9 @@ fn Directory.full_matches(self, name: Str) -> List<Text> {
   }
 
   cited = dump_named(name)
-  @namesakes(name).filter(alias => is_full_match(cited, alias.path)).map(alias => alias.id)
+  @namesakes(name)
+    .filter(alias => shared_ending(cited, alias.path).is_whole_path)
+    .map(alias => alias.id)
 }
 
 fn Directory.namesakes(self, name: Str) -> [Alias] {
@@ -230,11 +249,6 @@ fn Directory.namesakes(self, name: Str) -> [Alias] {
 
   aliases = @by_name.get(bare_name(cited)) else return []
   aliases
-}
-
-// Tests whether either path is the end of the other.
-fn is_full_match(a: Str, b: Str) -> Bool {
-  shared_ending(a, b) > min(a.count("/"), b.count("/")) or ends_in(a, b) or ends_in(b, a)
 }
 
 fn dump_named(name: Str) -> Str {
@@ -258,17 +272,29 @@ fn ends_in(path: Str, ending: Str) -> Bool {
 
 proof fn endings_share_a_name(ending: Str, path: Str) {
   claim if is_ending(ending, path) { crashes.file_name(ending) == crashes.file_name(path) }
+  claim if is_ending(ending, path) { bare_name(ending) == bare_name(path) }
 }
 
-// Counts the names that two paths have in common at their ends.
-fn shared_ending(a: Str, b: Str) -> Int {
-  left = a.split('/').list()
-  right = b.split('/').list()
-  var count = 0
-  while count < min(left.size, right.size)
-      and bare_name(left[left.size - 1 - count]) == bare_name(right[right.size - 1 - count]) {
-    count += 1
+// `names` counts those that two paths have in common at their ends, which may be all of either.
+data SharedEnding { names: Int, is_whole_path: Bool }
+
+fn shared_ending(a: Str, b: Str) -> SharedEnding {
+  claim if is_ending(a, b) or is_ending(b, a) { result.is_whole_path }
+
+  var left = a, right = b, names = 0
+  while bare_name(left) == bare_name(right) {
+    invariant if is_ending(a, b) { is_ending(left, right) }
+    invariant if is_ending(b, a) { is_ending(right, left) }
+
+    names += 1
+    (some(left_slash), some(right_slash)) = (left.find_last('/'), right.find_last('/'))
+      else return SharedEnding { names, is_whole_path: true }
+
+    left = left[..left_slash]
+    right = right[..right_slash]
   }
 
-  count
+  proof endings_share_a_name(left, right)
+  proof endings_share_a_name(right, left)
+  SharedEnding { names, is_whole_path: false }
 }
