@@ -5,7 +5,7 @@
 
 ## Rules that must always hold
 1. Every failure keeps its earliest dump, and its earliest that isn't empty, if it has one, whatever has changed since a preview.
-2. A dump that an open incident cites is never removed, even by a plan that was saved before it was cited.
+2. A dump that an open incident cites, alone or in a list, is never removed, even by a plan that was saved before it was cited.
 3. What's kept fits the budget. If the dumps that must stay exceed it, the plan says so and keeps no others. A saved plan removes nothing more to fit, and its run says if what's kept exceeds the budget.
 4. Every crash seen is either a kept dump or one removal summary, even if a run is cut off and repeated.
 5. A noisy failure can't crowd out a rare one.
@@ -21,6 +21,7 @@
 15. No run deletes a cited dump because it ignored an incidents file or another folder's ledger.
 16. `apply` never removes a failure's dump without having just found its kept earliest dumps unchanged.
 17. Runaway recursion aside, new crashes whose sites give different source file names never share a failure.
+18. Listing names in one cell gives the same plan and warnings as giving each its own row, apart from the rules below on paths that have a space or another separator.
 
 ## Other rules
 - Any file is a dump if its calls are listed beside it, in a file with `.stack` added to its name.
@@ -61,7 +62,10 @@
 - Crashes that can't be grouped count as seen and kept, and toward the budget. They aren't in the ledger, so mending a stack file gets its crash grouped.
 - A citation keeps the dumps of that file name whose paths end most like it, and all of them if they tie. An incident is open if any of its rows says so.
 - A cell may list several dumps, with spaces, commas, semicolons, tabs or line breaks between them, unless the whole cell is one crash's path or the end of it. A listed path that has a space needs one of the other separators around it. One that has any of those others needs a cell to itself. Blanks at either end of a name are ignored.
-- A listed entry that's a crash's path, or the end of it, is matched, spaces and all. Its words get no warning and stop nothing, though each still keeps any dump of that name. It may have folders in front, as `/crash/my core` does, unless those have a space: `Core.1 /crash/core.2` is two names.
+- A listed entry that's a crash's path, or the end of it, is matched, spaces and all. Its words get no warning and stop nothing, though each still keeps a dump if either is the end of the other. So `my core; core.2` keeps `my`, but the `2/core` of `web 2/core` doesn't keep `web 5/core`. The entry may have folders in front, as `/crash/my core` does, unless those have a space: `Core.1 /crash/core.2` is two names.
+- Each word of any other entry is a name. So `web 2/core web 3/core` has the unmatched name `web`, and its `2/core` keeps all that tie. The entry is a name as well if it ends like a crash's path as far back as a name with a space, so `web 2/big core` keeps `web 1/big core` if nothing is closer. The same goes for a whole cell and the other separators.
+- A cell such as `/crash/a,b`, where a dump is named `a,b`, is matched and warned of as one path, but also keeps all that it would as a list.
+- A list's warnings come in its order, and a name that's listed twice is warned of twice, as it is in two rows.
 - A file that's left alone is matched as a dump is, so `core.1` matches a lone `core.1.stack`. If its path has spaces, the warnings name each word.
 - A crash is identified by its dump's first path, size and modification time, and its stack file. If a removed one is delivered again unchanged, it counts as a dump again and not as a summary. A second copy of a kept one is left alone and not counted.
 - If something else takes a kept dump away, the plan warns, and the crash counts as a summary marked `missing`. Its failure then keeps the earliest dump that's left.

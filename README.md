@@ -90,7 +90,7 @@ The option holds for that plan alone, so give it again if more of the build's du
 
 **A stack file** lists the calls with the innermost first. It may be a backtrace with `#0` lines, as from gdb, lldb or a sanitizer, or a plain list with a call on each line. It may have the headers `build: 4.2`, `machine: web-1` and `time: 2027-01-05T03:12:00Z`. Without a time, the dump's modification time is used. A crash is kept where it is if its stack can't be understood or names no function but wrappers. So is one whose crash site, the innermost call that isn't a wrapper, has neither a name nor a library, as in a program without symbols, and one for which gdb lists several threads, but says neither which is current nor which received the signal. The JVM's native frames, such as `C  [libapp.so+0x1145]  parse+0xc`, aren't read, so a crash in one is kept in place too.
 
-**The incidents** are a CSV file with the columns `incident`, `status` and `dump`. Any status but `closed` or `resolved` is open. Cite a dump by its file name, its path or the id that the plan shows. A name is *unmatched* if an open incident cites it, and it matches no crash, kept or removed, and no file that the plan lists as left alone. It may be a slip for a dump that you need, so `plan` warns of it, and `apply` lists such names on standard error and changes nothing. A name that matches only a summary, or a file that's left alone, gets a warning and stops nothing.
+**The incidents** are a CSV file with the columns `incident`, `status` and `dump`. Any status but `closed` or `resolved` is open. Cite a dump by its file name, its path or the id that the plan shows. A cell may list several, as in `web-2/core; web-3/core`, which is the same as giving each its own row. If a path has a space, put a comma, a semicolon or a line break between it and the others. A name that can't tell dumps apart, such as `core` or `/elsewhere/core`, keeps all that tie. A name is *unmatched* if an open incident cites it, and it matches no crash, kept or removed, and no file that the plan lists as left alone. It may be a slip for a dump that you need, so `plan` warns of it, and `apply` lists such names on standard error and changes nothing. A name that matches only a summary, or a file that's left alone, gets a warning and stops nothing.
 
 ## How it chooses
 Addresses, return types, arguments, Java modules' versions and [wrapper calls](src/wrappers.stet) are stripped, and recursion is folded. A crash then joins the failure that crashed in the same function and whose innermost eight calls are most like its own, if they're alike enough.
@@ -154,6 +154,8 @@ The numbers are those of the rules in [NOTES.md](NOTES.md). The proofs cover any
 **Earliest dumps during a run (16).** It's proved that `apply` only deletes a dump if, since the last file that it removed, it has found each dump that the failure keeps as earliest to be the file that it listed, with the same size and modification time. The report, the exit code and finishing the other failures are only tested.
 
 **Cited dumps (2).** It's proved that a plan, fresh or saved, keeps each dump that an open incident cites, alone or in a list. That covers citing it by its id, its first path, its filed path or its own folder, even with folders left off the front or added there. A cell that's itself the end of a known path isn't read as a list. Which characters separate a list is only tested, and so are looser matches, the warnings, and that uncited dumps aren't taken for cited.
+
+**Lists (18).** It's only tested that a list gives the same plan and warnings as a row for each name, and that whole paths cite no other dump of their file name. Both tests use generated lists, among dumps that share their names.
 
 **Unmatched names (10).** It's proved that without `--allow-unmatched`, `apply` only changes a file if each name that an open incident cites matches a crash, or a file that's left alone. Only the part after the name's last `/` has to match, so a slip in a folder's name stops nothing. How two names are compared is only tested, and so are the messages, the exit code, and that a matched name stops nothing.
 
