@@ -242,9 +242,6 @@ fn Directory.namesakes(self, name: Str) -> [Alias] {
   cited = dump_named(name)
   prove every path: Text {
     if means(name, path) { crashes.file_name(path) == crashes.file_name(cited) }
-  } by {
-    endings_share_a_name(cited, path)
-    endings_share_a_name(path, cited)
   }
 
   aliases = @by_name.get(bare_name(cited)) else return []
