@@ -1,9 +1,5 @@
 # Notes
 
-## Open questions about the spec
-- **Is the cell `a,b` a list if a dump is named `a,b`?** The ticket only excepts paths with spaces from rule 18. A cell that's a crash's path, or the end of it, is still that one path whatever is in it, so it doesn't keep dumps named `a` and `b`.
-- **Should an older version's saved plan be followed where it joins two bugs?** The ticket says that old plans still work, and also gives rule 17. Where they clash, the rule wins, since a removal can't be undone: a new crash is left in place if the plan puts it with a recorded or earlier one from another source file. The rest is done as it was previewed, even if it joins two bugs in one file of a Java module.
-
 ## Rules that must always hold
 1. Every failure keeps its earliest dump, and its earliest that isn't empty, if it has one, whatever has changed since a preview.
 2. A dump that an open incident cites, alone or in a list, is never removed, even by a plan that was saved before it was cited.

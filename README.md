@@ -66,7 +66,7 @@ Nothing more is removed to fit the budget, so the run may exit with 3. You can r
 
 A plan knows its folder by the full path, with links resolved. So a renamed folder needs a new plan, as a copy does, but one that's restored to the same path doesn't. A filed dump that's been rewritten is still the same crash, so a plan that shows it as `remove` still removes it.
 
-An older version's plan still works, with the grouping that it showed, so make a new one if that joined a Java module's bugs. But a crash that isn't recorded yet is left in place if it can't be grouped now, or if the plan puts it with one whose site gave another source file.
+An older version's plan still works, with the grouping that it showed, so make a new one if that joined a Java module's bugs. But a crash that isn't recorded yet is left in place if it can't be grouped now, or if the plan puts it with one whose site gave another source file. The rest of the plan is followed.
 
 `plan` saves nothing if it exits with 4. If the file exists, is inside the folder or can't be written, it prints no plan and exits with 1. `apply` exits with 1 if the file is missing, cut short or isn't a plan.
 
@@ -119,6 +119,7 @@ In these cases two bugs can share a failure, so one of them can lose its only du
 In these cases a dump that you meant to keep can be removed:
 - **Citing a symbolic link** doesn't keep the dump that it leads to. You only get a warning.
 - **Paths with an unknown separator,** such as `|` or a no-break space, are read as one, so `/x/core.2|/x/core.3` only keeps `core.3`, with no warning.
+- **A cell that's exactly a dump's name isn't a list.** If a dump is named `a,b`, the cell `a,b` is that one path, and doesn't keep `a` or `b`.
 - **A summary can take a citation** from a dump with the same name, if its path ends more like the cited one. You only get a warning.
 - **A later line that looks like a header,** such as a request's `Host:`, `Build:` or `Time:`, replaces the real one. So the wrong build may be retired, or the wrong dump taken for the earliest.
 
