@@ -145,7 +145,7 @@ A full disk has two limits:
 - **The room that `apply` needs.** It saves the whole ledger before it removes anything, so it fails until there's room for a new copy of that, about 300 bytes a crash.
 
 ## What's proved, and what's tested
-The numbers are those of the rules in [NOTES.md](NOTES.md). The proofs cover any input on which the code doesn't panic or run out of memory. They share these gaps, and [REVIEWS.md](REVIEWS.md) has the bugs that have been found:
+The numbers are those of the rules in [NOTES.md](NOTES.md). The proofs cover any input on which the code doesn't panic or run out of memory. They share these gaps:
 - **Reading.** It's only tested that the folder, the ledger, a saved plan and the incidents file are read correctly, and each crash's calls, time, build, machine and size. It's proved that no text makes reading a stack file panic.
 - **The preview.** It's proved that `apply` plans with the budget, the incidents and the retired builds that it was given. That `plan` does too is only tested, and so is that the report shows `keep` and `remove` as they were planned.
 - **One folder.** The proofs only know the ledger of the folder that you name. Refusing a folder that has another ledger above or below it is only tested, on generated pairs of folders and with two runs at once. So is refusing a second incidents file (15).
