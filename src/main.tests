@@ -1,73 +1,22 @@
 // These tests run the real main on a simulated machine. The dumps are in the folder d.
-import codec
 import file_details
-import json
 import printf
 import random
 import sim
 import server/scenarios {
-  CommandResult, check_concurrent, main_host, power_loss, read_file, remove_file, run_command,
-  write_file,
+  CommandResult, check_concurrent, power_loss, read_file, remove_file, run_command, write_file,
 }
 import ./crashes
+import ./scenes/commands {
+  apply_with_incidents, expect_refusal, failures_in, remarks_in, removals_in, save_plan, thin,
+  without_ids,
+}
+import ./scenes/disk {
+  add_crash, add_outage, all_files, backtrace, cite, dispatched, dump_names, on_machine, path_of,
+  paths, recorded, recorded_paths,
+}
 
 fn with_tool(scene: fn()) { scenarios.run(main, autostart: false, scene) }
-
-fn thin(arguments: Str) -> CommandResult { run_command("{arguments} --no-incidents") }
-
-fn cite(rows: Str) { write_file("incidents.csv", "incident,status,dump\n{rows}") }
-
-// Writes a crash whose dump and stack take 1,000 bytes together.
-fn add_crash(path: Str, calls: Str, day: Int, build: Str = "1.0", machine: Str = "web-1") {
-  headers = "build: {build}\nmachine: {machine}\ntime: 2027-01-{day.zero_pad(2)}T03:00:00Z\n"
-  stack = "{headers}{calls.replace(" ", "\n")}\n"
-  write_file("d/{path}", "{path} ".pad_end(1000 - stack.size, '.'))
-  write_file("d/{path}.stack", stack)
-}
-
-// A noisy failure in parse, and a rare one in flush.
-fn add_outage() {
-  add_crash("core.1", "abort parse serve main", 1)
-  add_crash("core.2", "parse+0x10 serve main", 2)
-  add_crash("core.3", "parse parse serve main", 3, build: "1.1", machine: "web-2")
-  add_crash("core.4", "parse serve main", 4)
-  add_crash("db/core.5", "flush main", 5)
-}
-
-// Ids depend on the simulated clock, so they're replaced with ID.
-fn without_ids(text: Str) -> Text {
-  var plain = "{text}"
-  for word in text.words() {
-    if word.size == 16 and codec.from_hex(word) is not none { plain = plain.replace(word, "ID") }
-  }
-
-  plain
-}
-
-// Returns the paths of the files below d.
-fn paths() -> List<Text> {
-  all = main_host().edit_disk(disk => disk.files.keys())
-  all.filter_map(path => path.cut_text("d/").1).map(path => "{path}").sorted()
-}
-
-fn dump_names() -> Text {
-  names = paths().map(path => "{crashes.file_name(path)}").sorted()
-  names.filter(name => name.starts_with("core") and not name.ends_with(".stack")).join(" ")
-}
-
-fn path_of(name: Str) -> Text {
-  paths().first_where(path => crashes.file_name(path) == name) else panic("no such dump")
-}
-
-// Returns the first-seen paths of the ledger's crashes that have this status.
-fn recorded_paths(status: Str) -> List<Text> {
-  ledger = read_file("d/failures/ledger.jsonl") else ""
-  lines =
-    ledger.lines().map(line => json.parse(line)).filter(line => line.at("type").text() == status)
-  lines.map(line => "{line.at("path").text()}").sorted()
-}
-
-fn recorded(status: Str) -> Text { recorded_paths(status).join(" ") }
 
 test "a plan lists each failure's folder, and what becomes of each dump" with scenarios {
   with_tool(() => {
@@ -155,16 +104,6 @@ test "two callers of one crashing helper are two failures" with scenarios {
   })
 }
 
-// Numbers the calls, and gives each an address.
-fn backtrace(calls: Str) -> Text {
-  var text = ""
-  for depth, call in calls.lines() {
-    text.add("#{depth}  0x{(0x555555555100 + 0x53 * depth).hex(16)} in {call}\n")
-  }
-
-  text
-}
-
 const gdb_callers = """
   dispatch () at app.cc:10
   run_task () at app.cc:11
@@ -183,16 +122,6 @@ fn plan_pair(first: Str, second: Str) -> CommandResult {
   }
 
   thin("plan d --budget {budget}B")
-}
-
-fn failures_in(result: CommandResult) -> Text {
-  headings = result.stdout.lines().filter_map(line => line.strip_prefix("failures/"))
-  headings.map(heading => heading.cut('/').0).join(" ")
-}
-
-fn removals_in(result: CommandResult) -> Text {
-  rows = result.stdout.lines().filter(line => line.starts_with("  remove "))
-  rows.filter_map(row => row.cut_last(' ').1).join(" ")
 }
 
 const gdb_snprintf = """
@@ -517,10 +446,6 @@ test "two bugs in the JVM's native frames both keep their dumps" with scenarios 
   })
 }
 
-fn dispatched(site: Str) -> Text {
-  backtrace("{site}\ndispatch () at main.c:4\nmain () at main.c:9")
-}
-
 // Writes a crash whose dump and stack take 1,000 bytes together.
 fn add_dispatched(day: Int, site: Str) {
   stack = "time: 2027-01-{day.zero_pad(2)}T00:00:00Z\n{dispatched(site)}"
@@ -642,8 +567,6 @@ test "a listed dump's name isn't taken apart at its spaces" with scenarios {
     }
   })
 }
-
-fn all_files() -> List<(Text, Text?)> { paths().map(path => (path, read_file("d/{path}"))) }
 
 test "a mistyped citation stops apply before it changes anything" with scenarios {
   with_tool(() => {
@@ -928,9 +851,7 @@ test "a dump that can't be grouped stays in place until its stack is mended" wit
 }
 
 fn hard_link(from: Str, at: Str) {
-  main_host().run_function(() => {
-    file_details.make_hard_link_in(io.Folder.open_to_edit("d"), from, at) catch e { panic("{e}") }
-  })
+  on_machine(() => file_details.make_hard_link_in(io.Folder.open_to_edit("d"), from, at))
 }
 
 test "a filed dump's old name is only removed if it's the same file" with scenarios {
@@ -1209,7 +1130,7 @@ test "a dump that can't be removed doesn't hold up the others" with scenarios {
   with_tool(() => {
     add_outage()
     add_crash("locked/core.0", "parse serve main", 2)
-    main_host().run_function(() => file_details.chmod("d/locked", 0o555) catch e { panic("{e}") })
+    on_machine(() => file_details.chmod("d/locked", 0o555))
     result = thin("apply d --budget 2kB")
     expect result.exit_code == 1 and result.stderr.contains("locked/core.0")
     expect result.stdout.contains("Not finished: 1 dump couldn't be filed or removed.")
@@ -1245,8 +1166,7 @@ test "a plan isn't printed if its file exists, is inside the folder or can't be 
   with_tool(() => {
     add_outage()
     cite("INC-7,open,core.1\n")
-    main_host()
-      .run_function(() => file_details.make_symlink("d/db", "link") catch e { panic("{e}") })
+    on_machine(() => file_details.make_symlink("d/db", "link"))
     before = (all_files(), read_file("incidents.csv"))
     (file, reason) = each(
       ("incidents.csv", "exists"),
@@ -1259,18 +1179,6 @@ test "a plan isn't printed if its file exists, is inside the folder or can't be 
     expect result.exit_code == 1 and result.stdout == "" and result.stderr.contains(reason)
     expect (all_files(), read_file("incidents.csv")) == before
   })
-}
-
-fn save_plan(budget: Str, file: Str = "p.plan") {
-  expect thin("plan d --budget {budget} --save {file}").exit_code is 0 | 3
-}
-
-const apply_with_incidents = "apply d --plan p.plan --incidents incidents.csv"
-
-// Returns the short report's lines before its totals.
-fn remarks_in(result: CommandResult) -> List<Str> {
-  lines = result.stdout.lines()
-  lines.first_items(lines.find_where(line => line.contains(" seen = ")) else panic("no totals"))
 }
 
 test "a saved plan files the dumps as its preview showed, with its budget and grouping"
@@ -1402,15 +1310,7 @@ test "a removed dump that comes back after the preview is left in place, and cou
 }
 
 fn copy_with_times(from: Path, at: Path) {
-  main_host().run_function(() => file_details.copy_with_times(from, at) catch e { panic("{e}") })
-}
-
-// Runs a command that has to change nothing, and print only to standard error.
-fn expect_refusal(command: Str, exit_code: Int, message: Str) {
-  before = all_files()
-  result = run_command(command)
-  expect result.exit_code == exit_code and result.stdout == "" and result.stderr.contains(message)
-  expect all_files() == before
+  on_machine(() => file_details.copy_with_times(from, at))
 }
 
 test "a saved plan needs the incidents, and takes no budget or grouping" with scenarios {
@@ -1450,7 +1350,7 @@ test "a plan is only for its own folder, however that's spelled" with scenarios 
     expect thin("plan e --budget 2kB --save e.plan").exit_code == 0
     expect_refusal("apply d --plan e.plan --no-incidents", 5, "make a new plan")
     save_plan("2kB")
-    main_host().run_function(() => file_details.make_symlink("d", "link") catch e { panic("{e}") })
+    on_machine(() => file_details.make_symlink("d", "link"))
     expect thin("apply {each("./e/../d/", "link")} --plan p.plan").exit_code == 0
   })
 }
@@ -1898,9 +1798,7 @@ test "two folders are both thinned exactly if neither is inside the other" (
       write_file("{path_to(place)}/core.stack", "parse")
     }
 
-    main_host().run_function(() => {
-      file_details.make_symlink(system.any_path(path_to(second)), "link") catch e { panic("{e}") }
-    })
+    on_machine(() => file_details.make_symlink(system.any_path(path_to(second)), "link"))
 
     dir = if is_linked { "link" } else { "'{path_to(second)}'" }
     expect thin("plan {dir} --budget 1G --save p.plan").exit_code == 0
@@ -1936,7 +1834,7 @@ test "moving the inner folder out ends the refusal" with scenarios {
     add_outage()
     expect thin("apply d/db --budget 1G").exit_code == 0
     expect thin("apply d --budget 1G").exit_code == 1
-    main_host().run_function(() => io.rename("d/db", "db") catch e { panic("{e}") })
+    on_machine(() => io.rename("d/db", "db"))
     expect thin("apply d --budget 1G").stdout.contains("4 crashes seen = 4 kept dumps")
     expect thin("apply db --budget 1G").stdout.contains("1 crash seen = 1 kept dump")
   })
@@ -1948,7 +1846,7 @@ test "a folder is refused if another's failures can't be searched for a ledger" 
     (thinned, other) = each(("d", "d/db"), ("d/db", "d"))
     expect thin("apply {thinned} --budget 1G").exit_code == 0
     closed: Path = if thinned == "d" { "d/failures" } else { "d/db/failures" }
-    main_host().run_function(() => file_details.chmod(closed, 0) catch e { panic("{e}") })
+    on_machine(() => file_details.chmod(closed, 0))
     expect_refusal("apply {other} --budget 1G --no-incidents", 1, "{thinned}/failures")
   })
 }
@@ -1967,7 +1865,7 @@ test "a folder above needn't be readable, and its ledger is still found" with sc
     add_outage()
     is_thinned = each(false, true)
     if is_thinned { expect thin("apply d --budget 1G").exit_code == 0 }
-    main_host().run_function(() => file_details.chmod("d", 0o111) catch e { panic("{e}") })
+    on_machine(() => file_details.chmod("d", 0o111))
     result = thin("apply d/db --budget 1G")
     expect result.exit_code == if is_thinned { 1 } else { 0 }
     expect result.stderr.contains("d/failures/ledger.jsonl") == is_thinned
