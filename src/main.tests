@@ -13,7 +13,7 @@ import ./scenes/commands {
 }
 import ./scenes/disk {
   add_crash, add_outage, all_files, backtrace, cite, dispatched, dump_names, on_machine, path_of,
-  paths, recorded, recorded_paths,
+  paths, recorded, recorded_paths, stack_file, write_crash,
 }
 
 fn with_tool(scene: fn()) { scenarios.run(main, autostart: false, scene) }
@@ -111,14 +111,14 @@ const gdb_callers = """
   main () at app.cc:13
   """
 
-// Plans two crashes, with room for either dump but not for both.
+// Plans two crashes with dumps of 5 bytes, and with room for either crash but not for both.
 fn plan_pair(first: Str, second: Str) -> CommandResult {
   var budget = 0
-  for index, calls in [first, second] {
-    stack = "time: 2027-01-05T0{index + 1}:00:00Z\n{calls}"
-    write_file("d/core.{index + 1}", "dump\n")
-    write_file("d/core.{index + 1}.stack", stack)
-    budget = max(budget, "dump\n".size + stack.size)
+  for (day, calls) in [(1, first), (2, second)] {
+    stack = stack_file(calls, day)
+    bytes = stack.size + 5
+    write_crash("core.{day}", stack, bytes)
+    budget = max(budget, bytes)
   }
 
   thin("plan d --budget {budget}B")
@@ -446,25 +446,18 @@ test "two bugs in the JVM's native frames both keep their dumps" with scenarios 
   })
 }
 
-// Writes a crash whose dump and stack take 1,000 bytes together.
-fn add_dispatched(day: Int, site: Str) {
-  stack = "time: 2027-01-{day.zero_pad(2)}T00:00:00Z\n{dispatched(site)}"
-  write_file("d/core.{day}", "x".repeat(1000 - stack.size))
-  write_file("d/core.{day}.stack", stack)
-}
-
 test "two functions with one name are two failures, even after a crash that gave no file"
     with scenarios {
   with_tool(() => {
-    add_dispatched(1, "handle ()")
-    add_dispatched(2, "handle (p=0x0) at upload.c:1")
+    write_crash("core.1", stack_file(dispatched("handle ()"), 1))
+    write_crash("core.2", stack_file(dispatched("handle (p=0x0) at upload.c:1"), 2))
 
     // The second crash may be new, kept or only a summary.
     if each(none, some("1G"), some("1kB")) is some(budget) {
       expect thin("apply d --budget {budget}").exit_code == 0
     }
 
-    add_dispatched(3, "handle (p=0x0) at search.c:1")
+    write_crash("core.3", stack_file(dispatched("handle (p=0x0) at search.c:1"), 3))
     result = thin("apply d --budget 1kB")
     expect failures_in(result) == "001-handle 002-handle" and result.exit_code == 3
     expect dump_names() == "core.1 core.3"
@@ -485,13 +478,13 @@ test "a source file's folders and line don't part a failure, and nor does a comp
 
 test "a crash that was recorded without its file agrees with every file" with scenarios {
   with_tool(() => {
-    add_dispatched(1, "handle () at upload.c:1")
+    write_crash("core.1", stack_file(dispatched("handle () at upload.c:1"), 1))
     expect thin("apply d --budget 1G").exit_code == 0
     ledger = read_file("d/failures/ledger.jsonl") else panic("it was saved")
     write_file("d/failures/ledger.jsonl", ledger.replace(`"site_file":"upload.c",`, ""))
-    add_dispatched(2, "handle () at search.c:1")
+    write_crash("core.2", stack_file(dispatched("handle () at search.c:1"), 2))
     expect failures_in(thin("apply d --budget 1G")) == "001-handle"
-    add_dispatched(3, "handle () at upload.c:1")
+    write_crash("core.3", stack_file(dispatched("handle () at upload.c:1"), 3))
     expect failures_in(thin("apply d --budget 1G")) == "001-handle 002-handle"
   })
 }
@@ -609,12 +602,10 @@ test "a plan with an unmatched name exits with 4, unless that's allowed" with sc
   })
 }
 
-// Writes six crashes of one failure, a day apart. Each is named core, and takes 100 bytes in all.
+// Writes six crashes of one failure, a day apart, that are all named core.
 fn add_namesakes(folder_prefix: Str) {
   for day in 1..=6 {
-    path = "d/{folder_prefix}{day}/core"
-    write_file(path, "x".repeat(62))
-    write_file("{path}.stack", "time: 2027-01-0{day}T00:00:00Z\nparse\nmain\n")
+    add_crash("{folder_prefix}{day}/core", "parse main", day, bytes: 100)
   }
 }
 
@@ -1226,8 +1217,8 @@ fn join_failures_in_plan() {
 test "an old plan is followed, but puts no new crashes from two files in one failure"
     with scenarios {
   with_tool(() => {
-    for index, file in ["upload.c", "search.c", "upload.c"] {
-      add_dispatched(index + 1, "handle () at {file}:1")
+    for (day, file) in [(1, "upload.c"), (2, "search.c"), (3, "upload.c")] {
+      write_crash("core.{day}", stack_file(dispatched("handle () at {file}:1"), day))
     }
 
     save_plan("1kB")
@@ -1567,20 +1558,15 @@ fn apply_saved_and_audit(
   expect result.stdout.contains("Remove {doomed.size} dump")
 }
 
-fn add_sized_crash(day: Int, header: Str, dump_bytes: Int, site: Str = "parse") {
-  write_file("d/core.{day}", "x".repeat(dump_bytes))
-  write_file("d/core.{day}.stack", "{header}time: 2027-01-0{day}T00:00:00Z\n{site}\nmain\n")
-}
-
 test "a saved plan retires just the builds that it was given, and the next one forgets them"
     with scenarios {
   with_tool(() => {
-    add_sized_crash(1, "build: 4.1\n", 51)
-    add_sized_crash(2, "build: 4.2\n", 51)
-    add_sized_crash(3, "build: 4.2\n", 51)
-    add_sized_crash(4, "build: rc1\n", 61)
-    add_sized_crash(5, "build: 4.20\n", 70)
-    add_sized_crash(6, "", 102)
+    add_crash("core.1", "parse main", 1, build: "4.1", bytes: 100)
+    add_crash("core.2", "parse main", 2, build: "4.2", bytes: 100)
+    add_crash("core.3", "parse main", 3, build: "4.2", bytes: 100)
+    add_crash("core.4", "parse main", 4, build: "rc1", bytes: 110)
+    add_crash("core.5", "parse main", 5, build: "4.20", bytes: 120)
+    add_crash("core.6", "parse main", 6, build: none, bytes: 140)
     expect thin("plan d --budget 900B --retire-build 4.2 --save p.plan").exit_code == 0
     expect_refusal(
       "apply d --plan p.plan --no-incidents --retire-build 4.2",
@@ -1596,7 +1582,7 @@ test "a saved plan retires just the builds that it was given, and the next one f
         """,
     }
 
-    add_sized_crash(7, "build: 4.2\n", 131)
+    add_crash("core.7", "parse main", 7, build: "4.2", bytes: 180)
     expect thin(
       "plan d --budget 900B --retire-build 4.20 --retire-build RC1 --save q.plan"
     ).exit_code == 0
@@ -1615,10 +1601,10 @@ test "a saved plan retires just the builds that it was given, and the next one f
 
 test "a retired build's room goes to other dumps" with scenarios {
   with_tool(() => {
-    add_sized_crash(1, "build: 4.1\n", 51)
-    add_sized_crash(2, "build: 4.2\n", 51)
-    add_sized_crash(3, "build: 4.1\n", 51, "flush")
-    add_sized_crash(4, "build: 4.1\n", 81, "flush")
+    add_crash("core.1", "parse main", 1, build: "4.1", bytes: 100)
+    add_crash("core.2", "parse main", 2, build: "4.2", bytes: 100)
+    add_crash("core.3", "flush main", 3, build: "4.1", bytes: 100)
+    add_crash("core.4", "flush main", 4, build: "4.1", bytes: 130)
     expect removals_in(thin("plan d --budget 350B")) == "core.4"
     expect thin("apply d --budget 350B --retire-build 4.2").exit_code == 0
     expect thin("plan d --budget 350B --save p.plan").exit_code == 0

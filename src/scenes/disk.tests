@@ -5,12 +5,32 @@ import json
 import server/scenarios { main_host, read_file, write_file }
 import ../crashes
 
-// Writes a crash whose dump and stack take 1,000 bytes together.
-pub fn add_crash(path: Str, calls: Str, day: Int, build: Str = "1.0", machine: Str = "web-1") {
-  headers = "build: {build}\nmachine: {machine}\ntime: 2027-01-{day.zero_pad(2)}T03:00:00Z\n"
-  stack = "{headers}{calls.replace(" ", "\n")}\n"
-  write_file("d/{path}", "{path} ".pad_end(1000 - stack.size, '.'))
+// Returns the stack file of a crash on that day of January. `calls` is as a tool printed them.
+pub fn stack_file(calls: Str, day: Int, build: Str? = none, machine: Str? = none) -> Text {
+  var headers = ""
+  if build is some(name) { headers.add("build: {name}\n") }
+  if machine is some(name) { headers.add("machine: {name}\n") }
+  "{headers}time: 2027-01-{day.zero_pad(2)}T03:00:00Z\n{calls}"
+}
+
+// Writes a dump and its stack file, which take `bytes` together. The dump begins with its own path,
+// so that a test can tell it from the others.
+pub fn write_crash(path: Str, stack: Str, bytes: Size = 1000) {
+  dump_bytes = bytes - stack.size
+  write_file("d/{path}", "{path} ".pad_end(dump_bytes, '.').first_bytes(dump_bytes))
   write_file("d/{path}.stack", stack)
+}
+
+// Writes a crash with a plain list of calls. `calls` has their names, with spaces between them.
+pub fn add_crash(
+  path: Str,
+  calls: Str,
+  day: Int,
+  build: Str? = "1.0",
+  machine: Str? = "web-1",
+  bytes: Size = 1000,
+) {
+  write_crash(path, stack_file("{calls.replace(" ", "\n")}\n", day, build, machine), bytes)
 }
 
 // A noisy failure in parse, and a rare one in flush.
@@ -32,6 +52,7 @@ pub fn backtrace(calls: Str) -> Text {
   text
 }
 
+// Returns a backtrace that only differs from the others in its crash site.
 pub fn dispatched(site: Str) -> Text {
   backtrace("{site}\ndispatch () at main.c:4\nmain () at main.c:9")
 }
