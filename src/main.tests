@@ -892,6 +892,14 @@ fn on_disk(delivered: [Delivered]) -> List<Delivered> {
   delivered.filter(crash => names.has(crash.name()))
 }
 
+// Checks that each crash that isn't kept has one summary, and that the report's totals say so.
+fn audit_count(seen: [Delivered], kept: [Delivered], result: CommandResult) {
+  gone = seen.filter(crash => not kept.has(crash)).map(crash => crash.path)
+  expect (recorded_paths("removed") + recorded_paths("missing")).sorted() == gone.sorted()
+  totals = result.stdout.lines().filter(line => line.contains(" seen = ")).join(" ")
+  expect totals.words().filter_map(word => word.to_int()) == [seen.size, kept.size, gone.size]
+}
+
 // Applies a budget with room for this many dumps, and checks the rules against the files.
 fn apply_and_audit(delivered: [Delivered], cited: [Delivered], room: Int, retired: [Text] = []) {
   before = on_disk(delivered)
@@ -924,10 +932,7 @@ fn apply_and_audit(delivered: [Delivered], cited: [Delivered], room: Int, retire
     )
   }
 
-  gone = delivered.filter(crash => not kept.has(crash)).map(crash => crash.path)
-  expect (recorded_paths("removed") + recorded_paths("missing")).sorted() == gone.sorted()
-  totals = result.stdout.lines().filter(line => line.contains(" seen = ")).join(" ")
-  expect totals.words().filter_map(word => word.to_int()) == [delivered.size, kept.size, gone.size]
+  audit_count(delivered, kept, result)
 }
 
 test "the rules hold as crashes arrive, incidents change and dumps go missing" (seed: u64)
@@ -969,38 +974,50 @@ test "two commands at once act as if one ran after the other" (
   })
 }
 
+// The next run has to remove a filed dump and a new one, and to file a cited one and a new one.
+fn add_half_filed_outage() {
+  for day in 1..=2 { add_crash("core.{day}", "parse serve main", day) }
+  expect thin("apply d --budget 2kB").exit_code == 0
+  for day in 3..=4 { add_crash("core.{day}", "parse serve main", day) }
+  add_crash("db/core.5", "flush main", 5)
+  cite("INC-1,open,core.3\n")
+}
+
+// Thins that outage with faults, and checks that however far it got, no crash was lost.
+// `exit_code` is that of a run that finishes.
+fn run_with_faults(command: Str, exit_code: Int, kept: [Str]) {
+  if simulate(() => run_command(command).exit_code) == exit_code {
+    power_loss()
+    expect dump_names() == kept.join(" ")
+  }
+
+  for name in kept { expect dump_names().contains(name) }
+  for name in ["core.2", "core.4"] {
+    expect dump_names().contains(name) or recorded("removed").contains(name)
+  }
+}
+
+// Checks the ledger and every file, once that outage has been thinned.
+fn expect_finished(left_in_place: [Text]) {
+  expect recorded("kept") == "core.1 core.3 db/core.5" and recorded("removed") == "core.2 core.4"
+  filed = paths().filter(path => path.starts_with("failures/"))
+  expect filed.map(path => "{crashes.file_name(path)}").join(" ")
+    == "core.1 core.1.stack core.3 core.3.stack core.5 core.5.stack ledger.jsonl"
+  expect paths().filter(path => not filed.has(path)) == left_in_place
+}
+
 test "whatever fails, no crash is lost or counted twice, and a second run finishes" with scenarios {
   set_time_limit(120s)
   with_tool(() => {
-    // The run under test removes a filed dump and new ones, and files a cited one and a new one.
-    add_crash("core.1", "parse serve main", 1)
-    add_crash("core.2", "parse serve main", 2)
-    expect thin("apply d --budget 2kB").exit_code == 0
-    add_crash("core.3", "parse serve main", 3)
-    add_crash("core.4", "parse serve main", 4)
-    add_crash("db/core.5", "flush main", 5)
-    cite("INC-1,open,core.3\n")
+    add_half_filed_outage()
     options = "d --budget 3kB --incidents incidents.csv"
-
-    exit_code = simulate(() => run_command("apply {options}").exit_code)
-    if exit_code == 0 {
-      power_loss()
-      expect dump_names() == "core.1 core.3 core.5"
-    }
-
-    for name in ["core.1", "core.3", "core.5"] { expect dump_names().contains(name) }
-    for name in ["core.2", "core.4"] {
-      expect dump_names().contains(name) or recorded("removed").contains(name)
-    }
+    run_with_faults("apply {options}", exit_code: 0, kept: ["core.1", "core.3", "core.5"])
 
     totals = "5 crashes seen = 3 kept dumps + 2 removal summaries"
     expect run_command("plan {options}").stdout.contains(totals)
     finished = run_command("apply {options}")
     expect finished.exit_code == 0 and finished.stdout.contains(totals)
-    expect recorded("kept") == "core.1 core.3 db/core.5" and recorded("removed") == "core.2 core.4"
-    expect paths().map(path => "{crashes.file_name(path)}").join(" ")
-      == "core.1 core.1.stack core.3 core.3.stack core.5 core.5.stack ledger.jsonl"
-    expect paths().all(path => path.starts_with("failures/"))
+    expect_finished(left_in_place: [])
   })
 }
 
@@ -1008,18 +1025,14 @@ test "a crash that takes a doomed dump's name during a run isn't removed" with s
   with_tool(() => {
     add_outage()
     operation = each(1..=150)
-    (_, arrival) = sim.pause_at_file_operation(
-      operation,
-      1m,
-      () => thin("apply d --budget 2kB"),
-      _ => {
-        // Nothing can guard the instant between the last look at a dump and its removal, so the new
-        // crash only comes while the dump before it is still there.
-        is_in_time = read_file("d/core.2") is not none
-        if is_in_time { add_crash("core.4", "connect main", 9) }
-        is_in_time
-      },
-    )
+    (_, arrival) = thin_during("apply d --budget 2kB", operation, () => {
+      // Nothing can guard the instant between the last look at a dump and its removal, so the new
+      // crash only comes while the dump before it is still there.
+      is_in_time = read_file("d/core.2") is not none
+      if is_in_time { add_crash("core.4", "connect main", 9) }
+      is_in_time
+    })
+
     if operation == 150 { expect arrival == false }  // So no earlier operation was left out.
     if arrival != true { return }
     expect thin("apply d --budget 3kB").exit_code == 0
@@ -1425,36 +1438,18 @@ test "whatever fails, a second run of a saved plan finishes it, and removes noth
     with scenarios {
   set_time_limit(120s)
   with_tool(() => {
-    // The run under test removes a filed dump and a new one, spares one, files one and leaves one.
-    add_crash("core.1", "parse serve main", 1)
-    add_crash("core.2", "parse serve main", 2)
-    expect thin("apply d --budget 2kB").exit_code == 0
-    add_crash("core.3", "parse serve main", 3)
-    add_crash("core.4", "parse serve main", 4)
-    add_crash("db/core.5", "flush main", 5)
-    save_plan("2kB")
+    add_half_filed_outage()
+    save_plan("2kB")  // This doesn't read the incidents, so core.3 has to be spared.
     add_crash("core.6", "parse serve main", 6)
-    cite("INC-1,open,core.3\n")
-
-    exit_code = simulate(() => run_command(apply_with_incidents).exit_code)
-    if exit_code == 3 {
-      power_loss()
-      expect dump_names() == "core.1 core.3 core.5 core.6"
-    }
-
-    for name in ["core.1", "core.3", "core.5", "core.6"] { expect dump_names().contains(name) }
-    for name in ["core.2", "core.4"] {
-      expect dump_names().contains(name) or recorded("removed").contains(name)
-    }
+    run_with_faults(apply_with_incidents, exit_code: 3, kept: [
+      "core.1", "core.3", "core.5", "core.6",
+    ])
 
     finished = run_command(apply_with_incidents)
     expect remarks_in(finished) == ["Spared core.3 (cited)", "Left in place: 1 dump, 1.0 kB."]
     expect finished.exit_code == 3
     expect finished.stdout.contains("6 crashes seen = 4 kept dumps + 2 removal summaries")
-    expect recorded("kept") == "core.1 core.3 db/core.5" and recorded("removed") == "core.2 core.4"
-    expect paths().map(path => "{crashes.file_name(path)}").join(" ")
-      == "core.6 core.6.stack core.1 core.1.stack core.3 core.3.stack core.5 core.5.stack ledger.jsonl"
-    expect paths().count(path => not path.starts_with("failures/")) == 2
+    expect_finished(left_in_place: ["core.6", "core.6.stack"])
   })
 }
 
@@ -1472,7 +1467,6 @@ fn rows_of(preview: Str) -> Map<Text, (Bool, Text)> {
   rows
 }
 
-// Changes the folder and the incidents after a preview, and checks each run against a plain model.
 test "whatever changes after a preview, only what it showed is carried out" (seed: u64)
     with scenarios {
   set_time_limit(120s)
@@ -1512,6 +1506,7 @@ test "whatever changes after a preview, only what it showed is carried out" (see
   })
 }
 
+// Applies the saved plan whose preview had these rows, and checks the run against a plain model.
 fn apply_saved_and_audit(
   seen: [Delivered],
   cited: [Delivered],
@@ -1551,10 +1546,7 @@ fn apply_saved_and_audit(
 
   expect recorded_paths("kept")
     == kept.map(crash => crash.path).filter(path => rows.has(path)).sorted()
-  gone = seen.filter(crash => not kept.has(crash)).map(crash => crash.path)
-  expect (recorded_paths("removed") + recorded_paths("missing")).sorted() == gone.sorted()
-  totals = result.stdout.lines().filter(line => line.contains(" seen = ")).join(" ")
-  expect totals.words().filter_map(word => word.to_int()) == [seen.size, kept.size, gone.size]
+  audit_count(seen, kept, result)
   expect result.stdout.contains("Remove {doomed.size} dump")
 }
 
