@@ -6,7 +6,6 @@ import sim
 import server/scenarios {
   CommandResult, check_concurrent, power_loss, read_file, remove_file, run_command, write_file,
 }
-import ./crashes
 import ./scenes/commands {
   apply_with_incidents, expect_refusal, failures_in, remarks_in, removals_in, save_plan, thin,
   without_ids,
@@ -15,8 +14,225 @@ import ./scenes/disk {
   add_crash, add_outage, all_files, backtrace, cite, dispatched, dump_names, on_machine, path_of,
   paths, recorded, recorded_paths, stack_file, write_crash,
 }
+import ./crashes
 
-fn with_tool(scene: fn()) { scenarios.run(main, autostart: false, scene) }
+pub fn with_tool(scene: fn()) { scenarios.run(main, autostart: false, scene) }
+
+// Writes six crashes of one failure, a day apart, that are all named core.
+fn add_namesakes(folder_prefix: Str) {
+  for day in 1..=6 {
+    add_crash("{folder_prefix}{day}/core", "parse main", day, bytes: 100)
+  }
+}
+
+fn cite_in_one_cell(cell: Str) { cite("I,open,\"{cell}\"\n") }
+
+fn hard_link(from: Str, at: Str) {
+  on_machine(() => file_details.make_hard_link_in(io.Folder.open_to_edit("d"), from, at))
+}
+
+// A crash whose site is "??" can't be grouped.
+data Delivered { path: Text, site: Text, day: Int, build: Text }
+
+fn Delivered.name(self) -> Str { crashes.file_name(@path) }
+
+fn deliver(number: Int, edit rng: random.Rng) -> Delivered {
+  crash = Delivered {
+    path: "{["", "db/", "web 1/"][rng.below(3)]}core{[".", " no"][rng.below(2)]}{number}",
+    site: ["parse", "parse", "parse", "flush", "flush", "connect", "??"][rng.below(7)],
+    day: 1 + rng.below(5),
+    build: ["4.2", "4.2", "4.20", "rc1", ""][rng.below(5)],
+  }
+
+  add_crash(crash.path, "abort {crash.site} serve main", crash.day, build: crash.build)
+  crash
+}
+
+fn on_disk(delivered: [Delivered]) -> List<Delivered> {
+  names = paths().map(path => "{crashes.file_name(path)}")
+  delivered.filter(crash => names.has(crash.name()))
+}
+
+// Checks that each crash that isn't kept has one summary, and that the report's totals say so.
+fn audit_count(seen: [Delivered], kept: [Delivered], result: CommandResult) {
+  gone = seen.filter(crash => not kept.has(crash)).map(crash => crash.path)
+  expect (recorded_paths("removed") + recorded_paths("missing")).sorted() == gone.sorted()
+  totals = result.stdout.lines().filter(line => line.contains(" seen = ")).join(" ")
+  expect totals.words().filter_map(word => word.to_int()) == [seen.size, kept.size, gone.size]
+}
+
+// Applies a budget with room for this many dumps, and checks the rules against the files.
+fn apply_and_audit(delivered: [Delivered], cited: [Delivered], room: Int, retired: [Text] = []) {
+  before = on_disk(delivered)
+  required = before.filter(crash => {
+    crash.site == "??" or cited.has(crash) or before.all(other => {
+      other.site != crash.site or (crash.day, crash.path) <= (other.day, other.path)
+    })
+  })
+
+  allowed = before.filter(crash => required.has(crash) or not retired.has(crash.build))
+  retiring = retired.map(name => " --retire-build {name}").join("")
+  result = run_command("apply d --budget {room}kB --incidents incidents.csv{retiring}")
+  kept = on_disk(delivered)
+  expect result.exit_code == if required.size > room { 3 } else { 0 }
+  expect required.all(crash => kept.has(crash))
+  expect kept.all(crash => allowed.has(crash))
+  expect kept.size == room.clamp(required.size, allowed.size)
+  for crash in kept {
+    expect if crash.site == "??" {
+      paths().has(crash.path)
+    } else {
+      path_of(crash.name()).contains("-{crash.site}/")
+    }
+  }
+
+  for sample in kept.filter(crash => not required.has(crash)) {
+    share = kept.count(crash => crash.site == sample.site)
+    expect allowed.all(
+      lost => kept.has(lost) or share <= kept.count(crash => crash.site == lost.site) + 1
+    )
+  }
+
+  audit_count(delivered, kept, result)
+}
+
+table Concurrent | arguments: Str {
+  plan           | "plan d --budget 3kB --no-incidents"
+  apply          | "apply d --budget 3kB --no-incidents"
+  apply_tightly  | "apply d --budget 2kB --no-incidents"
+}
+
+// The next run has to remove a filed dump and a new one, and to file a cited one and a new one.
+fn add_half_filed_outage() {
+  for day in 1..=2 { add_crash("core.{day}", "parse serve main", day) }
+  expect thin("apply d --budget 2kB").exit_code == 0
+  for day in 3..=4 { add_crash("core.{day}", "parse serve main", day) }
+  add_crash("db/core.5", "flush main", 5)
+  cite("INC-1,open,core.3\n")
+}
+
+// Thins that outage with faults, and checks that however far it got, no crash was lost.
+// `exit_code` is that of a run that finishes.
+fn run_with_faults(command: Str, exit_code: Int, kept: [Str]) {
+  if simulate(() => run_command(command).exit_code) == exit_code {
+    power_loss()
+    expect dump_names() == kept.join(" ")
+  }
+
+  for name in kept { expect dump_names().contains(name) }
+  for name in ["core.2", "core.4"] {
+    expect dump_names().contains(name) or recorded("removed").contains(name)
+  }
+}
+
+// Checks the ledger and every file, once that outage has been thinned.
+fn expect_finished(left_in_place: [Text]) {
+  expect recorded("kept") == "core.1 core.3 db/core.5" and recorded("removed") == "core.2 core.4"
+  filed = paths().filter(path => path.starts_with("failures/"))
+  expect filed.map(path => "{crashes.file_name(path)}").join(" ")
+    == "core.1 core.1.stack core.3 core.3.stack core.5 core.5.stack ledger.jsonl"
+  expect paths().filter(path => not filed.has(path)) == left_in_place
+}
+
+// Runs a command, and does something else just before one of its file operations. The second result
+// is none if the command had fewer.
+fn thin_during<T: Owned>(
+  arguments: Str,
+  operation: Int,
+  meanwhile: concurrent fn() -> T,
+) -> (CommandResult, T?) {
+  sim.pause_at_file_operation(operation, 1m, () => thin(arguments), _ => meanwhile())
+}
+
+type Mishap = overwritten | taken_away
+
+// Rewrites the plan as a version that ignored source files made it, with room for one dump.
+fn join_failures_in_plan() {
+  var plan = previews.decode(read_file("p.plan") else panic("it was saved"))
+  plan.failures.truncate(1)
+  for at, id in plan.verdicts.keys() {
+    plan.verdicts[id] = previews.Verdict { failure: plan.failures[0].folder, is_removed: at > 0 }
+  }
+
+  write_file("p.plan", previews.encode(plan))
+}
+
+fn copy_with_times(from: Path, at: Path) {
+  on_machine(() => file_details.copy_with_times(from, at))
+}
+
+// Reads a preview as a person would. For each first path, it returns whether the dump is removed,
+// and its failure's folder.
+fn rows_of(preview: Str) -> Map<Text, (Bool, Text)> {
+  var rows = Map<Text, (Bool, Text)>(), folder = ""
+  for line in preview.lines() {
+    if line.starts_with("failures/") { folder = line.cut(' ').0 }
+    is_removed = line.starts_with("  remove ")
+    if not is_removed and not line.starts_with("  keep ") { continue }
+    path = without_ids(line).cut_text("ID  ").1 else panic("each row has an id")
+    rows[path.cut_text("  ").0] = (is_removed, folder)
+  }
+
+  rows
+}
+
+// Applies the saved plan whose preview had these rows, and checks the run against a plain model.
+fn apply_saved_and_audit(
+  seen: [Delivered],
+  cited: [Delivered],
+  rows: Map<Text, (Bool, Text)>,
+  room: Int,
+) {
+  before = on_disk(seen)
+  planned =
+    before.filter(crash => rows.has(crash.path)).sorted_by(crash => (crash.day, crash.path[..]))
+  var doomed = List<Delivered>(), remarks = List<Text>()
+  for crash in planned {
+    if rows.get(crash.path) is not some((true, _)) { continue }
+    if planned.first_where(other => other.site == crash.site) == crash {
+      remarks.push("Spared {crash.path} (earliest)")
+    } else if cited.has(crash) {
+      remarks.push("Spared {crash.path} (cited)")
+    } else {
+      doomed.push(crash)
+    }
+  }
+
+  left = before.size - planned.size
+  remarks.push("Left in place: {left.with_noun("dump", "dumps")}, {left}.0 kB.")
+
+  result = run_command(apply_with_incidents)
+  kept = on_disk(seen)
+  expect kept == before.filter(crash => not doomed.has(crash))
+  expect result.exit_code == if kept.size > room { 3 } else { 0 }
+  expect remarks_in(result).filter(line => not line.starts_with("Warning")).join("\n")
+    == remarks.join("\n")
+  for crash in kept {
+    expect match rows.get(crash.path) {
+      some((_, folder)) => path_of(crash.name()).starts_with(folder)
+      none => path_of(crash.name()) == crash.path
+    }
+  }
+
+  expect recorded_paths("kept")
+    == kept.map(crash => crash.path).filter(path => rows.has(path)).sorted()
+  audit_count(seen, kept, result)
+  expect result.stdout.contains("Remove {doomed.size} dump")
+}
+
+const build_names: List<Text> = ["4.2", "4.20", "rc1", "RC1"]
+
+// One name begins with another, and one ends with the name of the ledger's folder.
+table Subfolder | text: Str {
+  web           | "/web"
+  web_1         | "/web 1"
+  failures      | "/failures"
+  lookalike     | "/old-failures"
+}
+
+type Place = List<Subfolder> where it.size <= 3
+
+fn path_to(place: Place) -> Text { "d{place.map(folder => folder.text).join("")}" }
 
 test "a plan lists each failure's folder, and what becomes of each dump" with scenarios {
   with_tool(() => {
@@ -93,406 +309,6 @@ test "the options change how stacks are grouped" with scenarios {
     expect thin("plan d --budget 1G").stdout.contains("002-parse")
     expect not thin("plan d --budget 1G --wrapper 'di*'").stdout.contains("002-parse")
     expect thin("plan d --budget 1G --wrapper die --similarity 100").stdout.contains("002-parse")
-  })
-}
-
-test "two callers of one crashing helper are two failures" with scenarios {
-  with_tool(() => {
-    add_crash("a", "lock parse c d e f g h i", 1)
-    add_crash("b", "lock flush c d e f g h i", 2)
-    expect thin("plan d --budget 1G").stdout.contains("002-lock")
-  })
-}
-
-const gdb_callers = """
-  dispatch () at app.cc:10
-  run_task () at app.cc:11
-  worker_loop () at app.cc:12
-  main () at app.cc:13
-  """
-
-// Plans two crashes with dumps of 5 bytes, and with room for either crash but not for both.
-fn plan_pair(first: Str, second: Str) -> CommandResult {
-  var budget = 0
-  for (day, calls) in [(1, first), (2, second)] {
-    stack = stack_file(calls, day)
-    bytes = stack.size + 5
-    write_crash("core.{day}", stack, bytes)
-    budget = max(budget, bytes)
-  }
-
-  thin("plan d --budget {budget}B")
-}
-
-const gdb_snprintf = """
-  __strlen_evex () at strlen-evex.S:79
-  __vfprintf_internal (s=0x7fffffffe280, format=0x555555556008 "x %s y") at vfprintf-process-arg.c:397
-  __vsnprintf_internal (maxlen=<optimized out>) at vsnprintf.c:114
-  __GI___snprintf (s=<optimized out>) at snprintf.c:31
-  """
-
-test "two bugs that crash inside the system's library both keep their dumps" with scenarios {
-  without_sources =
-    ["??", "vfprintf", "vsnprintf", "snprintf"].map(name => "{name} () from /lib64/libc.so.6")
-  heap_check = [
-    "__GI_raise", "__GI_abort", "__libc_message", "malloc_printerr", "unlink_chunk",
-    "malloc_consolidate", "_int_malloc", "__GI___libc_malloc",
-  ].map(name => "{name} ()")
-  top = each("{gdb_snprintf}", without_sources.join("\n"), heap_check.join("\n"))
-  with_tool(() => {
-    result = plan_pair(
-      backtrace("{top}\nparse_header () at app.cc:9\n{gdb_callers}"),
-      backtrace("{top}\nflush_cache () at app.cc:9\n{gdb_callers}"),
-    )
-    expect failures_in(result) == "001-parse_header 002-flush_cache"
-    expect result.exit_code == 3 and result.stdout.contains("Remove 0 dumps")
-  })
-}
-
-test "two bad calls of regexec are two failures" with scenarios {
-  one_line = """
-    transit_state () at ./posix/regexec.c:2236
-    check_matching () at ./posix/regexec.c:1120
-    re_search_internal () at ./posix/regexec.c:792
-    __GI___regexec () at ./posix/regexec.c:219
-    """
-
-  // This is how gdb breaks its lines on a terminal.
-  arguments = each("()", "(\n    preg=preg@entry=0x555555558080 <re>, \n    eflags=4)\n   ")
-  (first, second) = (
-    backtrace("{one_line}\nparse_header () at app.cc:9\n{gdb_callers}").replace("()", arguments),
-    backtrace("{one_line}\nflush_cache () at app.cc:12\n{gdb_callers}").replace("()", arguments),
-  )
-  with_tool(() => {
-    result = plan_pair(first, second)
-    expect failures_in(result) == "001-parse_header 002-flush_cache" and result.exit_code == 3
-  })
-}
-
-test "a function that qsort calls is still the crash site" with scenarios {
-  callers = """
-    msort_with_tmp () at ./stdlib/msort.c:64
-    __GI___qsort_r () at ./stdlib/msort.c:296
-    sort_rows () at app.cc:15
-    {gdb_callers}
-    """
-  with_tool(() => {
-    result = plan_pair(
-      backtrace("by_name () at app.cc:4\n{callers}"),
-      backtrace("by_size () at app.cc:6\n{callers}"),
-    )
-    expect failures_in(result) == "001-by_name 002-by_size" and result.exit_code == 3
-    expect result.stdout.contains("  in by_name < sort_rows < dispatch")
-  })
-}
-
-const sanitizer_callers = """
-  dispatch() src/app.cc:10
-  run_task() src/app.cc:11
-  worker_loop() src/app.cc:12
-  main src/app.cc:13
-  """
-
-test "a return type doesn't hide a wrapper" with scenarios {
-  fill = """
-    __gnu_cxx::__enable_if<std::__is_scalar<int>::__value, void>::__type std::__fill_a1<int*, int>(int*, int*, int const&) bits/stl_algobase.h:922
-    void std::__fill_a<int*, int>(int*, int*, int const&) bits/stl_algobase.h:968
-    void std::fill<int*, int>(int*, int*, int const&) bits/stl_algobase.h:998
-    """
-  with_tool(() => {
-    result = plan_pair(
-      backtrace("{fill}\nparse_header() src/app.cc:9\n{sanitizer_callers}"),
-      backtrace("{fill}\nflush_cache() src/app.cc:9\n{sanitizer_callers}"),
-    )
-    expect failures_in(result) == "001-parse_header 002-flush_cache" and result.exit_code == 3
-  })
-}
-
-test "a return type doesn't make a call a wrapper" with scenarios {
-  with_tool(() => {
-    result = plan_pair(
-      backtrace("std::string render<Page>(Page const&) src/page.h:4\n{sanitizer_callers}"),
-      backtrace("std::string encode<Page>(Page const&) src/page.h:4\n{sanitizer_callers}"),
-    )
-    expect failures_in(result) == "001-render 002-encode" and result.exit_code == 3
-    expect result.stdout.contains("  in render < dispatch < run_task < worker_loop < main\n")
-    expect failures_in(thin("plan d --budget 1G --wrapper render")) == "001-dispatch 002-encode"
-  })
-}
-
-test "one bug is one failure, whichever tool printed it" with scenarios {
-  decode = """
-    __sanitizer::internal_strlen(char const*) sanitizer_libc.cpp:167
-    printf_common interceptors_format.inc:551
-    __interceptor_snprintf interceptors.inc:1736
-    unsigned long const* decode<int>(char const*) src/codec.h:4
-    """
-  with_tool(() => {
-    result = plan_pair(
-      backtrace("{gdb_snprintf}\ndecode<int> (text=0x10) at codec.h:4\n{gdb_callers}"),
-      backtrace("{decode}\n{sanitizer_callers}"),
-    )
-    expect failures_in(result) == "001-decode" and result.exit_code == 0
-    expect removals_in(result) == "core.2"
-  })
-}
-
-test "a program without symbols keeps every dump" with scenarios {
-  callers = """
-    #1  0x0000000000401300 in ?? ()
-    #2  0x00007ffff7f81a44 in uv_run () from /lib64/libuv.so.1
-    #3  0x0000000000402000 in ?? ()
-    """
-  with_tool(() => {
-    result = plan_pair(
-      "#0  0x0000000000401234 in ?? ()\n{callers}\n",
-      "#0  0x0000000000409999 in ?? ()\n{callers}\n",
-    )
-    expect result.exit_code == 3
-    expect result.stdout == """
-      Kept in place, since they can't be grouped:
-        187 B  core.1: its crash site has no name
-        187 B  core.2: its crash site has no name
-
-      2 crashes seen = 2 kept dumps + 0 removal summaries
-      Keep 374 B of a 187 B budget. Remove 0 dumps, 0 B.
-      OVER BUDGET by 187 B: the dumps that must stay take 374 B by themselves.
-      This is a preview. Nothing was changed.
-
-      """
-  })
-}
-
-test "a null call and nameless callers are passed over" with scenarios {
-  null_call = "#0  0x0000000000000000 in ?? ()"
-  callers = "#2  0x0000000000401300 in ?? ()\n#3  0x0000000000402000 in main () at app.cc:12\n"
-  with_tool(() => {
-    result = plan_pair(
-      "{null_call}\n#1  0x0000000000401234 in parse_header () at app.cc:9\n{callers}",
-      "{null_call}\n#1  0x0000000000401250 in parse_header () at app.cc:9\n{callers}",
-    )
-    expect failures_in(result) == "001-parse_header" and result.exit_code == 0
-    expect removals_in(result) == "core.2"
-  })
-}
-
-test "an idle thread isn't taken for the one that crashed" with scenarios {
-  stack = """
-    [New LWP 7691]
-
-    Thread 2 (Thread 0x7f932115e6c0 (LWP 7691) "app"):
-    #0  0x00005649c4e63199 in on_crash (s=11) at app.c:5
-    #1  <signal handler called>
-    #2  SITE () at app.c:6
-
-    Thread 1 (Thread 0x7f932115f740 (LWP 7689) "app"):
-    #0  0x00005649c4e63228 in wait_for_work () at app.c:9
-    #1  0x00005649c4e6327b in main () at app.c:10
-    [Inferior 1 (process 7689) detached]
-
-    """
-  with_tool(() => {
-    _ = plan_pair(stack.replace("SITE", "parse_header"), stack.replace("SITE", "flush_caches"))
-    expect thin("plan d --budget 999B") == CommandResult {
-      stdout: """
-        Kept in place, since they can't be grouped:
-          400 B  core.1: its stack lists several threads
-          400 B  core.2: its stack lists several threads
-
-        2 crashes seen = 2 kept dumps + 0 removal summaries
-        Keep 800 B of a 999 B budget. Remove 0 dumps, 0 B.
-        This is a preview. Nothing was changed.
-
-        """,
-    }
-  })
-}
-
-test "gdb's prompt doesn't hide the crash site" with scenarios {
-  with_tool(() => {
-    result = plan_pair(
-      "(gdb) {backtrace("parse_header () at app.cc:9\n{gdb_callers}")}",
-      "(gdb) (gdb) {backtrace("flush_cache () at app.cc:9\n{gdb_callers}")}",
-    )
-    expect failures_in(result) == "001-parse_header 002-flush_cache" and result.exit_code == 3
-  })
-}
-
-test "a backtrace that was captured from a terminal is read like any other" with scenarios {
-  abort = "\u{1b}[33m__GI_raise\u{1b}[m ()\n\u{1b}[33m__GI_abort\u{1b}[m ()"
-  with_tool(() => {
-    result = plan_pair(
-      backtrace("{abort}\n\u{1b}[33mparse_header\u{1b}[m ()\n{gdb_callers}"),
-      backtrace("{abort}\n\u{1b}[33mflush_cache\u{1b}[m ()\n{gdb_callers}"),
-    )
-    expect failures_in(result) == "001-parse_header 002-flush_cache" and result.exit_code == 3
-  })
-}
-
-test "a warning that the program survived isn't taken for its crash" with scenarios {
-  remarks = """
-    app.cc:6:26: runtime error: signed integer overflow
-        #0 0x563c66fc824b in hash app.cc:6
-        #1 0x563c66fc86b4 in main app.cc:11
-
-    ==3748==ERROR: AddressSanitizer: SEGV on unknown address 0x000000000000
-    """
-  with_tool(() => {
-    result = plan_pair(
-      "{remarks}\n{backtrace("parse_header() src/app.cc:9\n{sanitizer_callers}")}",
-      "{remarks}\n{backtrace("flush_cache() src/app.cc:9\n{sanitizer_callers}")}",
-    )
-    expect failures_in(result) == "001-parse_header 002-flush_cache" and result.exit_code == 3
-  })
-}
-
-test "a word before a frame's address isn't taken for its function" with scenarios {
-  stack = each(
-    "0   app   0x0000000100003f50 SITE + 26\n1   app   0x0000000100003f80 main + 3\n",
-    "#00 pc 0001a2b4  /data/libapp.so (SITE+12)\n#01 pc 0001a2c4  /data/libapp.so (main+8)\n",
-  )
-  with_tool(() => {
-    result = plan_pair(stack.replace("SITE", "parse"), stack.replace("SITE", "flush"))
-    expect failures_in(result) == "" and result.stdout.contains("2 crashes seen = 2 kept dumps")
-  })
-}
-
-test "a header without its space isn't taken for a function" with scenarios {
-  stack = "build:4.2\nmachine:web-1\nSITE\nserve\nloop\nmain\n"
-  with_tool(() => {
-    result = plan_pair(stack.replace("SITE", "parse"), stack.replace("SITE", "flush"))
-    expect failures_in(result) == "001-parse 002-flush" and result.stdout.contains("4.2  web-1")
-  })
-}
-
-test "two lambdas of one function are two crash sites" with scenarios {
-  with_tool(() => {
-    result = plan_pair(
-      backtrace(`routes()::{lambda(int)#1}::operator()(int) const ()` + "\n{gdb_callers}"),
-      backtrace(`routes()::{lambda(int)#2}::operator()(int) const ()` + "\n{gdb_callers}"),
-    )
-    expect failures_in(result)
-      == "001-routes-lambda-int-1-operator 002-routes-lambda-int-2-operator"
-    expect result.exit_code == 3
-  })
-}
-
-test "two bugs that crash inside a language's library both keep their dumps" with scenarios {
-  rust = """
-    panic_abort::__rust_start_panic ()
-    core::panicking::panic_bounds_check ()
-    core::slice::index::\{impl#2}::index<i32> (self=1, slice=...)
-    alloc::vec::\{impl#14}::index<i32, usize, alloc::alloc::Global> (self=0x7fffffffe208, index=1)
-    """
-  go = """
-    internal/sync.fatal(\{0x4b0674?, 0x49cee0?})
-    internal/sync.(*Mutex).unlockSlow(0x25ff69108008, 0xffffffff)
-    sync.(*Mutex).Unlock(...)
-    """
-  mangled = """
-    ./app(_ZNKSt6vectorIiSaIiEE14_M_range_checkEm+0x51)[0x562c0fa25d43]
-    ./app(_ZNSt6vectorIiSaIiEE2atEm+0x23)[0x562c0fa25b4f]
-    """
-  top = each(rust, go, mangled)
-  with_tool(() => {
-    result = plan_pair(
-      backtrace("{top}\nparse_header ()\n{gdb_callers}"),
-      backtrace("{top}\nflush_cache ()\n{gdb_callers}"),
-    )
-    expect failures_in(result) == "001-parse_header 002-flush_cache" and result.exit_code == 3
-  })
-}
-
-// `prefix` comes before each of the program's own classes.
-fn java_trace(prefix: Str, site: Str) -> Text {
-  """
-    Exception in thread "main" java.lang.IllegalStateException: x
-    \tat java.base/java.util.ArrayList.get(ArrayList.java:427)
-    \tat {prefix}.{site}(Main.java:2)
-    \tat {prefix}.Main.main(Main.java:3)
-
-    """
-}
-
-test "two bugs in one Java module or package both keep their dumps" with scenarios {
-  prefix = each("shop@4.2/com.acme", "com.acme.part")
-  with_tool(() => {
-    result = plan_pair(java_trace(prefix, "Parser.parse"), java_trace(prefix, "Cache.evict"))
-    expect result.stdout.count("keep (earliest)") == 2 and result.exit_code == 3
-  })
-}
-
-test "a Java module's next version has the same failures" with scenarios {
-  with_tool(() => {
-    result = plan_pair(
-      java_trace("shop@4.2/com.acme", "Cache.evict"),
-      java_trace("shop@4.3/com.acme", "Cache.evict"),
-    )
-    expect failures_in(result) == "001-shop-com-acme-Cache-evict" and result.exit_code == 0
-  })
-}
-
-test "two bugs in the JVM's native frames both keep their dumps" with scenarios {
-  stack = """
-    Native frames: (J=compiled Java code, j=interpreted, Vv=VM code, C=native code)
-    C  [libapp.so+0x1145]  SITE+0xc
-    C  [libapp.so+0x118c]  work+0x29
-
-    """
-  with_tool(() => {
-    result = plan_pair(stack.replace("SITE", "parse"), stack.replace("SITE", "flush"))
-    expect failures_in(result) == "" and result.exit_code == 3
-    expect result.stdout.contains("2 crashes seen = 2 kept dumps")
-  })
-}
-
-test "two functions with one name are two failures, even after a crash that gave no file"
-    with scenarios {
-  with_tool(() => {
-    write_crash("core.1", stack_file(dispatched("handle ()"), 1))
-    write_crash("core.2", stack_file(dispatched("handle (p=0x0) at upload.c:1"), 2))
-
-    // The second crash may be new, kept or only a summary.
-    if each(none, some("1G"), some("1kB")) is some(budget) {
-      expect thin("apply d --budget {budget}").exit_code == 0
-    }
-
-    write_crash("core.3", stack_file(dispatched("handle (p=0x0) at search.c:1"), 3))
-    result = thin("apply d --budget 1kB")
-    expect failures_in(result) == "001-handle 002-handle" and result.exit_code == 3
-    expect dump_names() == "core.1 core.3"
-  })
-}
-
-test "a source file's folders and line don't part a failure, and nor does a compiler's copy"
-    with scenarios {
-  (first, second) = each(
-    ("handle (p=0x0) at /build/4.2/src/upload.c:1", "handle (p=0x0) at ../src/upload.c:17"),
-    ("handle () at upload.c:3", "handle.part.0 ()"),
-  )
-  with_tool(() => {
-    result = plan_pair(dispatched(first), dispatched(second))
-    expect failures_in(result) == "001-handle" and result.exit_code == 0
-  })
-}
-
-test "a crash that was recorded without its file agrees with every file" with scenarios {
-  with_tool(() => {
-    write_crash("core.1", stack_file(dispatched("handle () at upload.c:1"), 1))
-    expect thin("apply d --budget 1G").exit_code == 0
-    ledger = read_file("d/failures/ledger.jsonl") else panic("it was saved")
-    write_file("d/failures/ledger.jsonl", ledger.replace(`"site_file":"upload.c",`, ""))
-    write_crash("core.2", stack_file(dispatched("handle () at search.c:1"), 2))
-    expect failures_in(thin("apply d --budget 1G")) == "001-handle"
-    write_crash("core.3", stack_file(dispatched("handle () at upload.c:1"), 3))
-    expect failures_in(thin("apply d --budget 1G")) == "001-handle 002-handle"
-  })
-}
-
-test "two bugs a few levels down in one recursion both keep their dumps" with scenarios {
-  with_tool(() => {
-    result = plan_pair("{"visit\nwalk\n".repeat(3)}main", "{"walk\nvisit\n".repeat(3)}walk\nmain")
-    expect failures_in(result) == "001-visit 002-walk" and result.exit_code == 3
   })
 }
 
@@ -601,15 +417,6 @@ test "a plan with an unmatched name exits with 4, unless that's allowed" with sc
     expect dump_names() == "core.1 core.5"
   })
 }
-
-// Writes six crashes of one failure, a day apart, that are all named core.
-fn add_namesakes(folder_prefix: Str) {
-  for day in 1..=6 {
-    add_crash("{folder_prefix}{day}/core", "parse main", day, bytes: 100)
-  }
-}
-
-fn cite_in_one_cell(cell: Str) { cite("I,open,\"{cell}\"\n") }
 
 test "a list of two paths doesn't cite the other dumps with that file name" with scenarios {
   with_tool(() => {
@@ -841,10 +648,6 @@ test "a dump that can't be grouped stays in place until its stack is mended" wit
   })
 }
 
-fn hard_link(from: Str, at: Str) {
-  on_machine(() => file_details.make_hard_link_in(io.Folder.open_to_edit("d"), from, at))
-}
-
 test "a filed dump's old name is only removed if it's the same file" with scenarios {
   with_tool(() => {
     add_outage()
@@ -870,71 +673,6 @@ test "a damaged ledger stops everything" with scenarios {
   })
 }
 
-// A crash whose site is "??" can't be grouped.
-data Delivered { path: Text, site: Text, day: Int, build: Text }
-
-fn Delivered.name(self) -> Str { crashes.file_name(@path) }
-
-fn deliver(number: Int, edit rng: random.Rng) -> Delivered {
-  crash = Delivered {
-    path: "{["", "db/", "web 1/"][rng.below(3)]}core{[".", " no"][rng.below(2)]}{number}",
-    site: ["parse", "parse", "parse", "flush", "flush", "connect", "??"][rng.below(7)],
-    day: 1 + rng.below(5),
-    build: ["4.2", "4.2", "4.20", "rc1", ""][rng.below(5)],
-  }
-
-  add_crash(crash.path, "abort {crash.site} serve main", crash.day, build: crash.build)
-  crash
-}
-
-fn on_disk(delivered: [Delivered]) -> List<Delivered> {
-  names = paths().map(path => "{crashes.file_name(path)}")
-  delivered.filter(crash => names.has(crash.name()))
-}
-
-// Checks that each crash that isn't kept has one summary, and that the report's totals say so.
-fn audit_count(seen: [Delivered], kept: [Delivered], result: CommandResult) {
-  gone = seen.filter(crash => not kept.has(crash)).map(crash => crash.path)
-  expect (recorded_paths("removed") + recorded_paths("missing")).sorted() == gone.sorted()
-  totals = result.stdout.lines().filter(line => line.contains(" seen = ")).join(" ")
-  expect totals.words().filter_map(word => word.to_int()) == [seen.size, kept.size, gone.size]
-}
-
-// Applies a budget with room for this many dumps, and checks the rules against the files.
-fn apply_and_audit(delivered: [Delivered], cited: [Delivered], room: Int, retired: [Text] = []) {
-  before = on_disk(delivered)
-  required = before.filter(crash => {
-    crash.site == "??" or cited.has(crash) or before.all(other => {
-      other.site != crash.site or (crash.day, crash.path) <= (other.day, other.path)
-    })
-  })
-
-  allowed = before.filter(crash => required.has(crash) or not retired.has(crash.build))
-  retiring = retired.map(name => " --retire-build {name}").join("")
-  result = run_command("apply d --budget {room}kB --incidents incidents.csv{retiring}")
-  kept = on_disk(delivered)
-  expect result.exit_code == if required.size > room { 3 } else { 0 }
-  expect required.all(crash => kept.has(crash))
-  expect kept.all(crash => allowed.has(crash))
-  expect kept.size == room.clamp(required.size, allowed.size)
-  for crash in kept {
-    expect if crash.site == "??" {
-      paths().has(crash.path)
-    } else {
-      path_of(crash.name()).contains("-{crash.site}/")
-    }
-  }
-
-  for sample in kept.filter(crash => not required.has(crash)) {
-    share = kept.count(crash => crash.site == sample.site)
-    expect allowed.all(
-      lost => kept.has(lost) or share <= kept.count(crash => crash.site == lost.site) + 1
-    )
-  }
-
-  audit_count(delivered, kept, result)
-}
-
 test "the rules hold as crashes arrive, incidents change and dumps go missing" (seed: u64)
     with scenarios {
   set_time_limit(120s)
@@ -958,12 +696,6 @@ test "the rules hold as crashes arrive, incidents change and dumps go missing" (
   })
 }
 
-table Concurrent | arguments: Str {
-  plan           | "plan d --budget 3kB --no-incidents"
-  apply          | "apply d --budget 3kB --no-incidents"
-  apply_tightly  | "apply d --budget 2kB --no-incidents"
-}
-
 test "two commands at once act as if one ran after the other" (
   first: Concurrent,
   second: Concurrent,
@@ -972,38 +704,6 @@ test "two commands at once act as if one ran after the other" (
     add_outage()
     check_concurrent(first.arguments, second.arguments)
   })
-}
-
-// The next run has to remove a filed dump and a new one, and to file a cited one and a new one.
-fn add_half_filed_outage() {
-  for day in 1..=2 { add_crash("core.{day}", "parse serve main", day) }
-  expect thin("apply d --budget 2kB").exit_code == 0
-  for day in 3..=4 { add_crash("core.{day}", "parse serve main", day) }
-  add_crash("db/core.5", "flush main", 5)
-  cite("INC-1,open,core.3\n")
-}
-
-// Thins that outage with faults, and checks that however far it got, no crash was lost.
-// `exit_code` is that of a run that finishes.
-fn run_with_faults(command: Str, exit_code: Int, kept: [Str]) {
-  if simulate(() => run_command(command).exit_code) == exit_code {
-    power_loss()
-    expect dump_names() == kept.join(" ")
-  }
-
-  for name in kept { expect dump_names().contains(name) }
-  for name in ["core.2", "core.4"] {
-    expect dump_names().contains(name) or recorded("removed").contains(name)
-  }
-}
-
-// Checks the ledger and every file, once that outage has been thinned.
-fn expect_finished(left_in_place: [Text]) {
-  expect recorded("kept") == "core.1 core.3 db/core.5" and recorded("removed") == "core.2 core.4"
-  filed = paths().filter(path => path.starts_with("failures/"))
-  expect filed.map(path => "{crashes.file_name(path)}").join(" ")
-    == "core.1 core.1.stack core.3 core.3.stack core.5 core.5.stack ledger.jsonl"
-  expect paths().filter(path => not filed.has(path)) == left_in_place
 }
 
 test "whatever fails, no crash is lost or counted twice, and a second run finishes" with scenarios {
@@ -1040,16 +740,6 @@ test "a crash that takes a doomed dump's name during a run isn't removed" with s
   })
 }
 
-// Runs a command, and does something else just before one of its file operations. The second result
-// is none if the command had fewer.
-fn thin_during<T: Owned>(
-  arguments: Str,
-  operation: Int,
-  meanwhile: concurrent fn() -> T,
-) -> (CommandResult, T?) {
-  sim.pause_at_file_operation(operation, 1m, () => thin(arguments), _ => meanwhile())
-}
-
 test "a failure keeps its other dumps if its earliest is overwritten during a run" with scenarios {
   set_time_limit(120s)
   with_tool(() => {
@@ -1074,8 +764,6 @@ test "a failure keeps its other dumps if its earliest is overwritten during a ru
     expect recorded("kept") == "core.4 web-2/core" and recorded("missing") == "web-1/core"
   })
 }
-
-type Mishap = overwritten | taken_away
 
 test "once an earliest dump has changed or gone, no other removal in its failure begins" (
   mishap: Mishap,
@@ -1216,17 +904,6 @@ test "a saved plan files the dumps as its preview showed, with its budget and gr
   })
 }
 
-// Rewrites the plan as a version that ignored source files made it, with room for one dump.
-fn join_failures_in_plan() {
-  var plan = previews.decode(read_file("p.plan") else panic("it was saved"))
-  plan.failures.truncate(1)
-  for at, id in plan.verdicts.keys() {
-    plan.verdicts[id] = previews.Verdict { failure: plan.failures[0].folder, is_removed: at > 0 }
-  }
-
-  write_file("p.plan", previews.encode(plan))
-}
-
 test "an old plan is followed, but puts no new crashes from two files in one failure"
     with scenarios {
   with_tool(() => {
@@ -1311,10 +988,6 @@ test "a removed dump that comes back after the preview is left in place, and cou
     expect result.stdout.contains("5 crashes seen = 3 kept dumps + 2 removal summaries")
     expect recorded("kept") == "core.1 core.4 db/core.5" and recorded("removed") == "core.2 core.3"
   })
-}
-
-fn copy_with_times(from: Path, at: Path) {
-  on_machine(() => file_details.copy_with_times(from, at))
 }
 
 test "a saved plan needs the incidents, and takes no budget or grouping" with scenarios {
@@ -1453,20 +1126,6 @@ test "whatever fails, a second run of a saved plan finishes it, and removes noth
   })
 }
 
-// Returns each row's verdict and failure folder by its first path, as a person would read them.
-fn rows_of(preview: Str) -> Map<Text, (Bool, Text)> {
-  var rows = Map<Text, (Bool, Text)>(), folder = ""
-  for line in preview.lines() {
-    if line.starts_with("failures/") { folder = line.cut(' ').0 }
-    is_removed = line.starts_with("  remove ")
-    if not is_removed and not line.starts_with("  keep ") { continue }
-    path = without_ids(line).cut_text("ID  ").1 else panic("each row has an id")
-    rows[path.cut_text("  ").0] = (is_removed, folder)
-  }
-
-  rows
-}
-
 test "whatever changes after a preview, only what it showed is carried out" (seed: u64)
     with scenarios {
   set_time_limit(120s)
@@ -1504,50 +1163,6 @@ test "whatever changes after a preview, only what it showed is carried out" (see
       apply_saved_and_audit(seen, cited, rows, room)
     }
   })
-}
-
-// Applies the saved plan whose preview had these rows, and checks the run against a plain model.
-fn apply_saved_and_audit(
-  seen: [Delivered],
-  cited: [Delivered],
-  rows: Map<Text, (Bool, Text)>,
-  room: Int,
-) {
-  before = on_disk(seen)
-  planned =
-    before.filter(crash => rows.has(crash.path)).sorted_by(crash => (crash.day, crash.path[..]))
-  var doomed = List<Delivered>(), remarks = List<Text>()
-  for crash in planned {
-    if rows.get(crash.path) is not some((true, _)) { continue }
-    if planned.first_where(other => other.site == crash.site) == crash {
-      remarks.push("Spared {crash.path} (earliest)")
-    } else if cited.has(crash) {
-      remarks.push("Spared {crash.path} (cited)")
-    } else {
-      doomed.push(crash)
-    }
-  }
-
-  left = before.size - planned.size
-  remarks.push("Left in place: {left.with_noun("dump", "dumps")}, {left}.0 kB.")
-
-  result = run_command(apply_with_incidents)
-  kept = on_disk(seen)
-  expect kept == before.filter(crash => not doomed.has(crash))
-  expect result.exit_code == if kept.size > room { 3 } else { 0 }
-  expect remarks_in(result).filter(line => not line.starts_with("Warning")).join("\n")
-    == remarks.join("\n")
-  for crash in kept {
-    expect match rows.get(crash.path) {
-      some((_, folder)) => path_of(crash.name()).starts_with(folder)
-      none => path_of(crash.name()) == crash.path
-    }
-  }
-
-  expect recorded_paths("kept")
-    == kept.map(crash => crash.path).filter(path => rows.has(path)).sorted()
-  audit_count(seen, kept, result)
-  expect result.stdout.contains("Remove {doomed.size} dump")
 }
 
 test "a saved plan retires just the builds that it was given, and the next one forgets them"
@@ -1687,8 +1302,6 @@ test "a filed crash is retired by the build that was recorded" with scenarios {
   })
 }
 
-const build_names: List<Text> = ["4.2", "4.20", "rc1", "RC1"]
-
 test "the rules hold as each run retires different builds" (seed: u64) with scenarios {
   set_time_limit(120s)
   with_tool(() => {
@@ -1751,18 +1364,6 @@ test "a folder isn't thinned once one inside it or around it has been" with scen
     }
   })
 }
-
-// One name begins with another, and one ends with the name of the ledger's folder.
-table Subfolder | text: Str {
-  web           | "/web"
-  web_1         | "/web 1"
-  failures      | "/failures"
-  lookalike     | "/old-failures"
-}
-
-type Place = List<Subfolder> where it.size <= 3
-
-fn path_to(place: Place) -> Text { "d{place.map(folder => folder.text).join("")}" }
 
 test "two folders are both thinned exactly if neither is inside the other" (
   first: Place,
