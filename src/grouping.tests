@@ -1,8 +1,9 @@
 // These tests print made-up crashes as the tools do, and check how a survey groups them.
 import io
 import system { FakeDisk }
+import ./fake_folder { add, look }
 import ./signatures { Percent }
-import ./survey { Rules, Survey }
+import ./survey { Survey }
 
 with Fs, Disk, FileInfo, FileControl = FakeDisk.new()
 
@@ -40,12 +41,8 @@ fn listed(lines: [Text], is_numbered: Bool) -> Text {
 
 fn group(stacks: [Text], min_similarity: Percent) -> Survey {
   io.make_folders("d")
-  for index, stack in stacks {
-    Fs.files["d/core.{index}"] = copy "dump".bytes
-    Fs.files["d/core.{index}.stack"] = copy stack.bytes
-  }
-
-  survey.take_stock(io.Folder.open_to_read("d"), Rules { min_similarity, extra_wrappers: [] })
+  for index, stack in stacks { add("core.{index}", stack) }
+  look(min_similarity)
 }
 
 fn failures_of(stacks: [Text], min_similarity: Percent) -> Text {

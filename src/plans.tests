@@ -1,18 +1,9 @@
 import io
 import system { FakeDisk }
+import ./fake_folder { add, look, rules }
 import ./previews
-import ./survey { Rules }
 
 with Fs, Disk, FileInfo, FileControl = FakeDisk.new()
-
-fn add(path: Str, stack: Str? = none) {
-  Fs.files["d/{path}"] = copy "dump".bytes
-  if stack is some(text) { Fs.files["d/{path}.stack"] = copy text.bytes }
-}
-
-const rules = Rules { min_similarity: 81, extra_wrappers: [] }
-
-fn look() -> Survey { survey.take_stock(io.Folder.open_to_read("d"), rules) }
 
 fn look_after_removing(paths: [Str]) -> Survey {
   var stock = look()

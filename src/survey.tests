@@ -1,18 +1,10 @@
 import file_details
 import io
 import system { FakeDisk, FileTime }
+import ./fake_folder { add, look }
 import ./ledgers { Ledger, Record, Status }
 
 with Fs, Disk, FileInfo, FileControl = FakeDisk.new()
-
-fn add(path: Str, stack: Str) {
-  Fs.files["d/{path}"] = copy "dump".bytes
-  Fs.files["d/{path}.stack"] = copy stack.bytes
-}
-
-fn look() -> Survey {
-  take_stock(io.Folder.open_to_read("d"), Rules { min_similarity: 80, extra_wrappers: [] })
-}
 
 fn reasons(files: [Untouched]) -> List<Text> { files.map(file => "{file.path}: {file.reason}") }
 
