@@ -38,10 +38,10 @@ pub fn follow(take stock: Survey, rows: [Citation], preview: Preview) -> Plan {
 
   // A dump stays if an open incident's row cites it now.
   claim every at, found in result.survey.found {
-    if is_cited(result.survey, rows, found.crash) { result.fates[at] != :remove }
+    if citations.is_cited(result.survey, rows, found.crash) { result.fates[at] != :remove }
   }
 
-  claim if result.unmatched.is_empty() { are_all_matched(result.survey, rows) }
+  claim if result.unmatched.is_empty() { citations.are_all_matched(result.survey, rows) }
 
   // Only cited and earliest dumps are spared, and the earliest that aren't empty.
   claim every at, found in result.survey.found {
@@ -62,7 +62,7 @@ pub fn follow(take stock: Survey, rows: [Citation], preview: Preview) -> Plan {
   claim result.is_over_budget() == (result.kept_bytes > preview.budget)
 
   survey = narrow(stock, preview)
-  cited = find_cited(survey, rows)
+  cited = citations.find_cited(survey, rows)
   required = retention.keep_required(as_dumps(survey, cited, retired: []))
   var fates = List<Fate>(), kept_bytes = survey.bytes_left_in_place()
   for at, found in survey.found {
@@ -86,7 +86,7 @@ pub fn follow(take stock: Survey, rows: [Citation], preview: Preview) -> Plan {
     survey,
     fates,
     cited,
-    unmatched: find_unmatched(survey, rows),
+    unmatched: citations.find_unmatched(survey, rows),
     budget: preview.budget,
     required_bytes: kept_bytes,
     kept_bytes,

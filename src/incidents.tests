@@ -1,5 +1,10 @@
 import csv
 
+// Returns the rows of a file in which one open incident has this cell.
+pub fn citing(cell: Str) -> List<Citation> {
+  [Citation { incident: "INC-1", status: "open", dump: cell }]
+}
+
 fn cited_dumps(rows: Str) -> List<Text> {
   open_citations(parse("incident,status,dump\n{rows}")).map(citation => citation.dump)
 }

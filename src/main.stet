@@ -5,6 +5,7 @@ import csv
 import io
 import settings
 import system
+import ./citations
 import ./incidents { Citation }
 import ./ledgers
 import ./nesting
@@ -106,7 +107,7 @@ spec fn was_all_matched(plan: Plan, options: Options) -> Bool {
 }
 
 spec fn are_all_matched(plan: Plan, rows: [Citation], options: Options) -> Bool {
-  were_read(rows, options) and plans.are_all_matched(plan.survey, rows)
+  were_read(rows, options) and citations.are_all_matched(plan.survey, rows)
 }
 
 spec fn was_planned(
