@@ -1,6 +1,10 @@
 // Finds the crashes that open incidents cite, and the cited names that match nothing.
+//
+// incidents.stet reads the rows, cells.stet splits each row's cell into names, and directories.stet
+// looks each name up.
 import ./crashes { Crash }
-import ./incidents { Alias, Citation, Directory }
+import ./directories { Alias, Directory }
+import ./incidents { Citation }
 import ./survey { Survey }
 
 // `incidents_by_id` has the open incidents that cite each crash.
@@ -9,7 +13,7 @@ pub data Cited { incidents_by_id: Map<Text, List<Text>> = Map(), warnings: List<
 pub spec fn is_cited(survey: Survey, rows: [Citation], crash: Crash) -> Bool {
   any row in rows {
     incidents.is_open(rows, row.incident) and row.dump != "" and any path: Text {
-      goes_by(crash, path) and incidents.cites(row.dump, path, alias => is_known(survey, alias))
+      goes_by(crash, path) and directories.cites(row.dump, path, alias => is_known(survey, alias))
     }
   }
 }
@@ -36,7 +40,7 @@ pub spec fn are_all_matched(survey: Survey, rows: [Citation]) -> Bool {
   opaque
   every row in rows {
     if incidents.is_open(rows, row.incident) and row.dump != "" {
-      incidents.is_all_matched(
+      directories.is_all_matched(
         row.dump,
         alias => is_known(survey, alias) or is_stray(survey, alias),
       )
@@ -63,8 +67,8 @@ pub fn find_cited(survey: Survey, rows: [Citation]) -> Cited {
 
   prove every row in rows {
     every path: Text {
-      incidents.cites(row.dump, path, alias => is_known(survey, alias))
-        == incidents.cites(row.dump, path, other => directory.has(other))
+      directories.cites(row.dump, path, alias => is_known(survey, alias))
+        == directories.cites(row.dump, path, other => directory.has(other))
     }
   }
 
@@ -74,7 +78,7 @@ pub fn find_cited(survey: Survey, rows: [Citation]) -> Cited {
     invariant every done in citations[..at] {
       every alias: Alias {
         if directory.has(alias)
-            and incidents.cites(done.dump, alias.path, other => directory.has(other)) {
+            and directories.cites(done.dump, alias.path, other => directory.has(other)) {
           cited.incidents_by_id.has(alias.id)
         }
       }
@@ -90,7 +94,7 @@ fn Cited.add(edit self, citation: Citation, directory: Directory, gone: Set<Text
   claim every id, _ in old @incidents_by_id { @incidents_by_id.has(id) }
   claim every alias: Alias {
     if directory.has(alias)
-        and incidents.cites(citation.dump, alias.path, other => directory.has(other)) {
+        and directories.cites(citation.dump, alias.path, other => directory.has(other)) {
       @incidents_by_id.has(alias.id)
     }
   }
@@ -129,15 +133,16 @@ pub fn find_unmatched(survey: Survey, rows: [Citation]) -> Set<Text> {
 
   prove every row in rows {
     if messages.is_empty() and incidents.is_open(rows, row.incident) and row.dump != "" {
-      incidents.is_all_matched(row.dump, alias => directory.has(alias))
+      directories.is_all_matched(row.dump, alias => directory.has(alias))
     }
   }
 
   prove every row in rows {
-    incidents.is_all_matched(row.dump, alias => directory.has(alias)) == incidents.is_all_matched(
-      row.dump,
-      alias => is_known(survey, alias) or is_stray(survey, alias),
-    )
+    directories.is_all_matched(row.dump, alias => directory.has(alias))
+      == directories.is_all_matched(
+        row.dump,
+        alias => is_known(survey, alias) or is_stray(survey, alias),
+      )
   }
 
   Set.of(messages)
