@@ -32,7 +32,7 @@ spec fn is_known_name(name: Str, is_known: fn(Alias) -> Bool) -> Bool {
 }
 
 spec fn is_known_path(name: Str, is_known: fn(Alias) -> Bool) -> Bool {
-  any alias: Alias { is_known(alias) and spells_out(name, alias.path) }
+  any alias: Alias { is_known(alias) and is_nothing_but_path(name, alias.path) }
 }
 
 // Returns the names in a cell, in order. Each is to be read as it would be in a row of its own.
@@ -44,7 +44,7 @@ pub fn Directory.names_in(self, cell: Str) -> List<Str> {
 
   if @is_path_of_several_words(cell) { return [cell.trim()] }
   var names = @names_in_list(cell)
-  if @matches_across(cell, list_separators) { names.push(cell) }
+  if @may_have_gap_in_name(cell, list_separators) { names.push(cell) }
   names
 }
 
@@ -57,7 +57,7 @@ fn Directory.names_in_entry(self, entry: Str) -> List<Str> {
   whole = entry.trim()
   if @is_path_of_several_words(whole) { return [whole] }
   var names = words_in(entry)
-  if @matches_across(whole, separators) { names.push(whole) }
+  if @may_have_gap_in_name(whole, separators) { names.push(whole) }
   names
 }
 
@@ -68,9 +68,10 @@ pub fn Directory.kept_in_any_reading(self, cell: Str) -> List<Text> {
   }
 
   namesakes = @by_name.get(bare_name(cell)) else []
-  if namesakes.any(alias => ends_in(alias.path, cell)) { return @full_matches(cell) }
+  if namesakes.any(alias => ends_in(alias.path, cell)) { return @ids_meant_by(cell) }
 
-  // These needn't be names, so they can't have `lookup`, where "2/core" ties with every core.
+  // These needn't be names, so they can't have `ids_closest_to`, where "2/core" ties with every
+  // core.
   pieces = words_in(cell) + cell.split_in(list_separators).map(entry => entry.trim()) + [cell]
   prove every path: Text {
     if means(cell, path) or lists(cell, path) {
@@ -86,11 +87,14 @@ pub fn Directory.kept_in_any_reading(self, cell: Str) -> List<Text> {
       }
     }
 
-    ids += @full_matches(piece)
+    ids += @ids_meant_by(piece)
   }
 
   // "/crash/a,b" may be a list even if a dump is named "a,b".
-  if @is_path_of_several_words(cell) { ids += @names_in_list(cell).flat_map(name => @lookup(name)) }
+  if @is_path_of_several_words(cell) {
+    ids += @names_in_list(cell).flat_map(name => @ids_closest_to(name))
+  }
+
   ids
 }
 
@@ -113,7 +117,7 @@ fn Directory.is_path_of_several_words(self, text: Str) -> Bool {
 
 // Tests for a path that ends like the text as far back as one of its gaps, which may then be part
 // of a name. Any other likeness is only that of the last name in a list.
-fn Directory.matches_across(self, text: Str, gaps: AsciiSet) -> Bool {
+fn Directory.may_have_gap_in_name(self, text: Str, gaps: AsciiSet) -> Bool {
   cited = dump_named(text)
   parts = cited.split('/').list().reversed()
   depth = parts.find_where(part => bare_name(part).find_in(gaps) is not none) else return false
@@ -130,12 +134,12 @@ fn Directory.has_path(self, name: Str) -> Bool {
   claim if result { is_known_path(name, alias => @has(alias)) }
 
   namesakes = @by_name.get(bare_name(dump_named(name))) else return false
-  namesakes.any(alias => spells_out(name, alias.path))
+  namesakes.any(alias => is_nothing_but_path(name, alias.path))
 }
 
 // Tests for the path or the end of it. Any folders in front have to be one word, since in
 // "Core.1 /crash/core.2" they'd hide a mistyped name.
-fn spells_out(name: Str, path: Str) -> Bool {
+fn is_nothing_but_path(name: Str, path: Str) -> Bool {
   (cited, known) = (dump_named(name).trim_end(), dump_named(path).trim_end())
   if known.strip_suffix(cited) is some(above) {
     return above.is_blank() or above.trim_end().ends_with("/")

@@ -100,7 +100,7 @@ fn Cited.add(edit self, citation: Citation, directory: Directory, gone: Set<Text
   }
 
   for name in directory.names_in(citation.dump) {
-    ids = directory.lookup(name)
+    ids = directory.ids_closest_to(name)
     @keep(ids, citation.incident)
     if ids.is_empty() {
       @warnings.push(no_crash_named(name, citation))

@@ -35,9 +35,9 @@ pub fn Directory.new(aliases: [Alias]) -> Directory {
   Directory { by_name }
 }
 
-// Returns the ids of the crashes that a name may mean. People cite a dump by its path on any
-// machine, so among the dumps of that file name, these are the ones whose paths end most like it.
-pub fn Directory.lookup(self, name: Str) -> List<Text> {
+// Returns the ids of the crashes that the name means, and of those whose paths end most like it. So
+// "/elsewhere/core" gets every dump named core, if none is closer than the others.
+pub fn Directory.ids_closest_to(self, name: Str) -> List<Text> {
   claim every alias: Alias {
     if @has(alias) and means(name, alias.path) { result.has(alias.id) }
   }
@@ -54,8 +54,9 @@ pub fn Directory.lookup(self, name: Str) -> List<Text> {
   ids
 }
 
-// This is `lookup` without the crashes whose paths only come closest.
-fn Directory.full_matches(self, name: Str) -> List<Text> {
+// Returns just the ids of the crashes that the name means. So "2/core" gets "a/2/core" and "core",
+// but never "5/core".
+fn Directory.ids_meant_by(self, name: Str) -> List<Text> {
   claim every alias: Alias {
     if @has(alias) and means(name, alias.path) { result.has(alias.id) }
   }

@@ -5,14 +5,16 @@ fn directory(paths: [Str]) -> Directory { Directory(paths.map(path => Alias { id
 
 test "a citation means the dumps whose paths end most like it" {
   dumps = directory(["a/core", "b/core", "core.1", "core.12"])
-  expect dumps.lookup(each("a/core", "/var/crash/a/core", "./a/core", "a/core.stack")) == ["a/core"]
-  expect dumps.lookup(each("core", "/elsewhere/core")) == ["a/core", "b/core"]
-  expect dumps.lookup("core.1") == ["core.1"]
-  expect dumps.lookup(each("ore", "a", "")) == []
+  expect dumps.ids_closest_to(each("a/core", "/var/crash/a/core", "./a/core", "a/core.stack"))
+    == ["a/core"]
+  expect dumps.ids_closest_to(each("core", "/elsewhere/core")) == ["a/core", "b/core"]
+  expect dumps.ids_closest_to("core.1") == ["core.1"]
+  expect dumps.ids_closest_to(each("ore", "a", "")) == []
 }
 
 test "a path that could start at the top folder or below it means both" {
-  expect directory(["core", "crash/core"]).lookup("/var/crash/core") == ["core", "crash/core"]
+  expect directory(["core", "crash/core"]).ids_closest_to("/var/crash/core")
+    == ["core", "crash/core"]
 }
 
 test "a cell may cite several dumps" {
@@ -28,7 +30,8 @@ test "a list may have paths with spaces in them" {
   dumps = directory(["a", "my core", "web 1/other core"])
   separator = each(";", "; ", " , ", "\r\n", "\r", "\n", "\t")
   names = dumps.names_in(["my core", "/crash/web 1/other core", "a"].join(separator))
-  expect names.flat_map(name => dumps.lookup(name)).sorted() == ["a", "my core", "web 1/other core"]
+  expect names.flat_map(name => dumps.ids_closest_to(name)).sorted()
+    == ["a", "my core", "web 1/other core"]
 }
 
 type Part = a | b
@@ -38,7 +41,7 @@ test "a dump's own path always cites it" (paths: List<List<Part>>, prefix: List<
   dumps = directory(texts.map(text => text[..]))
   above = prefix.map(part => "/{part.name}").join("")
   for path in texts {
-    expect dumps.lookup(path).has(path) and dumps.lookup("{above}/{path}").has(path)
+    expect dumps.ids_closest_to(path).has(path) and dumps.ids_closest_to("{above}/{path}").has(path)
   }
 }
 
@@ -47,5 +50,5 @@ test "a cell that has just a dump's path cites it, whatever the path is" (middle
   dumps = directory([path, path.trim(), "x"])
   cell = each(path, "{crashes.file_name(path)}", "/crash/{path}").replace(`"`, `""`)
   names = cited_dumps("1,open,\"{cell}\"\n").flat_map(cited => dumps.names_in(cited))
-  expect names.any(name => dumps.lookup(name).has(path))
+  expect names.any(name => dumps.ids_closest_to(name).has(path))
 }
