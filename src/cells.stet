@@ -2,8 +2,23 @@
 // two ways. It then keeps the dumps of both.
 part of directories
 
+// A list's entries lie between the first of these, and an entry's words between the second.
 const list_separators = ascii_set("\t\r\n,;")
 const separators = ascii_set(" \t\r\n,;")
+
+// The ways to read a cell. Only `names` can draw a warning or be unmatched.
+pub data Reading {
+  // These are in the cell's order, and each is taken as it would be in a row of its own.
+  names: List<Str> = [],
+
+  // "/crash/a,b" is one name if a dump is named "a,b", but it may still be a list of these.
+  names_if_list: List<Str> = [],
+
+  // This has the whole cell and, if that may be a list, its entries and its words. A piece needn't
+  // be a name, so it doesn't keep its closest dumps: the "2/core" of "web 2/core" ties with every
+  // core.
+  pieces: List<Str>,
+}
 
 pub spec fn lists(cell: Str, path: Str) -> Bool {
   (any word in cell.split_in(separators) { word != "" and means(word, path) })
@@ -35,17 +50,56 @@ spec fn is_known_path(name: Str, is_known: fn(Alias) -> Bool) -> Bool {
   any alias: Alias { is_known(alias) and is_nothing_but_path(name, alias.path) }
 }
 
-// Returns the names in a cell, in order. Each is to be read as it would be in a row of its own.
-pub fn Directory.names_in(self, cell: Str) -> List<Str> {
+// Two tests ask whether the cell is one path, since the two mistakes don't cost the same. The loose
+// one, `looks_like_one_path`, chooses the names, so that a path's words draw no warnings. Only the
+// strict one, `is_exactly_one_path`, rules out a list, since that could lose a listed dump.
+pub fn Directory.read(self, cell: Str) -> Reading {
   claim @has_path(cell) or every entry in cell.split_in(list_separators) {
     @has_path(entry.trim())
-      or every word in entry.split_in(separators) { word == "" or result.has(word) }
+      or every word in entry.split_in(separators) { word == "" or result.names.has(word) }
   }
 
-  if @is_path_of_several_words(cell) { return [cell.trim()] }
-  var names = @names_in_list(cell)
-  if @may_have_gap_in_name(cell, list_separators) { names.push(cell) }
-  names
+  claim every path: Text {
+    if cites(cell, path, alias => @has(alias)) {
+      any piece in result.pieces { means(piece, path) }
+    }
+  }
+
+  may_be_list = not @is_exactly_one_path(cell)
+  var reading = Reading { pieces: if may_be_list { pieces_of(cell) } else { [cell] } }
+  if @looks_like_one_path(cell) {
+    reading.names = [cell.trim()]
+    if may_be_list { reading.names_if_list = @names_in_list(cell) }
+  } else {
+    reading.names = @names_in_list(cell)
+    if @may_have_gap_in_name(cell, list_separators) { reading.names.push(cell) }
+  }
+
+  reading
+}
+
+// Returns the ids of the other crashes that have to stay, in case the cell was split wrongly.
+pub fn Directory.ids_in_doubt(self, reading: Reading) -> List<Text> {
+  claim every piece in reading.pieces {
+    every alias: Alias {
+      if @has(alias) and means(piece, alias.path) {
+        reading.names.has(piece) or result.has(alias.id)
+      }
+    }
+  }
+
+  // A name already keeps all that it means, and each search goes through all its namesakes.
+  names = Set.of(reading.names)
+  other_pieces = reading.pieces.filter(piece => not names.has(piece))
+  other_pieces.flat_map(piece => @ids_meant_by(piece))
+    + reading.names_if_list.flat_map(name => @ids_closest_to(name))
+}
+
+// Returns the names in a cell that match nothing here.
+pub fn Directory.unmatched_in(self, cell: Str) -> List<Str> {
+  claim if result.is_empty() { is_all_matched(cell, alias => @has(alias)) }
+
+  @read(cell).names.filter(name => not @has_name(name))
 }
 
 fn Directory.names_in_list(self, cell: Str) -> List<Str> {
@@ -55,54 +109,20 @@ fn Directory.names_in_list(self, cell: Str) -> List<Str> {
 // An entry may be one path, such as "my core", or several names with spaces between them.
 fn Directory.names_in_entry(self, entry: Str) -> List<Str> {
   whole = entry.trim()
-  if @is_path_of_several_words(whole) { return [whole] }
+  if @looks_like_one_path(whole) { return [whole] }
   var names = words_in(entry)
   if @may_have_gap_in_name(whole, separators) { names.push(whole) }
   names
 }
 
-// Returns the ids of the crashes that have to stay even if `names_in` has split the cell wrongly.
-pub fn Directory.kept_in_any_reading(self, cell: Str) -> List<Text> {
-  claim every alias: Alias {
-    if @has(alias) and cites(cell, alias.path, other => @has(other)) { result.has(alias.id) }
-  }
-
-  namesakes = @by_name.get(bare_name(cell)) else []
-  if namesakes.any(alias => ends_in(alias.path, cell)) { return @ids_meant_by(cell) }
-
-  // These needn't be names, so they can't have `ids_closest_to`, where "2/core" ties with every
-  // core.
-  pieces = words_in(cell) + cell.split_in(list_separators).map(entry => entry.trim()) + [cell]
-  prove every path: Text {
+fn pieces_of(cell: Str) -> List<Str> {
+  claim every path: Text {
     if means(cell, path) or lists(cell, path) {
-      any piece in pieces { means(piece, path) }
+      any piece in result { means(piece, path) }
     }
   }
 
-  var ids = List<Text>()
-  for at, piece in pieces {
-    invariant every done in pieces[..at] {
-      every alias: Alias {
-        if @has(alias) and means(done, alias.path) { ids.has(alias.id) }
-      }
-    }
-
-    ids += @ids_meant_by(piece)
-  }
-
-  // "/crash/a,b" may be a list even if a dump is named "a,b".
-  if @is_path_of_several_words(cell) {
-    ids += @names_in_list(cell).flat_map(name => @ids_closest_to(name))
-  }
-
-  ids
-}
-
-// Returns the names in a cell that match nothing here.
-pub fn Directory.unmatched_in(self, cell: Str) -> List<Str> {
-  claim if result.is_empty() { is_all_matched(cell, alias => @has(alias)) }
-
-  @names_in(cell).filter(name => not @has_name(name))
+  words_in(cell) + cell.split_in(list_separators).map(entry => entry.trim()) + [cell]
 }
 
 fn words_in(text: Str) -> List<Str> {
@@ -111,9 +131,21 @@ fn words_in(text: Str) -> List<Str> {
 
 fn is_word(name: Str) -> Bool { name.find_in(separators) is none }
 
-fn Directory.is_path_of_several_words(self, text: Str) -> Bool {
-  not is_word(text) and @has_path(text)
+// Tests for a known path or the end of one, letter for letter.
+fn Directory.is_exactly_one_path(self, cell: Str) -> Bool {
+  namesakes = @by_name.get(bare_name(cell)) else return false
+  namesakes.any(alias => ends_in(alias.path, cell))
 }
+
+fn ends_in(path: Str, ending: Str) -> Bool {
+  claim result == is_ending(ending, path)
+
+  path.strip_suffix(ending) is some(above) and (above.is_empty() or above.ends_with("/"))
+}
+
+// Tests for a text that has separators, but is a known path or the end of one. It may also have
+// folders in front, or be the stack file's name.
+fn Directory.looks_like_one_path(self, text: Str) -> Bool { not is_word(text) and @has_path(text) }
 
 // Tests for a path that ends like the text as far back as one of its gaps, which may then be part
 // of a name. Any other likeness is only that of the last name in a list.

@@ -99,7 +99,16 @@ fn Cited.add(edit self, citation: Citation, directory: Directory, gone: Set<Text
     }
   }
 
-  for name in directory.names_in(citation.dump) {
+  reading = directory.read(citation.dump)
+  for at, name in reading.names {
+    invariant every done in reading.names[..at] {
+      every alias: Alias {
+        if directory.has(alias) and directories.means(done, alias.path) {
+          @incidents_by_id.has(alias.id)
+        }
+      }
+    }
+
     ids = directory.ids_closest_to(name)
     @keep(ids, citation.incident)
     if ids.is_empty() {
@@ -109,10 +118,14 @@ fn Cited.add(edit self, citation: Citation, directory: Directory, gone: Set<Text
     }
   }
 
-  @keep(directory.kept_in_any_reading(citation.dump), citation.incident)
+  @keep(directory.ids_in_doubt(reading), citation.incident)
 }
 
 fn Cited.keep(edit self, ids: [Text], incident: Str) {
+  claim every id: Text {
+    @incidents_by_id.has(id) == ((old @incidents_by_id).has(id) or ids.has(id))
+  }
+
   for id in ids { @incidents_by_id.get_or_insert(id, []).push_unique(incident) }
 }
 
@@ -152,6 +165,7 @@ fn no_crash_named(name: Str, citation: Citation) -> Text {
   "{citation.incident} cites {name}, but no crash has that name."
 }
 
+// Returns each path by which any of the survey's crashes can be cited.
 fn aliases(survey: Survey) -> List<Alias> {
   claim every alias: Alias { result.has(alias) == is_known(survey, alias) }
 

@@ -189,6 +189,11 @@ test "a cell that may be a list, or one path with folders in front, keeps the du
     == ["a,b", "b", "web-1/a"]
 }
 
+test "a cell that's exactly a dump's name isn't a list" {
+  for path in ["a,b", "a", "b"] { add(path, "parse") }
+  expect cited_paths(plans.make(look(), citing("a,b"), 0, retired: [])) == ["a,b"]
+}
+
 test "a word of a listed path keeps a dump just if either is the end of the other" {
   for path in ["web 2/core", "web 5/core", "5/core", "a/2/core", "core", "a/web ", "x"] {
     add(path, "parse")

@@ -94,12 +94,6 @@ fn bare_name(path: Str) -> Str {
   name
 }
 
-fn ends_in(path: Str, ending: Str) -> Bool {
-  claim result == is_ending(ending, path)
-
-  path.strip_suffix(ending) is some(above) and (above.is_empty() or above.ends_with("/"))
-}
-
 proof fn endings_share_a_name(ending: Str, path: Str) {
   claim if is_ending(ending, path) { crashes.file_name(ending) == crashes.file_name(path) }
   claim if is_ending(ending, path) { bare_name(ending) == bare_name(path) }

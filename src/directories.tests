@@ -19,17 +19,17 @@ test "a path that could start at the top folder or below it means both" {
 
 test "a cell may cite several dumps" {
   dumps = directory(["a", "b", "my core"])
-  expect dumps.names_in("a; b,c") == ["a", "b", "c"]
-  expect dumps.names_in("u v\tw\rx\ny,z;a") == ["u", "v", "w", "x", "y", "z", "a"]
-  expect dumps.names_in("my core") == ["my core"]
-  expect dumps.names_in("/crash/my core") == ["/crash/my core"]
-  expect dumps.names_in("/crash/a /crash/b") == ["/crash/a", "/crash/b"]
+  expect dumps.read("a; b,c").names == ["a", "b", "c"]
+  expect dumps.read("u v\tw\rx\ny,z;a").names == ["u", "v", "w", "x", "y", "z", "a"]
+  expect dumps.read("my core").names == ["my core"]
+  expect dumps.read("/crash/my core").names == ["/crash/my core"]
+  expect dumps.read("/crash/a /crash/b").names == ["/crash/a", "/crash/b"]
 }
 
 test "a list may have paths with spaces in them" {
   dumps = directory(["a", "my core", "web 1/other core"])
   separator = each(";", "; ", " , ", "\r\n", "\r", "\n", "\t")
-  names = dumps.names_in(["my core", "/crash/web 1/other core", "a"].join(separator))
+  names = dumps.read(["my core", "/crash/web 1/other core", "a"].join(separator)).names
   expect names.flat_map(name => dumps.ids_closest_to(name)).sorted()
     == ["a", "my core", "web 1/other core"]
 }
@@ -49,6 +49,6 @@ test "a cell that has just a dump's path cites it, whatever the path is" (middle
   path = "{each("", " ", "\t", "a/ ")}x{middle.replace("/", "")}{each("", " ", "\t")}"
   dumps = directory([path, path.trim(), "x"])
   cell = each(path, "{crashes.file_name(path)}", "/crash/{path}").replace(`"`, `""`)
-  names = cited_dumps("1,open,\"{cell}\"\n").flat_map(cited => dumps.names_in(cited))
+  names = cited_dumps("1,open,\"{cell}\"\n").flat_map(cited => dumps.read(cited).names)
   expect names.any(name => dumps.ids_closest_to(name).has(path))
 }
