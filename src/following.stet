@@ -17,40 +17,16 @@ pub fn follow(take stock: Survey, rows: [Citation], preview: Preview) -> Plan {
     }
   }
 
-  // Whatever has changed, a failure's planned dump is only removed if one that's as early stays.
-  claim every lost in result.survey.found {
-    any at in 0..result.fates.size {
-      result.fates[at] != :remove
-        and result.survey.found[at].crash.failure == lost.crash.failure
-        and result.survey.found[at].crash.time <= lost.crash.time
-    }
-  }
-
-  // The same holds among the dumps that aren't empty.
-  claim every lost in result.survey.found {
-    lost.crash.dump_bytes == 0 or any at in 0..result.fates.size {
-      result.fates[at] != :remove
-        and result.survey.found[at].crash.dump_bytes > 0
-        and result.survey.found[at].crash.failure == lost.crash.failure
-        and result.survey.found[at].crash.time <= lost.crash.time
-    }
-  }
-
-  // A dump stays if an open incident's row cites it now.
-  claim every at, found in result.survey.found {
-    if citations.is_cited(result.survey, rows, found.crash) { result.fates[at] != :remove }
-  }
-
+  // Whatever has changed, the planned dumps get the same promises as those of a fresh plan.
+  claim result.keeps_earliest()
+  claim result.keeps_earliest_not_empty()
+  claim result.keeps_cited(rows)
   claim if result.unmatched.is_empty() { citations.are_all_matched(result.survey, rows) }
 
   // Only cited and earliest dumps are spared, and the earliest that aren't empty.
   claim every at, found in result.survey.found {
     if preview.removes(found.crash) and result.fates[at] != :remove {
-      result.cited.incidents_by_id.has(found.crash.id) or every other in result.survey.found {
-        other.crash.failure != found.crash.failure
-          or found.crash.time <= other.crash.time
-          or other.crash.dump_bytes == 0 and found.crash.dump_bytes > 0
-      }
+      result.is_cited_or_earliest(found.crash)
     }
   }
 
@@ -71,6 +47,8 @@ pub fn follow(take stock: Survey, rows: [Citation], preview: Preview) -> Plan {
         == (required.fates[done] != :remove or not preview.removes(survey.found[done].crash))
     }
 
+    // A dump that was shown as kept stays, even if its incident has closed since. Nothing requires
+    // it then, and :sample is the fate of any dump that's kept without being required.
     fate = if required.fates[at] != :remove or preview.removes(found.crash) {
       required.fates[at]
     } else {

@@ -1,5 +1,5 @@
 // Turns a survey into a plan, which gives every crash a fate.
-part following
+part following, plan_terms
 
 import ./citations { Cited }
 import ./crashes { Crash }
@@ -31,30 +31,9 @@ pub type BuildName = Text where not it.is_empty(), "can't be empty"
 pub fn make(take survey: Survey, rows: [Citation], budget: Size, retired: [BuildName]) -> Plan {
   claim identical(result.survey, old survey) and result.fates.size == result.survey.found.size
 
-  // Every failure keeps a dump that's as early as any of its others.
-  claim every lost in result.survey.found {
-    any at in 0..result.fates.size {
-      result.fates[at] != :remove
-        and result.survey.found[at].crash.failure == lost.crash.failure
-        and result.survey.found[at].crash.time <= lost.crash.time
-    }
-  }
-
-  // No failure is left with nothing to debug: the same holds among its dumps that aren't empty.
-  claim every lost in result.survey.found {
-    lost.crash.dump_bytes == 0 or any at in 0..result.fates.size {
-      result.fates[at] != :remove
-        and result.survey.found[at].crash.dump_bytes > 0
-        and result.survey.found[at].crash.failure == lost.crash.failure
-        and result.survey.found[at].crash.time <= lost.crash.time
-    }
-  }
-
-  // A dump stays if an open incident's row cites it.
-  claim every at, found in result.survey.found {
-    if citations.is_cited(result.survey, rows, found.crash) { result.fates[at] != :remove }
-  }
-
+  claim result.keeps_earliest()
+  claim result.keeps_earliest_not_empty()
+  claim result.keeps_cited(rows)
   claim every at, found in result.survey.found {
     if result.cited.incidents_by_id.has(found.crash.id) { result.fates[at] != :remove }
   }
@@ -76,11 +55,7 @@ pub fn make(take survey: Survey, rows: [Citation], budget: Size, retired: [Build
   // that aren't empty.
   claim every at, found in result.survey.found {
     if (result.is_over_budget() or is_from(retired, found.crash)) and result.fates[at] != :remove {
-      result.cited.incidents_by_id.has(found.crash.id) or every other in result.survey.found {
-        other.crash.failure != found.crash.failure
-          or found.crash.time <= other.crash.time
-          or other.crash.dump_bytes == 0 and found.crash.dump_bytes > 0
-      }
+      result.is_cited_or_earliest(found.crash)
     }
   }
 
@@ -115,20 +90,6 @@ pub fn make(take survey: Survey, rows: [Citation], budget: Size, retired: [Build
     kept_bytes: decision.kept_bytes + ungrouped_bytes,
     receipt: survey.ledger.receipt,
   }
-}
-
-spec fn is_from(builds: [BuildName], crash: Crash) -> Bool {
-  crash.build != "" and any name in builds { name == crash.build }
-}
-
-spec fn bytes_kept(found: [Found], fates: [Fate]) -> Int {
-  range_list(0, found.size).sum(at => {
-    if 0 <= at < found.size and at < fates.size and fates[at] != :remove {
-      found[at].crash.dump_bytes + found[at].crash.stack_bytes
-    } else {
-      0
-    }
-  })
 }
 
 pub fn Plan.is_over_budget(self) -> Bool { @required_bytes > @budget }
