@@ -10,8 +10,8 @@ import ./incidents { Citation }
 import ./ledgers
 import ./nesting
 import ./plans { BuildName, Plan }
-import ./previews { Preview, Stale }
 import ./report
+import ./saved_plans { SavedPlan, Stale }
 import ./signatures { Percent }
 import ./survey { Rules }
 import ./thinning
@@ -71,7 +71,7 @@ ApplyOptions is cli.Cli {
 }
 
 // Where a run's plan comes from.
-type Source = afresh(budget: Size, rules: Rules, retired: List<BuildName>) | saved(Preview)
+type Source = afresh(budget: Size, rules: Rules, retired: List<BuildName>) | saved(SavedPlan)
 
 claim never uses files except [
   files.read,
@@ -137,9 +137,9 @@ spec fn was_followed(plan: Plan, file: cli.File, options: Options) -> Bool {
   }
 }
 
-spec fn was_saved_in(file: cli.File, followed: Preview) -> Bool {
+spec fn was_saved_in(file: cli.File, followed: SavedPlan) -> Bool {
   any io.read(path, _) returned contents {
-    path == file.path() and any previews.decode(decoded) returned saved {
+    path == file.path() and any saved_plans.decode(decoded) returned saved {
       decoded == contents and identical(saved, followed)
     }
   }
@@ -178,7 +178,7 @@ fn read_citations(options: Options) -> List<Citation> {
 }
 
 fn read_source(given: ApplyOptions) -> Source {
-  if given.plan is some(file) { return :saved(previews.decode(io.read(file.path()))) }
+  if given.plan is some(file) { return :saved(saved_plans.decode(io.read(file.path()))) }
 
   budget = given.budget else panic("the options have a budget if they have no plan")
   min_similarity = given.similarity else default_similarity
@@ -216,11 +216,11 @@ fn preview(dir: Path, given: PlanOptions, options: Options) -> u8 {
 
   // What's saved is the plan that's shown.
   claim before report.describe(shown) {
-    every previews.of(saved, _, _, _) returned _ { identical(saved, shown) }
+    every saved_plans.of(saved, _, _, _) returned _ { identical(saved, shown) }
   }
 
   claim before io.save_new(_, contents, _) {
-    any previews.of(_, _, _, _) returned saved { contents == previews.encode(saved).bytes }
+    any saved_plans.of(_, _, _, _) returned saved { contents == saved_plans.encode(saved).bytes }
   }
 
   budget = read_budget(given.budget)
@@ -242,8 +242,8 @@ fn preview(dir: Path, given: PlanOptions, options: Options) -> u8 {
     () => make_plan(folder, full_path, :afresh(budget, rules, given.retired), options),
   )
   if save is some(file) and not is_blocked(plan, options) {
-    saved = previews.of(plan, rules, full_path, codec.hex(Random.bytes(16)))
-    io.save_new(file, previews.encode(saved))
+    saved = saved_plans.of(plan, rules, full_path, codec.hex(Random.bytes(16)))
+    io.save_new(file, saved_plans.encode(saved))
   }
 
   io.write_stdout("{report.describe(plan)}This is a preview. Nothing was changed.\n")
@@ -325,7 +325,7 @@ fn main() -> u8 {
       nesting.OtherLedger(other) => complain(
         "found {other.path}, and one thinned folder can't be inside another. Nothing was changed."
       )
-      previews.NotAPlan(_) => complain("the file given to --plan isn't a plan, or is cut short")
+      saved_plans.NotAPlan(_) => complain("the file given to --plan isn't a plan, or is cut short")
       Stale(why) => complain("{why}, so make a new plan. Nothing was changed.", stale)
       io.Error(e) => complain("{e}")
     }

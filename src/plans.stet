@@ -6,9 +6,9 @@ import ./crashes { Crash }
 import ./fairness
 import ./incidents { Citation }
 import ./ledgers { Ledger, Receipt, Record }
-import ./previews { Preview }
 import ./retention { Dump, Fate }
 import ./sampling
+import ./saved_plans { SavedPlan }
 import ./site_files { SiteFiles }
 import ./survey { Found, Survey }
 

@@ -5,8 +5,8 @@ import unicode
 import ./crashes { Crash }
 import ./failures { Failure }
 import ./plans { Plan, Tally }
-import ./previews { Preview }
 import ./retention { Fate }
+import ./saved_plans { SavedPlan }
 import ./survey { Untouched }
 
 table verdict(fate: Fate) -> Str {
@@ -42,13 +42,13 @@ pub fn describe(plan: Plan) -> Text {
 }
 
 // Leaves out what the preview has already shown.
-pub fn describe_briefly(plan: Plan, preview: Preview) -> Text {
+pub fn describe_briefly(plan: Plan, saved: SavedPlan) -> Text {
   proved require plan.fates.size == plan.survey.found.size
   claim result.contains(equation(plan.tally()))
 
   var text = ""
   for at, found in plan.survey.found {
-    if plan.fates[at] == :remove or not preview.removes(found.crash) { continue }
+    if plan.fates[at] == :remove or not saved.removes(found.crash) { continue }
     text.add("Spared {printf.replace_control_chars(found.crash.path)} ({plan.fates[at].name})\n")
   }
 

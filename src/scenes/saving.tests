@@ -3,7 +3,7 @@ import file_details
 import printf
 import server/scenarios { CommandResult, read_file, remove_file, run_command, write_file }
 import ../main { with_tool }
-import ../previews
+import ../saved_plans
 import ./commands { apply_with_incidents, expect_refusal, failures_in, remarks_in, save_plan, thin }
 import ./disk {
   add_crash, add_outage, all_files, cite, dispatched, dump_names, on_machine, path_of, paths,
@@ -12,13 +12,13 @@ import ./disk {
 
 // Rewrites the plan as a version that ignored source files made it, with room for one dump.
 fn join_failures_in_plan() {
-  var plan = previews.decode(read_file("p.plan") else panic("it was saved"))
+  var plan = saved_plans.decode(read_file("p.plan") else panic("it was saved"))
   plan.failures.truncate(1)
   for at, id in plan.verdicts.keys() {
-    plan.verdicts[id] = previews.Verdict { failure: plan.failures[0].folder, is_removed: at > 0 }
+    plan.verdicts[id] = saved_plans.Verdict { failure: plan.failures[0].folder, is_removed: at > 0 }
   }
 
-  write_file("p.plan", previews.encode(plan))
+  write_file("p.plan", saved_plans.encode(plan))
 }
 
 fn copy_with_times(from: Path, at: Path) {

@@ -1,4 +1,4 @@
-// A preview that was saved, so that a later run can carry out just what it showed.
+// A plan that was saved, so that a later run can carry out just what its preview showed.
 //
 // Its file is a line with a checksum, and then a line of JSON.
 import codec
@@ -10,10 +10,10 @@ import ./ledgers { Ledger, Receipt }
 import ./plans { Plan }
 import ./survey { Rules }
 
-pub data Preview {
-  id: Text,             // This tells two previews apart, even if they showed the same.
+pub data SavedPlan {
+  id: Text,             // This tells two plans apart, even if they showed the same.
   folder: Text,         // This is the full path, with links resolved.
-  ledger_digest: Text,  // This is of the ledger that the preview found.
+  ledger_digest: Text,  // This is of the ledger that the saved found.
   budget: Size,
   rules: Rules,
   failures: List<Failure>,
@@ -22,7 +22,7 @@ pub data Preview {
 
 pub data Verdict { failure: Text, is_removed: Bool }
 
-Preview is Json { is_saved = true }
+SavedPlan is Json { is_saved = true }
 
 pub data NotAPlan {}
 
@@ -37,7 +37,7 @@ pub Stale is Shown {
   }
 }
 
-pub fn of(plan: Plan, rules: Rules, folder: Str, id: Str) -> Preview {
+pub fn of(plan: Plan, rules: Rules, folder: Str, id: Str) -> SavedPlan {
   // Each verdict is one that the plan gave.
   claim every crash_id, verdict in result.verdicts {
     any at, found in plan.survey.found {
@@ -58,7 +58,7 @@ pub fn of(plan: Plan, rules: Rules, folder: Str, id: Str) -> Preview {
     }
   }
 
-  Preview {
+  SavedPlan {
     id,
     folder,
     ledger_digest: ledgers.digest(plan.survey.ledger),
@@ -69,23 +69,23 @@ pub fn of(plan: Plan, rules: Rules, folder: Str, id: Str) -> Preview {
   }
 }
 
-pub fn Preview.removes(self, crash: Crash) -> Bool { @verdicts.get(crash.id)?.is_removed == true }
+pub fn SavedPlan.removes(self, crash: Crash) -> Bool { @verdicts.get(crash.id)?.is_removed == true }
 
 // The ledger has to be as the preview found it, or as a run of this plan left it.
-pub fn Preview.is_up_to_date(self, ledger: Ledger) -> Bool {
+pub fn SavedPlan.is_up_to_date(self, ledger: Ledger) -> Bool {
   digest = ledgers.digest(ledger)
   digest == @ledger_digest or ledger.receipt == Receipt { plan: @id, digest }
 }
 
-pub fn encode(preview: Preview) -> Text {
-  body = "{json.encode(preview)}\n"
+pub fn encode(saved: SavedPlan) -> Text {
+  body = "{json.encode(saved)}\n"
   "{heading(body)}\n{body}"
 }
 
-pub fn decode(contents: [u8]) -> Preview {
+pub fn decode(contents: [u8]) -> SavedPlan {
   (first_line, some(body)) = contents.cut('\n') else fail NotAPlan {}
   if first_line != heading(body).bytes { fail NotAPlan {} }
-  json.decode_saved<Preview>(body) catch _ { fail NotAPlan {} }
+  json.decode_saved<SavedPlan>(body) catch _ { fail NotAPlan {} }
 }
 
 fn heading(body: [u8]) -> Text { "thinner plan {codec.hex(sha256.sha256(body))}" }

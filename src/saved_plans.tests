@@ -1,5 +1,5 @@
-fn example(name: Str = "parse") -> Preview {
-  Preview {
+fn example(name: Str = "parse") -> SavedPlan {
+  SavedPlan {
     id: "7",
     folder: "/crash/{name}",
     ledger_digest: "9f",
