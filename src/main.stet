@@ -1,4 +1,6 @@
-// The command line. README.md describes the files that it works on.
+// Runs `plan` and `apply`. README.md describes the files that they work on.
+part command_line, main_terms
+
 import cli
 import codec
 import csv
@@ -15,63 +17,6 @@ import ./saved_plans { SavedPlan, Stale }
 import ./signatures { Percent }
 import ./survey { Rules }
 import ./thinning
-
-// Groups crash dumps by call stack, and keeps a varied sample of each failure.
-type Command =
-  | plan(dir: cli.File, PlanOptions, Options)    // preview the folders and the dumps to remove
-  | apply(dir: cli.File, ApplyOptions, Options)  // file the kept dumps, and remove the rest
-
-// This is just above the similarity of two stacks that differ in the crash site's caller.
-const default_similarity = 81
-
-data PlanOptions {
-  budget: Text,                              // disk space for the kept dumps, such as 500GB or 2TiB
-  similarity: Percent = default_similarity,  // how alike two stacks of one failure must be
-  wrappers: List<Text>,                      // another wrapper call to ignore, which may end with *
-  retired: List<BuildName>,                  // a build to keep no samples from
-  save: cli.File?,                           // save the plan in this new file, for apply --plan
-}
-
-data ApplyOptions {
-  budget: Text?,  // disk space for the kept dumps, such as 500GB or 2TiB (required without --plan)
-  similarity: Percent?,  // how alike two stacks of one failure must be (81 by default)
-  wrappers: List<Text>,  // another wrapper call to ignore, which may end with *
-  retired: List<BuildName>,  // a build to keep no samples from
-  plan: cli.File?,  // carry out only this plan, which plan --save made
-}
-  where budget is not none or plan is not none, "--budget is needed",
-    plan is none or budget is none and similarity is none and wrappers.is_empty(),
-    "--plan can't be given with --budget, --wrapper or --similarity",
-    plan is none or retired.is_empty(), "--plan can't be given with --retire-build"
-
-// Forgetting the incidents would remove their dumps, so the command line has to mention them.
-data Options {
-  incidents: cli.File?,   // a CSV file with the columns incident, status and dump
-  no_incidents: Bool,     // say that no incident cites a dump
-  allow_unmatched: Bool,  // go ahead even if an open incident cites a name that matches nothing
-} where (incidents is none) == no_incidents, "give either --incidents FILE or --no-incidents"
-
-Command is cli.Cli
-Options is cli.Cli
-
-PlanOptions is cli.Cli {
-  budget as "--budget SIZE",
-  similarity as "--similarity PERCENT",
-  wrappers as "--wrapper NAME",
-  retired as "--retire-build NAME",
-  save as "--save FILE"
-}
-
-ApplyOptions is cli.Cli {
-  budget as "--budget SIZE",
-  similarity as "--similarity PERCENT",
-  wrappers as "--wrapper NAME",
-  retired as "--retire-build NAME",
-  plan as "--plan FILE"
-}
-
-// Where a run's plan comes from.
-type Source = afresh(budget: Size, rules: Rules, retired: List<BuildName>) | saved(SavedPlan)
 
 claim never uses files except [
   files.read,
@@ -101,93 +46,10 @@ claim before thinning.carry_out(_, plan) {
   }
 }
 
-spec fn was_all_matched(plan: Plan, options: Options) -> Bool {
-  (any plans.make(_, rows, _, _) returned _ { are_all_matched(plan, rows, options) })
-    or any plans.follow(_, rows, _) returned _ { are_all_matched(plan, rows, options) }
-}
-
-spec fn are_all_matched(plan: Plan, rows: [Citation], options: Options) -> Bool {
-  were_read(rows, options) and citations.are_all_matched(plan.survey, rows)
-}
-
-spec fn was_planned(
-  plan: Plan,
-  given_budget: Str,
-  given_builds: [BuildName],
-  options: Options,
-) -> Bool {
-  (any survey.take_stock(_, _) returned stock { identical(stock, plan.survey) })
-    and any plans.make(_, rows, budget, retired) returned made {
-      identical(made, plan)
-        and budget == parse_budget(given_budget)
-        and retired == given_builds
-        and were_read(rows, options)
-    }
-}
-
-spec fn was_followed(plan: Plan, file: cli.File, options: Options) -> Bool {
-  any plans.follow(stock, rows, followed) returned made {
-    identical(made, plan)
-      and were_read(rows, options)
-      and was_saved_in(file, followed)
-      and followed.is_up_to_date(stock.ledger)
-      and any survey.take_stock(_, rules) returned taken {
-        identical(taken, stock) and rules == followed.rules
-      }
-  }
-}
-
-spec fn was_saved_in(file: cli.File, followed: SavedPlan) -> Bool {
-  any io.read(path, _) returned contents {
-    path == file.path() and any saved_plans.decode(decoded) returned saved {
-      decoded == contents and identical(saved, followed)
-    }
-  }
-}
-
-spec fn were_read(rows: [Citation], options: Options) -> Bool {
-  if options.incidents is some(file) {
-    any io.read_text(path, _) returned text {
-      path == file.path()
-        and any incidents.parse(parsed) returned all { parsed == text and all == rows }
-    }
-  } else {
-    rows.is_empty()
-  }
-}
-
 const failed: u8 = 1
 const over_budget: u8 = 3
 const unmatched: u8 = 4
 const stale: u8 = 5
-
-// A unit is required, since "500" would otherwise mean 500 bytes and remove nearly everything.
-fn parse_budget(text: Str) -> Size? {
-  if not (try text.bytes.last()).is_letter() { return none }
-  Size.of(try settings.SizeBase.decimal.parse_size(text))
-}
-
-fn read_budget(text: Str) -> Size {
-  parse_budget(text)
-    else fail cli.invalid("thinner", "--budget has to be a size with a unit, such as 500GB")
-}
-
-fn read_citations(options: Options) -> List<Citation> {
-  file = options.incidents else return []
-  incidents.parse(io.read_text(file.path()))
-}
-
-fn read_source(given: ApplyOptions) -> Source {
-  if given.plan is some(file) { return :saved(saved_plans.decode(io.read(file.path()))) }
-
-  budget = given.budget else panic("the options have a budget if they have no plan")
-  min_similarity = given.similarity else default_similarity
-  :afresh(
-    read_budget(budget),
-    Rules { min_similarity, extra_wrappers: given.wrappers },
-    given.retired,
-  )
-}
 
 fn make_plan(folder: io.Folder, full_path: Str, source: Source, options: Options) -> Plan {
   match source {
