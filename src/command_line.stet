@@ -57,18 +57,32 @@ ApplyOptions is cli.Cli {
 }
 
 // Where a run's plan comes from.
-type Source = afresh(budget: Size, rules: Rules, retired: List<BuildName>) | saved(SavedPlan)
+type Source = afresh(FreshInputs) | saved(SavedPlan)
+
+// What a fresh plan is made from, apart from the folder and the incidents.
+data FreshInputs { budget: Size, rules: Rules, retired: List<BuildName> }
+
+data SaveInsideFolder {}
 
 fn read_source(given: ApplyOptions) -> Source {
   if given.plan is some(file) { return :saved(saved_plans.decode(io.read(file.path()))) }
 
   budget = given.budget else panic("the options have a budget if they have no plan")
-  min_similarity = given.similarity else default_similarity
-  :afresh(
-    read_budget(budget),
-    Rules { min_similarity, extra_wrappers: given.wrappers },
-    given.retired,
-  )
+  similarity = given.similarity else default_similarity
+  :afresh(read_fresh_inputs(budget, similarity, given.wrappers, given.retired))
+}
+
+fn read_fresh_inputs(
+  budget: Str,
+  similarity: Percent,
+  wrappers: [Text],
+  retired: [BuildName],
+) -> FreshInputs {
+  FreshInputs {
+    budget: read_budget(budget),
+    rules: Rules { min_similarity: similarity, extra_wrappers: wrappers },
+    retired,
+  }
 }
 
 fn read_budget(text: Str) -> Size {
@@ -80,6 +94,12 @@ fn read_budget(text: Str) -> Size {
 fn parse_budget(text: Str) -> Size? {
   if not (try text.bytes.last()).is_letter() { return none }
   Size.of(try settings.SizeBase.decimal.parse_size(text))
+}
+
+// Fails unless `plan` may save to this file. It's called before the planning, which can be slow.
+fn check_save_file(file: Path, dir: Path) {
+  if io.exists(file) { fail io.error(file, :exists) }
+  if io.is_within(file, dir) { fail SaveInsideFolder {} }
 }
 
 fn read_citations(options: Options) -> List<Citation> {

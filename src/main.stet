@@ -53,7 +53,7 @@ const stale: u8 = 5
 
 fn make_plan(folder: io.Folder, full_path: Str, source: Source, options: Options) -> Plan {
   match source {
-    :afresh(budget, rules, retired) =>
+    :afresh(FreshInputs { budget, rules, retired }) =>
       plans.make(survey.take_stock(folder, rules), read_citations(options), budget, retired)
     :saved(saved) => {
       // The survey comes first, since a new plan wouldn't help a folder that it refuses.
@@ -70,7 +70,7 @@ fn is_blocked(plan: Plan, options: Options) -> Bool {
   not plan.unmatched.is_empty() and not options.allow_unmatched
 }
 
-fn preview(dir: Path, given: PlanOptions, options: Options) -> u8 {
+fn run_plan(dir: Path, given: PlanOptions, options: Options) -> u8 {
   claim never uses files except [files.read, io.Folder.lock, io.save_new]
   claim before io.save_new(file, _, _) {
     given.save?.path() == file and io.is_within(file, dir) returned false
@@ -85,27 +85,18 @@ fn preview(dir: Path, given: PlanOptions, options: Options) -> u8 {
     any saved_plans.of(_, _, _, _) returned saved { contents == saved_plans.encode(saved).bytes }
   }
 
-  budget = read_budget(given.budget)
-  rules = Rules { min_similarity: given.similarity, extra_wrappers: given.wrappers }
+  inputs = read_fresh_inputs(given.budget, given.similarity, given.wrappers, given.retired)
   folder = io.Folder.open_to_read(dir)
   save = given.save?.path()
-  if save is some(file) {
-    if io.exists(file) { fail io.error(file, :exists) }
-    if io.is_within(file, dir) {
-      return complain("--save can't name a file inside the folder")
-    }
-  }
+  if save is some(file) { check_save_file(file, dir) }
 
   full_path = io.real_path(dir)
-  plan = locked(
-    folder,
-    full_path,
-    shared: true,
-    () => make_plan(folder, full_path, :afresh(budget, rules, given.retired), options),
-  )
+  plan = lock_and_check_above(folder, full_path, shared: true, () => {
+    make_plan(folder, full_path, :afresh(inputs), options)
+  })
+
   if save is some(file) and not is_blocked(plan, options) {
-    saved = saved_plans.of(plan, rules, full_path, codec.hex(Random.bytes(16)))
-    io.save_new(file, saved_plans.encode(saved))
+    write_saved_plan(file, plan, inputs.rules, full_path)
   }
 
   io.write_stdout("{report.describe(plan)}This is a preview. Nothing was changed.\n")
@@ -118,12 +109,17 @@ fn preview(dir: Path, given: PlanOptions, options: Options) -> u8 {
   }
 }
 
+fn write_saved_plan(file: Path, plan: Plan, rules: Rules, full_path: Str) {
+  id = codec.hex(Random.bytes(16))
+  io.save_new(file, saved_plans.encode(saved_plans.of(plan, rules, full_path, id)))
+}
+
 // The report is printed last, so that a closed pipe can't stop the work.
-fn apply(dir: Path, given: ApplyOptions, options: Options) -> u8 {
+fn run_apply(dir: Path, given: ApplyOptions, options: Options) -> u8 {
   source = read_source(given)
   folder = io.Folder.open_to_edit(dir)
   full_path = io.real_path(dir)
-  (plan, errors) = locked(folder, full_path, shared: false, () => {
+  (plan, errors) = lock_and_check_above(folder, full_path, shared: false, () => {
     made = make_plan(folder, full_path, source, options)
     (made, if is_blocked(made, options) { [] } else { thinning.carry_out(folder, made) })
   })
@@ -145,7 +141,7 @@ fn apply(dir: Path, given: ApplyOptions, options: Options) -> u8 {
   }
 
   description = match source {
-    :afresh(_, _, _) => report.describe(plan)
+    :afresh(_) => report.describe(plan)
     :saved(saved) => report.describe_briefly(plan, saved)
   }
 
@@ -153,8 +149,10 @@ fn apply(dir: Path, given: ApplyOptions, options: Options) -> u8 {
   if not errors.is_empty() { failed } else if plan.is_over_budget() { over_budget } else { 0 }
 }
 
+// Does the work with the folder locked, or fails if a folder above it has a ledger.
+//
 // The lock isn't held while printing, so that an open pager doesn't keep other runs waiting.
-fn locked<T: Owned, E>(
+fn lock_and_check_above<T: Owned, E>(
   folder: io.Folder,
   full_path: Str,
   shared: Bool,
@@ -167,8 +165,8 @@ fn locked<T: Owned, E>(
 
 fn run() -> u8 {
   match cli.read<Command>("thinner", reject_repeats: true) {
-    :plan(dir, given, options) => preview(dir.path(), given, options)
-    :apply(dir, given, options) => apply(dir.path(), given, options)
+    :plan(dir, given, options) => run_plan(dir.path(), given, options)
+    :apply(dir, given, options) => run_apply(dir.path(), given, options)
   }
 }
 
@@ -188,6 +186,7 @@ fn main() -> u8 {
         "found {other.path}, and one thinned folder can't be inside another. Nothing was changed."
       )
       saved_plans.NotAPlan(_) => complain("the file given to --plan isn't a plan, or is cut short")
+      SaveInsideFolder(_) => complain("--save can't name a file inside the folder")
       Stale(why) => complain("{why}, so make a new plan. Nothing was changed.", stale)
       io.Error(e) => complain("{e}")
     }
