@@ -60,6 +60,18 @@ test "a new crash doesn't follow one that the ledger has under another crash sit
   expect failures.place(Fingerprint { calls: ["b"] }, 80) == "002-b"
 }
 
+test "a stack follows a twin with its file, or else one that gave none, or else the earliest" {
+  known = [Failure { folder: "001-a", calls: ["a"] }, Failure { folder: "002-a", calls: ["a"] }]
+  var failures = Failures(known, [member(["a"], "002-a", "two.c"), member(["a"], "001-a", "one.c")])
+  expect failures.place(Fingerprint { calls: ["a"] }, 80) == "002-a"
+  expect failures.place(Fingerprint { calls: ["a"], site_file: "one.c" }, 80) == "001-a"
+
+  failures = Failures(known, [member(["a", "b"], "001-a", "one.c"), member(["a", "b"], "002-a")])
+  for site_file in [none, some("two.c")] {
+    expect failures.place(Fingerprint { calls: ["a", "b"], site_file }, 100) == "002-a"
+  }
+}
+
 // This follows NOTES.md's words, and shares no code with the real grouping.
 type Model { founders: List<Signature> = [], placed: List<Placed> = [] }
 data Placed { stack: Signature, file: Text?, at: Size }
