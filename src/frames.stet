@@ -1,6 +1,9 @@
-// Reads one line of a call stack, and strips what varies between two crashes at the same place:
-// addresses, offsets, return types, arguments, source positions and the compiler's suffixes.
+// Reads the function and the library from one line of a call stack. The name leaves out what varies
+// between two crashes at the same place: addresses, offsets, return types, arguments, the
+// compiler's suffixes and the source position, which positions.stet reads.
 import ./brackets
+import ./placeholders { is_placeholder }
+import ./positions
 import ./return_types
 
 pub type Frame =
@@ -45,10 +48,6 @@ fn is_setting(text: Str) -> Bool {
   not value.is_empty() and not key.contains("operator") and not key.has('<') and not key.has(' ')
 }
 
-fn is_placeholder(name: Str) -> Bool {
-  name is "n/a" | "<unknown>" | "<null>" or name.starts_with("___lldb_unnamed_symbol")
-}
-
 // The first word isn't the function in macOS's "app 0x100003f50 parse + 26", or in Android's
 // "pc 0001a2b4 /data/app (parse+12)". It is in "parse 0x4f5a21 at app.c:3".
 fn starts_with_label(line: Str) -> Bool {
@@ -56,7 +55,7 @@ fn starts_with_label(line: Str) -> Bool {
   is_address(second)
     and first.find_in(name_endings) is none
     and third is not "at" | "from" | "in"
-    and not has_source_line(third)
+    and not positions.has_position(third)
 }
 
 // Tests for "C  [libapp.so+0x1145]  parse+0xc" or "C  0x7f31". Its function isn't read, so its
@@ -72,49 +71,6 @@ fn is_at_zero(line: Str) -> Bool {
   first = line.trim().cut(' ').0
   address = if is_address(first) { first } else { line.cut_last_text("[0x").1 else return false }
   address.trim_prefix("0x").trim_suffix("]").parse_digits(16) == 0
-}
-
-// Tests for a source file and line, such as "app.go:88".
-pub fn has_source_line(line: Str) -> Bool {
-  line.words().any(word => is_source_line(word.trim_suffix(")")))
-}
-
-// Returns the line's source file as it's printed, without the line number and the column.
-pub fn source_in(line: Str) -> Str? {
-  tail = line.cut_last('"').1 else line  // An argument may quote a position.
-  file = try (bracketed_source(tail) else numbered_source(tail))
-  if file is "" | "??" or is_placeholder(file) { none } else { file }
-}
-
-// These are Breakpad's "[app.c : 88 + 0x1a]" and WinDbg's "[app.c @ 88]".
-pub fn bracketed_source(text: Str) -> Str? {
-  inside = try (try text.strip_suffix("]")).cut_last_text(" [").1
-  if inside.cut_last_text(" : ") is (file, some(_)) { return file }
-  if inside.cut_last_text(" @ ") is (file, some(_)) { file } else { none }
-}
-
-// Finds the last position such as "app.c:88" or "app.c:88:3".
-fn numbered_source(text: Str) -> Str? {
-  var rest = text
-  while rest.cut_last(':') is (before, some(after)) {
-    end = after.skip(0, digits)
-    if end > 0 and after.get(end) is none | some(' ' | ')') {
-      start = if is_source_line(before) { before.cut_last(':').0 } else { before }
-      return if after.get(end) == ')' { start.cut_last('(').1 } else { last_path(start) }
-    }
-
-    rest = before
-  }
-
-  none
-}
-
-// A path may have spaces in it, if it follows "at" or begins with a slash.
-fn last_path(text: Str) -> Str {
-  if (text.strip_prefix("at ") else text.cut_last_text(" at ").1) is some(path) { return path }
-  if text.starts_with("/") { return text }
-  if text.cut_text(" /") is (before, some(_)) { return text[before.size + 1..] }
-  text.cut_last(' ').1 else text
 }
 
 pub fn has_return_type(line: Str) -> Bool {
@@ -194,7 +150,7 @@ fn before_arguments(call: Str) -> Text {
   name.utf8_lossy()
 }
 
-// A name may have several words, as "operator new" does. It ends where the position begins.
+// A name may have several words, as "operator new" does. It ends where its location begins.
 fn name_words(call: Str) -> List<Text> {
   var words = List<Text>()
   for word in before_arguments(call).words() {
@@ -203,19 +159,16 @@ fn name_words(call: Str) -> List<Text> {
       if not words.is_empty() or call.cut(' ').0 == word { break }
     }
 
-    if is_position(word) and not return_types.is_bracketed_name(word) { break }
+    if is_past_the_name(word) and not return_types.is_bracketed_name(word) { break }
     words.push(word)
   }
 
   words
 }
 
-fn is_position(word: Str) -> Bool {
-  word[0] is '/' | '[' | '+' or is_address(word) or is_source_line(word)
-}
-
-fn is_source_line(word: Str) -> Bool {
-  word.cut_last(':') is (_, some(line)) and line.size > 0 and line.skip(0, digits) == line.size
+// Tests for a path, a bracket, an offset, an address or a source position.
+fn is_past_the_name(word: Str) -> Bool {
+  word[0] is '/' | '[' | '+' or is_address(word) or positions.ends_with_line_number(word)
 }
 
 fn without_suffixes(function: Str) -> Text {

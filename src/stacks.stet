@@ -4,6 +4,7 @@
 // and get the only dump of one of them removed.
 import time
 import ./frames { Call, Frame }
+import ./positions
 import ./return_types
 
 pub data Stack { build: Text = "", machine: Text = "", time: Moment? = none, calls: List<Call> }
@@ -74,7 +75,10 @@ fn without_prompts(line: Str) -> Str {
 fn header(line: Str) -> (Str, Str)? {
   (key, some(value)) = line.cut(':') else return none
   if key.is_empty() or key[0].is_digit() or key.has('(') { return none }
-  if key.contains(" [") and frames.bracketed_source(line) is not none { return none }
+
+  // Breakpad's "app!parse [app.c : 88 + 0x1a]" is a call, though a blank follows its colon.
+  if key.contains(" [") and positions.bracketed_file(line) is not none { return none }
+
   is_header = value.is_empty() or value[0].is_space() or is_ours(key.trim()) and value[0] != ':'
   if is_header { (key.trim(), value.trim()) } else { none }
 }
@@ -166,17 +170,17 @@ fn numbered_calls(lines: [Str]) -> List<Call> {
 fn source_of(call: Str, below: [Str]) -> Str? {
   var line = call
   for next in below {
-    if not continues(line, next) or frames.source_in(line) is not none { break }
+    if not continues(line, next) or positions.file_in(line) is not none { break }
     line = next
   }
 
-  frames.source_in(line)
+  positions.file_in(line)
 }
 
 fn continues(line: Str, next: Str) -> Bool {
   is_broken =
     line.ends_with(",") or line.ends_with("(") or next.starts_with("(") or next.starts_with("at ")
-  numbered_call(next) is none and (is_broken or is_position_of(line, next))
+  numbered_call(next) is none and (is_broken or is_second_line_of(line, next))
 }
 
 fn plain_calls(lines: [Str]) -> List<Call> {
@@ -190,8 +194,8 @@ fn plain_calls(lines: [Str]) -> List<Call> {
 
     call = without_marker(line)
     frame = frames.parse(call)
-    source = frames.source_in(line)
-    if frame is :unknown and index > 0 and is_position_of(lines[index - 1], call) {
+    source = positions.file_in(line)
+    if frame is :unknown and index > 0 and is_second_line_of(lines[index - 1], call) {
       if edit calls.last() is some(placed) { placed.source = source }
       continue
     }
@@ -204,9 +208,9 @@ fn plain_calls(lines: [Str]) -> List<Call> {
 }
 
 // Go and Rust give a call's position on the next line, which isn't a nameless frame.
-fn is_position_of(call: Str, line: Str) -> Bool {
-  starts_with_file = line.starts_with("/") or frames.has_source_line(line.cut(' ').0)
-  starts_with_file and frames.has_source_line(line) and not frames.has_source_line(call)
+fn is_second_line_of(call: Str, line: Str) -> Bool {
+  starts_with_file = line.starts_with("/") or positions.has_position(line.cut(' ').0)
+  starts_with_file and positions.has_position(line) and not positions.has_position(call)
 }
 
 // Takes off the "at " or the "3: " that may come before a call.
