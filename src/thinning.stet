@@ -141,8 +141,9 @@ fn Earliest.new(plan: Plan) -> Earliest {
   earliest
 }
 
-// Once this has failed, it fails for the rest of that failure's dumps.
-fn Earliest.allow_removal(edit self, folder: io.Folder, doomed: Found) {
+// Fails if a dump that `doomed`'s failure keeps as earliest has changed or gone, since `doomed` may
+// have to take its place. Once this has failed, it fails for the rest of that failure's dumps.
+fn Earliest.check_none_lost(edit self, folder: io.Folder, doomed: Found) {
   claim every dump: Found {
     if succeeds and @has(dump) and dump.crash.failure == doomed.crash.failure {
       was_found_unchanged(dump)
@@ -161,27 +162,39 @@ fn Earliest.allow_removal(edit self, folder: io.Folder, doomed: Found) {
 }
 
 fn remove_dump(folder: io.Folder, found: Found, edit earliest: Earliest) {
-  earliest.allow_removal(folder, found)
+  earliest.check_none_lost(folder, found)
   check_unchanged(folder, found)
+
+  // The stack is beside its dump, unless a run that was filing them was cut off in between.
   folder.remove(crashes.stack_of(found.at))
   folder.remove(crashes.stack_of(found.crash.home()))
 
-  // Each removal waits for the disk, which can take seconds while dumps are being written.
-  earliest.allow_removal(folder, found)
+  // Look again, since each removal waits for the disk, which can take seconds while dumps are being
+  // written.
+  earliest.check_none_lost(folder, found)
   folder.remove(found.at)
   _ = folder.remove_folder_if_empty(found.crash.own_folder())
 }
 
 fn file_dump(folder: io.Folder, found: Found, fate: Fate) {
   home = found.crash.home()
-  if found.at != home or fate == :earliest { check_unchanged(folder, found) }
-  if found.at == home { return }
+  if found.at == home {
+    // There's nothing to move, but the failure's other dumps were removed because this one stays.
+    // If it has changed or gone since the last of those, the run has to say so.
+    if fate == :earliest { check_unchanged(folder, found) }
+    return
+  }
+
+  check_unchanged(folder, found)
   folder.make_folders(found.crash.own_folder())
+
+  // A run that was cut off may already have filed the stack, or removed it.
   stack = crashes.stack_of(found.at)
   if folder.exists(stack) { folder.rename(stack, crashes.stack_of(home)) }
   folder.rename_new(found.at, home)
 }
 
+// Removes a moved file's old name, but only while both names still lead to the same file.
 fn finish_move(folder: io.Folder, leftover: Leftover) {
   stat = folder.stat(leftover.old_name) else return
   if folder.stat(leftover.new_name) == stat { folder.remove(leftover.old_name) }
