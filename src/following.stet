@@ -40,6 +40,16 @@ pub fn follow(take stock: Survey, rows: [Citation], saved: SavedPlan) -> Plan {
   survey = narrow(stock, saved)
   cited = citations.find_cited(survey, rows)
   required = retention.keep_required(as_dumps(survey, cited, retired: []))
+
+  // The earliest dumps are among those that are required, and the loop only keeps more.
+  prove every lost in survey.found {
+    any at, found in survey.found {
+      required.fates[at] != :remove
+        and found.crash.failure == lost.crash.failure
+        and found.crash.time <= lost.crash.time
+    }
+  }
+
   var fates = List<Fate>(), kept_bytes = survey.bytes_left_in_place()
   for at, found in survey.found {
     invariant fates.size == at and every done in 0..at {
