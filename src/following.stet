@@ -50,6 +50,16 @@ pub fn follow(take stock: Survey, rows: [Citation], saved: SavedPlan) -> Plan {
     }
   }
 
+  // So are the earliest that aren't empty.
+  prove every lost in survey.found {
+    lost.crash.dump_bytes == 0 or any at, found in survey.found {
+      required.fates[at] != :remove
+        and found.crash.dump_bytes > 0
+        and found.crash.failure == lost.crash.failure
+        and found.crash.time <= lost.crash.time
+    }
+  }
+
   var fates = List<Fate>(), kept_bytes = survey.bytes_left_in_place()
   for at, found in survey.found {
     invariant fates.size == at and every done in 0..at {
