@@ -1,24 +1,19 @@
 # Notes
 
 ## Rules that must always hold
-1. Every failure keeps its earliest dump, and its earliest that isn't empty, if it has one, whatever has changed since a preview.
-2. A dump that an open incident cites, alone or in a list, is never removed, even by a plan that was saved before it was cited.
+1. Every failure keeps its earliest dump, and its earliest that isn't empty, if it has one, whatever has changed since a preview. `apply` never removes one of its other dumps without having just found those unchanged.
+2. A dump that an open incident cites, alone or in a list, is never removed: not by a plan that was saved before it was cited, nor because a run ignored an incidents file or another folder's ledger.
 3. What's kept fits the budget. If the dumps that must stay exceed it, the plan says so and keeps no others. A saved plan removes nothing more to fit, and its run says if what's kept exceeds the budget.
 4. Every crash seen is either a kept dump or one removal summary, even if a run is cut off and repeated.
 5. A noisy failure can't crowd out a rare one.
 6. A preview changes nothing, apart from making the new file that `--save` names, outside the folder.
-7. Runaway recursion aside, new crashes in two different functions never share a failure, however many wrappers lie above them.
+7. Runaway recursion aside, new crashes never share a failure if they're in two different functions, however many wrappers lie above them, or if their sites give different source file names.
 8. Printing a call with or without its return type never changes its crash's failure.
 9. A dump whose crash site has neither a name nor a library is never removed, unless an old ledger already groups it.
 10. Without `--allow-unmatched`, `apply` changes no file while any name is unmatched.
 11. Applying a saved plan never removes a dump that its preview didn't show as `remove`.
-12. No sample is spent on a build that the plan retires.
-13. Retiring a build never changes which failure a crash belongs to.
-14. `--retire-build` holds for its own plan alone, and has no effect on a plan that's made without it.
-15. No run deletes a cited dump because it ignored an incidents file or another folder's ledger.
-16. `apply` never removes a failure's dump without having just found its kept earliest dumps unchanged.
-17. Runaway recursion aside, new crashes whose sites give different source file names never share a failure.
-18. Listing names in one cell gives the same plan and warnings as giving each its own row, apart from the rules below on paths that have a space or another separator.
+12. No sample is spent on a build that the plan retires. Retiring it never changes which failure a crash belongs to, and has no effect on a plan that's made without `--retire-build`.
+13. Listing names in one cell gives the same plan and warnings as giving each its own row, apart from the rule below on paths that have a space or another separator.
 
 ## Other rules
 - Any file is a dump if its calls are listed beside it, in a file with `.stack` added to its name.
