@@ -78,7 +78,9 @@ A crash that can't be grouped is kept where it is. It counts as seen and kept, a
 - It crashed in one of the JVM's native frames, such as `C  [libapp.so+0x1145]  parse+0xc`, which aren't read.
 
 ## Which dumps it keeps
-Each failure's earliest dump stays, and so does each cited one. If the earliest has 0 bytes, whatever its stack's size, the earliest that isn't empty stays too. Both are shown as `keep (earliest)`, and count as kept. Then the failures take turns to fill the budget, the one with the fewest kept dumps first. Each picks the dump that adds the most new builds, machines and days.
+Each failure's earliest dump stays, and so does each cited one. If the earliest has 0 bytes, whatever its stack's size, the earliest that isn't empty stays too. Both are shown as `keep (earliest)`, and count as kept. If the dumps that must stay exceed the budget, the plan says so, and removes all the others.
+
+Otherwise the failures take turns to fill the budget, the one with the fewest kept dumps first. Each picks the dump that adds the most new builds, machines and days.
 
 ## Options and exit codes
 | Option | Meaning |
@@ -195,6 +197,7 @@ In these cases two bugs can share a failure, so one of them can lose its only du
 - **Your own helpers.** No rule can know them, so give calls such as `die` and `check_failed` to `--wrapper`. The same goes for a crash handler that calls glibc's `backtrace`, whose output doesn't mark the signal.
 - **libc calls that the `__GI_` rule misses.** A call such as `fputc (…) at ./libio/fputc.c:35` isn't a wrapper if no `__GI_` call in its stack has that same source file. Its callers are then only kept apart by their similarity, until you give it to `--wrapper`.
 - **Other library calls that aren't wrappers.** These are taken for the crash site until you give them to `--wrapper`: Go's `panic` and much of its library, such as `math/rand`, `net/http` and `strings`; AddressSanitizer's `MemcmpInterceptorCommon`; and a libc call whose line gdb breaks before `from …/libc.so.6`.
+- **Runaway recursion.** Two bugs in a cycle that deep can look the same.
 - **Node's unnamed functions.** Directly below the error's message, one is passed over, so its crash is grouped under its caller.
 - **The lone backtrace of an idle thread.** A single backtrace is taken for the crashed thread's. After gdb attaches, a plain `bt` shows the main thread, which may be idle, so different bugs look the same. Use `thread apply all bt`. That doesn't help on a dump from `gcore`, where gdb calls thread 1 current, whichever crashed.
 - **Threads that are headed `TID 7:`,** as from `eu-stack`. The first is taken for the one that crashed.
