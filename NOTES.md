@@ -13,7 +13,7 @@
 10. Without `--allow-unmatched`, `apply` changes no file while any name is unmatched.
 11. Applying a saved plan never removes a dump that its preview didn't show as `remove`.
 12. No sample is spent on a build that the plan retires. Retiring it never changes which failure a crash belongs to, and has no effect on a plan that's made without `--retire-build`.
-13. Listing names in one cell gives the same plan and warnings as giving each its own row, apart from the rule below on paths that have a space or another separator.
+13. Listing names in one cell gives the same plan and warnings as giving each its own row, in the same order and with the same repeats, apart from the rule below on paths that have a space or another separator.
 
 ## Other rules
 These are the ones that neither SPEC.md nor README.md gives.
