@@ -4,7 +4,9 @@ import io
 import server/scenarios { CommandResult, read_file, remove_file, write_file }
 import ../main { with_tool }
 import ./commands { failures_in, thin, without_ids }
-import ./disk { add_crash, add_outage, dump_names, on_machine, path_of, paths, recorded }
+import ./disk {
+  add_crash, add_outage, dump_names, on_machine, path_of, paths, recorded, write_crash,
+}
 
 fn hard_link(from: Str, at: Str) {
   on_machine(() => file_details.make_hard_link_in(io.Folder.open_to_edit("d"), from, at))
@@ -242,5 +244,32 @@ test "a damaged ledger stops everything" with scenarios {
     result = thin("apply d --budget 0B")
     expect result.exit_code == 1 and result.stderr.contains("line 1 of failures/ledger.jsonl")
     expect paths() == before and read_file("d/failures/ledger.jsonl") == "oops\n"
+  })
+}
+
+test "a plan says why each crash can't be grouped" with scenarios {
+  with_tool(() => {
+    write_crash("core.1", "time: soon\nparse\nmain\n", 50)
+    write_crash("core.2", "build: 4.2\ndouble free\nparse\n", 50)
+    write_crash("core.3", "raise\nabort\n", 50)
+    write_crash("core.4", "C  [libapp.so+0x1145]  parse+0xc\nmain\n", 50)
+    write_file("d/core.5.stack", "parse\n")
+    expect thin("plan d --budget 200B") == CommandResult {
+      stdout: """
+        Kept in place, since they can't be grouped:
+          50 B  core.1: its time isn't written like 2027-01-05T03:12:00Z
+          50 B  core.2: line 2 of its stack isn't a call or a header
+          50 B  core.3: its stack names no function apart from wrappers
+          50 B  core.4: its crash site has no name
+
+        Left alone, and not counted:
+          6 B  core.5.stack: it has no dump
+
+        4 crashes seen = 4 kept dumps + 0 removal summaries
+        Keep 200 B of a 200 B budget. Remove 0 dumps, 0 B.
+        This is a preview. Nothing was changed.
+
+        """,
+    }
   })
 }

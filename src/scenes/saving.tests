@@ -6,8 +6,8 @@ import ../main { with_tool }
 import ../saved_plans
 import ./commands { apply_with_incidents, expect_refusal, failures_in, remarks_in, save_plan, thin }
 import ./disk {
-  add_crash, add_outage, all_files, cite, dispatched, dump_names, on_machine, path_of, paths,
-  recorded, stack_file, write_crash,
+  add_crash, add_outage, all_files, backtrace, cite, dispatched, dump_names, on_machine, path_of,
+  paths, recorded, stack_file, write_crash,
 }
 
 // Rewrites the plan as a version that ignored source files made it, with room for one dump.
@@ -289,5 +289,42 @@ test "an apply that has nothing to do spoils no plan" with scenarios {
     expect thin("apply d --plan p.plan").exit_code == 0
     expect thin("apply d --plan tight.plan").exit_code == 0 and dump_names() == "core.1 core.5"
     expect_refusal("apply d --plan p.plan --no-incidents", 5, "make a new plan")
+  })
+}
+
+test "a crash that gave no file is spared if its failure's earliest dump has changed"
+    with scenarios {
+  with_tool(() => {
+    for (day, calls) in [
+      (1, "handle () at upload.c:1"),
+      (2, "handle () at search.c:1"),
+      (3, "die () at log.c:2\nhandle ()"),
+      (4, "handle () at src/search.c:7"),
+    ] {
+      write_crash("core.{day}", stack_file(backtrace("{calls}\nmain () at main.c:9"), day), 200)
+    }
+
+    expect thin("plan d --budget 400B --wrapper 'di*' --save p.plan").exit_code == 0
+    write_crash("core.1", read_file("d/core.1.stack") else panic("it was written"), 150)
+    first = thin("apply d --plan p.plan")
+    expect first == CommandResult {
+      exit_code: 3,
+      stdout: """
+        Spared core.3 (earliest)
+        Left in place: 1 dump, 150 B.
+        4 crashes seen = 3 kept dumps + 1 removal summary
+        Keep 550 B of a 400 B budget. Remove 1 dump, 200 B.
+        OVER BUDGET by 150 B.
+        Done.
+
+        """,
+    }
+
+    cite("INC-1,mitigated,core.1; /var/crash/core.4\nINC-2,Resolved,core.9\n")
+    warning = "Warning: INC-1 cites /var/crash/core.4, but only its summary is left."
+    stdout = first.stdout
+      .replace("4 crashes", "{warning}\n4 crashes")
+      .replace("1 dump, 200 B", "0 dumps, 0 B")
+    expect run_command(apply_with_incidents) == CommandResult { exit_code: 3, stdout }
   })
 }

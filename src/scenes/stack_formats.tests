@@ -403,3 +403,14 @@ test "two bugs a few levels down in one recursion both keep their dumps" with sc
     expect failures_in(result) == "001-visit 002-walk" and result.exit_code == 3
   })
 }
+
+test "a recursion that runs to the stack's end is one failure, wherever it overflowed"
+    with scenarios {
+  (walk, visit) = ("walk () at tree.c:1\n", "visit () at visit.c:3\n")
+  with_tool(() => {
+    write_crash("core.1", stack_file(backtrace("{walk}{visit}".repeat(3)), 1))
+    write_crash("core.2", stack_file(backtrace("{visit}{walk}".repeat(3)), 2))
+    result = thin("plan d --budget 1kB --similarity 100")
+    expect failures_in(result) == "001-visit" and result.exit_code == 0
+  })
+}
